@@ -1,0 +1,53 @@
+// What a cell can hold, and what the rules mean by "connected to the cup" and "a rising path out".
+import ./grid { Cell, are_touching, cell_at, cell_count, columns, is_rising_step, row_of }
+
+// A channel's cells carry its number. Channels are numbered in the order that they were added.
+pub type Fill = clay | wax | cup | feed(Int) | vent(Int)
+
+pub type Cells = List<Fill> where it.size == cell_count
+
+// The lowest cell of the pouring cup.
+pub const spout: Cell = cell_at(columns / 2, 9)
+
+// The rows above this are kept for the cup and the channels.
+pub const first_wax_row = 18
+
+pub type WaxCell = Int where first_wax_row * columns <= it < cell_count
+
+// Whether the cell is hollow once the wax has melted, if the vents from `plugged_from` on are
+// plugged. Plugging them lets a claim speak of the mold as it was before a vent was added.
+pub fn is_open(fill: Fill, plugged_from: Int) -> Bool {
+  match fill {
+    :clay => false
+    :wax | :cup | :feed(_) => true
+    :vent(number) => 0 <= number < plugged_from
+  }
+}
+
+// An unbroken way from the cell to the cup, which doesn't use any vent.
+pub spec fn is_path_to_cup(cells: Cells, from: Cell, path: [Cell]) -> Bool {
+  path.size > 0
+    and path[0] == from
+    and path[path.size - 1] == spout
+    and (every i in 0..path.size { is_open(cells[path[i]], 0) })
+    and (every i in 1..path.size { are_touching(path[i - 1], path[i]) })
+}
+
+pub spec fn is_fed(cells: Cells, cell: Cell) -> Bool {
+  opaque
+  any path: [Cell] { is_path_to_cup(cells, cell, path) }
+}
+
+// An unbroken way from the cell to the top of the mold, which never goes down.
+pub spec fn is_path_out(cells: Cells, from: Cell, plugged_from: Int, path: [Cell]) -> Bool {
+  path.size > 0
+    and path[0] == from
+    and row_of(path[path.size - 1]) == 0
+    and (every i in 0..path.size { is_open(cells[path[i]], plugged_from) })
+    and (every i in 1..path.size { is_rising_step(path[i - 1], path[i]) })
+}
+
+pub spec fn can_breathe(cells: Cells, cell: Cell, plugged_from: Int) -> Bool {
+  opaque
+  any path: [Cell] { is_path_out(cells, cell, plugged_from, path) }
+}

@@ -1,0 +1,56 @@
+// The course that a channel takes through the clay.
+import ./grid { Cell, Row, column_of, columns, is_rising_step, neighbors, row_of }
+import ./passages { Cells }
+
+// The route starts at `foot`, leaves its row at once, and never goes down.
+pub spec fn climbs_from(route: [Cell], foot: Cell) -> Bool {
+  route.size >= 2
+    and route[0] == foot
+    and (every i in 1..route.size { is_rising_step(route[i - 1], route[i]) })
+    and (every i in 1..route.size { row_of(route[i]) < row_of(foot) })
+}
+
+// Climbs from `foot` toward `goal`, and stops early if it meets anything that isn't clay.
+pub fn climb(cells: Cells, foot: Cell, goal: Cell) -> List<Cell> {
+  require row_of(goal) < row_of(foot)
+  claim climbs_from(result, foot)
+  claim result[result.size - 1] == goal or cells[result[result.size - 1]] != :clay
+
+  var head: Cell = foot - columns
+  var route: List<Cell> = [foot, head]
+  while head != goal and cells[head] == :clay {
+    invariant climbs_from(route, foot) and route[route.size - 1] == head
+    invariant cells[head] != :clay or row_of(head) >= row_of(goal)
+
+    head = opening_beside(cells, head) else step_along_curve(head, foot, goal)
+    route.push(head)
+  }
+
+  route
+}
+
+fn opening_beside(cells: Cells, head: Cell) -> Cell? {
+  claim if result is some(next) { is_rising_step(head, next) and cells[next] != :clay }
+
+  neighbors(head).first_where(next => is_rising_step(head, next) and cells[next] != :clay)
+}
+
+fn step_along_curve(head: Cell, foot: Cell, goal: Cell) -> Cell {
+  require head != goal and row_of(goal) <= row_of(head) < row_of(foot)
+  claim is_rising_step(head, result) and row_of(result) >= row_of(goal)
+
+  gap = column_of(goal) - column_of(head)
+  has_leaned_enough = (column_of(head) - column_of(foot)).abs() >= lean(row_of(head), foot, goal)
+  if gap == 0 or (row_of(head) > row_of(goal) and has_leaned_enough) { return head - columns }
+  if gap > 0 { head + 1 } else { head - 1 }
+}
+
+// How many columns the route has moved toward its goal by this row. The curve is a parabola, so a
+// channel leaves the wax upright, which makes it easy to clip.
+fn lean(row: Row, foot: Cell, goal: Cell) -> Int {
+  require row_of(goal) < row_of(foot)
+
+  climbed = row_of(foot) - row
+  height = row_of(foot) - row_of(goal)
+  (column_of(goal) - column_of(foot)).abs() * climbed * climbed / height / height
+}
