@@ -24,30 +24,33 @@ pub fn is_open(fill: Fill, plugged_from: Int) -> Bool {
   }
 }
 
+// A list of cells of any length, which only proofs use.
+pub spec data Trail { steps: [Cell] }
+
 // An unbroken way from the cell to the cup, which doesn't use any vent.
-pub spec fn is_path_to_cup(cells: Cells, from: Cell, path: [Cell]) -> Bool {
-  path.size > 0
-    and path[0] == from
-    and path[path.size - 1] == spout
-    and (every i in 0..path.size { is_open(cells[path[i]], 0) })
-    and (every i in 1..path.size { are_touching(path[i - 1], path[i]) })
+pub spec fn is_path_to_cup(cells: Cells, from: Cell, path: Trail) -> Bool {
+  path.steps.size > 0
+    and path.steps[0] == from
+    and path.steps[path.steps.size - 1] == spout
+    and (every i in 0..path.steps.size { is_open(cells[path.steps[i]], 0) })
+    and (every i in 1..path.steps.size { are_touching(path.steps[i - 1], path.steps[i]) })
 }
 
 pub spec fn is_fed(cells: Cells, cell: Cell) -> Bool {
   opaque
-  any path: [Cell] { is_path_to_cup(cells, cell, path) }
+  any path: Trail { is_path_to_cup(cells, cell, path) }
 }
 
 // An unbroken way from the cell to the top of the mold, which never goes down.
-pub spec fn is_path_out(cells: Cells, from: Cell, plugged_from: Int, path: [Cell]) -> Bool {
-  path.size > 0
-    and path[0] == from
-    and row_of(path[path.size - 1]) == 0
-    and (every i in 0..path.size { is_open(cells[path[i]], plugged_from) })
-    and (every i in 1..path.size { is_rising_step(path[i - 1], path[i]) })
+pub spec fn is_path_out(cells: Cells, from: Cell, plugged_from: Int, path: Trail) -> Bool {
+  path.steps.size > 0
+    and path.steps[0] == from
+    and row_of(path.steps[path.steps.size - 1]) == 0
+    and (every i in 0..path.steps.size { is_open(cells[path.steps[i]], plugged_from) })
+    and (every i in 1..path.steps.size { is_rising_step(path.steps[i - 1], path.steps[i]) })
 }
 
 pub spec fn can_breathe(cells: Cells, cell: Cell, plugged_from: Int) -> Bool {
   opaque
-  any path: [Cell] { is_path_out(cells, cell, plugged_from, path) }
+  any path: Trail { is_path_out(cells, cell, plugged_from, path) }
 }

@@ -1,0 +1,71 @@
+// A mold that's still being planned, so it doesn't keep the rules yet.
+import ./grid { Cell, cell_count, column_of, columns, row_of }
+import ./passages { Cells, Fill, WaxCell, spout }
+
+pub type ChannelKind = feed | vent
+
+// The route runs upward. It starts in the cell that needed the channel, which is called its foot,
+// and ends in the cell that it joins or at the top of the mold.
+pub data Channel { kind: ChannelKind, route: List<Cell> } where route.size >= 2
+
+pub fn ChannelKind.fill(self, number: Int) -> Fill {
+  match self {
+    :feed => :feed(number)
+    :vent => :vent(number)
+  }
+}
+
+pub data Layout { cells: Cells, channels: List<Channel> }
+
+// The cup and the wax, with no channels.
+pub fn Layout.new(drawn: [WaxCell]) -> Layout {
+  claim result.channels.is_empty() and result.cells[spout] == :cup
+  claim every cell: Cell { result.cells[cell] is :clay | :wax | :cup }
+  claim every cell in drawn { result.cells[cell] == :wax }
+
+  var cells: Cells = List.filled(cell_count, Fill.clay)
+  for cell in 0..cell_count {
+    if is_in_cup(cell) { cells[cell] = :cup }
+  }
+
+  for cell in drawn { cells[cell] = :wax }
+  Layout { cells, channels: [] }
+}
+
+// The cup is a cone that narrows to the spout.
+fn is_in_cup(cell: Cell) -> Bool {
+  (column_of(cell) - column_of(spout)).abs() <= row_of(spout) - row_of(cell)
+}
+
+// Adds a channel, which takes only the cells on its route that were clay.
+pub fn Layout.dig(edit self, channel: Channel) {
+  spec fill = channel.kind.fill(old @channels.size)
+  claim @channels == old @channels + [channel]
+  claim every cell: Cell {
+    @cells[cell]
+      == if (old @cells)[cell] == :clay and channel.route.has(cell) {
+        fill
+      } else {
+        (old @cells)[cell]
+      }
+  }
+
+  for cell in channel.route {
+    if @cells[cell] == :clay { @cells[cell] = channel.kind.fill(@channels.size) }
+  }
+
+  @channels.push(channel)
+}
+
+// A run is a level stretch of hollow cells. This gives the last cell of the one that goes on from
+// `first`.
+pub fn end_of_run(cells: Cells, first: Cell) -> Cell {
+  require cells[first] != :clay
+  claim first <= result and row_of(result) == row_of(first)
+  claim every cell in first..result + 1 { cells[cell] != :clay }
+  claim column_of(result) == columns - 1 or cells[result + 1] == :clay
+
+  var last = first
+  while column_of(last) < columns - 1 and cells[last + 1] != :clay { last += 1 }
+  last
+}

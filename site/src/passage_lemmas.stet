@@ -1,0 +1,69 @@
+// The facts about paths that the proofs of the feeds and the vents use. None of this runs.
+import ./grid { Cell, are_touching, row_of }
+import ./passages { Cells, Trail, is_fed, is_open, is_path_to_cup, spout }
+import ./route { climbs_from }
+
+proof fn path_feeds(cells: Cells, cell: Cell, path: Trail) {
+  require is_path_to_cup(cells, cell, path)
+  claim is_fed(cells, cell)
+}
+
+pub proof fn spout_is_fed(cells: Cells) {
+  require cells[spout] == :cup
+  claim is_fed(cells, spout)
+
+  prove is_path_to_cup(cells, spout, Trail { steps: [spout] })
+}
+
+pub proof fn fed_by_neighbor(cells: Cells, cell: Cell, neighbor: Cell) {
+  require is_open(cells[cell], 0) and are_touching(cell, neighbor) and is_fed(cells, neighbor)
+  claim is_fed(cells, cell)
+
+  prove every path: Trail {
+    if is_path_to_cup(cells, neighbor, path) { is_fed(cells, cell) }
+  } by {
+    path_feeds(cells, cell, Trail { steps: [cell] + path.steps })
+  }
+}
+
+// Opening more cells cuts nothing off.
+pub proof fn stays_fed(before: Cells, after: Cells) {
+  require every cell: Cell {
+    if is_open(before[cell], 0) { is_open(after[cell], 0) }
+  }
+
+  claim every cell: Cell {
+    if is_fed(before, cell) { is_fed(after, cell) }
+  }
+
+  prove every cell: Cell {
+    every path: Trail {
+      if is_path_to_cup(before, cell, path) { is_path_to_cup(after, cell, path) }
+    }
+  }
+}
+
+pub proof fn fed_along_route(cells: Cells, route: [Cell], from: Int) {
+  require 0 <= from < route.size and climbs_from(route, route[0])
+  require every i in 0..route.size { is_open(cells[route[i]], 0) }
+  require is_fed(cells, route[route.size - 1])
+  claim every i in from..route.size { is_fed(cells, route[i]) }
+  decreases route.size - from
+
+  if from < route.size - 1 {
+    fed_along_route(cells, route, from + 1)
+    fed_by_neighbor(cells, route[from], route[from + 1])
+  }
+}
+
+pub proof fn fed_along_row(cells: Cells, left: Cell, right: Cell) {
+  require left <= right and row_of(left) == row_of(right) and is_fed(cells, right)
+  require every cell in left..right { is_open(cells[cell], 0) }
+  claim is_fed(cells, left)
+  decreases right - left
+
+  if left < right {
+    fed_along_row(cells, left + 1, right)
+    fed_by_neighbor(cells, left, left + 1)
+  }
+}
