@@ -2,14 +2,9 @@
 import ./flood { Marks, are_fed, flood, has_no_vents, no_marks }
 import ./grid { Cell, cell_count, row_of }
 import ./layout { Channel, Layout, end_of_run }
-import ./passage_lemmas { fed_along_route, fed_along_row, spout_is_fed, stays_fed }
-import ./passages { Cells, is_fed, spout }
+import ./feed_lemmas { fed_along_route, fed_along_row, spout_is_fed, stays_fed }
+import ./passages { Cells, is_fed, keeps_hollows, spout }
 import ./route { climb }
-
-// Nothing but clay has changed.
-pub spec fn keeps_hollows(before: Cells, after: Cells) -> Bool {
-  every cell: Cell { before[cell] == :clay or after[cell] == before[cell] }
-}
 
 spec fn is_fed_before(cells: Cells, end: Int) -> Bool {
   every cell: Cell {

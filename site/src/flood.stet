@@ -1,6 +1,6 @@
 // Finds the hollow cells that are joined to one another.
 import ./grid { Cell, cell_count, neighbors }
-import ./passage_lemmas { fed_by_neighbor }
+import ./feed_lemmas { fed_by_neighbor }
 import ./passages { Cells, is_fed }
 
 pub type Marks = List<Bool> where it.size == cell_count

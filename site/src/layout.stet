@@ -57,8 +57,7 @@ pub fn Layout.dig(edit self, channel: Channel) {
   @channels.push(channel)
 }
 
-// A run is a level stretch of hollow cells. This gives the last cell of the one that goes on from
-// `first`.
+// The last of the hollow cells that go on from `first` along its row.
 pub fn end_of_run(cells: Cells, first: Cell) -> Cell {
   require cells[first] != :clay
   claim first <= result and row_of(result) == row_of(first)

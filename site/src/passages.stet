@@ -1,5 +1,7 @@
 // What a cell can hold, and what the rules mean by "connected to the cup" and "a rising path out".
-import ./grid { Cell, are_touching, cell_at, cell_count, columns, is_rising_step, row_of }
+import ./grid {
+  Cell, are_touching, cell_at, cell_count, column_of, columns, is_rising_step, row_of,
+}
 
 // A channel's cells carry its number. Channels are numbered in the order that they were added.
 pub type Fill = clay | wax | cup | feed(Int) | vent(Int)
@@ -53,4 +55,18 @@ pub spec fn is_path_out(cells: Cells, from: Cell, plugged_from: Int, path: Trail
 pub spec fn can_breathe(cells: Cells, cell: Cell, plugged_from: Int) -> Bool {
   opaque
   any path: Trail { is_path_out(cells, cell, plugged_from, path) }
+}
+
+// A run is a level stretch of hollow cells. A whole one can't be made longer at either end.
+pub spec fn is_whole_run(cells: Cells, first: Cell, last: Cell) -> Bool {
+  first <= last
+    and row_of(first) == row_of(last)
+    and (every cell in first..last + 1 { cells[cell] != :clay })
+    and (column_of(first) == 0 or cells[first - 1] == :clay)
+    and (column_of(last) == columns - 1 or cells[last + 1] == :clay)
+}
+
+// Nothing but clay has changed.
+pub spec fn keeps_hollows(before: Cells, after: Cells) -> Bool {
+  every cell: Cell { before[cell] == :clay or after[cell] == before[cell] }
 }

@@ -1,4 +1,4 @@
-// The facts about paths that the proofs of the feeds and the vents use. None of this runs.
+// The facts about paths to the cup that the proofs use. None of this runs.
 import ./grid { Cell, are_touching, row_of }
 import ./passages { Cells, Trail, is_fed, is_open, is_path_to_cup, spout }
 import ./route { climbs_from }

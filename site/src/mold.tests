@@ -1,0 +1,62 @@
+import ./grid { Cell, cell_at, neighbors, row_of }
+import ./helpers { Bar, cells_of_bars, sketch }
+
+fn feet(mold: Mold, kind: ChannelKind) -> List<Cell> {
+  mold.layout.channels.filter(channel => channel.kind == kind).map(channel => channel.route[0])
+}
+
+expect Mold([]).layout.channels.is_empty()
+
+test "an arch needs no vent, since its air leaves by the feed" {
+  expect Mold(sketch(20, 40, ["#####", "#...#", "#...#"])).count(:vent) == 0
+}
+
+test "a U is fed by one arm, and vented from the other to the top of the mold" {
+  mold = Mold(sketch(90, 40, ["#...#", "#...#", "#####"]))
+  expect feet(mold, :feed) == [cell_at(90, 40)] and feet(mold, :vent) == [cell_at(94, 40)]
+  expect mold.layout.channels[1].route.last() == cell_at(90, 0)
+}
+
+test "a level branch needs no vent until its tip turns up" {
+  expect Mold(sketch(90, 40, ["#....", "#....", "#####"])).count(:vent) == 0
+  expect feet(Mold(sketch(90, 40, ["#....", "#...#", "#####"])), :vent) == [cell_at(94, 41)]
+}
+
+test "wax in the very corners is fed" {
+  expect Mold([cell_at(0, 18), cell_at(124, 18), cell_at(0, 139), cell_at(124, 139)]).count(:feed)
+    == 4
+}
+
+// A plain search of the mold as it was before a channel was added.
+fn reachable(mold: Mold, start: Cell, before: Int, may_descend: Bool) -> Set<Cell> {
+  var seen = Set.of([start]), pending: List<Cell> = [start]
+  while pending.pop() is some(cell) {
+    for next in neighbors(cell) {
+      was_hollow = match mold.layout.cells[next] {
+        :clay => false
+        :wax | :cup => true
+        :feed(number) | :vent(number) => number < before
+      }
+
+      if was_hollow and not seen.has(next) and (may_descend or row_of(next) <= row_of(cell)) {
+        seen.add(next)
+        pending.push(next)
+      }
+    }
+  }
+
+  seen
+}
+
+test "a plain search agrees that each channel was needed, and did its job" (bars: List<Bar>) {
+  mold = Mold(cells_of_bars(bars))
+  for number, channel in mold.layout.channels {
+    without = reachable(mold, channel.route[0], number, channel.kind == :feed)
+    with_it = reachable(mold, channel.route[0], number + 1, channel.kind == :feed)
+    match channel.kind {
+      :feed => expect not without.has(spout) and with_it.has(spout)
+      :vent =>
+        expect without.all(cell => row_of(cell) > 0) and with_it.any(cell => row_of(cell) == 0)
+    }
+  }
+}
