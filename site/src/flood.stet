@@ -21,6 +21,9 @@ pub spec fn are_fed(cells: Cells, marks: Marks) -> Bool {
 pub fn flood(cells: Cells, edit marks: Marks, start: Cell) {
   spec is_from_cup = has_no_vents(cells) and is_fed(cells, start) and are_fed(cells, old marks)
   claim if is_from_cup { are_fed(cells, marks) }
+  claim marks[start] and every cell: Cell {
+    if (old marks)[cell] { marks[cell] }
+  }
 
   var pending: List<Cell> = [start]
   marks[start] = true

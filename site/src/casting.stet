@@ -1,0 +1,61 @@
+// The bronze that comes out of the clay, and the clipping of its channels.
+import ./flood { Marks, flood, no_marks }
+import ./grid { Cell, cell_count }
+import ./mold { Mold }
+import ./passages { Cells, Fill, WaxCell, spout }
+
+// Each cell that isn't clay is bronze now, and its Fill says what it was in the mold.
+pub type Casting { pub readonly drawn: List<WaxCell>, cells: Cells }
+  // Clipping the channels never removes a cell that the person drew.
+  claim every cell in @drawn { @cells[cell] == :wax }
+
+pub fn Casting.new(mold: Mold) -> Casting {
+  claim result.drawn == mold.drawn and result.cells == mold.layout.cells
+
+  Casting { drawn: mold.drawn, cells: mold.layout.cells }
+}
+
+// Clips off a channel. The cup or another channel falls too, if nothing else was holding it.
+pub fn Casting.clip(edit self, number: Int) {
+  claim @drawn == old @drawn
+  claim every cell: Cell {
+    @cells[cell] != :feed(number) and @cells[cell] != :vent(number)
+  }
+
+  for cell in 0..cell_count {
+    if channel_in(@cells[cell]) == number { @cells[cell] = :clay }
+  }
+
+  (held, _) = @find_pieces()
+  for cell in 0..cell_count {
+    if not held[cell] { @cells[cell] = :clay }
+  }
+}
+
+// The numbers of the channels that are still on, from the top down.
+pub fn Casting.channels(self) -> Set<Int> { Set.of(@cells.filter_map(channel_in)) }
+
+pub fn Casting.has_cup(self) -> Bool { @cells[spout] == :cup }
+
+pub fn Casting.count_pieces(self) -> Int { @find_pieces().1 }
+
+// Marks all that's joined to the ornament, and counts the separate pieces that it's in.
+fn Casting.find_pieces(self) -> (Marks, Int) {
+  claim every cell in @drawn { result.0[cell] }
+
+  var marks: Marks = no_marks(), count = 0
+  for cell in @drawn {
+    if marks[cell] { continue }
+    flood(@cells, edit marks, cell)
+    count += 1
+  }
+
+  (marks, count)
+}
+
+fn channel_in(fill: Fill) -> Int? {
+  match fill {
+    :feed(number) | :vent(number) => number
+    :clay | :wax | :cup => none
+  }
+}
