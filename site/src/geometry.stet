@@ -1,0 +1,87 @@
+// Points and lines on the sheet, which is the canvas before it's scaled to the screen.
+import ./rules/grid { Cell, column_of, columns, row_of, rows }
+
+pub const cell_size = 8.0
+pub const sheet_width = F64(columns) * cell_size
+pub const sheet_height = F64(rows) * cell_size
+
+pub data Point { x: F64, y: F64 }
+
+pub fn Point.new(x: F64, y: F64) -> Point { Point { x, y } }
+
+pub fn center_of(cell: Cell) -> Point {
+  Point((F64(column_of(cell)) + 0.5) * cell_size, (F64(row_of(cell)) + 0.5) * cell_size)
+}
+
+pub fn Point.distance_to(self, other: Point) -> F64 {
+  (dx, dy) = (other.x - @x, other.y - @y)
+  (dx * dx + dy * dy).sqrt()
+}
+
+pub fn Point.angle_to(self, other: Point) -> F64 { (other.y - @y).atan2(other.x - @x) }
+
+pub fn Point.toward(self, other: Point, share: F64) -> Point {
+  Point(@x + (other.x - @x) * share, @y + (other.y - @y) * share)
+}
+
+pub fn Point.moved(self, angle: F64, distance: F64) -> Point {
+  Point(@x + angle.cos() * distance, @y + angle.sin() * distance)
+}
+
+pub fn Point.distance_to_segment(self, from: Point, to: Point) -> F64 {
+  (dx, dy) = (to.x - from.x, to.y - from.y)
+  if dx == 0.0 and dy == 0.0 { return @distance_to(from) }
+  along = ((@x - from.x) * dx + (@y - from.y) * dy) / (dx * dx + dy * dy)
+  @distance_to(from.toward(to, along.clamp(0.0, 1.0)))
+}
+
+pub fn Point.distance_to_line(self, line: [Point]) -> F64 {
+  segments(line).map(((from, to)) => @distance_to_segment(from, to)).min() else F64.infinity()
+}
+
+// A line of one point is a dot, which has one segment of no length.
+pub fn segments(line: [Point]) -> List<(Point, Point)> {
+  if line is [only] { return [(only, only)] }
+  List.filled_by(max(line.size - 1, 0), i => (line[i], line[i + 1]))
+}
+
+pub fn length_of(line: [Point]) -> F64 { segments(line).sum(((from, to)) => from.distance_to(to)) }
+
+// Points at equal steps along the line, from end to end, about `spacing` apart.
+pub fn spaced(line: [Point], spacing: F64) -> List<Point> {
+  length = length_of(line)
+  count = (length / spacing).round().to_int_clamped(0)
+  if count == 0 { return line[..min(line.size, 1)] }
+
+  step = length / F64(count)
+  var points = List<Point>(), walked = 0.0
+  for (from, to) in segments(line) {
+    span = from.distance_to(to)
+    while points.size < count and F64(points.size) * step < walked + span {
+      points.push(from.toward(to, (F64(points.size) * step - walked) / span))
+    }
+
+    walked += span
+  }
+
+  points + [line[line.size - 1]]
+}
+
+// Cuts the corners off a line until it's a curve. Its ends stay where they are.
+pub fn rounded(line: [Point], passes: Int = 3) -> List<Point> {
+  if passes == 0 or line.size < 3 { return line }
+  middle = segments(line).flat_map(((from, to)) => [from.toward(to, 0.25), from.toward(to, 0.75)])
+  rounded([line[0]] + middle + [line[line.size - 1]], passes: passes - 1)
+}
+
+// Evens out small wobbles, by drawing each point toward its neighbors. The ends stay put.
+pub fn steadied(take line: List<Point>, passes: Int) -> List<Point> {
+  for _ in 0..passes {
+    before = copy line
+    for i in 1..line.size - 1 {
+      line[i] = before[i].toward(before[i - 1].toward(before[i + 1], 0.5), 0.5)
+    }
+  }
+
+  line
+}

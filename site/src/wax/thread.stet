@@ -1,0 +1,60 @@
+// A thread of wax on the board, and the cells of the mold that it fills.
+import ../geometry { Point, cell_size, center_of, segments, sheet_width }
+import ../rules/flood { Marks, no_marks }
+import ../rules/grid { cell_at, cell_count, columns, rows }
+import ../rules/passages { WaxCell, first_wax_row }
+
+// The board is round, so that a thread is still on it when it's mirrored or turned.
+pub const board_center = Point(sheet_width / 2.0, 636)
+pub const board_radius = 440.0
+
+// No radius is under 0.71 of a cell, or a slanting thread's cells would only meet at their corners.
+pub table Style | label: Str | radius: F64 {
+  fine          | "Fine"     | 7.0
+  thick         | "Thick"    | 14.0
+  twisted       | "Twisted"  | 11.5
+  beaded        | "Beaded"   | 11.0
+}
+
+pub data Thread { style: Style, points: List<Point> }
+
+pub fn Thread.is_near(self, point: Point, reach: F64) -> Bool {
+  point.distance_to_line(@points) <= @style.radius + reach
+}
+
+pub fn onto_board(point: Point) -> Point {
+  distance = board_center.distance_to(point)
+  if distance <= board_radius { point } else { board_center.toward(point, board_radius / distance) }
+}
+
+// The cells whose centers are under a thread, from the top left.
+pub fn cells_under(threads: [Thread]) -> List<WaxCell> {
+  var covered: Marks = no_marks()
+  for thread in threads {
+    for (from, to) in segments(thread.points) { cover(edit covered, from, to, thread.style.radius) }
+  }
+
+  var drawn = List<WaxCell>()
+  for cell in first_wax_row * columns..cell_count {
+    if covered[cell] { drawn.push(cell) }
+  }
+
+  drawn
+}
+
+fn cover(edit covered: Marks, from: Point, to: Point, radius: F64) {
+  (left, right) = cell_span(from.x, to.x, radius, columns)
+  (top, bottom) = cell_span(from.y, to.y, radius, rows)
+  for row in top..=bottom {
+    for column in left..=right {
+      cell = cell_at(column, row)
+      if center_of(cell).distance_to_segment(from, to) <= radius { covered[cell] = true }
+    }
+  }
+}
+
+fn cell_span(a: F64, b: F64, radius: F64, count: Int) -> (Int, Int) {
+  low = (min(a, b) - radius) / cell_size
+  high = (max(a, b) + radius) / cell_size
+  (low.to_int_clamped(0, count - 1), high.to_int_clamped(0, count - 1))
+}
