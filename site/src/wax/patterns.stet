@@ -1,0 +1,75 @@
+// Designs to start from. They borrow motifs from Benin art, and aren't copies of any object.
+import ../geometry { Point }
+import ./brush { Brush, Repeat, Shape }
+import ./thread { Style, Thread }
+
+pub table Pattern | label: Str {
+  mudfish         | "Mudfish"
+  leaves          | "River leaves"
+  rosette         | "Rosette"
+}
+
+pub fn Pattern.threads(self) -> List<Thread> {
+  strokes = match self {
+    :mudfish => mudfish()
+    :leaves => river_leaves()
+    :rosette => rosette()
+  }
+
+  strokes.flat_map(threads => threads)
+}
+
+fn stroke(shape: Shape, style: Style, repeat: Repeat, path: [(F64, F64)]) -> List<Thread> {
+  Brush { shape, style, repeat }.threads(path.map(((x, y)) => Point(x, y)))
+}
+
+fn mudfish() -> List<List<Thread>> {
+  [
+    // The ribs and the tail's rays.
+    stroke(:line, :fine, :mirrored, [(500, 620), (560, 600), (604, 552)]),
+    stroke(:line, :fine, :mirrored, [(500, 690), (555, 670), (594, 626)]),
+    stroke(:line, :fine, :mirrored, [(500, 760), (545, 742), (576, 702)]),
+    stroke(:line, :fine, :mirrored, [(500, 826), (532, 812), (552, 780)]),
+    stroke(:line, :fine, :mirrored, [(500, 890), (515, 960), (545, 1026)]),
+    // The whiskers and the fins.
+    stroke(:line, :fine, :mirrored, [(545, 345), (580, 310), (640, 340), (654, 402), (700, 418)]),
+    stroke(:coil, :fine, :mirrored, [(716, 366), (700, 418)]),
+    stroke(:line, :twisted, :mirrored, [
+      (612, 510), (700, 510), (760, 630), (660, 630), (606, 570),
+    ]),
+    // The body, the gills and the spine.
+    stroke(:line, :twisted, :mirrored, [
+      (516, 890), (590, 930), (640, 1020), (560, 1030), (500, 1040),
+    ]),
+    stroke(:line, :twisted, :once, [(390, 480), (440, 535), (560, 535), (610, 480)]),
+    stroke(:line, :thick, :mirrored, [(500, 335), (570, 335), (630, 460), (590, 680), (510, 895)]),
+    stroke(:line, :beaded, :once, [(500, 545), (500, 880)]),
+    // The eyes, and eddies in the water.
+    stroke(:ring, :fine, :mirrored, [(548, 425), (570, 425)]),
+    stroke(:line, :thick, :mirrored, [(548, 425)]),
+    stroke(:coil, :fine, :mirrored, [(760, 800), (760, 885)]),
+  ]
+}
+
+fn river_leaves() -> List<List<Thread>> {
+  [
+    stroke(:coil, :fine, :four, [(700, 436), (764, 372)]),
+    stroke(:line, :beaded, :four, [(500, 570), (500, 290)]),
+    stroke(:line, :thick, :four, [(530, 580), (630, 430), (500, 262)]),
+    stroke(:line, :thick, :four, [(470, 580), (370, 430), (500, 262)]),
+    stroke(:ring, :twisted, :once, [(500, 636), (880, 636)]),
+    stroke(:ring, :twisted, :once, [(500, 636), (562, 636)]),
+    stroke(:line, :thick, :once, [(500, 636)]),
+  ]
+}
+
+fn rosette() -> List<List<Thread>> {
+  [
+    stroke(:coil, :fine, :once, [(500, 636), (500, 756)]),
+    stroke(:ring, :beaded, :once, [(500, 636), (628, 636)]),
+    stroke(:line, :fine, :six, [(500, 480), (500, 400)]),
+    stroke(:line, :twisted, :six, [(430, 500), (340, 330), (500, 200), (660, 330), (570, 500)]),
+    stroke(:ring, :thick, :once, [(500, 636), (652, 636)]),
+    stroke(:ring, :beaded, :six, [(500, 352), (546, 352)]),
+  ]
+}
