@@ -1,0 +1,57 @@
+// Every solid thing on the page is modeled from short rods with round ends.
+import ../geometry { Point, cell_size, center_of, segments, spaced, steadied }
+import ../rules/grid { row_of }
+import ../rules/layout { Channel }
+import ../rules/passages { spout }
+import ../wax/thread { Thread }
+
+pub data Rod { from: Point, to: Point, radius: F64 }
+
+pub fn rods_along(line: [Point], radius: F64) -> List<Rod> {
+  segments(line).map(((from, to)) => Rod { from, to, radius })
+}
+
+pub fn thread_rods(thread: Thread) -> List<Rod> {
+  radius = thread.style.radius
+  match thread.style {
+    :fine | :thick => rods_along(thread.points, radius)
+    :twisted => rods_along(thread.points, radius * 0.5) + strands(thread.points, radius)
+    :beaded => rods_along(thread.points, radius * 0.45) + beads(thread.points, radius)
+  }
+}
+
+fn beads(line: [Point], radius: F64) -> List<Rod> {
+  spaced(line, radius * 1.9).map(point => Rod { from: point, to: point, radius })
+}
+
+fn strands(line: [Point], radius: F64) -> List<Rod> {
+  segments(spaced(line, radius * 1.35)).map(((from, to)) => {
+    middle = from.toward(to, 0.5)
+    slant = from.angle_to(to) + 0.7
+    reach = radius * 0.7
+    Rod { from: middle.moved(slant, -reach), to: middle.moved(slant, reach), radius: radius * 0.58 }
+  })
+}
+
+// A smooth line through the channel's cells. It starts a little way into the wax, to hide the join.
+pub fn channel_line(channel: Channel) -> List<Point> {
+  centers = channel.route.map(center_of)
+  steadied([Point(centers[0].x, centers[0].y + cell_size / 2.0)] + centers, 10)
+}
+
+pub fn channel_rods(channel: Channel) -> List<Rod> {
+  rods_along(channel_line(channel), if channel.kind == :feed { 6.5 } else { 4.0 })
+}
+
+// The cup is a stack of coils, one for each of its rows.
+pub fn cup_rods() -> List<Rod> {
+  tip = center_of(spout)
+  List.filled_by(row_of(spout) + 1, level => {
+    rise = F64(level) * cell_size * 0.95
+    Rod {
+      from: Point(tip.x - rise, tip.y - rise),
+      to: Point(tip.x + rise, tip.y - rise),
+      radius: 7,
+    }
+  })
+}
