@@ -25,11 +25,11 @@ fn beads(line: [Point], radius: F64) -> List<Rod> {
 }
 
 fn strands(line: [Point], radius: F64) -> List<Rod> {
-  segments(spaced(line, radius * 1.35)).map(((from, to)) => {
+  segments(spaced(line, radius * 1.6)).map(((from, to)) => {
     middle = from.toward(to, 0.5)
-    slant = from.angle_to(to) + 0.7
-    reach = radius * 0.7
-    Rod { from: middle.moved(slant, -reach), to: middle.moved(slant, reach), radius: radius * 0.58 }
+    slant = from.angle_to(to) + 0.5
+    reach = radius * 0.75
+    Rod { from: middle.moved(slant, -reach), to: middle.moved(slant, reach), radius: radius * 0.66 }
   })
 }
 

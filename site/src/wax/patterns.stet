@@ -30,19 +30,19 @@ fn mudfish() -> List<List<Thread>> {
     stroke(:line, :fine, :mirrored, [(500, 690), (555, 670), (594, 626)]),
     stroke(:line, :fine, :mirrored, [(500, 760), (545, 742), (576, 702)]),
     stroke(:line, :fine, :mirrored, [(500, 826), (532, 812), (552, 780)]),
-    stroke(:line, :fine, :mirrored, [(500, 890), (515, 960), (545, 1026)]),
+    stroke(:line, :fine, :mirrored, [(500, 890), (530, 960), (580, 1024)]),
     // The whiskers and the fins.
-    stroke(:line, :fine, :mirrored, [(545, 345), (580, 310), (640, 340), (654, 402), (700, 418)]),
-    stroke(:coil, :fine, :mirrored, [(716, 366), (700, 418)]),
+    stroke(:line, :fine, :mirrored, [(566, 362), (610, 335), (650, 370), (672, 436), (724, 436)]),
+    stroke(:coil, :fine, :mirrored, [(276, 370), (276, 436)]),
     stroke(:line, :twisted, :mirrored, [
-      (612, 510), (700, 510), (760, 630), (660, 630), (606, 570),
+      (612, 500), (700, 510), (760, 580), (790, 670), (700, 620), (604, 600),
     ]),
     // The body, the gills and the spine.
     stroke(:line, :twisted, :mirrored, [
-      (516, 890), (590, 930), (640, 1020), (560, 1030), (500, 1040),
+      (516, 890), (590, 925), (650, 1060), (560, 1020), (500, 985),
     ]),
     stroke(:line, :twisted, :once, [(390, 480), (440, 535), (560, 535), (610, 480)]),
-    stroke(:line, :thick, :mirrored, [(500, 335), (570, 335), (630, 460), (590, 680), (510, 895)]),
+    stroke(:line, :thick, :mirrored, [(500, 315), (560, 315), (630, 460), (590, 680), (510, 895)]),
     stroke(:line, :beaded, :once, [(500, 545), (500, 880)]),
     // The eyes, and eddies in the water.
     stroke(:ring, :fine, :mirrored, [(548, 425), (570, 425)]),

@@ -1,0 +1,51 @@
+// The wax on its board.
+import browser
+import ../geometry { Point, sheet_height, sheet_width }
+import ../rules/layout { Channel, ChannelKind }
+import ../wax/thread { board_center, board_radius }
+import ./pen { Pen, Tones, new_layer, scatter, sketch_rods, trace_circle }
+import ./rods { channel_rods, cup_rods }
+
+const rim_radius = board_radius + 26.0
+
+table tones_of(kind: ChannelKind) -> Tones {
+  :feed => Tones { dark: "#8c2a1a", body: "#e2573a", light: "#f79a7c" }
+  :vent => Tones { dark: "#22646e", body: "#56bcc6", light: "#b5eef0" }
+}
+
+// A round board of dark wood.
+pub fn paint_board() -> HTMLCanvasElement {
+  pen = new_layer()
+  wood = pen.create_radial_gradient(380, 460, 40, board_center.x, board_center.y, rim_radius)
+  wood.add_color_stop(0, "#4d3323")
+  wood.add_color_stop(1, "#2c1c14")
+  pen.fill_style = wood
+  trace_circle(pen, board_center, rim_radius)
+  pen.fill()
+  pen.clip()
+
+  for ring in 0..150 {
+    pen.stroke_style = "rgb(14 7 3 / {0.04 + 0.14 * scatter(ring, 1)})"
+    pen.line_width = 0.8 + 2.4 * scatter(ring, 2)
+    trace_circle(pen, Point(-700.0 + 60.0 * scatter(ring, 3), 900), 730.0 + 7.0 * F64(ring))
+    pen.stroke()
+  }
+
+  bevel = pen.create_linear_gradient(0, 0, sheet_width, sheet_height)
+  bevel.add_color_stop(0.2, "#7a5538")
+  bevel.add_color_stop(0.85, "#2a1a11")
+  pen.stroke_style = bevel
+  pen.line_width = 18
+  trace_circle(pen, board_center, rim_radius)
+  pen.stroke()
+  pen.canvas
+}
+
+// Each channel is drawn under the earlier ones, since those are what it joins.
+pub fn draw_channels(pen: Pen, channels: [Channel]) {
+  for channel in reverse channels {
+    sketch_rods(pen, channel_rods(channel), tones_of(channel.kind))
+  }
+
+  for rod in cup_rods() { sketch_rods(pen, [rod], tones_of(:feed)) }
+}
