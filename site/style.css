@@ -53,6 +53,8 @@ canvas {
   user-select: none;
 }
 
+canvas.workable { cursor: crosshair; touch-action: none }
+
 .panel { grid-area: panel; display: flex; flex-direction: column; gap: 0.75rem }
 .panel p { color: var(--quiet); font-size: 0.95rem; line-height: 1.5 }
 
@@ -67,6 +69,28 @@ button.primary:not(:disabled):hover { background: #f5cb7c }
 .choices > span { color: var(--quiet); font-size: 0.8rem }
 .choices > div { display: flex; gap: 0.375rem }
 .choices button { flex: auto; padding-inline: 0.25rem; font-size: 0.8rem }
+
+.choices button[aria-pressed] {
+  flex: 1;
+  flex-direction: column;
+  gap: 0.125rem;
+  height: auto;
+  padding-block: 0.4rem 0.25rem;
+}
+
+.choices button[aria-pressed="true"] { box-shadow: inset 0 0 0 1.5px var(--gold); color: var(--gold) }
+.choices svg { width: 1.1rem; height: 1.1rem }
+.hint { margin: -0.25rem 0 0 4.25rem; color: var(--quiet); font-style: italic }
+
+.swatch { --wax: #eccb86; width: 40px; height: 10px; margin-block: 4px; border-radius: 5px }
+.swatch-fine { height: 4px; margin-block: 7px; background: var(--wax) }
+.swatch-thick { background: var(--wax) }
+.swatch-twisted { background: repeating-linear-gradient(50deg, var(--wax) 0 4px, #6b4520 5px 6px) }
+.swatch-beaded { background: radial-gradient(circle, var(--wax) 4px, transparent 5px) 0 0 / 10px }
+
+.actions { display: flex; flex-wrap: wrap; gap: 0.5rem }
+.actions button { flex: auto; min-height: 3rem }
+.actions .primary { flex-grow: 8 }
 
 /* What the page found, in the colors that the channels have on the board. */
 

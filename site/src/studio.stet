@@ -1,10 +1,103 @@
-// The design that's on the board.
+// The design that's on the board, and the stroke that's being added to it.
+import extra/undo
+import ./geometry { Point, spaced }
 import ./rules/mold { Mold }
+import ./wax/brush { Brush, Repeat, Shape }
 import ./wax/patterns { Pattern }
-import ./wax/thread { Thread, cells_under }
+import ./wax/thread { Style, Thread, cells_under, onto_board }
+
+// How far outside the board a stroke may begin.
+const rim_width = 30.0
+const lifting_reach = 8.0
+
+pub table Tool | label: Str | shape: Shape? | hint: Str {
+  line         | "Line"     | :line         | "Drag on the board to lay a thread of wax."
+  ring         | "Ring"     | :ring         | "Drag outward from the middle of a ring."
+  coil         | "Coil"     | :coil         | "Drag outward from the middle of a coil."
+  lift         | "Lift"     | none          | "Touch a thread to lift it off the board."
+}
 
 pub var threads: List<Thread> = Pattern.mudfish.threads()
+var history = undo.History<List<Thread>>.new(max_steps: 100)
+
+pub var tool = Tool.line
+pub var style = Style.twisted
+pub var repeat = Repeat.mirrored
+
+// Where the hand has been since it was pressed. The design doesn't change until it's raised.
+var path: List<Point> = []
+var lifted = Set<Int>()
 
 pub live mold = Mold(cells_under(@threads))
+pub live can_undo = @history.can_undo()
+pub live can_redo = @history.can_redo()
+pub live is_pressed = not @path.is_empty()
 
-pub fn replace_design(replacement: List<Thread>) { @threads = replacement }
+// The threads that the stroke leaves on the board, and the ones that it adds.
+pub live kept_threads = without(@threads, @lifted)
+
+pub live new_threads =
+  @tool.shape.map(shape => Brush { shape, style: @style, repeat: @repeat }.threads(@path)) else []
+
+fn without(all: [Thread], positions: Set<Int>) -> List<Thread> {
+  var kept = List<Thread>()
+  for i, thread in all {
+    if not positions.has(i) { kept.push(thread) }
+  }
+
+  kept
+}
+
+pub fn choose_tool(choice: Tool) {
+  cancel_stroke()
+  @tool = choice
+}
+
+pub fn choose_style(choice: Style) { @style = choice }
+
+pub fn choose_repeat(choice: Repeat) { @repeat = choice }
+
+pub fn press(point: Point) {
+  cancel_stroke()
+  if point.distance_to(onto_board(point)) > rim_width { return }
+  @path = [point]
+  drag_to(point)
+}
+
+pub fn drag_to(point: Point) {
+  last = @path.last() else return
+  if @tool == :lift { lift_along(spaced([last, point], lifting_reach)) }
+  @path.push(point)
+}
+
+fn lift_along(points: [Point]) {
+  for i, thread in @threads {
+    if not @lifted.has(i) and points.any(point => thread.is_near(point, lifting_reach)) {
+      @lifted.add(i)
+    }
+  }
+}
+
+pub fn finish_stroke() { replace_design(@kept_threads + @new_threads) }
+
+pub fn cancel_stroke() {
+  @path = []
+  @lifted = Set()
+}
+
+pub fn replace_design(take replacement: List<Thread>) {
+  cancel_stroke()
+  if replacement == @threads { return }
+  @history.record(@threads)
+  @threads = replacement
+}
+
+pub fn undo_step() {
+  cancel_stroke()
+  @history.undo(edit @threads)
+}
+
+pub fn redo_step() {
+  cancel_stroke()
+  @history.redo(edit @threads)
+}

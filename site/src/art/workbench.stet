@@ -1,12 +1,15 @@
 // The wax on its board.
 import browser
+import math { tau }
 import ../geometry { Point, sheet_height, sheet_width }
 import ../rules/layout { Channel, ChannelKind }
-import ../wax/thread { board_center, board_radius }
-import ./pen { Pen, Tones, new_layer, scatter, sketch_rods, trace_circle }
-import ./rods { channel_rods, cup_rods }
+import ../wax/brush { Repeat }
+import ../wax/thread { Thread, board_center, board_radius }
+import ./pen { Pen, Tones, isolated, new_layer, scatter, sketch_rods, trace_circle }
+import ./rods { channel_rods, cup_rods, thread_rods }
 
 const rim_radius = board_radius + 26.0
+const soft_wax = Tones { dark: "#b5843f", body: "#eccb86", light: "#fdf0c6" }
 
 table tones_of(kind: ChannelKind) -> Tones {
   :feed => Tones { dark: "#8c2a1a", body: "#e2573a", light: "#f79a7c" }
@@ -48,4 +51,35 @@ pub fn draw_channels(pen: Pen, channels: [Channel]) {
   }
 
   for rod in cup_rods() { sketch_rods(pen, [rod], tones_of(:feed)) }
+}
+
+// Faint lines that show how a stroke will be repeated.
+pub fn draw_guides(pen: Pen, repeat: Repeat) {
+  if repeat == :once { return }
+  spokes = max(repeat.turns, 2)
+  isolated(pen, () => {
+    pen.stroke_style = "rgb(243 231 211 / 0.16)"
+    pen.line_width = 2
+    pen.set_line_dash([4, 12])
+    pen.begin_path()
+    for spoke in 0..spokes {
+      end = board_center.moved(tau * (0.25 + F64(spoke) / F64(spokes)), board_radius)
+      pen.move_to(board_center.x, board_center.y)
+      pen.line_to(end.x, end.y)
+    }
+
+    pen.stroke()
+  })
+}
+
+pub fn draw_hint(pen: Pen, hint: Str) {
+  pen.font = "italic 34px Georgia, serif"
+  pen.text_align = :center
+  pen.fill_style = "#b9a68f"
+  pen.fill_text(hint, board_center.x, board_center.y - 24.0)
+}
+
+// The threads of a stroke that isn't finished.
+pub fn draw_soft_wax(pen: Pen, threads: [Thread]) {
+  for thread in threads { sketch_rods(pen, thread_rods(thread), soft_wax) }
 }

@@ -1,22 +1,80 @@
 // The controls beside the board.
-import ../studio
+import icons { Icon }
+import ../studio { Tool }
+import ../wax/brush { Repeat }
 import ../wax/patterns { Pattern }
+import ../wax/thread { Style }
+
+table tool_icon(tool: Tool) -> icons.Drawing {
+  :line => icons.line_squiggle
+  :ring => icons.circle
+  :coil => icons.shell
+  :lift => icons.eraser
+}
+
+table repeat_icon(repeat: Repeat) -> icons.Drawing {
+  :once     => icons.leaf
+  :mirrored => icons.flip_horizontal_2
+  :four     => icons.clover
+  :six      => icons.asterisk
+}
 
 pub view WaxPanel() {
+  <p>
+    "Draw an ornament in threads of beeswax. After each stroke, the brush adds the channels that it will take to cast it in bronze."
+  </p>
   <Patterns/>
+  <BrushChoices/>
   <Findings/>
+  <div class="actions">
+    <button disabled={not studio.can_undo} on.click={studio.undo_step()}>
+      <Icon name={icons.undo_2}/>"Undo"
+    </button>
+    <button disabled={not studio.can_redo} on.click={studio.redo_step()}>
+      <Icon name={icons.redo_2}/>"Redo"
+    </button>
+  </div>
+}
+
+view Choices(label: Str, children: view()) {
+  <div class="choices" role="group" aria-label={label}>
+    <span>{label}</span>
+    <div>children()</div>
+  </div>
 }
 
 view Patterns() {
-  <div class="choices" role="group" aria-label="Start from">
-    <span>"Start from"</span>
-    <div>
-      <button on.click={studio.replace_design([])}>"Blank"</button>
-      for pattern in Pattern.all {
-        <button on.click={studio.replace_design(pattern.threads())}>{pattern.label}</button>
-      }
-    </div>
-  </div>
+  <Choices label="Start from">
+    <button on.click={studio.replace_design([])}>"Blank"</button>
+    for pattern in Pattern.all {
+      <button on.click={studio.replace_design(pattern.threads())}>{pattern.label}</button>
+    }
+  </Choices>
+}
+
+view BrushChoices() {
+  <Choices label="Tool">
+    for tool in Tool.all {
+      <button aria-pressed={studio.tool == tool} on.click={studio.choose_tool(tool)}>
+        <Icon name={tool_icon(tool)}/>{tool.label}
+      </button>
+    }
+  </Choices>
+  <Choices label="Thread">
+    for style in Style.all {
+      <button aria-pressed={studio.style == style} on.click={studio.choose_style(style)}>
+        <span class="swatch swatch-{style.name}"></span>{style.label}
+      </button>
+    }
+  </Choices>
+  <Choices label="Repeat">
+    for repeat in Repeat.all {
+      <button aria-pressed={studio.repeat == repeat} on.click={studio.choose_repeat(repeat)}>
+        <Icon name={repeat_icon(repeat)}/>{repeat.label}
+      </button>
+    }
+  </Choices>
+  <small class="hint">{studio.tool.hint}</small>
 }
 
 view Findings() {

@@ -1,0 +1,69 @@
+import test_tabs { open_tab }
+import ./visitor { canvas, draw_u, findings, hold, open_blank_board, scale, sight, stroke }
+
+with test_tabs
+
+test "a U gets a feed on its taller arm and a vent on the other" {
+  tab = open_blank_board()
+  draw_u(tab)
+  expect findings(tab) == ["1 feed", "1 vent"]
+  expect sight(tab, 500, 600) == :wax and sight(tab, 610, 600) == :nothing
+  expect sight(tab, 500, 300) == :feed and sight(tab, 724, 300) == :vent
+}
+
+test "a vent goes away when a rising thread gives its air another way out" {
+  tab = open_blank_board()
+  draw_u(tab)
+  stroke(tab, [(724, 500), (500, 420)])
+  expect findings(tab) == ["1 feed", "0 vents"] and sight(tab, 724, 300) == :nothing
+}
+
+test "a mirrored ring shows as it's dragged, and is fed when it's let go" {
+  tab = open_blank_board()
+  tab.click("Ring")
+  tab.click("Mirror")
+  hold(tab, [(300, 600), (400, 600)])
+  expect sight(tab, 700, 700) == :wax and findings(tab) == ["0 feeds", "0 vents"]
+  tab.pointer_up()
+  expect sight(tab, 700, 700) == :wax and sight(tab, 700, 600) == :nothing
+  expect findings(tab) == ["2 feeds", "0 vents"]
+}
+
+test "a quick swipe lifts the thread that it crosses, and that can be undone and redone" {
+  tab = open_blank_board()
+  draw_u(tab)
+  tab.click("Lift")
+  stroke(tab, [(610, 700), (610, 900)])
+  expect findings(tab) == ["2 feeds", "0 vents"] and sight(tab, 610, 800) == :nothing
+  tab.click("Undo")
+  expect findings(tab) == ["1 feed", "1 vent"] and sight(tab, 610, 800) == :wax
+  tab.click("Redo")
+  expect sight(tab, 610, 800) == :nothing and tab.is_disabled("Redo")
+}
+
+test "a press beside the board, or a lift of nothing, leaves nothing to undo" {
+  tab = open_tab("/")
+  stroke(tab, [(60, 60), (300, 600)])
+  tab.click("Lift")
+  stroke(tab, [(120, 600)])
+  expect tab.is_disabled("Undo")
+}
+
+test "a stroke that leaves the canvas stops at the board's edge" {
+  tab = open_blank_board()
+  stroke(tab, [(300, 636), (-200, 636)])
+  expect sight(tab, 66, 636) == :wax and sight(tab, 30, 636) == :nothing
+}
+
+test "a second finger draws nothing, and an interrupted stroke is dropped" {
+  tab = open_blank_board()
+  factor = scale(tab)
+  tab.finger_down(canvas, 300.0 * factor, 500.0 * factor)
+  tab.finger_down(canvas, 700.0 * factor, 500.0 * factor, finger: 2)
+  tab.finger_move(canvas, 700.0 * factor, 700.0 * factor, finger: 2)
+  tab.finger_up(finger: 2)
+  tab.finger_move(canvas, 300.0 * factor, 700.0 * factor)
+  expect sight(tab, 300, 680) == :wax and sight(tab, 700, 680) == :nothing
+  tab.cancel_touch()
+  expect sight(tab, 300, 680) == :nothing and findings(tab) == ["0 feeds", "0 vents"]
+}

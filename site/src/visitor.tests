@@ -1,0 +1,51 @@
+// What a visitor does and sees, for the page tests. Places are given on the sheet.
+import test_tabs { BrowserTab, TestColor, css, open_tab }
+
+pub const canvas = css("canvas")
+
+pub fn open_blank_board() -> BrowserTab {
+  tab = open_tab("/")
+  for choice in ["Blank", "Thick", "Once"] { tab.click(choice) }
+  tab
+}
+
+pub fn scale(tab: BrowserTab) -> F64 { tab.bounding_box(canvas).width / 1000.0 }
+
+// Presses at the first place and drags through the rest, without letting go.
+pub fn hold(tab: BrowserTab, places: [(F64, F64)]) {
+  factor = scale(tab)
+  for i, (x, y) in places {
+    tab.point_at(canvas, x * factor, y * factor)
+    if i == 0 { tab.pointer_down() }
+  }
+}
+
+pub fn stroke(tab: BrowserTab, places: [(F64, F64)]) {
+  hold(tab, places)
+  tab.pointer_up()
+}
+
+// A U whose taller arm is right under the cup, and whose other arm is right under a vent's outlet.
+// So it has one upright feed at x = 500, and one upright vent at x = 724.
+pub fn draw_u(tab: BrowserTab) {
+  stroke(tab, [(500, 400), (500, 800)])
+  stroke(tab, [(500, 800), (724, 800)])
+  stroke(tab, [(724, 800), (724, 500)])
+}
+
+pub fn findings(tab: BrowserTab) -> List<Text> { tab.texts(css(".findings strong")) }
+
+pub fn color(tab: BrowserTab, x: F64, y: F64) -> TestColor {
+  factor = scale(tab)
+  tab.color_at(canvas, x * factor, y * factor)
+}
+
+pub type Sight = wax | feed | vent | nothing
+
+// What's at a place on the board, going by its color.
+pub fn sight(tab: BrowserTab, x: F64, y: F64) -> Sight {
+  seen = color(tab, x, y)
+  if seen.b > seen.r + 30 { return :vent }
+  if seen.r > seen.g + 70 { return :feed }
+  if seen.r > 180 { :wax } else { :nothing }
+}
