@@ -43,6 +43,24 @@ h2 { font-size: 1.5rem; font-weight: 400; letter-spacing: 0 }
   text-transform: uppercase;
 }
 
+.steps { display: flex; gap: 0.25rem; margin: 0.9rem 0 0; padding: 0; list-style: none }
+
+.steps li {
+  flex: 1;
+  margin: 0;
+  padding-top: 0.25rem;
+  border-top: 3px solid var(--line);
+  color: var(--quiet);
+  font-size: 0.8rem;
+  transition: border-color 0.4s, color 0.4s;
+}
+
+.steps .done { border-color: #8d6a35 }
+.steps [aria-current] { border-color: var(--gold); color: var(--gold); font-weight: 600 }
+
+.story { min-height: 9.5rem }
+.story h2 { margin-block: 0.5rem }
+
 .scene { grid-area: scene; align-self: start; position: sticky; top: 1rem }
 
 canvas {

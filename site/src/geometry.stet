@@ -4,6 +4,7 @@ import ./rules/grid { Cell, column_of, columns, row_of, rows }
 pub const cell_size = 8.0
 pub const sheet_width = F64(columns) * cell_size
 pub const sheet_height = F64(rows) * cell_size
+pub const sheet_center = Point(sheet_width / 2.0, sheet_height / 2.0)
 
 pub data Point { x: F64, y: F64 }
 

@@ -72,3 +72,11 @@ pub fn sketch_rods(pen: Pen, rods: [Rod], tones: Tones) {
 pub fn scatter(index: Int, salt: Int) -> F64 {
   ((F64(index) * 12.9898 + F64(salt) * 78.233).sin() * 43758.5453).floor_mod(1.0)
 }
+
+// Scales and turns what's drawn next, about a point.
+pub fn pivot(pen: Pen, center: Point, scale: F64 = 1.0, angle: F64 = 0.0) {
+  pen.translate(center.x, center.y)
+  pen.rotate(angle)
+  pen.scale(scale, scale)
+  pen.translate(-center.x, -center.y)
+}

@@ -1,5 +1,6 @@
 // The controls beside the board.
 import icons { Icon }
+import ../foundry
 import ../studio { Tool }
 import ../wax/brush { Repeat }
 import ../wax/patterns { Pattern }
@@ -19,6 +20,15 @@ table repeat_icon(repeat: Repeat) -> icons.Drawing {
   :six      => icons.asterisk
 }
 
+fn cast() {
+  // Another finger may still be on the board.
+  studio.cancel_stroke()
+  foundry.begin(studio.threads)
+
+  // On a phone, the scene is above the controls.
+  Window.scroll("html", 0, 0)
+}
+
 pub view WaxPanel() {
   <p>
     "Draw an ornament in threads of beeswax. After each stroke, the brush adds the channels that it will take to cast it in bronze."
@@ -32,6 +42,9 @@ pub view WaxPanel() {
     </button>
     <button disabled={not studio.can_redo} on.click={studio.redo_step()}>
       <Icon name={icons.redo_2}/>"Redo"
+    </button>
+    <button class="primary" disabled={studio.threads.is_empty()} on.click={cast()}>
+      <Icon name={icons.flame}/>"Cast it"
     </button>
   </div>
 }

@@ -1,0 +1,68 @@
+// The clay mold, seen as if it were cut in half.
+import browser
+import math { pi }
+import ../geometry { Point, sheet_height, sheet_width }
+import ../timeline { ease }
+import ../wax/thread { board_center }
+import ./pen { Pen, isolated, new_layer, scatter, trace_circle }
+
+const half_width = 482.0
+
+pub table Clay | light: Str | dark: Str {
+  wet          | "#8d7460"  | "#57443a"
+  fired        | "#b96a3e"  | "#77391f"
+}
+
+// The mold is round below, like the board, and flat on top, where the cup and the vents open.
+pub fn paint_mold(clay: Clay) -> HTMLCanvasElement {
+  pen = new_layer()
+  body = pen.create_radial_gradient(420, 460, 120, 500, 540, 720)
+  body.add_color_stop(0, clay.light)
+  body.add_color_stop(1, clay.dark)
+  pen.fill_style = body
+  trace_outline(pen)
+  pen.fill()
+  pen.clip()
+
+  pen.stroke_style = "rgb(30 12 4 / 0.06)"
+  for width in 8..80 by 8 {
+    pen.line_width = width
+    pen.stroke()
+  }
+
+  for grain in 0..3500 {
+    pen.fill_style = if grain % 3 == 0 { "rgb(255 225 185 / 0.16)" } else { "rgb(35 14 4 / 0.16)" }
+    place = Point(sheet_width * scatter(grain, 1), sheet_height * scatter(grain, 2))
+    trace_circle(pen, place, 0.8 + 2.6 * scatter(grain, 3).powi(3))
+    pen.fill()
+  }
+
+  pen.canvas
+}
+
+fn trace_outline(pen: Pen) {
+  (left, right) = (board_center.x - half_width, board_center.x + half_width)
+  pen.begin_path()
+  pen.move_to(left + 48.0, 2)
+  pen.line_to(right - 48.0, 2)
+  pen.bezier_curve_to(right, 2, right - 10.0, 120, right, board_center.y)
+  pen.arc(board_center.x, board_center.y, half_width, 0, pi)
+  pen.bezier_curve_to(left + 10.0, 120, left, 2, left + 48.0, 2)
+}
+
+// Builds the mold up from the bottom, a handful at a time.
+pub fn draw_packing(pen: Pen, mold: HTMLCanvasElement, progress: F64) {
+  isolated(pen, () => {
+    pen.begin_path()
+    for lump in 0..110 {
+      x = 100.0 * (F64(lump % 10) + scatter(lump, 4))
+      y = sheet_height - 102.0 * (F64(lump / 10) + scatter(lump, 5))
+      start = 0.6 * F64(lump) / 110.0 + 0.2 * scatter(lump, 6)
+      pen.move_to(x, y)
+      pen.arc(x, y, 145.0 * ease(progress, start, start + 0.2), 0, 2.0 * pi)
+    }
+
+    pen.clip()
+    pen.draw_image(mold, 0, 0)
+  })
+}

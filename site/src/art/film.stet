@@ -1,0 +1,81 @@
+// The animation from wax to bronze. Each frame depends only on its step and that step's progress.
+import browser
+import math { pi }
+import ../geometry { Point, sheet_center, sheet_height, sheet_width }
+import ../rules/mold { Mold }
+import ../timeline { Step, ease, ramp }
+import ../wax/thread { Thread }
+import ./clay { draw_packing, paint_mold }
+import ./fire { draw_drips, draw_flames }
+import ./pen { Pen, faded, isolated, new_layer, pivot }
+import ./rods { channel_rods, cup_rods, thread_rods }
+import ./sprite { Sprite }
+import ./workbench { draw_channels, paint_board }
+
+// The mold is drawn smaller than the board, to leave room for the crucible.
+const mold_scale = 0.8
+
+pub type Film {
+  board: HTMLCanvasElement,
+  wax: HTMLCanvasElement,
+  wet_mold: HTMLCanvasElement,
+  fired_mold: HTMLCanvasElement,
+  hollows: Sprite,
+}
+
+pub fn Film.new(threads: [Thread], mold: Mold) -> Film {
+  ornament = threads.flat_map(thread_rods)
+  wax = new_layer()
+  draw_channels(wax, mold.layout.channels)
+  Sprite(ornament, :wax).draw(wax)
+  Film {
+    board: paint_board(),
+    wax: wax.canvas,
+    wet_mold: paint_mold(:wet),
+    fired_mold: paint_mold(:fired),
+    hollows: Sprite(ornament + mold.layout.channels.flat_map(channel_rods) + cup_rods(), :hollow),
+  }
+}
+
+pub fn Film.draw(self, pen: Pen, step: Step, progress: F64) {
+  pen.clear_rect(0, 0, sheet_width, sheet_height)
+  isolated(pen, () => {
+    match step {
+      :wax | :clay => @draw_clay(pen, progress)
+      :fire => @draw_firing(pen, progress)
+      :pour | :shatter | :clip => @draw_firing(pen, 1)
+    }
+  })
+}
+
+fn step_back(pen: Pen, share: F64) {
+  pivot(pen, Point(sheet_center.x, sheet_height), scale: 1.0 - (1.0 - mold_scale) * share)
+}
+
+fn Film.draw_clay(self, pen: Pen, progress: F64) {
+  step_back(pen, ease(progress, 0, 0.3))
+  pen.draw_image(@board, 0, 0)
+  draw_packing(pen, @wet_mold, ramp(progress, 0.05, 0.95))
+  pen.draw_image(@wax, 0, 0)
+}
+
+fn Film.draw_firing(self, pen: Pen, progress: F64) {
+  seconds = progress * Step.fire.seconds
+  angle = pi * (ease(progress, 0, 0.22) + ease(progress, 0.78, 1))
+  drained = ramp(progress, 0.26, 0.74)
+  isolated(pen, () => {
+    // The mold shrinks as it turns over, so that its corners stay on the canvas.
+    pivot(pen, sheet_center, scale: 1.0 - 0.15 * angle.sin().abs(), angle: angle)
+    step_back(pen, 1)
+    pen.draw_image(@wet_mold, 0, 0)
+    faded(pen, drained, () => pen.draw_image(@fired_mold, 0, 0))
+    @hollows.draw(pen)
+    if 0.0 < drained < 1.0 { draw_drips(pen, seconds) }
+    pen.begin_path()
+    pen.rect(0, 0, sheet_width, sheet_height * (1.0 - drained))
+    pen.clip()
+    pen.draw_image(@wax, 0, 0)
+  })
+
+  draw_flames(pen, seconds, ease(progress, 0.1, 0.25) - ease(progress, 0.75, 0.9))
+}

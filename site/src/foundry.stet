@@ -1,0 +1,37 @@
+// What becomes of a design once it leaves the board.
+import ./rules/mold { Mold }
+import ./timeline { Step, step_at, total_seconds }
+import ./wax/thread { Thread, cells_under }
+
+// A hidden tab gets no frames, and shouldn't miss the pour.
+const longest_frame_ms = 250.0
+
+pub type Job { pub readonly threads: List<Thread>, pub readonly mold: Mold }
+
+pub var job: Job? = none
+pub var is_paused = false
+var seconds = 0.0
+
+pub live step = if @job is none { Step.wax } else { step_at(@seconds).0 }
+pub live progress = step_at(@seconds).1
+
+pub fn begin(threads: [Thread]) {
+  @job = Job { threads, mold: Mold(cells_under(threads)) }
+  @seconds = 0.0
+  @is_paused = false
+}
+
+pub fn toggle_pause() { @is_paused = not @is_paused }
+
+pub fn return_to_wax() { @job = none }
+
+task play {
+  run while @step.seconds > 0.0 and not @is_paused
+
+  var last_frame = await Window.next_frame()
+  loop {
+    now = await Window.next_frame()
+    @seconds += min(now - last_frame, longest_frame_ms) / 1000.0
+    last_frame = now
+  }
+}

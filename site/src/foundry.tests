@@ -1,0 +1,39 @@
+import test_tabs { BrowserTab, css, wait }
+import ./visitor { color, draw_u, findings, open_blank_board, sight }
+
+with test_tabs
+
+fn cast_u() -> BrowserTab {
+  tab = open_blank_board()
+  tab.set_frame_rate(4)
+  draw_u(tab)
+  tab.click("Cast it")
+  tab
+}
+
+fn step_and_title(tab: BrowserTab) -> List<Text> { tab.texts(css("[aria-current], h2")) }
+
+test "an empty board can't be cast" { expect open_blank_board().is_disabled("Cast it") }
+
+// In the mold, the U's taller arm runs down x = 500, from y = 544 to y = 864.
+test "the wax is packed in clay, and melts out" {
+  tab = cast_u()
+  wait(3s)
+  expect step_and_title(tab) == ["Clay", "Pack it in clay"] and sight(tab, 500, 700) == :wax
+  wait(8s)
+  expect color(tab, 500, 700).r < 60 and color(tab, 580, 700).r > 130
+}
+
+test "a pause holds the step, and doesn't carry over to the next casting" {
+  tab = cast_u()
+  wait(5s)
+  tab.click("Pause")
+  wait(30s)
+  expect step_and_title(tab) == ["Fire", "Lose the wax"]
+  tab.click("Back to the wax")
+  expect findings(tab) == ["1 feed", "1 vent"] and sight(tab, 500, 600) == :wax
+  tab.click("Cast it")
+  expect step_and_title(tab)[0] == "Clay"
+  wait(5s)
+  expect step_and_title(tab)[0] == "Fire"
+}

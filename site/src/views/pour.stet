@@ -1,0 +1,72 @@
+// The animation of the casting, and the words that go with it.
+import browser
+import icons { Icon }
+import ../art/film { Film }
+import ../art/pen { Pen, pen_of }
+import ../foundry { Job }
+import ../geometry { sheet_height, sheet_width }
+import ../timeline { Step }
+
+pub view PourScene(job: Job) {
+  var screen: Pen? = none
+  var film = Film(job.threads, job.mold)
+
+  task paint {
+    restart on @screen, foundry.step, foundry.progress
+
+    if @screen is some(pen) { @film.draw(pen, foundry.step, foundry.progress) }
+  }
+
+  <canvas
+    width={sheet_width}
+    height={sheet_height}
+    role="img"
+    aria-label="The mold, cut open to show what happens inside"
+    on.mount={@screen = pen_of(element)}
+  ></canvas>
+}
+
+pub view PourPanel() {
+  <div class="story" aria-live="polite"><Story step={foundry.step}/></div>
+  <div class="actions">
+    <button on.click={foundry.return_to_wax()}>
+      <Icon name={icons.arrow_left}/>"Back to the wax"
+    </button>
+    <button on.click={foundry.toggle_pause()}>
+      if foundry.is_paused {
+        <Icon name={icons.play}/> "Play"
+      } else {
+        <Icon name={icons.pause}/> "Pause"
+      }
+    </button>
+  </div>
+}
+
+view Story(step: Step) {
+  match step {
+    :wax | :clay => {
+      <h2>"Pack it in clay"</h2>
+      <p>
+        "Fine clay goes on first, to take the print of every thread, and coarser clay makes the mold strong. Only the tops of the cup and the vents are left bare. Here you see it cut open."
+      </p>
+    }
+    :fire => {
+      <h2>"Lose the wax"</h2>
+      <p>
+        "The dried mold is turned over a fire. The clay bakes hard and the wax runs out, leaving a passage wherever there was a thread."
+      </p>
+    }
+    :pour => {
+      <h2>"Pour the bronze"</h2>
+      <p>
+        "At over 1,000 °C, the metal runs down the feeds and fills each hollow from the bottom. It pushes the air up ahead of it, and out by the vents and the cup."
+      </p>
+    }
+    :shatter | :clip => {
+      <h2>"Break the mold"</h2>
+      <p>
+        "Once the metal has cooled, the clay is knocked away. The wax is gone and now so is the mold, so each casting is the only one of its kind."
+      </p>
+    }
+  }
+}
