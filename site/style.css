@@ -33,7 +33,7 @@ main {
 }
 
 main > header { grid-area: header; display: block; margin-bottom: 1rem }
-h1 { font-size: 2.4rem; font-weight: 400; line-height: 1.15; letter-spacing: 0 }
+h1 { margin: 0.25rem 0 0; font-size: 2.4rem; font-weight: 400; line-height: 1.15; letter-spacing: 0 }
 h2 { font-size: 1.5rem; font-weight: 400; letter-spacing: 0 }
 
 .eyebrow {

@@ -36,7 +36,7 @@ fn strands(line: [Point], radius: F64) -> List<Rod> {
 // A smooth line through the channel's cells. It starts a little way into the wax, to hide the join.
 pub fn channel_line(channel: Channel) -> List<Point> {
   centers = channel.route.map(center_of)
-  steadied([Point(centers[0].x, centers[0].y + cell_size / 2.0)] + centers, 10)
+  steadied([Point(centers[0].x, centers[0].y + cell_size / 2.0)] + centers, 36)
 }
 
 pub fn channel_rods(channel: Channel) -> List<Rod> {

@@ -15,7 +15,7 @@ table tool_icon(tool: Tool) -> icons.Drawing {
 
 table repeat_icon(repeat: Repeat) -> icons.Drawing {
   :once     => icons.leaf
-  :mirrored => icons.flip_horizontal_2
+  :mirrored => icons.flip_vertical_2
   :four     => icons.clover
   :six      => icons.asterisk
 }
@@ -98,7 +98,7 @@ view Findings() {
     </li>
     <li class="vent">
       <strong>{studio.mold.count(:vent).with_noun("vent", "vents")}</strong>
-      <span>"for high pockets that would trap air"</span>
+      <span>"for high pockets where air would be trapped"</span>
     </li>
   </ul>
 }

@@ -32,7 +32,7 @@ fn mudfish() -> List<List<Thread>> {
     stroke(:line, :fine, :mirrored, [(500, 826), (532, 812), (552, 780)]),
     stroke(:line, :fine, :mirrored, [(500, 890), (530, 960), (580, 1024)]),
     // The whiskers and the fins.
-    stroke(:line, :fine, :mirrored, [(566, 362), (610, 335), (650, 370), (672, 436), (724, 436)]),
+    stroke(:line, :fine, :mirrored, [(578, 358), (614, 335), (650, 370), (672, 436), (724, 436)]),
     stroke(:coil, :fine, :mirrored, [(276, 370), (276, 436)]),
     stroke(:line, :twisted, :mirrored, [
       (612, 500), (700, 510), (760, 580), (790, 670), (700, 620), (604, 600),
