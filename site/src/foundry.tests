@@ -37,3 +37,16 @@ test "a pause holds the step, and doesn't carry over to the next casting" {
   wait(5s)
   expect step_and_title(tab)[0] == "Fire"
 }
+
+fn is_glowing(tab: BrowserTab, x: F64, y: F64) -> Bool { color(tab, x, y).r > 230 }
+
+test "the bronze runs down the feed, and comes up the vent last" {
+  tab = cast_u()
+  wait(13s)
+  expect step_and_title(tab) == ["Pour", "Pour the bronze"]
+  expect is_glowing(tab, 500, 400) and not is_glowing(tab, 679, 700)
+  wait(3500ms)
+  expect is_glowing(tab, 679, 800) and not is_glowing(tab, 679, 260)
+  wait(2500ms)
+  expect is_glowing(tab, 679, 260) and not is_glowing(tab, 580, 700)
+}

@@ -11,6 +11,7 @@ const half_width = 482.0
 pub table Clay | light: Str | dark: Str {
   wet          | "#8d7460"  | "#57443a"
   fired        | "#b96a3e"  | "#77391f"
+  dim          | "#7d452b"  | "#4e2718"
 }
 
 // The mold is round below, like the board, and flat on top, where the cup and the vents open.

@@ -7,6 +7,7 @@ import ../timeline { Step, ease, ramp }
 import ../wax/thread { Thread }
 import ./clay { draw_packing, paint_mold }
 import ./fire { draw_drips, draw_flames }
+import ./molten { Molten }
 import ./pen { Pen, faded, isolated, new_layer, pivot }
 import ./rods { channel_rods, cup_rods, thread_rods }
 import ./sprite { Sprite }
@@ -20,7 +21,9 @@ pub type Film {
   wax: HTMLCanvasElement,
   wet_mold: HTMLCanvasElement,
   fired_mold: HTMLCanvasElement,
+  dim_mold: HTMLCanvasElement,
   hollows: Sprite,
+  molten: Molten,
 }
 
 pub fn Film.new(threads: [Thread], mold: Mold) -> Film {
@@ -33,7 +36,9 @@ pub fn Film.new(threads: [Thread], mold: Mold) -> Film {
     wax: wax.canvas,
     wet_mold: paint_mold(:wet),
     fired_mold: paint_mold(:fired),
+    dim_mold: paint_mold(:dim),
     hollows: Sprite(ornament + mold.layout.channels.flat_map(channel_rods) + cup_rods(), :hollow),
+    molten: Molten(mold),
   }
 }
 
@@ -43,7 +48,8 @@ pub fn Film.draw(self, pen: Pen, step: Step, progress: F64) {
     match step {
       :wax | :clay => @draw_clay(pen, progress)
       :fire => @draw_firing(pen, progress)
-      :pour | :shatter | :clip => @draw_firing(pen, 1)
+      :pour => @draw_pour(pen, progress)
+      :shatter | :clip => @draw_pour(pen, 1)
     }
   })
 }
@@ -78,4 +84,17 @@ fn Film.draw_firing(self, pen: Pen, progress: F64) {
   })
 
   draw_flames(pen, seconds, ease(progress, 0.1, 0.25) - ease(progress, 0.75, 0.9))
+}
+
+// The step has time before and after the filling, for the crucible to come and go.
+fn filling_time(progress: F64) -> F64 { 1.35 * progress - 0.2 }
+
+fn Film.draw_pour(self, pen: Pen, progress: F64) {
+  step_back(pen, 1)
+  pen.draw_image(@fired_mold, 0, 0)
+
+  // The clay darkens, so that the glow stands out.
+  faded(pen, ease(progress, 0.05, 0.3), () => pen.draw_image(@dim_mold, 0, 0))
+  @hollows.draw(pen)
+  @molten.draw(pen, @hollows, filling_time(progress))
 }
