@@ -23,6 +23,8 @@ pub fn begin(threads: [Thread]) {
 
 pub fn toggle_pause() { @is_paused = not @is_paused }
 
+pub fn skip_to_bronze() { @seconds = total_seconds }
+
 pub fn return_to_wax() { @job = none }
 
 task play {

@@ -50,3 +50,13 @@ test "the bronze runs down the feed, and comes up the vent last" {
   wait(2500ms)
   expect is_glowing(tab, 679, 260) and not is_glowing(tab, 580, 700)
 }
+
+test "the clay is broken away to leave bronze on a blue cloth" {
+  tab = cast_u()
+  wait(20s)
+  expect step_and_title(tab) == ["Break", "Break the mold"]
+  wait(5s)
+  expect step_and_title(tab)[0] == "Clip"
+  (arm, gap) = (color(tab, 500, 700), color(tab, 580, 700))
+  expect arm.r > arm.b + 50 and gap.b > gap.r
+}

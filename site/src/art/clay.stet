@@ -2,9 +2,9 @@
 import browser
 import math { pi }
 import ../geometry { Point, sheet_height, sheet_width }
-import ../timeline { ease }
+import ../timeline { ease, ramp }
 import ../wax/thread { board_center }
-import ./pen { Pen, isolated, new_layer, scatter, trace_circle }
+import ./pen { Pen, faded, isolated, new_layer, scatter, trace_circle, tumble }
 
 const half_width = 482.0
 
@@ -66,4 +66,38 @@ pub fn draw_packing(pen: Pen, mold: HTMLCanvasElement, progress: F64) {
     pen.clip()
     pen.draw_image(mold, 0, 0)
   })
+}
+
+const shards_across = 7
+
+// The mold breaks from the bottom up, and its pieces drop off the canvas.
+pub fn draw_shards(pen: Pen, mold: HTMLCanvasElement, progress: F64) {
+  if progress <= 0.0 { return pen.draw_image(mold, 0, 0) }
+  for shard in 0..shards_across * shards_across {
+    (column, row) = (shard % shards_across, shard / shards_across)
+    start = 0.42 - 0.05 * F64(row) + 0.18 * scatter(shard, 7)
+    fallen = ramp(progress, start, start + 0.4)
+    faded(pen, 1.0 - ramp(fallen, 0.7, 1), () => {
+      tumble(pen, shard_corner(column, row), fallen, 2.0 * scatter(shard, 8) - 1.0)
+      trace_shard(pen, column, row)
+      pen.clip()
+      pen.draw_image(mold, 0, 0)
+    })
+  }
+}
+
+fn trace_shard(pen: Pen, column: Int, row: Int) {
+  pen.begin_path()
+  for (right, down) in [(0, 0), (1, 0), (1, 1), (0, 1)] {
+    corner = shard_corner(column + right, row + down)
+    pen.line_to(corner.x, corner.y)
+  }
+}
+
+// The corners are on an uneven grid that's a little larger than the sheet.
+fn shard_corner(column: Int, row: Int) -> Point {
+  across = F64(column) + 0.8 * (scatter(column, row) - 1.0)
+  down = F64(row) + 0.8 * (scatter(column + 20, row) - 1.0)
+  span = F64(shards_across) - 0.8
+  Point(sheet_width * across / span, sheet_height * down / span)
 }

@@ -5,7 +5,8 @@ import ../geometry { Point, sheet_center, sheet_height, sheet_width }
 import ../rules/mold { Mold }
 import ../timeline { Step, ease, ramp }
 import ../wax/thread { Thread }
-import ./clay { draw_packing, paint_mold }
+import ./bronze { Bronze, bronze_scale, paint_cloth }
+import ./clay { draw_packing, draw_shards, paint_mold }
 import ./fire { draw_drips, draw_flames }
 import ./molten { Molten }
 import ./pen { Pen, faded, isolated, new_layer, pivot }
@@ -24,6 +25,8 @@ pub type Film {
   dim_mold: HTMLCanvasElement,
   hollows: Sprite,
   molten: Molten,
+  bronze: Bronze,
+  cloth: HTMLCanvasElement,
 }
 
 pub fn Film.new(threads: [Thread], mold: Mold) -> Film {
@@ -39,6 +42,8 @@ pub fn Film.new(threads: [Thread], mold: Mold) -> Film {
     dim_mold: paint_mold(:dim),
     hollows: Sprite(ornament + mold.layout.channels.flat_map(channel_rods) + cup_rods(), :hollow),
     molten: Molten(mold),
+    bronze: Bronze(threads, mold),
+    cloth: paint_cloth(),
   }
 }
 
@@ -49,7 +54,7 @@ pub fn Film.draw(self, pen: Pen, step: Step, progress: F64) {
       :wax | :clay => @draw_clay(pen, progress)
       :fire => @draw_firing(pen, progress)
       :pour => @draw_pour(pen, progress)
-      :shatter | :clip => @draw_pour(pen, 1)
+      :shatter | :clip => @draw_breaking(pen, if step == :clip { 1.0 } else { progress })
     }
   })
 }
@@ -97,4 +102,15 @@ fn Film.draw_pour(self, pen: Pen, progress: F64) {
   faded(pen, ease(progress, 0.05, 0.3), () => pen.draw_image(@dim_mold, 0, 0))
   @hollows.draw(pen)
   @molten.draw(pen, @hollows, filling_time(progress))
+}
+
+fn Film.draw_breaking(self, pen: Pen, progress: F64) {
+  nearness = ease(progress, 0.75, 1)
+  faded(pen, ease(progress, 0.4, 0.9), () => pen.draw_image(@cloth, 0, 0))
+  pivot(pen, sheet_center, scale: 1.0 - (1.0 - bronze_scale) * nearness)
+  step_back(pen, 1.0 - nearness)
+  draw_shards(pen, @dim_mold, ramp(progress, 0.3, 0.95))
+  @bronze.draw_whole(pen)
+  glow = 1.0 - ease(progress, 0, 0.35)
+  faded(pen, glow, () => @molten.draw_metal(pen, @hollows, filling_time(1) + 5.0 * progress))
 }

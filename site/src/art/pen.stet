@@ -80,3 +80,10 @@ pub fn pivot(pen: Pen, center: Point, scale: F64 = 1.0, angle: F64 = 0.0) {
   pen.scale(scale, scale)
   pen.translate(-center.x, -center.y)
 }
+
+// Moves what's drawn next as if it had been dropped. It's off the sheet when `fallen` gets to 1.
+// `spin` is from -1 to 1.
+pub fn tumble(pen: Pen, center: Point, fallen: F64, spin: F64) {
+  pen.translate(120.0 * spin * fallen, 1.3 * sheet_height * fallen * fallen)
+  pivot(pen, center, angle: 1.5 * spin * fallen)
+}

@@ -39,6 +39,7 @@ pub view PourPanel() {
         <Icon name={icons.pause}/> "Pause"
       }
     </button>
+    <button on.click={foundry.skip_to_bronze()}><Icon name={icons.skip_forward}/>"Skip"</button>
   </div>
 }
 
