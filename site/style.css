@@ -72,6 +72,7 @@ canvas {
 }
 
 canvas.workable { cursor: crosshair; touch-action: none }
+canvas.aimed { cursor: pointer }
 
 .panel { grid-area: panel; display: flex; flex-direction: column; gap: 0.75rem }
 .panel p { color: var(--quiet); font-size: 0.95rem; line-height: 1.5 }
@@ -124,6 +125,7 @@ button.primary:not(:disabled):hover { background: #f5cb7c }
 .findings li { margin: 0; padding-left: 0.75rem; border-left: 5px solid var(--gold) }
 .findings .feed { border-color: var(--feed) }
 .findings .vent { border-color: var(--vent) }
+.findings .pieces { grid-column: 1 / -1 }
 .findings strong { display: block; font: 1.4rem var(--font-heading) }
 .findings span { display: block; color: var(--quiet); font-size: 0.8rem; line-height: 1.35 }
 

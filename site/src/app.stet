@@ -1,6 +1,7 @@
 import ./foundry
 import ./timeline { Step }
 import ./views/board { Board }
+import ./views/clipping { ClippingPanel, ClippingScene }
 import ./views/pour { PourPanel, PourScene }
 import ./views/wax_panel { WaxPanel }
 
@@ -15,6 +16,10 @@ view Page() {
       none => {
         <div class="scene"><Board/></div>
         <section class="panel"><WaxPanel/></section>
+      }
+      some(job) if foundry.step == :clip => {
+        <div class="scene"><ClippingScene job={job}/></div>
+        <section class="panel"><ClippingPanel job={job}/></section>
       }
       some(job) => {
         <div class="scene"><PourScene job={job}/></div>

@@ -1,4 +1,5 @@
 // What becomes of a design once it leaves the board.
+import ./bench
 import ./rules/mold { Mold }
 import ./timeline { Step, step_at, total_seconds }
 import ./wax/thread { Thread, cells_under }
@@ -16,7 +17,9 @@ pub live step = if @job is none { Step.wax } else { step_at(@seconds).0 }
 pub live progress = step_at(@seconds).1
 
 pub fn begin(threads: [Thread]) {
-  @job = Job { threads, mold: Mold(cells_under(threads)) }
+  mold = Mold(cells_under(threads))
+  bench.start_on(mold)
+  @job = Job { threads, mold }
   @seconds = 0.0
   @is_paused = false
 }

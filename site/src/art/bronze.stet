@@ -1,29 +1,66 @@
 // The cold casting, on a cloth. Each part has its own picture, so that it can fall by itself.
 import browser
-import ../geometry { sheet_height, sheet_width }
+import ../geometry { sheet_center, sheet_height, sheet_width }
+import ../rules/casting { Extra }
 import ../rules/mold { Mold }
 import ../wax/thread { Thread }
-import ./pen { Pen, new_layer, scatter }
-import ./rods { channel_rods, cup_rods, thread_rods }
+import ./pen { Pen, isolated, new_layer, scatter, stroke_rods, trace_circle, tumble }
+import ./rods { channel_rods, cup_rods, rods_along, thread_rods }
 import ./sprite { Sprite }
+import ./targets { Target }
+import ./workbench { tones_of }
 
 // The casting is drawn a little small, so that there's cloth all round it.
 pub const bronze_scale = 0.92
 
-pub type Bronze { ornament: Sprite, cup: Sprite, channels: List<Sprite> }
+pub type Bronze { ornament: Sprite, extras: Map<Extra, Sprite> }
 
 pub fn Bronze.new(threads: [Thread], mold: Mold) -> Bronze {
-  Bronze {
-    ornament: Sprite(threads.flat_map(thread_rods), :bronze),
-    cup: Sprite(cup_rods(), :bronze),
-    channels: mold.layout.channels.map(channel => Sprite(channel_rods(channel), :bronze)),
+  // They're drawn in this order, so each channel's end is hidden by what it joins.
+  var extras = Map<Extra, Sprite>()
+  for number, channel in reverse mold.layout.channels {
+    extras[:channel(number)] = Sprite(channel_rods(channel), :bronze)
   }
+
+  extras[:cup] = Sprite(cup_rods(), :bronze)
+  Bronze { ornament: Sprite(threads.flat_map(thread_rods), :bronze), extras }
 }
 
-pub fn Bronze.draw_whole(self, pen: Pen) {
-  for channel in reverse @channels { channel.draw(pen) }
-  @cup.draw(pen)
+pub fn Bronze.draw(self, pen: Pen, is_on: fn(Extra) -> Bool) {
+  for extra, sprite in @extras {
+    if is_on(extra) { sprite.draw(pen) }
+  }
+
   @ornament.draw(pen)
+}
+
+pub fn Bronze.draw_scrap(self, pen: Pen, extra: Extra, fallen: F64) {
+  sprite = @extras.get(extra) else panic("the scrap is from another casting")
+  isolated(pen, () => {
+    tumble(
+      pen,
+      sprite.center(),
+      fallen,
+      if sprite.center().x < sheet_center.x { -0.8 } else { 0.8 },
+    )
+    sprite.draw(pen)
+  })
+}
+
+// Rings the extra, which may be too short to see, and lights it up if the clippers are on it.
+pub fn draw_target(pen: Pen, target: Target, is_aimed_at: Bool) {
+  tones = tones_of(target.kind)
+  if is_aimed_at and target.extra != :cup {
+    stroke_rods(pen, rods_along(target.line, 3), tones.light)
+  }
+
+  trace_circle(pen, target.middle(), if is_aimed_at { 20.0 } else { 13.0 })
+  pen.stroke_style = "rgb(0 0 0 / 0.5)"
+  pen.line_width = 7
+  pen.stroke()
+  pen.stroke_style = if is_aimed_at { tones.light } else { tones.body }
+  pen.line_width = 3.5
+  pen.stroke()
 }
 
 // Indigo cloth under a spotlight.

@@ -54,7 +54,7 @@ pub fn Film.draw(self, pen: Pen, step: Step, progress: F64) {
       :wax | :clay => @draw_clay(pen, progress)
       :fire => @draw_firing(pen, progress)
       :pour => @draw_pour(pen, progress)
-      :shatter | :clip => @draw_breaking(pen, if step == :clip { 1.0 } else { progress })
+      :shatter | :clip => @draw_breaking(pen, progress)
     }
   })
 }
@@ -110,7 +110,7 @@ fn Film.draw_breaking(self, pen: Pen, progress: F64) {
   pivot(pen, sheet_center, scale: 1.0 - (1.0 - bronze_scale) * nearness)
   step_back(pen, 1.0 - nearness)
   draw_shards(pen, @dim_mold, ramp(progress, 0.3, 0.95))
-  @bronze.draw_whole(pen)
+  @bronze.draw(pen, _ => true)
   glow = 1.0 - ease(progress, 0, 0.35)
   faded(pen, glow, () => @molten.draw_metal(pen, @hollows, filling_time(1) + 5.0 * progress))
 }

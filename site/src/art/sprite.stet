@@ -31,3 +31,7 @@ fn add_shadow(pen: Pen) {
 }
 
 pub fn Sprite.draw(self, pen: Pen) { pen.draw_image(@canvas, @corner.x, @corner.y) }
+
+pub fn Sprite.center(self) -> Point {
+  Point(@corner.x + F64(@canvas.width) / 2.0, @corner.y + F64(@canvas.height) / 2.0)
+}

@@ -11,7 +11,7 @@ import ./rods { channel_rods, cup_rods, thread_rods }
 const rim_radius = board_radius + 26.0
 const soft_wax = Tones { dark: "#b5843f", body: "#eccb86", light: "#fdf0c6" }
 
-table tones_of(kind: ChannelKind) -> Tones {
+pub table tones_of(kind: ChannelKind) -> Tones {
   :feed => Tones { dark: "#8c2a1a", body: "#e2573a", light: "#f79a7c" }
   :vent => Tones { dark: "#22646e", body: "#56bcc6", light: "#b5eef0" }
 }

@@ -9,21 +9,24 @@ pub type Casting { pub readonly drawn: List<WaxCell>, cells: Cells }
   // Clipping the channels never removes a cell that the person drew.
   claim every cell in @drawn { @cells[cell] == :wax }
 
+// A part of the casting that the person didn't draw.
+pub type Extra = cup | channel(Int)
+
 pub fn Casting.new(mold: Mold) -> Casting {
   claim result.drawn == mold.drawn and result.cells == mold.layout.cells
 
   Casting { drawn: mold.drawn, cells: mold.layout.cells }
 }
 
-// Clips off a channel. The cup or another channel falls too, if nothing else was holding it.
-pub fn Casting.clip(edit self, number: Int) {
+// Clips off these extras. Any other falls too, if nothing else was holding it.
+pub fn Casting.clip(edit self, chosen: Set<Extra>) {
   claim @drawn == old @drawn
   claim every cell: Cell {
-    @cells[cell] != :feed(number) and @cells[cell] != :vent(number)
+    if extra_in(@cells[cell]) is some(extra) { not chosen.has(extra) }
   }
 
   for cell in 0..cell_count {
-    if channel_in(@cells[cell]) == number { @cells[cell] = :clay }
+    if extra_in(@cells[cell]) is some(extra) and chosen.has(extra) { @cells[cell] = :clay }
   }
 
   (held, _) = @find_pieces()
@@ -32,10 +35,8 @@ pub fn Casting.clip(edit self, number: Int) {
   }
 }
 
-// The numbers of the channels that are still on, from the top down.
-pub fn Casting.channels(self) -> Set<Int> { Set.of(@cells.filter_map(channel_in)) }
-
-pub fn Casting.has_cup(self) -> Bool { @cells[spout] == :cup }
+// The extras that are still on, from the top down.
+pub fn Casting.extras(self) -> Set<Extra> { Set.of(@cells.filter_map(extra_in)) }
 
 pub fn Casting.count_pieces(self) -> Int { @find_pieces().1 }
 
@@ -53,9 +54,10 @@ fn Casting.find_pieces(self) -> (Marks, Int) {
   (marks, count)
 }
 
-fn channel_in(fill: Fill) -> Int? {
+fn extra_in(fill: Fill) -> Extra? {
   match fill {
-    :feed(number) | :vent(number) => number
-    :clay | :wax | :cup => none
+    :feed(number) | :vent(number) => :channel(number)
+    :cup => :cup
+    :clay | :wax => none
   }
 }

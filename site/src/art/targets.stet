@@ -1,0 +1,38 @@
+// Where the clippers can get at each extra.
+import ../geometry { Point, center_of }
+import ../rules/casting { Extra }
+import ../rules/layout { ChannelKind }
+import ../rules/mold { Mold }
+import ../rules/passages { spout }
+import ./rods { channel_line }
+
+// This is wide enough for a fingertip on a phone.
+const reach = 34.0
+
+// The cup is marked in the color of a feed.
+pub data Target { extra: Extra, kind: ChannelKind, line: List<Point> }
+
+pub fn targets_of(mold: Mold) -> List<Target> {
+  middle = center_of(spout).x
+  cup_line = [Point(middle - 45.0, 16), Point(middle, 32), Point(middle + 45.0, 16)]
+  var targets: List<Target> = [Target { extra: :cup, kind: :feed, line: cup_line }]
+  for number, channel in mold.layout.channels {
+    targets.push(Target {
+      extra: :channel(number),
+      kind: channel.kind,
+      line: channel_line(channel),
+    })
+  }
+
+  targets
+}
+
+pub fn Target.middle(self) -> Point {
+  @line[(@line.size - 1) / 2].toward(@line[@line.size / 2], 0.5)
+}
+
+// The nearest extra that's within reach.
+pub fn extra_at(targets: [Target], point: Point) -> Extra? {
+  nearest = try targets.min_by(target => point.distance_to_line(target.line))
+  if point.distance_to_line(nearest.line) <= reach { nearest.extra } else { none }
+}

@@ -1,0 +1,39 @@
+// The casting that's being clipped.
+import ./rules/casting { Casting, Extra }
+import ./rules/mold { Mold }
+
+const falling_ms = 1100.0
+
+pub var casting = Casting(Mold([]))
+
+// How far each extra that has just come off has fallen, from 0 to 1.
+pub var scraps = Map<Extra, F64>()
+
+pub live extras = @casting.extras()
+
+pub fn start_on(mold: Mold) {
+  @casting = Casting(mold)
+  @scraps = Map()
+}
+
+pub fn clip(chosen: Set<Extra>) {
+  before = @casting.extras()
+  @casting.clip(chosen)
+  for extra in before {
+    if not @extras.has(extra) { @scraps[extra] = 0.0 }
+  }
+}
+
+pub fn clip_all() { clip(@casting.extras()) }
+
+task drop_scraps {
+  run while not @scraps.is_empty()
+
+  var last_frame = await Window.next_frame()
+  loop {
+    now = await Window.next_frame()
+    for _, edit fallen in @scraps { fallen += (now - last_frame) / falling_ms }
+    @scraps.retain((_, fallen) => fallen < 1.0)
+    last_frame = now
+  }
+}

@@ -1,0 +1,66 @@
+import test_tabs { BrowserTab, wait }
+import ./visitor { color, draw_u, findings, open_blank_board, stroke }
+
+with test_tabs
+
+// The U, and a loose dot below it. On the cloth, the U's arms run down x = 500 and x = 706, and the
+// dot is at (500, 965).
+fn casting_of_u_and_dot() -> BrowserTab {
+  tab = open_blank_board()
+  tab.set_frame_rate(4)
+  draw_u(tab)
+  stroke(tab, [(500, 1000)])
+  tab.click("Cast it")
+  tab.click("Skip")
+  tab
+}
+
+fn clip_at(tab: BrowserTab, x: F64, y: F64) {
+  stroke(tab, [(x, y)])
+  wait(2s)
+}
+
+fn is_bronze(tab: BrowserTab, x: F64, y: F64) -> Bool {
+  seen = color(tab, x, y)
+  seen.r > seen.b + 30
+}
+
+test "touching a vent clips just that vent" {
+  tab = casting_of_u_and_dot()
+  expect findings(tab) == ["2 feeds", "1 vent", "1 piece"] and is_bronze(tab, 706, 150)
+  clip_at(tab, 716, 400)
+  expect findings(tab) == ["2 feeds", "0 vents", "1 piece"] and not is_bronze(tab, 706, 150)
+  expect is_bronze(tab, 706, 510) and is_bronze(tab, 500, 180)
+}
+
+test "the cup falls with its feed, and a piece comes loose with its own" {
+  tab = casting_of_u_and_dot()
+  expect is_bronze(tab, 460, 55)
+  clip_at(tab, 500, 300)
+  expect findings(tab) == ["1 feed", "1 vent", "1 piece"] and not is_bronze(tab, 460, 55)
+  clip_at(tab, 500, 880)
+  expect findings(tab) == ["0 feeds", "1 vent", "2 pieces"] and is_bronze(tab, 500, 965)
+}
+
+test "touching the ornament or the cloth clips nothing" {
+  tab = casting_of_u_and_dot()
+  clip_at(tab, 500, 600)
+  clip_at(tab, 200, 600)
+  expect is_bronze(tab, 500, 600) and tab.is_disabled("Put back")
+}
+
+test "all the extras can be clipped at once, and put back while they're falling" {
+  tab = casting_of_u_and_dot()
+  tab.click("Clip all")
+  expect findings(tab) == ["0 feeds", "0 vents", "2 pieces"] and tab.is_disabled("Clip all")
+  wait(500ms)
+  tab.click("Put back")
+  wait(2s)
+  expect findings(tab) == ["2 feeds", "1 vent", "1 piece"] and is_bronze(tab, 706, 150)
+}
+
+test "a changed design is cast afresh, even while the last one's scraps are falling" {
+  tab = casting_of_u_and_dot()
+  for button in ["Clip all", "Back to the wax", "Undo", "Cast it", "Skip"] { tab.click(button) }
+  expect findings(tab) == ["1 feed", "1 vent", "1 piece"] and not is_bronze(tab, 500, 965)
+}

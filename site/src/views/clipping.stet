@@ -1,0 +1,104 @@
+// The casting on its cloth, and the controls for clipping it.
+import browser
+import icons { Icon }
+import ../art/bronze { Bronze, bronze_scale, draw_target, paint_cloth }
+import ../art/pen { Pen, isolated, pen_of, pivot }
+import ../art/targets { extra_at, targets_of }
+import ../bench
+import ../foundry { Job }
+import ../geometry { Point, sheet_center, sheet_height, sheet_width }
+import ../rules/layout { ChannelKind }
+import ./pointer { point_of }
+
+pub view ClippingScene(job: Job) {
+  var screen: Pen? = none
+  var cloth = paint_cloth()
+  var bronze = Bronze(job.threads, job.mold)
+  var clippers: Point? = none
+
+  live all_targets = targets_of(job.mold)
+  live targets = @all_targets.filter(target => bench.extras.has(target.extra))
+  live aimed_at = if @clippers is some(point) { extra_at(@targets, point) } else { none }
+
+  task paint {
+    restart on @screen, @aimed_at, bench.extras, bench.scraps
+
+    pen = @screen else return
+    pen.draw_image(@cloth, 0, 0)
+    isolated(pen, () => {
+      pivot(pen, sheet_center, scale: bronze_scale)
+      @bronze.draw(pen, extra => bench.extras.has(extra))
+      for target in @targets { draw_target(pen, target, @aimed_at == target.extra) }
+      for extra, fallen in bench.scraps { @bronze.draw_scrap(pen, extra, fallen) }
+    })
+  }
+
+  fn aim(event: PointerEvent) {
+    @clippers = sheet_center.toward(point_of(event), 1.0 / bronze_scale)
+  }
+
+  fn clip(event: PointerEvent) {
+    aim(event)
+    if @aimed_at is some(extra) { bench.clip(Set.of([extra])) }
+    @clippers = none
+  }
+
+  <canvas
+    class.aimed={@aimed_at is not none}
+    width={sheet_width}
+    height={sheet_height}
+    role="img"
+    aria-label="The bronze casting, with a ring on each part that can be clipped"
+    on.mount={@screen = pen_of(element)}
+    on.pointermove={aim(event)}
+    on.pointerleave={@clippers = none}
+    on.click={clip(event)}
+  ></canvas>
+}
+
+fn count_left(job: Job, kind: ChannelKind) -> Int {
+  bench.extras.count(
+    extra => extra is :channel(number) and job.mold.layout.channels[number].kind == kind
+  )
+}
+
+pub view ClippingPanel(job: Job) {
+  live pieces = bench.casting.count_pieces()
+  live is_untouched = bench.extras.size == job.mold.layout.channels.size + 1
+
+  <div class="story">
+    <h2>"Clip off the extras"</h2>
+    <p>
+      "The cup and the channels filled with bronze too. Touch a ringed one to clip it off. The clippers can’t cut anything that you drew."
+    </p>
+  </div>
+  <ul class="findings" aria-live="polite">
+    <li class="feed">
+      <strong>{count_left(job, :feed).with_noun("feed", "feeds")}</strong><span>"still on"</span>
+    </li>
+    <li class="vent">
+      <strong>{count_left(job, :vent).with_noun("vent", "vents")}</strong><span>"still on"</span>
+    </li>
+    <li class="pieces">
+      <strong>{@pieces.with_noun("piece", "pieces")}</strong>
+      <span>
+        if @pieces == 1 {
+          "Your ornament holds together."
+        } else {
+          "To keep them together, leave their feeds on, or join them in wax."
+        }
+      </span>
+    </li>
+  </ul>
+  <div class="actions">
+    <button on.click={foundry.return_to_wax()}>
+      <Icon name={icons.arrow_left}/>"Back to the wax"
+    </button>
+    <button disabled={@is_untouched} on.click={bench.start_on(job.mold)}>
+      <Icon name={icons.undo_2}/>"Put back"
+    </button>
+    <button disabled={bench.extras.is_empty()} on.click={bench.clip_all()}>
+      <Icon name={icons.scissors}/>"Clip all"
+    </button>
+  </div>
+}
