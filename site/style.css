@@ -34,7 +34,7 @@ main {
 
 main > header { grid-area: header; display: block; margin-bottom: 1rem }
 h1 { margin: 0.25rem 0 0; font-size: 2.4rem; font-weight: 400; line-height: 1.15; letter-spacing: 0 }
-h2 { font-size: 1.5rem; font-weight: 400; letter-spacing: 0 }
+h2 { font: 1.7rem var(--font-heading); letter-spacing: 0 }
 
 .eyebrow {
   color: var(--gold);
@@ -75,6 +75,7 @@ canvas.workable { cursor: crosshair; touch-action: none }
 canvas.aimed { cursor: pointer }
 
 .panel { grid-area: panel; display: flex; flex-direction: column; gap: 0.75rem }
+.panel:focus { outline: none }
 .panel p { color: var(--quiet); font-size: 0.95rem; line-height: 1.5 }
 
 /* Controls. */

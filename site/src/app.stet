@@ -1,8 +1,10 @@
+import ./bench
 import ./foundry
 import ./timeline { Step }
 import ./views/board { Board }
 import ./views/clipping { ClippingPanel, ClippingScene }
 import ./views/pour { PourPanel, PourScene }
+import ./views/show { ShowPanel, ShowScene }
 import ./views/wax_panel { WaxPanel }
 
 view Page() {
@@ -12,21 +14,27 @@ view Page() {
       <h1>"Wax Lines into Bronze"</h1>
       <Steps/>
     </header>
-    match foundry.job {
-      none => {
-        <div class="scene"><Board/></div>
-        <section class="panel"><WaxPanel/></section>
-      }
-      some(job) if foundry.step == :clip => {
-        <div class="scene"><ClippingScene job={job}/></div>
-        <section class="panel"><ClippingPanel job={job}/></section>
-      }
-      some(job) => {
-        <div class="scene"><PourScene job={job}/></div>
-        <section class="panel"><PourPanel/></section>
-      }
-    }
+    <div class="scene"><Scene/></div>
+    <section class="panel" tabindex="-1"><Panel/></section>
   </main>
+}
+
+view Scene() {
+  match foundry.job {
+    none => <Board/>
+    some(job) if foundry.step != :clip => <PourScene job={job}/>
+    some(job) if not bench.is_on_show => <ClippingScene job={job}/>
+    some(job) => <ShowScene job={job}/>
+  }
+}
+
+view Panel() {
+  match foundry.job {
+    none => <WaxPanel/>
+    some(_) if foundry.step != :clip => <PourPanel/>
+    some(job) if not bench.is_on_show => <ClippingPanel job={job}/>
+    some(_) => <ShowPanel/>
+  }
 }
 
 view Steps() {

@@ -9,11 +9,15 @@ pub var casting = Casting(Mold([]))
 // How far each extra that has just come off has fallen, from 0 to 1.
 pub var scraps = Map<Extra, F64>()
 
+pub var is_on_show = false
+pub var title = ""
+
 pub live extras = @casting.extras()
 
 pub fn start_on(mold: Mold) {
   @casting = Casting(mold)
   @scraps = Map()
+  @is_on_show = false
 }
 
 pub fn clip(chosen: Set<Extra>) {
@@ -25,6 +29,10 @@ pub fn clip(chosen: Set<Extra>) {
 }
 
 pub fn clip_all() { clip(@casting.extras()) }
+
+pub fn set_on_show(is_shown: Bool) { @is_on_show = is_shown }
+
+pub fn set_title(words: Str) { @title = words }
 
 task drop_scraps {
   run while not @scraps.is_empty()

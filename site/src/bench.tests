@@ -1,5 +1,5 @@
-import test_tabs { BrowserTab, wait }
-import ./visitor { color, draw_u, findings, open_blank_board, stroke }
+import test_tabs { BrowserTab, becomes_true, wait }
+import ./visitor { canvas, color, draw_u, findings, open_blank_board, stroke }
 
 with test_tabs
 
@@ -63,4 +63,38 @@ test "a changed design is cast afresh, even while the last one's scraps are fall
   tab = casting_of_u_and_dot()
   for button in ["Clip all", "Back to the wax", "Undo", "Cast it", "Skip"] { tab.click(button) }
   expect findings(tab) == ["1 feed", "1 vent", "1 piece"] and not is_bronze(tab, 500, 965)
+}
+
+test "the casting goes on show with its title, and can be saved as a picture" {
+  tab = casting_of_u_and_dot()
+  tab.click("Clip all")
+  tab.click("Put it on show")
+  expect tab.name_of(canvas) == "Untitled ornament. Bronze, lost-wax cast, in 2 pieces."
+  tab.type("Give it a title", " Horseshoe ")
+  expect tab.name_of(canvas) == "Horseshoe. Bronze, lost-wax cast, in 2 pieces."
+  tab.click("Save a picture")
+  expect becomes_true(10s, () => tab.downloads().size == 1)
+  expect tab.downloads()[0].body[1..4] == "PNG".bytes
+}
+
+// On show, the U is centered and enlarged, which puts the dot's feed at x = 354.
+test "a feed that's left on is shown, until it's clipped" {
+  tab = casting_of_u_and_dot()
+  clip_at(tab, 500, 300)
+  clip_at(tab, 706, 300)
+  tab.click("Put it on show")
+  expect is_bronze(tab, 354, 300) and is_bronze(tab, 354, 750)
+  for button in ["Back to the clippers", "Clip all", "Put it on show"] { tab.click(button) }
+  expect is_bronze(tab, 354, 300) and not is_bronze(tab, 354, 750)
+}
+
+test "the next ornament starts with a blank board and no title" {
+  tab = casting_of_u_and_dot()
+  tab.click("Put it on show")
+  tab.type("Give it a title", "Horseshoe")
+  tab.click("Draw another")
+  expect findings(tab) == ["0 feeds", "0 vents"]
+  stroke(tab, [(500, 700)])
+  for button in ["Cast it", "Skip", "Put it on show"] { tab.click(button) }
+  expect tab.name_of(canvas) == "Untitled ornament. Bronze, lost-wax cast, in 1 piece."
 }

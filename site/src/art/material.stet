@@ -60,7 +60,11 @@ pub fn Material.color_at(self, spot: Spot) -> Color {
 fn bronze_at(spot: Spot, lit: F64) -> Color {
   // Metal also mirrors the room, which brightens the edge that's away from the lamp.
   bounce = max(0.6 * spot.x + 0.65 * spot.y + 0.45 * spot.z, 0.0).powi(6)
-  tone = 0.12 + (0.46 + 0.09 * spot.mottle) * lit * lit + 0.48 * gleam(spot) + 0.3 * bounce
+  body = 0.14 + (0.46 + 0.08 * spot.mottle) * lit * lit
+
+  // A long window leaves a streak along a thread, whichever way that runs.
+  streak = max(1.0 - 2.6 * (0.68 * spot.x + 0.73 * spot.y + 0.24).abs(), 0.0).powi(2) * spot.z
+  tone = body + 0.26 * gleam(spot) + 0.4 * streak + 0.42 * bounce
   along(bronze_tones, tone).mixed(patina, spot.crevice * (0.6 + 0.3 * spot.mottle))
 }
 

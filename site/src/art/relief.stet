@@ -37,7 +37,7 @@ pub fn shade(rods: [Rod], material: Material) -> Picture {
 }
 
 // The frame has a margin, so that any pixel of a rod can look at its neighbors.
-fn frame_around(rods: [Rod]) -> Frame {
+pub fn frame_around(rods: [Rod]) -> Frame {
   margin = (rods.map(rod => rod.radius).max() else 0.0) + F64(crevice_reach + 2)
   (left, right) = span(rods.flat_map(rod => [rod.from.x, rod.to.x]), margin)
   (top, bottom) = span(rods.flat_map(rod => [rod.from.y, rod.to.y]), margin)

@@ -101,4 +101,7 @@ pub view ClippingPanel(job: Job) {
       <Icon name={icons.scissors}/>"Clip all"
     </button>
   </div>
+  <button class="primary" on.click={bench.set_on_show(true)}>
+    <Icon name={icons.landmark}/>"Put it on show"
+  </button>
 }

@@ -1,0 +1,76 @@
+// The casting on show, with a title that the visitor gives it.
+import browser
+import icons { Icon }
+import ../art/pen { Pen, pen_of }
+import ../art/showcase { draw_label, paint_showcase }
+import ../bench
+import ../foundry { Job }
+import ../geometry { sheet_height, sheet_width }
+import ../studio
+
+live label = if bench.title.is_blank() { "Untitled ornament" } else { "{bench.title.trim()}" }
+
+live caption =
+  "Bronze, lost-wax cast, in {bench.casting.count_pieces().with_noun("piece", "pieces")}"
+
+pub view ShowScene(job: Job) {
+  var screen: Pen? = none
+  var showcase = paint_showcase(job.threads, job.mold, bench.extras)
+
+  task paint {
+    restart on @screen, @label
+
+    pen = @screen else return
+    pen.draw_image(@showcase, 0, 0)
+    draw_label(pen, @label, @caption)
+  }
+
+  <canvas
+    id="showcase"
+    width={sheet_width}
+    height={sheet_height}
+    role="img"
+    aria-label="{@label}. {@caption}."
+    on.mount={@screen = pen_of(element)}
+  ></canvas>
+}
+
+fn save_picture() {
+  picture =
+    await document.element("canvas#showcase").blob("image/png") else panic("the canvas is empty")
+  Files.download(File([picture], "my-bronze.png", type: "image/png"))
+}
+
+fn draw_another() {
+  bench.set_title("")
+  studio.replace_design([])
+  studio.choose_tool(:line)
+  foundry.return_to_wax()
+}
+
+pub view ShowPanel() {
+  <div class="story">
+    <h2>"Your ornament, in bronze"</h2>
+    <p>
+      "Every line of it was once a thread of wax. Look for the same coils, beads and twists on the castings of Benin: someone rolled each one by hand."
+    </p>
+  </div>
+  <label>
+    "Give it a title"
+    <input
+      maxlength="48"
+      placeholder="Untitled ornament"
+      value={bench.title}
+      on.input={bench.set_title(value)}
+    />
+  </label>
+  <button class="primary" on.click={await save_picture()}>
+    <Icon name={icons.download}/>"Save a picture"
+  </button>
+  <div class="actions">
+    <button on.click={bench.set_on_show(false)}>
+      <Icon name={icons.arrow_left}/>"Back to the clippers"
+    </button>
+    <button on.click={draw_another()}><Icon name={icons.line_squiggle}/>"Draw another"</button>
+  </div>
+}
