@@ -1,4 +1,5 @@
 // Points and lines on the sheet, which is the canvas before it's scaled to the screen.
+import json { Json }
 import ./rules/grid { Cell, column_of, columns, row_of, rows }
 
 pub const cell_size = 8.0
@@ -7,6 +8,7 @@ pub const sheet_height = F64(rows) * cell_size
 pub const sheet_center = Point(sheet_width / 2.0, sheet_height / 2.0)
 
 pub data Point { x: F64, y: F64 }
+pub Point is Json
 
 pub fn Point.new(x: F64, y: F64) -> Point { Point { x, y } }
 

@@ -1,10 +1,12 @@
 // The design that's on the board, and the stroke that's being added to it.
+import json { Json }
+import storage
 import extra/undo
 import ./geometry { Point, spaced }
 import ./rules/mold { Mold }
 import ./wax/brush { Brush, Repeat, Shape }
 import ./wax/patterns { Pattern }
-import ./wax/thread { Style, Thread, cells_under, onto_board }
+import ./wax/thread { Style, Thread, cells_under, is_near_board }
 
 // How far outside the board a stroke may begin.
 const rim_width = 30.0
@@ -17,8 +19,17 @@ pub table Tool | label: Str | shape: Shape? | hint: Str {
   lift         | "Lift"     | none          | "Touch a thread to lift it off the board."
 }
 
-pub var threads: List<Thread> = Pattern.mudfish.threads()
-var history = undo.History<List<Thread>>.new(max_steps: 100)
+data Design { threads: List<Thread> }
+Design is Json
+
+live saved = storage.slot(
+  "design",
+  Design { threads: Pattern.mudfish.threads() },
+  on.outside_change: forget_steps(),
+)
+
+pub live threads = @saved.value.threads
+var history = undo.History<Design>.new(max_steps: 100)
 
 pub var tool = Tool.line
 pub var style = Style.twisted
@@ -59,7 +70,7 @@ pub fn choose_repeat(choice: Repeat) { @repeat = choice }
 
 pub fn press(point: Point) {
   cancel_stroke()
-  if point.distance_to(onto_board(point)) > rim_width { return }
+  if not is_near_board(point, rim_width) { return }
   @path = [point]
   drag_to(point)
 }
@@ -88,16 +99,24 @@ pub fn cancel_stroke() {
 pub fn replace_design(take replacement: List<Thread>) {
   cancel_stroke()
   if replacement == @threads { return }
-  @history.record(@threads)
-  @threads = replacement
+  @history.record(@saved.value)
+  @saved.set(Design { threads: replacement })
 }
 
 pub fn undo_step() {
   cancel_stroke()
-  @history.undo(edit @threads)
+  var design = copy @saved.value
+  if @history.undo(edit design) { @saved.set(design) }
 }
 
 pub fn redo_step() {
   cancel_stroke()
-  @history.redo(edit @threads)
+  var design = copy @saved.value
+  if @history.redo(edit design) { @saved.set(design) }
+}
+
+// Another tab has changed the design, and an Undo here would erase its work.
+fn forget_steps() {
+  cancel_stroke()
+  @history.clear()
 }

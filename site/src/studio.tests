@@ -1,4 +1,4 @@
-import test_tabs { open_tab }
+import test_tabs { open_blank_tab, open_tab }
 import ./visitor { canvas, draw_u, findings, hold, open_blank_board, scale, sight, stroke }
 
 with test_tabs
@@ -66,4 +66,35 @@ test "a second finger draws nothing, and an interrupted stroke is dropped" {
   expect sight(tab, 300, 680) == :wax and sight(tab, 700, 680) == :nothing
   tab.cancel_touch()
   expect sight(tab, 300, 680) == :nothing and findings(tab) == ["0 feeds", "0 vents"]
+}
+
+test "a design outlasts a reload" {
+  tab = open_blank_board()
+  draw_u(tab)
+  tab.reload()
+  expect findings(tab) == ["1 feed", "1 vent"] and sight(tab, 724, 700) == :wax
+}
+
+fn saved_dot(x: Str) -> Text {
+  `{"threads": [{"style": "thick", "points": [{"y": 700, "x": ` + x + `}]}]}`
+}
+
+test "another tab's design shows here, and can't be undone from here" {
+  tab = open_blank_board()
+  tab.store(:local, "design", saved_dot("300"))
+  expect sight(tab, 300, 700) == :wax and tab.is_disabled("Undo")
+}
+
+test "a saved design that's far off the board gives way to the example" {
+  tab = open_blank_tab()
+  tab.store(:local, "design", saved_dot("1e15"))
+  tab.visit("/")
+  expect findings(tab)[0] == "5 feeds"
+}
+
+test "drawing goes on when nothing can be saved" {
+  tab = open_blank_board()
+  tab.set_storage_full(true)
+  draw_u(tab)
+  expect findings(tab) == ["1 feed", "1 vent"]
 }

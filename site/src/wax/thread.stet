@@ -1,4 +1,5 @@
 // A thread of wax on the board, and the cells of the mold that it fills.
+import json { Json }
 import ../geometry { Point, cell_size, center_of, segments, sheet_width }
 import ../rules/flood { Marks, no_marks }
 import ../rules/grid { cell_at, cell_count, columns, rows }
@@ -16,7 +17,17 @@ pub table Style | label: Str | radius: F64 {
   beaded        | "Beaded"   | 11.0
 }
 
+pub Style is Json
+
+// The limit allows for rounding. It also keeps out a saved design that has been damaged.
 pub data Thread { style: Style, points: List<Point> }
+  where points.size > 0 and points.all(point => is_near_board(point, 1))
+
+pub Thread is Json
+
+pub fn is_near_board(point: Point, reach: F64) -> Bool {
+  board_center.distance_to(point) <= board_radius + reach
+}
 
 pub fn Thread.is_near(self, point: Point, reach: F64) -> Bool {
   point.distance_to_line(@points) <= @style.radius + reach
