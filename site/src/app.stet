@@ -1,5 +1,7 @@
+import widgets/shortcuts { Command }
 import ./bench
 import ./foundry
+import ./studio
 import ./timeline { Step }
 import ./views/board { Board }
 import ./views/clipping { ClippingPanel, ClippingScene }
@@ -7,8 +9,26 @@ import ./views/pour { PourPanel, PourScene }
 import ./views/show { ShowPanel, ShowScene }
 import ./views/wax_panel { WaxPanel }
 
+type Shortcut = undo | redo
+
+const commands = [
+  Command { id: Shortcut.undo, label: "Undo", keys: "mod+z" },
+  Command { id: Shortcut.redo, label: "Redo", keys: "mod+shift+z" },
+]
+
+var listener = shortcuts.Listener()
+
+fn use_shortcut(event: KeyEvent) {
+  if foundry.step != :wax { return }
+  shortcut = @listener.press(event, commands) else return
+  match shortcut {
+    :undo => studio.undo_step()
+    :redo => studio.redo_step()
+  }
+}
+
 view Page() {
-  <main class="dark">
+  <main class="dark" on.keydown={use_shortcut(event)}>
     <header>
       <p class="eyebrow">"Lost-wax casting in Benin City"</p>
       <h1>"Wax Lines into Bronze"</h1>

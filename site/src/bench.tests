@@ -98,3 +98,12 @@ test "the next ornament starts with a blank board and no title" {
   for button in ["Cast it", "Skip", "Put it on show"] { tab.click(button) }
   expect tab.name_of(canvas) == "Untitled ornament. Bronze, lost-wax cast, in 1 piece."
 }
+
+// The keys go round in the order cup, feeds, vents, so two steps back from the cup is the last
+// feed.
+test "extras can be picked and clipped from the keyboard" {
+  tab = casting_of_u_and_dot()
+  tab.focus(canvas)
+  for key in ["space", "right", "left", "left", "space"] { tab.press(key) }
+  expect findings(tab) == ["1 feed", "1 vent", "2 pieces"]
+}

@@ -98,3 +98,23 @@ test "drawing goes on when nothing can be saved" {
   draw_u(tab)
   expect findings(tab) == ["1 feed", "1 vent"]
 }
+
+test "a thread can be drawn, undone and redone from the keyboard" {
+  tab = open_blank_board()
+  tab.focus(canvas)
+  for key in ["right", "right", "space", "down", "down", "down", "down", "space"] { tab.press(key) }
+  expect sight(tab, 548, 690) == :wax and findings(tab)[0] == "1 feed"
+  tab.press("ctrl+z")
+  expect findings(tab)[0] == "0 feeds"
+  tab.press("ctrl+shift+z")
+  expect findings(tab)[0] == "1 feed"
+}
+
+test "Escape drops a stroke, though the hand goes on moving" {
+  tab = open_blank_board()
+  hold(tab, [(300, 500), (300, 700)])
+  tab.press("escape")
+  tab.point_at(canvas, 300, 500)
+  tab.pointer_up()
+  expect findings(tab)[0] == "0 feeds"
+}

@@ -83,3 +83,10 @@ pub fn draw_hint(pen: Pen, hint: Str) {
 pub fn draw_soft_wax(pen: Pen, threads: [Thread]) {
   for thread in threads { sketch_rods(pen, thread_rods(thread), soft_wax) }
 }
+
+pub fn draw_cursor(pen: Pen, cursor: Point) {
+  pen.stroke_style = "white"
+  pen.line_width = 3
+  trace_circle(pen, cursor, 20)
+  pen.stroke()
+}

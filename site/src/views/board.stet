@@ -3,10 +3,15 @@ import browser
 import ../art/pen { Pen, pen_of }
 import ../art/rods { thread_rods }
 import ../art/sprite { Sprite }
-import ../art/workbench { draw_channels, draw_guides, draw_hint, draw_soft_wax, paint_board }
-import ../geometry { sheet_height, sheet_width }
+import ../art/workbench {
+  draw_channels, draw_cursor, draw_guides, draw_hint, draw_soft_wax, paint_board,
+}
+import ../geometry { Point, sheet_height, sheet_width }
 import ../studio
+import ../wax/thread { board_center, onto_board }
 import ./pointer { point_of }
+
+const cursor_step = 24.0
 
 pub view Board() {
   var screen: Pen? = none
@@ -16,6 +21,9 @@ pub view Board() {
   // Only the pointer that began a stroke can go on with it, so a resting palm draws nothing.
   var drawing_pointer: Int? = none
 
+  // The keyboard's place on the board, which only shows once a key has been used.
+  var cursor: Point? = none
+
   task shade_wax {
     restart on studio.kept_threads
 
@@ -23,7 +31,7 @@ pub view Board() {
   }
 
   task paint {
-    restart on @screen, @wax, studio.new_threads, studio.repeat, studio.tool
+    restart on @screen, @wax, @cursor, studio.new_threads, studio.repeat, studio.tool
 
     pen = @screen else return
     pen.clear_rect(0, 0, sheet_width, sheet_height)
@@ -36,11 +44,13 @@ pub view Board() {
     draw_channels(pen, studio.mold.layout.channels)
     if @wax is some(wax) { wax.draw(pen) }
     draw_soft_wax(pen, studio.new_threads)
+    if @cursor is some(cursor) { draw_cursor(pen, cursor) }
   }
 
   fn press(event: PointerEvent) {
     if event.button != 0 or (studio.is_pressed and @drawing_pointer is not none) { return }
     @drawing_pointer = event.id
+    @cursor = none
     studio.press(point_of(event))
   }
 
@@ -50,11 +60,47 @@ pub view Board() {
     if keeps_stroke { studio.finish_stroke() } else { studio.cancel_stroke() }
   }
 
+  fn move_cursor(right: F64, down: F64) {
+    from = @cursor else board_center
+    to = onto_board(Point(from.x + right * cursor_step, from.y + down * cursor_step))
+    @cursor = to
+    studio.drag_to(to)
+  }
+
+  fn press_or_raise() {
+    point = @cursor else board_center
+    @cursor = point
+    if studio.is_pressed { studio.finish_stroke() } else { studio.press(point) }
+  }
+
+  fn use_key(event: KeyEvent) {
+    if @drawing_pointer is not none and event.key != "Escape" { return }
+    match event.key {
+      "ArrowLeft" => move_cursor(-1, 0)
+      "ArrowRight" => move_cursor(1, 0)
+      "ArrowUp" => move_cursor(0, -1)
+      "ArrowDown" => move_cursor(0, 1)
+      " " | "Enter" => if not event.repeat { press_or_raise() }
+      "Escape" => studio.cancel_stroke()
+      else => return
+    }
+
+    event.prevent_default()
+  }
+
+  fn put_cursor_away() {
+    if @cursor.take() is not none { studio.finish_stroke() }
+  }
+
   <canvas
     class="workable"
     width={sheet_width}
     height={sheet_height}
-    aria-label="Wax board"
+    tabindex="0"
+    role="application"
+    aria-label="Wax board. The arrow keys move the brush, and Space starts or ends a stroke."
+    on.keydown={use_key(event)}
+    on.blur={put_cursor_away()}
     on.mount={@screen = pen_of(element)}
     on.pointerdown={press(event)}
     on.pointermove={if @drawing_pointer == event.id { studio.drag_to(point_of(event)) }}

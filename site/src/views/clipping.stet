@@ -37,8 +37,14 @@ pub view ClippingScene(job: Job) {
     @clippers = sheet_center.toward(point_of(event), 1.0 / bronze_scale)
   }
 
-  fn clip(event: PointerEvent) {
-    aim(event)
+  fn aim_at_next(direction: Int) {
+    if @targets.is_empty() { return }
+    current = @targets.find_where(target => @aimed_at == target.extra)
+    next = current.map(at => (at + direction).floor_mod(@targets.size)) else 0
+    @clippers = @targets[next].middle()
+  }
+
+  fn clip() {
     if @aimed_at is some(extra) { bench.clip(Set.of([extra])) }
     @clippers = none
   }
@@ -47,12 +53,19 @@ pub view ClippingScene(job: Job) {
     class.aimed={@aimed_at is not none}
     width={sheet_width}
     height={sheet_height}
-    role="img"
-    aria-label="The bronze casting, with a ring on each part that can be clipped"
+    tabindex="0"
+    role="application"
+    aria-label="Bronze casting. The left and right keys pick an extra, and Space clips it."
+    on.keydown.left.prevent={aim_at_next(-1)}
+    on.keydown.right.prevent={aim_at_next(1)}
+    on.keydown.space.prevent={clip()}
     on.mount={@screen = pen_of(element)}
     on.pointermove={aim(event)}
     on.pointerleave={@clippers = none}
-    on.click={clip(event)}
+    on.click={
+      aim(event)
+      clip()
+    }
   ></canvas>
 }
 
