@@ -58,6 +58,10 @@ h2 { font: 1.7rem var(--font-heading); letter-spacing: 0 }
 .steps .done { border-color: #8d6a35 }
 .steps [aria-current] { border-color: var(--gold); color: var(--gold); font-weight: 600 }
 
+.panel > .link { align-self: start; font-size: 0.85rem }
+.about { background: var(--room); color: var(--ink) }
+.about p { margin-block: 0.9rem }
+
 .story { min-height: 9.5rem }
 .story h2 { margin-block: 0.5rem }
 

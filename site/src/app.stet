@@ -3,6 +3,7 @@ import ./bench
 import ./foundry
 import ./studio
 import ./timeline { Step }
+import ./views/about { About }
 import ./views/board { Board }
 import ./views/clipping { ClippingPanel, ClippingScene }
 import ./views/pour { PourPanel, PourScene }
@@ -27,6 +28,13 @@ fn use_shortcut(event: KeyEvent) {
   }
 }
 
+// On a phone, the scene is above the buttons that change it.
+task bring_scene_into_view {
+  restart on foundry.step == :wax, bench.is_on_show
+
+  Window.scroll("html", 0, 0)
+}
+
 view Page() {
   <main class="dark" on.keydown={use_shortcut(event)}>
     <header>
@@ -35,7 +43,7 @@ view Page() {
       <Steps/>
     </header>
     <div class="scene"><Scene/></div>
-    <section class="panel" tabindex="-1"><Panel/></section>
+    <section class="panel" tabindex="-1"><Panel/><About/></section>
   </main>
 }
 

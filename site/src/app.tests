@@ -1,14 +1,44 @@
-import test_tabs { css, open_tab }
+import test_tabs { css, open_tab, role }
+import ./visitor { findings }
 
-test "the page opens with an example, which can be cleared away" with test_tabs {
+with test_tabs
+
+// The mudfish's pieces are its body, two eyes and two eddies. Its pockets are the two humps of the
+// whiskers, three turns in each whisker's coil, two in each eddy, and the fork of the tail.
+test "the page opens with an example, which can be cleared away" {
   tab = open_tab("/")
-  expect not tab.texts(css(".findings strong")).has("0 vents")
+  expect findings(tab) == ["5 feeds", "13 vents"]
   tab.click("Blank")
-  expect tab.texts(css(".findings strong")) == ["0 feeds", "0 vents"]
+  expect findings(tab) == ["0 feeds", "0 vents"]
 }
 
-test "each pattern gets its own channels" with test_tabs {
+test "each pattern gets its own channels" {
   tab = open_tab("/")
   tab.click("River leaves")
-  expect tab.texts(css(".findings strong"))[0] == "2 feeds"
+  expect findings(tab)[0] == "2 feeds"
+}
+
+test "the note on the casters opens and closes" {
+  tab = open_tab("/")
+  tab.click("Who are the casters of Benin City?")
+  expect tab.has_text(role(:dialog), "Igun Street")
+  tab.click("Close")
+  expect tab.count(role(:dialog)) == 0
+}
+
+test "every screen fits a phone" {
+  tab = open_tab("/")
+  tab.resize(360, 740)
+  for button in ["Rosette", "Cast it", "Skip", "Put it on show"] {
+    tab.click(button)
+    expect not tab.overflows_horizontally(css("html"))
+    expect tab.bounding_box(css("canvas")).y >= 0.0
+  }
+}
+
+test "random steps break nothing" {
+  set_time_limit(120s)
+  tab = open_tab("/")
+  tab.set_frame_rate(4)
+  tab.run_random_steps(40)
 }

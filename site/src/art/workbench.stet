@@ -90,3 +90,14 @@ pub fn draw_cursor(pen: Pen, cursor: Point) {
   trace_circle(pen, cursor, 20)
   pen.stroke()
 }
+
+pub fn label_cup(pen: Pen) {
+  pen.font = "600 24px system-ui, sans-serif"
+  pen.text_align = :center
+  pen.line_join = :round
+  pen.line_width = 8
+  pen.stroke_style = tones_of(:feed).dark
+  pen.stroke_text("cup", board_center.x, 34)
+  pen.fill_style = "white"
+  pen.fill_text("cup", board_center.x, 34)
+}

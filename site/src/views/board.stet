@@ -4,7 +4,7 @@ import ../art/pen { Pen, pen_of }
 import ../art/rods { thread_rods }
 import ../art/sprite { Sprite }
 import ../art/workbench {
-  draw_channels, draw_cursor, draw_guides, draw_hint, draw_soft_wax, paint_board,
+  draw_channels, draw_cursor, draw_guides, draw_hint, draw_soft_wax, label_cup, paint_board,
 }
 import ../geometry { Point, sheet_height, sheet_width }
 import ../studio
@@ -42,6 +42,7 @@ pub view Board() {
     }
 
     draw_channels(pen, studio.mold.layout.channels)
+    label_cup(pen)
     if @wax is some(wax) { wax.draw(pen) }
     draw_soft_wax(pen, studio.new_threads)
     if @cursor is some(cursor) { draw_cursor(pen, cursor) }

@@ -24,14 +24,12 @@ fn cast() {
   // Another finger may still be on the board.
   studio.cancel_stroke()
   foundry.begin(studio.threads)
-
-  // On a phone, the scene is above the controls.
-  Window.scroll("html", 0, 0)
 }
 
 pub view WaxPanel() {
   <p>
-    "Draw an ornament in threads of beeswax. After each stroke, the brush adds the channels that it will take to cast it in bronze."
+    "Draw an ornament in threads of beeswax, on a blank board or over a pattern. After each stroke, "
+    "the brush adds the channels that it will take to cast it in bronze."
   </p>
   <Patterns/>
   <BrushChoices/>

@@ -6,7 +6,7 @@ import ./thread { Style, Thread, board_center, onto_board }
 const point_spacing = 5.0
 
 // A tap makes a ring or a coil of this radius.
-const tapped_radius = 44.0
+const tapped_radius = 64.0
 const longest_tap = 12.0
 
 // The clay between one turn of a coil and the next.
