@@ -23,6 +23,7 @@ pub fn start_on(mold: Mold) {
 pub fn clip(chosen: Set<Extra>) {
   before = @casting.extras()
   @casting.clip(chosen)
+  if Window.matches_media("(prefers-reduced-motion: reduce)") { return }
   for extra in before {
     if not @extras.has(extra) { @scraps[extra] = 0.0 }
   }

@@ -60,3 +60,15 @@ test "the clay is broken away to leave bronze on a blue cloth" {
   (arm, gap) = (color(tab, 500, 700), color(tab, 580, 700))
   expect arm.r > arm.b + 50 and gap.b > gap.r
 }
+
+test "with less motion, each step is a still picture" {
+  tab = open_blank_board()
+  tab.set_frame_rate(4)
+  tab.set_reduced_motion(true)
+  draw_u(tab)
+  tab.click("Cast it")
+  wait(11s)
+  early = color(tab, 500, 700)
+  wait(6s)
+  expect is_glowing(tab, 500, 700) and color(tab, 500, 700) == early
+}

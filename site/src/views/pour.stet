@@ -11,10 +11,14 @@ pub view PourScene(job: Job) {
   var screen: Pen? = none
   var film = Film(job.threads, job.mold)
 
-  task paint {
-    restart on @screen, foundry.step, foundry.progress
+  // Someone who has asked for less motion gets one still picture of each step.
+  var is_still = Window.matches_media("(prefers-reduced-motion: reduce)")
+  live progress = if @is_still { 0.6 } else { foundry.progress }
 
-    if @screen is some(pen) { @film.draw(pen, foundry.step, foundry.progress) }
+  task paint {
+    restart on @screen, foundry.step, @progress
+
+    if @screen is some(pen) { @film.draw(pen, foundry.step, @progress) }
   }
 
   <canvas
