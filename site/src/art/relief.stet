@@ -1,5 +1,4 @@
 // Shades a heap of rods. It finds how high they stand at each pixel, and lights the slopes.
-import ../geometry { Point }
 import ./material { Material, Spot }
 import ./rods { Rod }
 
@@ -50,17 +49,26 @@ fn span(places: [F64], margin: F64) -> (Int, Int) {
   (low.floor().to_int_clamped(), high.ceil().to_int_clamped())
 }
 
+// This runs for millions of pixels in a crowded design, so it works in plain numbers and squares.
 fn Relief.raise(edit self, rod: Rod) {
   edge = rod.radius + 0.5
   (left, right) = span([rod.from.x, rod.to.x], edge)
   (top, bottom) = span([rod.from.y, rod.to.y], edge)
+  (run_x, run_y) = (rod.to.x - rod.from.x, rod.to.y - rod.from.y)
+  per_length = 1.0 / max(run_x * run_x + run_y * run_y, 0.000001)
   for y in top..bottom {
+    dy = F64(y) + 0.5 - rod.from.y
+    row_start = (y - @frame.top) * @frame.width - @frame.left
     for x in left..right {
-      distance = Point(F64(x) + 0.5, F64(y) + 0.5).distance_to_segment(rod.from, rod.to)
-      if distance >= edge { continue }
-      at = (y - @frame.top) * @frame.width + x - @frame.left
-      @heights[at] = max(@heights[at], F32((edge * edge - distance * distance).sqrt()))
-      @cover[at] = max(@cover[at], F32(min(edge - distance, 1.0)))
+      dx = F64(x) + 0.5 - rod.from.x
+      along = ((dx * run_x + dy * run_y) * per_length).clamp(0.0, 1.0)
+      off_x = dx - along * run_x
+      off_y = dy - along * run_y
+      height_squared = edge * edge - off_x * off_x - off_y * off_y
+      standing = F64(@heights[row_start + x])
+      if height_squared <= standing * standing { continue }
+      @heights[row_start + x] = F32(height_squared.sqrt())
+      @cover[row_start + x] = F32(min(height_squared / (2.0 * rod.radius), 1.0))
     }
   }
 }

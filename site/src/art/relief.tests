@@ -1,3 +1,5 @@
+import ../geometry { Point }
+
 fn pixel(picture: Picture, x: Int, y: Int) -> List<u8> {
   at = 4 * ((y - picture.frame.top) * picture.frame.width + x - picture.frame.left)
   picture.pixels[at..at + 4]
