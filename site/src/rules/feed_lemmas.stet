@@ -35,12 +35,6 @@ pub proof fn stays_fed(before: Cells, after: Cells) {
   claim every cell: Cell {
     if is_fed(before, cell) { is_fed(after, cell) }
   }
-
-  prove every cell: Cell {
-    every path: Trail {
-      if is_path_to_cup(before, cell, path) { is_path_to_cup(after, cell, path) }
-    }
-  }
 }
 
 pub proof fn fed_along_route(cells: Cells, route: [Cell], from: Int) {

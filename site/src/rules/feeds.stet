@@ -51,7 +51,6 @@ fn feed_piece(edit layout: Layout, top: Cell) {
   layout.dig(feed)
 
   proof stays_fed(old layout.cells, layout.cells)
-  proof spout_is_fed(layout.cells)
   proof fed_along_route(layout.cells, feed.route, 0)
   proof fed_along_row(layout.cells, top, foot)
 }

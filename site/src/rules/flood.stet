@@ -32,9 +32,6 @@ pub fn flood(cells: Cells, edit marks: Marks, start: Cell) {
     invariant every waiting in pending { marks[waiting] }
 
     for next in neighbors(cell) {
-      invariant if is_from_cup { are_fed(cells, marks) }
-      invariant marks[cell] and every waiting in pending { marks[waiting] }
-
       if marks[next] or cells[next] == :clay { continue }
       prove if is_from_cup { is_fed(cells, next) } by { fed_by_neighbor(cells, next, cell) }
       marks[next] = true

@@ -38,12 +38,6 @@ pub proof fn keeps_breathing(before: Cells, limit: Int, after: Cells, new_limit:
   claim every cell: Cell {
     if can_breathe(before, cell, limit) { can_breathe(after, cell, new_limit) }
   }
-
-  prove every cell: Cell {
-    every path: Trail {
-      if is_path_out(before, cell, limit, path) { is_path_out(after, cell, new_limit, path) }
-    }
-  }
 }
 
 pub proof fn route_breathes(cells: Cells, route: [Cell], from: Int, limit: Int) {

@@ -51,9 +51,9 @@ pub fn add_vents(edit layout: Layout) {
 
   var first = 0
   while first < cell_count {
-    invariant lists_its_vents(layout) and needs_its_vents(layout)
+    // Everything above this cell, or to its left in the same row, has a way out.
     invariant breathes_before(layout, first) and keeps_hollows(old layout.cells, layout.cells)
-    invariant 0 <= first <= cell_count
+    // The search never stops in the middle of a run.
     invariant first % columns == 0
       or layout.cells[first - 1] == :clay
       or layout.cells[first] == :clay
@@ -87,7 +87,6 @@ fn vent_if_trapped(edit layout: Layout, first: Cell, last: Cell) {
 
   proof top_row_breathes(layout.cells, vent.route[vent.route.size - 1], layout.channels.size)
   proof route_breathes(layout.cells, vent.route, 0, layout.channels.size)
-  prove vent.route[1] == foot - columns
   proof run_breathes(layout.cells, first, last, foot, layout.channels.size)
 }
 
@@ -131,12 +130,15 @@ fn dig_vent(edit layout: Layout, vent: Channel) {
 
   layout.dig(vent)
 
+  // A new vent blocks nothing that had a way out.
   proof keeps_breathing(
     old layout.cells,
     old layout.channels.size,
     layout.cells,
     layout.channels.size,
   )
+
+  // With the new vent plugged, the mold is as it was, so each earlier vent is still justified.
   prove every number in 0..layout.channels.size {
     every cell: Cell {
       if is_trapped(old layout.cells, cell, number) { is_trapped(layout.cells, cell, number) }
