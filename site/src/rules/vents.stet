@@ -53,6 +53,7 @@ pub fn add_vents(edit layout: Layout) {
   while first < cell_count {
     // Everything above this cell, or to its left in the same row, has a way out.
     invariant breathes_before(layout, first) and keeps_hollows(old layout.cells, layout.cells)
+
     // The search never stops in the middle of a run.
     invariant first % columns == 0
       or layout.cells[first - 1] == :clay

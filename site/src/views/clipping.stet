@@ -62,7 +62,8 @@ pub view ClippingScene(job: Job) {
     on.mount={@screen = pen_of(element)}
     on.pointermove={aim(event)}
     on.pointerleave={@clippers = none}
-    on.click={
+    on.pointerup={
+      if event.button != 0 { return }
       aim(event)
       clip()
     }
