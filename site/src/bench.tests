@@ -107,3 +107,19 @@ test "extras can be picked and clipped from the keyboard" {
   for key in ["space", "right", "left", "left", "space"] { tab.press(key) }
   expect findings(tab) == ["1 feed", "1 vent", "2 pieces"]
 }
+
+test "the clippers reach a fingertip's width from where a vent is drawn, and no farther" {
+  tab = casting_of_u_and_dot()
+  clip_at(tab, 748, 300)
+  expect findings(tab)[1] == "1 vent"
+  clip_at(tab, 682, 300)
+  expect findings(tab)[1] == "0 vents"
+}
+
+test "the title is drawn in the picture" {
+  tab = casting_of_u_and_dot()
+  tab.click("Put it on show")
+  expect color(tab, 200, 985).r < 80
+  tab.type("Give it a title", "█".repeat(40))
+  expect color(tab, 200, 985).r > 150
+}

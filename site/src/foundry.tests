@@ -72,3 +72,10 @@ test "with less motion, each step is a still picture" {
   wait(6s)
   expect is_glowing(tab, 500, 700) and color(tab, 500, 700) == early
 }
+
+test "the Undo key leaves the design alone while it's being cast" {
+  tab = cast_u()
+  tab.press("ctrl+z")
+  tab.click("Back to the wax")
+  expect findings(tab) == ["1 feed", "1 vent"]
+}
