@@ -83,7 +83,8 @@ pub view ClippingPanel(job: Job) {
   <div class="story">
     <h2>"Clip off the extras"</h2>
     <p>
-      "The cup and the channels filled with bronze too. Touch a ringed one to clip it off. The clippers can’t cut anything that you drew."
+      "The cup and the channels filled with bronze too. Touch a ringed one to clip it off. The "
+      "clippers can’t cut anything that you drew."
     </p>
   </div>
   <ul class="findings" aria-live="polite">

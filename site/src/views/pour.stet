@@ -52,25 +52,30 @@ view Story(step: Step) {
     :wax | :clay => {
       <h2>"Pack it in clay"</h2>
       <p>
-        "Fine clay goes on first, to take the print of every thread, and coarser clay makes the mold strong. Only the tops of the cup and the vents are left bare. Here you see it cut open."
+        "Fine clay goes on first, to take the print of every thread, and coarser clay makes the "
+        "mold strong. Only the tops of the cup and the vents are left bare. Here you see it cut "
+        "open."
       </p>
     }
     :fire => {
       <h2>"Lose the wax"</h2>
       <p>
-        "The dried mold is turned over a fire. The clay bakes hard and the wax runs out, leaving a passage wherever there was a thread."
+        "The dried mold is turned over a fire. The clay bakes hard and the wax runs out, leaving a "
+        "passage wherever there was a thread."
       </p>
     }
     :pour => {
       <h2>"Pour the bronze"</h2>
       <p>
-        "At over 1,000 °C, the metal runs down the feeds and fills each hollow from the bottom. It pushes the air up ahead of it, and out by the vents and the cup."
+        "At over 1,000 °C, the metal runs down the feeds and fills each hollow from the bottom. It "
+        "pushes the air up ahead of it, and out by the vents and the cup."
       </p>
     }
     :shatter | :clip => {
       <h2>"Break the mold"</h2>
       <p>
-        "Once the metal has cooled, the clay is knocked away. The wax is gone and now so is the mold, so each casting is the only one of its kind."
+        "Once the metal has cooled, the clay is knocked away. The wax is gone and now so is the "
+        "mold, so each casting is the only one of its kind."
       </p>
     }
   }

@@ -52,7 +52,8 @@ pub view ShowPanel() {
   <div class="story">
     <h2>"Your ornament, in bronze"</h2>
     <p>
-      "Every line of it was once a thread of wax. Look for the same coils, beads and twists on the castings of Benin: someone rolled each one by hand."
+      "Every line of it was once a thread of wax. Look for the same coils, beads and twists on the "
+      "castings of Benin: someone rolled each one by hand."
     </p>
   </div>
   <label>

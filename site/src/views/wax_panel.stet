@@ -28,8 +28,8 @@ fn cast() {
 
 pub view WaxPanel() {
   <p>
-    "Draw an ornament in threads of beeswax, on a blank board or over a pattern. After each stroke, "
-    "the brush adds the channels that it will take to cast it in bronze."
+    "Draw an ornament in threads of beeswax, on a blank board or over a pattern. After each "
+    "stroke, the brush adds the channels that it will take to cast it in bronze."
   </p>
   <Patterns/>
   <BrushChoices/>
