@@ -41,6 +41,16 @@ test "a quick swipe lifts the thread that it crosses, and that can be undone and
   expect sight(tab, 610, 800) == :nothing and tab.is_disabled("Redo")
 }
 
+// Without its floor, the U's right arm needs a feed, which leans toward the cup, and no vent.
+test "lifting a thread redraws the channels" {
+  tab = open_blank_board()
+  draw_u(tab)
+  tab.click("Lift")
+  expect sight(tab, 724, 200) == :vent and sight(tab, 682, 300) == :nothing
+  stroke(tab, [(610, 700), (610, 900)])
+  expect sight(tab, 724, 200) == :nothing and sight(tab, 682, 300) == :feed
+}
+
 test "a press beside the board, or a lift of nothing, leaves nothing to undo" {
   tab = open_tab("/")
   stroke(tab, [(60, 60), (300, 600)])

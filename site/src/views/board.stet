@@ -31,7 +31,13 @@ pub view Board() {
   }
 
   task paint {
-    restart on @screen, @wax, @cursor, studio.new_threads, studio.repeat, studio.tool
+    restart on @screen,
+      @wax,
+      @cursor,
+      studio.threads,
+      studio.new_threads,
+      studio.repeat,
+      studio.tool
 
     pen = @screen else return
     pen.clear_rect(0, 0, sheet_width, sheet_height)
