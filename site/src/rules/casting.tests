@@ -1,3 +1,4 @@
+import ../wax/designs { brush_mold }
 import ./helpers { Bar, cells_of_bars, sketch }
 
 fn these(extras: [Extra]) -> Set<Extra> { Set.of(extras) }
@@ -30,4 +31,12 @@ test "clipping every channel leaves exactly what was drawn" (bars: List<Bar>) {
   for number in 0..mold.layout.channels.size { casting.clip(these([:channel(number)])) }
   if bars.is_empty() { return }
   expect casting.cells.count(fill => fill != :clay) == Set.of(mold.drawn).size
+}
+
+test "clipping all the extras off a design from the brush leaves what was drawn" (seed: u32) {
+  mold = brush_mold(seed)
+  var casting = Casting(mold)
+  expect casting.extras().size == mold.layout.channels.size + 1
+  casting.clip(casting.extras())
+  expect casting.cells.count(fill => fill != :clay) == mold.drawn.size
 }

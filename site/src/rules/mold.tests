@@ -1,3 +1,4 @@
+import ../wax/designs { brush_mold }
 import ./grid { Cell, cell_at, neighbors, row_of }
 import ./helpers { Bar, cells_of_bars, sketch }
 
@@ -48,8 +49,7 @@ fn reachable(mold: Mold, start: Cell, before: Int, may_descend: Bool) -> Set<Cel
   seen
 }
 
-test "a plain search agrees that each channel was needed, and did its job" (bars: List<Bar>) {
-  mold = Mold(cells_of_bars(bars))
+fn expect_useful_channels(mold: Mold) {
   for number, channel in mold.layout.channels {
     without = reachable(mold, channel.route[0], number, channel.kind == :feed)
     with_it = reachable(mold, channel.route[0], number + 1, channel.kind == :feed)
@@ -59,4 +59,13 @@ test "a plain search agrees that each channel was needed, and did its job" (bars
         expect without.all(cell => row_of(cell) > 0) and with_it.any(cell => row_of(cell) == 0)
     }
   }
+}
+
+test "a plain search agrees that each channel was needed, and did its job" (bars: List<Bar>) {
+  expect_useful_channels(Mold(cells_of_bars(bars)))
+}
+
+test "each channel of a design from the brush was needed, and did its job" (seed: u32) {
+  set_time_limit(120s)
+  expect_useful_channels(brush_mold(seed))
 }

@@ -1,0 +1,55 @@
+// Designs like a visitor's, for the generated tests. They're made from a seed, since generated
+// numbers lean toward zero, and these have to reach every part of the board.
+import math { tau }
+import random
+import ../geometry { Point }
+import ../rules/grid { column_of, row_of }
+import ../rules/layout { ChannelKind }
+import ../rules/mold { Mold }
+import ./brush { Brush, Repeat, Shape }
+import ./patterns { Pattern }
+import ./thread { Style, Thread, board_center, board_radius, cells_under }
+
+// Up to four strokes of any brush, now and then over a pattern.
+pub fn brush_design(seed: u32) -> List<Thread> {
+  var rng = random.new(seed), threads = List<Thread>()
+  if rng.chance(0.15) { threads = pick(edit rng, Pattern.all).threads() }
+  for _ in 0..=rng.below(4) {
+    shape = pick(edit rng, Shape.all)
+    style = pick(edit rng, Style.all)
+    repeat = pick(edit rng, Repeat.all)
+    threads.append(Brush { shape, style, repeat }.threads(hand_path(edit rng)))
+  }
+
+  threads
+}
+
+pub fn brush_mold(seed: u32) -> Mold { Mold(cells_under(brush_design(seed))) }
+
+fn pick<T: Copy>(edit rng: random.Rng, choices: [T]) -> T { choices[rng.below(choices.size)] }
+
+// A tap or a drag that starts anywhere on the board, and may run off it.
+fn hand_path(edit rng: random.Rng) -> List<Point> {
+  var hand = board_center.moved(tau * rng.float(), board_radius * rng.float().sqrt())
+  var path: List<Point> = [hand]
+  for _ in 0..rng.below(5) {
+    hand = hand.moved(tau * rng.float(), 160.0 * rng.float())
+    path.push(hand)
+  }
+
+  path
+}
+
+test "the designs need long channels from the board's sides and bottom, and stubs inside coils" {
+  channels =
+    List.filled_by(200, seed => brush_mold(u32(seed))).flat_map(mold => mold.layout.channels)
+  kind = each(ChannelKind.feed, ChannelKind.vent)
+  routes = channels.filter(channel => channel.kind == kind).map(channel => channel.route)
+  long_feet = routes.filter(route => route.size > 60).map(route => route[0])
+  expect long_feet.any(foot => column_of(foot) < 20)
+    and long_feet.any(foot => column_of(foot) > 104)
+  expect long_feet.any(foot => row_of(foot) > 110)
+
+  // A coil is one piece, so only vents cross the two cells of clay between its turns.
+  expect channels.any(channel => channel.kind == :vent and channel.route.size == 4)
+}
