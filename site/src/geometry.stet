@@ -13,7 +13,27 @@ pub Point is Json
 pub fn Point.new(x: F64, y: F64) -> Point { Point { x, y } }
 
 pub fn center_of(cell: Cell) -> Point {
+  claim result.is_in(cell)
+
   Point((F64(column_of(cell)) + 0.5) * cell_size, (F64(row_of(cell)) + 0.5) * cell_size)
+}
+
+pub spec fn Point.is_in(self, cell: Cell) -> Bool {
+  F64(column_of(cell)) * cell_size <= @x <= F64(column_of(cell) + 1) * cell_size
+    and F64(row_of(cell)) * cell_size <= @y <= F64(row_of(cell) + 1) * cell_size
+}
+
+// The nearest point of the cell's square.
+pub fn Point.kept_in(self, cell: Cell) -> Point {
+  claim result.is_in(cell)
+
+  Point(kept_in_strip(@x, column_of(cell)), kept_in_strip(@y, row_of(cell)))
+}
+
+// Unlike `clamp`, this is in range even for a NaN.
+fn kept_in_strip(place: F64, strip: Int) -> F64 {
+  (low, high) = (F64(strip) * cell_size, F64(strip + 1) * cell_size)
+  if place > high { high } else if place > low { place } else { low }
 }
 
 pub fn Point.distance_to(self, other: Point) -> F64 {

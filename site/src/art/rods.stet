@@ -1,5 +1,5 @@
 // Every solid thing on the page is modeled from short rods with round ends.
-import ../geometry { Point, cell_size, center_of, segments, spaced, steadied }
+import ../geometry { Point, cell_size, center_of, segments, spaced }
 import ../rules/grid { row_of }
 import ../rules/layout { Channel }
 import ../rules/passages { spout }
@@ -33,10 +33,22 @@ fn strands(line: [Point], radius: F64) -> List<Rod> {
   })
 }
 
-// A smooth line through the channel's cells. It starts a little way into the wax, to hide the join.
+// A smooth line with a point in each of the channel's cells. It starts at the bottom of its foot,
+// a little way into the wax, to hide the join.
 pub fn channel_line(channel: Channel) -> List<Point> {
-  centers = channel.route.map(center_of)
-  steadied([Point(centers[0].x, centers[0].y + cell_size / 2.0)] + centers, 36)
+  claim result.size == channel.route.size
+  claim every i, cell in channel.route { result[i].is_in(cell) }
+
+  var line = channel.route.map(center_of)
+  line[0] = Point(line[0].x, line[0].y + cell_size).kept_in(channel.route[0])
+  for _ in 0..12 {
+    for i in 1..line.size - 1 {
+      // Smoothing alone would cut across a bend, and draw the channel through solid clay.
+      line[i] = line[i - 1].toward(line[i + 1], 0.5).kept_in(channel.route[i])
+    }
+  }
+
+  line
 }
 
 pub fn channel_rods(channel: Channel) -> List<Rod> {

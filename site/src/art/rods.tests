@@ -1,0 +1,37 @@
+import ../rules/grid { Cell, neighbors }
+import ../rules/mold { Mold }
+import ../wax/designs { brush_design, brush_mold }
+import ../wax/thread { cells_under }
+
+// How far the middle of the cell is from the nearest rod. It's negative under a rod.
+fn gap(cell: Cell, rods: [Rod]) -> F64 {
+  rods.map(rod => center_of(cell).distance_to_segment(rod.from, rod.to) - rod.radius).min()
+    else F64.infinity()
+}
+
+fn is_over(point: Point, cell: Cell) -> Bool {
+  point.x.is_near(center_of(cell).x, 4.001) and point.y.is_near(center_of(cell).y, 4.001)
+}
+
+test "a channel's line crosses every cell of its route, and no other" (seed: u32) {
+  for channel in brush_mold(seed).layout.channels {
+    points = channel_rods(channel).flat_map(rod => [rod.from, rod.from.toward(rod.to, 0.5), rod.to])
+    expect channel.route.all(cell => points.any(point => is_over(point, cell)))
+    expect points.all(point => channel.route.any(cell => is_over(point, cell)))
+  }
+}
+
+test "no wax is as much as a cell away from the picture of its thread" (seed: u32) {
+  thread = brush_design(seed).last() else panic("a design has a thread")
+  rods = thread_rods(thread)
+  for cell in cells_under([thread]) { expect gap(cell, rods) < cell_size }
+}
+
+test "the picture of the cup covers its cells, and at most those beside them" {
+  cells = Mold([]).layout.cells
+  for cell, fill in cells {
+    is_covered = gap(cell, cup_rods()) < 0.0
+    if fill == :cup { expect is_covered }
+    if is_covered { expect neighbors(cell).any(next => cells[next] == :cup) }
+  }
+}
