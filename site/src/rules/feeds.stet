@@ -3,7 +3,7 @@ import ./flood { Marks, are_fed, flood, has_no_vents, no_marks }
 import ./grid { Cell, cell_count, row_of }
 import ./layout { Channel, Layout, end_of_run }
 import ./feed_lemmas { fed_along_route, fed_along_row, spout_is_fed, stays_fed }
-import ./passages { Cells, is_fed, keeps_hollows, spout }
+import ./passages { Cells, is_fed, adds_only_channels, spout }
 import ./route { climb }
 
 spec fn is_fed_before(cells: Cells, end: Int) -> Bool {
@@ -20,14 +20,14 @@ pub spec fn is_unvented(layout: Layout) -> Bool {
 // piece, and a feed that climbs from there can stop at whatever it meets, which is already fed.
 pub fn add_feeds(edit layout: Layout) {
   proved require is_unvented(layout) and layout.cells[spout] == :cup
-  claim is_unvented(layout) and keeps_hollows(old layout.cells, layout.cells)
+  claim is_unvented(layout) and adds_only_channels(old layout.cells, layout.cells)
   claim is_fed_before(layout.cells, cell_count)
 
   var reached: Marks = no_marks()
   proof spout_is_fed(layout.cells)
   flood(layout.cells, edit reached, spout)
   for cell in 0..cell_count {
-    invariant is_unvented(layout) and keeps_hollows(old layout.cells, layout.cells)
+    invariant is_unvented(layout) and adds_only_channels(old layout.cells, layout.cells)
     invariant is_fed_before(layout.cells, cell) and are_fed(layout.cells, reached)
 
     if reached[cell] or layout.cells[cell] == :clay { continue }
@@ -40,7 +40,7 @@ pub fn add_feeds(edit layout: Layout) {
 fn feed_piece(edit layout: Layout, top: Cell) {
   proved require is_unvented(layout) and layout.cells[spout] == :cup
   proved require layout.cells[top] != :clay and is_fed_before(layout.cells, top)
-  claim is_unvented(layout) and keeps_hollows(old layout.cells, layout.cells)
+  claim is_unvented(layout) and adds_only_channels(old layout.cells, layout.cells)
   claim is_fed_before(layout.cells, top + 1)
   claim every cell: Cell {
     if is_fed(old layout.cells, cell) { is_fed(layout.cells, cell) }

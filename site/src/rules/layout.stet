@@ -1,6 +1,7 @@
 // A mold that's still being planned, so it doesn't keep the rules yet.
 import ./grid { Cell, cell_count, column_of, columns, row_of }
 import ./passages { Cells, Fill, WaxCell, spout }
+import ./route { climbs_through }
 
 pub type ChannelKind = feed | vent
 
@@ -15,13 +16,40 @@ pub fn ChannelKind.fill(self, number: Int) -> Fill {
   }
 }
 
-pub data Layout { cells: Cells, channels: List<Channel> }
+// The rules are about the cells, but the page draws the list of channels. So the two have to agree.
+pub type Layout { pub readonly cells: Cells, pub readonly channels: List<Channel> }
+  // Each cell of a feed or a vent is on the route of a listed channel of that kind.
+  claim every cell: Cell {
+    if @cells[cell] is :feed(number) | :vent(number) {
+      0 <= number < @channels.size
+        and @channels[number].kind.fill(number) == @cells[cell]
+        and @channels[number].route.has(cell)
+    }
+  }
+  // Each listed route is unbroken and hollow.
+  claim every number, channel in @channels {
+    climbs_through(@cells, channel.route, channel.kind.fill(number))
+      and every cell in channel.route { @cells[cell] != :clay }
+  }
+
+pub spec fn has_no_stray_wax(cells: Cells, drawn: [WaxCell]) -> Bool {
+  every cell: Cell {
+    if cells[cell] == :wax {
+      any wax in drawn { wax == cell }
+    }
+  }
+}
+
+pub spec fn has_whole_cup(cells: Cells) -> Bool {
+  every cell: Cell { (cells[cell] == :cup) == is_in_cup(cell) }
+}
 
 // The cup and the wax, with no channels.
 pub fn Layout.new(drawn: [WaxCell]) -> Layout {
   claim result.channels.is_empty() and result.cells[spout] == :cup
   claim every cell: Cell { result.cells[cell] is :clay | :wax | :cup }
   claim every cell in drawn { result.cells[cell] == :wax }
+  claim has_no_stray_wax(result.cells, drawn) and has_whole_cup(result.cells)
 
   var cells: Cells = List.filled(cell_count, Fill.clay)
   for cell in 0..cell_count {
@@ -33,12 +61,13 @@ pub fn Layout.new(drawn: [WaxCell]) -> Layout {
 }
 
 // The cup is a cone that narrows to the spout.
-fn is_in_cup(cell: Cell) -> Bool {
+pub fn is_in_cup(cell: Cell) -> Bool {
   (column_of(cell) - column_of(spout)).abs() <= row_of(spout) - row_of(cell)
 }
 
 // Adds a channel, which takes only the cells on its route that were clay.
 pub fn Layout.dig(edit self, channel: Channel) {
+  proved require climbs_through(@cells, channel.route, :clay)
   spec fill = channel.kind.fill(old @channels.size)
   claim @channels == old @channels + [channel]
   claim every cell: Cell {

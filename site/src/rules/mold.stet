@@ -1,20 +1,32 @@
 // A mold that's ready for the bronze. The pour takes a Mold, so it can't begin without these rules.
 import ./feed_lemmas { stays_fed }
 import ./feeds { add_feeds }
-import ./grid { cell_count }
-import ./layout { ChannelKind, Layout }
+import ./grid { Cell, cell_count }
+import ./layout { Channel, ChannelKind, Layout, has_no_stray_wax, has_whole_cup, is_in_cup }
 import ./passages { WaxCell, is_fed, spout }
-import ./vents { add_vents, breathes_before, lists_its_vents, needs_its_vents }
+import ./vents { add_vents, breathes_before, needs_its_vents }
 
 pub type Mold { pub readonly drawn: List<WaxCell>, pub readonly layout: Layout }
   // No channel takes the place of wax that the person drew.
   claim every cell in @drawn { @layout.cells[cell] == :wax }
+  // All the wax was drawn, and the cup is just the cone at the top.
+  claim has_no_stray_wax(@layout.cells, @drawn) and has_whole_cup(@layout.cells)
+  // Nothing is fed or vented by a way that the page doesn't draw, and nothing it draws is blocked.
+  claim every cell: Cell {
+    (@layout.cells[cell] != :clay) == is_shown(@drawn, @layout.channels, cell)
+  }
   // Every piece of wax is connected to the pouring cup.
   claim @layout.cells[spout] == :cup and every cell in @drawn { is_fed(@layout.cells, cell) }
   // A vent is added only where air has no rising path out.
-  claim lists_its_vents(@layout) and needs_its_vents(@layout)
+  claim needs_its_vents(@layout)
   // No air is left trapped, whether in the ornament or in a channel.
   claim breathes_before(@layout, cell_count)
+
+spec fn is_shown(drawn: [WaxCell], channels: [Channel], cell: Cell) -> Bool {
+  is_in_cup(cell)
+    or (any wax in drawn { wax == cell })
+    or (any channel in channels { channel.route.has(cell) })
+}
 
 pub fn Mold.new(take drawn: List<WaxCell>) -> Mold {
   claim result.drawn == old drawn

@@ -66,7 +66,9 @@ pub spec fn is_whole_run(cells: Cells, first: Cell, last: Cell) -> Bool {
     and (column_of(last) == columns - 1 or cells[last + 1] == :clay)
 }
 
-// Nothing but clay has changed.
-pub spec fn keeps_hollows(before: Cells, after: Cells) -> Bool {
-  every cell: Cell { before[cell] == :clay or after[cell] == before[cell] }
+// Nothing has changed, except that some clay may have become a channel.
+pub spec fn adds_only_channels(before: Cells, after: Cells) -> Bool {
+  every cell: Cell {
+    after[cell] == before[cell] or (before[cell] == :clay and after[cell] is :feed(_) | :vent(_))
+  }
 }

@@ -1,6 +1,6 @@
 // The course that a channel takes through the clay.
 import ./grid { Cell, Row, column_of, columns, is_rising_step, neighbors, row_of }
-import ./passages { Cells }
+import ./passages { Cells, Fill }
 
 // The route starts at `foot`, leaves its row at once, and never goes down.
 pub spec fn climbs_from(route: [Cell], foot: Cell) -> Bool {
@@ -10,10 +10,21 @@ pub spec fn climbs_from(route: [Cell], foot: Cell) -> Bool {
     and (every i in 1..route.size { row_of(route[i]) < row_of(foot) })
 }
 
+// The route starts in something else, and climbs through nothing but `fill` until it comes out of
+// that or gets to the top of the mold.
+pub spec fn climbs_through(cells: Cells, route: [Cell], fill: Fill) -> Bool {
+  route.size >= 2
+    and climbs_from(route, route[0])
+    and cells[route[0]] != fill
+    and (every i in 1..route.size - 1 { cells[route[i]] == fill })
+    and (cells[route[route.size - 1]] != fill or row_of(route[route.size - 1]) == 0)
+}
+
 // Climbs from `foot` toward `goal`, and stops early if it meets anything that isn't clay.
 pub fn climb(cells: Cells, foot: Cell, goal: Cell) -> List<Cell> {
   require row_of(goal) < row_of(foot)
   claim climbs_from(result, foot)
+  claim every i in 1..result.size - 1 { cells[result[i]] == :clay }
   claim result[result.size - 1] == goal or cells[result[result.size - 1]] != :clay
 
   var head: Cell = foot - columns

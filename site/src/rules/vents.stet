@@ -1,25 +1,14 @@
 // Gives every pocket of trapped air a way out.
 import ./grid { Cell, Column, cell_at, cell_count, column_of, columns, row_of }
 import ./layout { Channel, Layout, end_of_run }
-import ./passages { Cells, can_breathe, is_open, is_whole_run, keeps_hollows }
-import ./route { climb }
+import ./passages { Cells, can_breathe, is_open, is_whole_run, adds_only_channels }
+import ./route { climb, climbs_through }
 import ./vent_lemmas {
   keeps_breathing, roofed_run_is_trapped, route_breathes, run_breathes, top_row_breathes,
 }
 
 // Vents head for a few places on either side of the cup, so that neighbors merge on their way up.
 const outlets: List<Column> = [10, 22, 34, 46, 78, 90, 102, 114]
-
-// Each cell of a vent is on the route of a vent that's in the list.
-pub spec fn lists_its_vents(layout: Layout) -> Bool {
-  every cell: Cell {
-    if layout.cells[cell] is :vent(number) {
-      0 <= number < layout.channels.size
-        and layout.channels[number].kind == :vent
-        and layout.channels[number].route.has(cell)
-    }
-  }
-}
 
 // Each vent starts in a hollow that has no rising path out without that vent and the later ones.
 pub spec fn needs_its_vents(layout: Layout) -> Bool {
@@ -45,14 +34,14 @@ pub spec fn breathes_before(layout: Layout, end: Int) -> Bool {
 // This works down from the top, a run at a time. All that's above a run can already breathe, so the
 // run is a pocket only if its whole roof is clay.
 pub fn add_vents(edit layout: Layout) {
-  proved require lists_its_vents(layout) and needs_its_vents(layout)
-  claim lists_its_vents(layout) and needs_its_vents(layout)
-  claim breathes_before(layout, cell_count) and keeps_hollows(old layout.cells, layout.cells)
+  proved require needs_its_vents(layout)
+  claim needs_its_vents(layout)
+  claim breathes_before(layout, cell_count) and adds_only_channels(old layout.cells, layout.cells)
 
   var first = 0
   while first < cell_count {
     // Everything above this cell, or to its left in the same row, has a way out.
-    invariant breathes_before(layout, first) and keeps_hollows(old layout.cells, layout.cells)
+    invariant breathes_before(layout, first) and adds_only_channels(old layout.cells, layout.cells)
 
     // The search never stops in the middle of a run.
     invariant first % columns == 0
@@ -70,10 +59,10 @@ pub fn add_vents(edit layout: Layout) {
 }
 
 fn vent_if_trapped(edit layout: Layout, first: Cell, last: Cell) {
-  proved require lists_its_vents(layout) and needs_its_vents(layout)
+  proved require needs_its_vents(layout)
   proved require breathes_before(layout, first) and is_whole_run(layout.cells, first, last)
-  claim lists_its_vents(layout) and needs_its_vents(layout)
-  claim breathes_before(layout, last + 1) and keeps_hollows(old layout.cells, layout.cells)
+  claim needs_its_vents(layout)
+  claim breathes_before(layout, last + 1) and adds_only_channels(old layout.cells, layout.cells)
   claim is_whole_run(layout.cells, first, last)
 
   if way_up(layout.cells, first, last) is some(exit) {
@@ -114,11 +103,12 @@ fn nearest_outlet(foot: Cell) -> Cell {
 }
 
 fn dig_vent(edit layout: Layout, vent: Channel) {
-  proved require lists_its_vents(layout) and needs_its_vents(layout)
+  proved require needs_its_vents(layout)
+  proved require climbs_through(layout.cells, vent.route, :clay)
   proved require vent.kind == :vent
     and is_trapped(layout.cells, vent.route[0], layout.channels.size)
-  claim lists_its_vents(layout) and needs_its_vents(layout)
-  claim keeps_hollows(old layout.cells, layout.cells)
+  claim needs_its_vents(layout)
+  claim adds_only_channels(old layout.cells, layout.cells)
   claim every cell: Cell {
     (layout.cells[cell] != :clay) == ((old layout.cells)[cell] != :clay or vent.route.has(cell))
   }
