@@ -1,8 +1,8 @@
 // The bronze that comes out of the clay, and the clipping of its channels.
-import ./flood { Marks, flood, no_marks }
 import ./grid { Cell, cell_count }
 import ./mold { Mold }
-import ./passages { Cells, Fill, WaxCell, spout }
+import ./passages { Cells, Fill, WaxCell }
+import ./pieces { find_pieces, piece_count }
 
 // Each cell that isn't clay is bronze now, and its Fill says what it was in the mold.
 pub type Casting { pub readonly drawn: List<WaxCell>, cells: Cells }
@@ -29,7 +29,7 @@ pub fn Casting.clip(edit self, chosen: Set<Extra>) {
     if extra_in(@cells[cell]) is some(extra) and chosen.has(extra) { @cells[cell] = :clay }
   }
 
-  (held, _) = @find_pieces()
+  (held, _) = find_pieces(@cells, @drawn)
   for cell in 0..cell_count {
     if not held[cell] { @cells[cell] = :clay }
   }
@@ -38,20 +38,10 @@ pub fn Casting.clip(edit self, chosen: Set<Extra>) {
 // The extras that are still on, from the top down.
 pub fn Casting.extras(self) -> Set<Extra> { Set.of(@cells.filter_map(extra_in)) }
 
-pub fn Casting.count_pieces(self) -> Int { @find_pieces().1 }
+pub fn Casting.count_pieces(self) -> Int {
+  claim result == piece_count(@cells, @drawn)
 
-// Marks all that's joined to the ornament, and counts the separate pieces that it's in.
-fn Casting.find_pieces(self) -> (Marks, Int) {
-  claim every cell in @drawn { result.0[cell] }
-
-  var marks: Marks = no_marks(), count = 0
-  for cell in @drawn {
-    if marks[cell] { continue }
-    flood(@cells, edit marks, cell)
-    count += 1
-  }
-
-  (marks, count)
+  find_pieces(@cells, @drawn).1
 }
 
 fn extra_in(fill: Fill) -> Extra? {

@@ -28,6 +28,9 @@ pub fn is_rising_step(from: Cell, to: Cell) -> Bool {
 // The cell above comes first, and the one below comes last.
 pub fn neighbors(cell: Cell) -> List<Cell> {
   claim every other in result { are_touching(cell, other) }
+  claim every other: Cell {
+    if are_touching(cell, other) { result.has(other) }
+  }
 
   var found = List<Cell>()
   if row_of(cell) > 0 { found.push(cell - columns) }

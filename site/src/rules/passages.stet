@@ -1,4 +1,5 @@
-// What a cell can hold, and what the rules mean by "connected to the cup" and "a rising path out".
+// What a cell can hold, and what the rules mean by "joined", "connected to the cup" and "a rising
+// path out".
 import ./grid {
   Cell, are_touching, cell_at, cell_count, column_of, columns, is_rising_step, row_of,
 }
@@ -28,6 +29,20 @@ pub fn is_open(fill: Fill, plugged_from: Int) -> Bool {
 
 // A list of cells of any length, which only proofs use.
 pub spec data Trail { steps: [Cell] }
+
+// An unbroken way between two cells, through anything but clay.
+pub spec fn is_path_between(cells: Cells, from: Cell, to: Cell, path: Trail) -> Bool {
+  path.steps.size > 0
+    and path.steps[0] == from
+    and path.steps[path.steps.size - 1] == to
+    and (every i in 0..path.steps.size { cells[path.steps[i]] != :clay })
+    and (every i in 1..path.steps.size { are_touching(path.steps[i - 1], path.steps[i]) })
+}
+
+pub spec fn are_joined(cells: Cells, from: Cell, to: Cell) -> Bool {
+  opaque
+  any path: Trail { is_path_between(cells, from, to, path) }
+}
 
 // An unbroken way from the cell to the cup, which doesn't use any vent.
 pub spec fn is_path_to_cup(cells: Cells, from: Cell, path: Trail) -> Bool {
