@@ -1,4 +1,5 @@
 // The facts about paths to the cup that the proofs use. None of this runs.
+import ./flood { Marks, are_neighbors_marked, is_sealed }
 import ./grid { Cell, are_touching, row_of }
 import ./passages { Cells, Trail, is_fed, is_open, is_path_to_cup, spout }
 import ./route { climbs_from }
@@ -60,4 +61,26 @@ pub proof fn fed_along_row(cells: Cells, left: Cell, right: Cell) {
     fed_along_row(cells, left + 1, right)
     fed_by_neighbor(cells, left, left + 1)
   }
+}
+
+// No path leads into marks that are sealed.
+pub proof fn unmarked_is_unfed(cells: Cells, marks: Marks, cell: Cell) {
+  require is_sealed(cells, marks) and marks[spout] and not marks[cell]
+  claim not is_fed(cells, cell)
+
+  prove every path: Trail {
+    if is_path_to_cup(cells, cell, path) { false }
+  } by {
+    prove every i in 0..path.steps.size { not marks[path.steps[i]] }
+  }
+}
+
+pub proof fn marked_along_route(cells: Cells, marks: Marks, route: [Cell]) {
+  require route.size > 0 and climbs_from(route, route[0]) and marks[route[0]]
+  require every cell in route { cells[cell] != :clay }
+  require every i in 0..route.size - 1 {
+    if marks[route[i]] { are_neighbors_marked(cells, marks, route[i]) }
+  }
+
+  claim every i in 0..route.size { marks[route[i]] }
 }

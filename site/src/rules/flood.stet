@@ -18,7 +18,7 @@ pub spec fn are_fed(cells: Cells, marks: Marks) -> Bool {
   }
 }
 
-spec fn are_neighbors_marked(cells: Cells, marks: Marks, cell: Cell) -> Bool {
+pub spec fn are_neighbors_marked(cells: Cells, marks: Marks, cell: Cell) -> Bool {
   every next: Cell {
     if are_touching(cell, next) and cells[next] != :clay { marks[next] }
   }
@@ -40,6 +40,10 @@ pub fn flood(cells: Cells, edit marks: Marks, start: Cell) {
     if (old marks)[cell] { marks[cell] }
   }
 
+  claim every cell: Cell {
+    if marks[cell] and not (old marks)[cell] { are_neighbors_marked(cells, marks, cell) }
+  }
+
   spec was_sealed = is_sealed(cells, old marks)
   claim if was_sealed { is_sealed(cells, marks) }
   claim if was_sealed {
@@ -59,14 +63,14 @@ pub fn flood(cells: Cells, edit marks: Marks, start: Cell) {
     }
 
     invariant every marked: Cell {
-      if was_sealed and marks[marked] {
+      if marks[marked] and not (old marks)[marked] {
         pending.has(marked) or are_neighbors_marked(cells, marks, marked)
       }
     }
 
     for next in neighbors(cell) {
       invariant every marked: Cell {
-        if was_sealed and marks[marked] and marked != cell {
+        if marks[marked] and not (old marks)[marked] and marked != cell {
           pending.has(marked) or are_neighbors_marked(cells, marks, marked)
         }
       }

@@ -1,6 +1,6 @@
 // A mold that's still being planned, so it doesn't keep the rules yet.
 import ./grid { Cell, cell_count, column_of, columns, row_of }
-import ./passages { Cells, Fill, WaxCell, spout }
+import ./passages { Cells, Fill, WaxCell, is_fed, spout }
 import ./route { climbs_through }
 
 pub type ChannelKind = feed | vent
@@ -68,6 +68,10 @@ pub fn is_in_cup(cell: Cell) -> Bool {
 // Adds a channel, which takes only the cells on its route that were clay.
 pub fn Layout.dig(edit self, channel: Channel) {
   proved require climbs_through(@cells, channel.route, :clay)
+
+  // A feed is added only to a piece that bronze can't reach yet.
+  proved require if channel.kind == :feed { not is_fed(@cells, channel.route[0]) }
+
   spec fill = channel.kind.fill(old @channels.size)
   claim @channels == old @channels + [channel]
   claim every cell: Cell {

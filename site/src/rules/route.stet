@@ -16,6 +16,7 @@ pub spec fn climbs_through(cells: Cells, route: [Cell], fill: Fill) -> Bool {
   route.size >= 2
     and climbs_from(route, route[0])
     and cells[route[0]] != fill
+    and cells[route[1]] == fill
     and (every i in 1..route.size - 1 { cells[route[i]] == fill })
     and (cells[route[route.size - 1]] != fill or row_of(route[route.size - 1]) == 0)
 }
