@@ -1,47 +1,84 @@
 // The bronze that comes out of the clay, and the clipping of its channels.
+import ./extra_lemmas { extras_are_marked_whole }
 import ./grid { Cell, cell_count }
 import ./mold { Mold }
-import ./passages { Cells, Fill, WaxCell }
-import ./pieces { find_pieces, piece_count }
+import ./passages { Cells, Fill }
+import ./pieces { find_pieces, is_held_by, piece_count }
 
 // Each cell that isn't clay is bronze now, and its Fill says what it was in the mold.
-pub type Casting { pub readonly drawn: List<WaxCell>, cells: Cells }
+pub type Casting { pub readonly mold: Mold, cells: Cells }
   // Clipping the channels never removes a cell that the person drew.
-  claim every cell in @drawn { @cells[cell] == :wax }
+  claim every cell in @mold.drawn { @cells[cell] == :wax }
+  // There's no bronze but what came out of this mold.
+  claim every cell: Cell {
+    @cells[cell] == :clay or @cells[cell] == @mold.layout.cells[cell]
+  }
+  // Each extra is wholly on or wholly off, which is how the page draws it.
+  claim has_whole_extras(@cells, @mold.layout.cells)
 
 // A part of the casting that the person didn't draw.
 pub type Extra = cup | channel(Int)
 
-pub fn Casting.new(mold: Mold) -> Casting {
-  claim result.drawn == mold.drawn and result.cells == mold.layout.cells
+pub spec fn has_whole_extras(cells: Cells, poured: Cells) -> Bool {
+  every a: Cell {
+    every b: Cell {
+      if poured[a] == poured[b] and extra_in(poured[a]) is not none { cells[a] == cells[b] }
+    }
+  }
+}
 
-  Casting { drawn: mold.drawn, cells: mold.layout.cells }
+pub fn Casting.new(mold: Mold) -> Casting {
+  claim identical(result.mold, mold) and result.cells == mold.layout.cells
+
+  Casting { mold, cells: mold.layout.cells }
 }
 
 // Clips off these extras. Any other falls too, if nothing else was holding it.
 pub fn Casting.clip(edit self, chosen: Set<Extra>) {
-  claim @drawn == old @drawn
+  claim identical(@mold, old @mold)
   claim every cell: Cell {
     if extra_in(@cells[cell]) is some(extra) { not chosen.has(extra) }
   }
 
-  for cell in 0..cell_count {
-    if extra_in(@cells[cell]) is some(extra) and chosen.has(extra) { @cells[cell] = :clay }
+  // A cell stays just if it's still joined to the ornament once the chosen extras are gone.
+  claim every cell: Cell {
+    is_held = is_held_by(without(old @cells, chosen), @mold.drawn, cell)
+    @cells[cell] == if is_held { (old @cells)[cell] } else { :clay }
   }
 
-  (held, _) = find_pieces(@cells, @drawn)
-  for cell in 0..cell_count {
-    if not held[cell] { @cells[cell] = :clay }
+  rest = without(@cells, chosen)
+  (held, _) = find_pieces(rest, @mold.drawn)
+  proof extras_are_marked_whole(@mold.layout, rest, held)
+  @cells = List.filled_by(cell_count, cell => if held[cell] { rest[cell] } else { :clay })
+}
+
+fn without(cells: Cells, chosen: Set<Extra>) -> Cells {
+  claim every cell: Cell {
+    is_chosen = match cells[cell] {
+      :clay | :wax => false
+      :cup => chosen.has(:cup)
+      :feed(number) | :vent(number) => chosen.has(:channel(number))
+    }
+
+    result[cell] == if is_chosen { :clay } else { cells[cell] }
   }
+
+  cells.map(fill => if extra_in(fill) is some(extra) and chosen.has(extra) { :clay } else { fill })
 }
 
 // The extras that are still on, from the top down.
-pub fn Casting.extras(self) -> Set<Extra> { Set.of(@cells.filter_map(extra_in)) }
+pub fn Casting.extras(self) -> Set<Extra> {
+  claim every extra: Extra {
+    result.has(extra) == any cell: Cell { extra_in(@cells[cell]) == extra }
+  }
+
+  Set.of(@cells.filter_map(extra_in))
+}
 
 pub fn Casting.count_pieces(self) -> Int {
-  claim result == piece_count(@cells, @drawn)
+  claim result == piece_count(@cells, @mold.drawn)
 
-  find_pieces(@cells, @drawn).1
+  find_pieces(@cells, @mold.drawn).1
 }
 
 fn extra_in(fill: Fill) -> Extra? {

@@ -1,4 +1,6 @@
+import random
 import ../wax/designs { brush_mold }
+import ./grid { columns }
 import ./helpers { Bar, cells_of_bars, sketch }
 
 fn these(extras: [Extra]) -> Set<Extra> { Set.of(extras) }
@@ -39,4 +41,51 @@ test "clipping all the extras off a design from the brush leaves what was drawn"
   expect casting.extras().size == mold.layout.channels.size + 1
   casting.clip(casting.extras())
   expect casting.cells.count(fill => fill != :clay) == mold.drawn.size
+}
+
+// A plain model of the pieces, which merges cells in place of flooding them. Two cells are in the
+// same piece if they lead to the same root.
+fn merge_cells(cells: [Fill]) -> List<Int> {
+  var parents = List.filled_by(cells.size, cell => Int(cell))
+  for cell, fill in cells {
+    if fill == :clay { continue }
+    if cell >= columns and cells[cell - columns] != :clay {
+      merge(edit parents, cell, cell - columns)
+    }
+
+    if cell % columns > 0 and cells[cell - 1] != :clay { merge(edit parents, cell, cell - 1) }
+  }
+
+  parents
+}
+
+fn merge(edit parents: List<Int>, a: Int, b: Int) {
+  (first, second) = (root_of(parents, a), root_of(parents, b))
+  parents[max(first, second)] = min(first, second)
+}
+
+fn root_of(parents: [Int], cell: Int) -> Int {
+  if parents[cell] == cell { cell } else { root_of(parents, parents[cell]) }
+}
+
+test "a plain model agrees on what's left and its pieces, in any order of clipping" (seed: u32) {
+  mold = brush_mold(seed)
+  var casting = Casting(mold), model: List<Fill> = copy mold.layout.cells, rng = random.new(seed)
+  var extras = casting.extras().keys()
+  rng.shuffle(edit extras)
+  for chosen in extras.chunks(rng.between(1, 3)) {
+    casting.clip(these(chosen))
+    for edit fill in model {
+      if fill == :cup and chosen.has(:cup) { fill = :clay }
+      if fill is :feed(number) | :vent(number) and chosen.has(:channel(number)) { fill = :clay }
+    }
+
+    parents = merge_cells(model)
+    pieces = Set.of(mold.drawn.map(cell => root_of(parents, cell)))
+    for cell in 0..cell_count {
+      if model[cell] != :clay and not pieces.has(root_of(parents, cell)) { model[cell] = :clay }
+    }
+
+    expect casting.cells == model and casting.count_pieces() == pieces.size
+  }
 }

@@ -1,0 +1,81 @@
+// Why the cup and each channel hold together, so that they stay or fall whole. None of this runs.
+import ./casting { has_whole_extras }
+import ./flood { Marks, is_sealed }
+import ./grid { Cell, are_touching, column_of, columns, row_of }
+import ./layout { Layout, has_whole_cup, is_in_cup }
+import ./passages { Cells, spout }
+import ./route { climbs_from, climbs_through }
+
+// From any cell of the cup, a way leads across to its middle, and then down to the spout.
+pub proof fn cup_is_marked_whole(cells: Cells, marks: Marks, cell: Cell) {
+  require is_sealed(cells, marks) and has_whole_cup(cells) and is_in_cup(cell)
+  claim marks[cell] == marks[spout]
+  decreases (column_of(cell) - column_of(spout)).abs() + row_of(spout) - row_of(cell)
+
+  if cell != spout {
+    gap = column_of(spout) - column_of(cell)
+    next: Cell = if gap > 0 { cell + 1 } else if gap < 0 { cell - 1 } else { cell + columns }
+    prove are_touching(cell, next) and are_touching(next, cell)
+    cup_is_marked_whole(cells, marks, next)
+  }
+}
+
+proof fn route_is_marked_whole(cells: Cells, marks: Marks, route: [Cell], at: Int) {
+  require is_sealed(cells, marks) and 1 <= at < route.size and climbs_from(route, route[0])
+  require every i in 1..at + 1 { cells[route[i]] != :clay }
+  claim marks[route[at]] == marks[route[1]]
+  decreases at
+
+  if at > 1 {
+    prove are_touching(route[at - 1], route[at]) and are_touching(route[at], route[at - 1])
+    route_is_marked_whole(cells, marks, route, at - 1)
+  }
+}
+
+proof fn channel_is_marked_whole(
+  layout: Layout,
+  cells: Cells,
+  marks: Marks,
+  number: Int,
+  cell: Cell,
+) {
+  require is_sealed(cells, marks) and has_whole_extras(cells, layout.cells)
+  require 0 <= number < layout.channels.size and cells[cell] != :clay
+  require layout.cells[cell] == layout.channels[number].kind.fill(number)
+  claim marks[cell] == marks[layout.channels[number].route[1]]
+
+  route = layout.channels[number].route
+  prove climbs_through(layout.cells, route, layout.cells[cell]) and route.has(cell)
+  prove every at in 0..route.size {
+    if route[at] == cell { marks[cell] == marks[route[1]] }
+  } by {
+    route_is_marked_whole(cells, marks, route, at)
+  }
+}
+
+pub proof fn extras_are_marked_whole(layout: Layout, cells: Cells, marks: Marks) {
+  require has_whole_cup(layout.cells) and has_whole_extras(cells, layout.cells)
+  require every cell: Cell { cells[cell] == :clay or cells[cell] == layout.cells[cell] }
+  require is_sealed(cells, marks)
+  claim every a: Cell {
+    every b: Cell {
+      if cells[a] == cells[b] and cells[a] is :cup | :feed(_) | :vent(_) { marks[a] == marks[b] }
+    }
+  }
+
+  prove every cell: Cell {
+    if cells[cell] == :cup { marks[cell] == marks[spout] }
+  } by {
+    cup_is_marked_whole(cells, marks, cell)
+  }
+
+  prove every number in 0..layout.channels.size {
+    every cell: Cell {
+      if cells[cell] == layout.channels[number].kind.fill(number) {
+        marks[cell] == marks[layout.channels[number].route[1]]
+      }
+    }
+  } by {
+    channel_is_marked_whole(layout, cells, marks, number, cell)
+  }
+}
