@@ -48,7 +48,7 @@ view Page() {
 }
 
 view Scene() {
-  match foundry.job {
+  match bench.job {
     none => <Board/>
     some(job) if foundry.step != :clip => <PourScene job={job}/>
     some(job) if not bench.is_on_show => <ClippingScene job={job}/>
@@ -57,7 +57,7 @@ view Scene() {
 }
 
 view Panel() {
-  match foundry.job {
+  match bench.job {
     none => <WaxPanel/>
     some(_) if foundry.step != :clip => <PourPanel/>
     some(job) if not bench.is_on_show => <ClippingPanel job={job}/>

@@ -1,10 +1,10 @@
-// The casting that's being clipped.
-import ./rules/casting { Casting, Extra }
-import ./rules/mold { Mold }
+// The job in hand, and the clipping of its casting.
+import ./job { Job }
+import ./rules/casting { Extra }
 
 const falling_ms = 1100.0
 
-pub var casting = Casting(Mold([]))
+pub var job: Job? = none
 
 // How far each extra that has just come off has fallen, from 0 to 1.
 pub var scraps = Map<Extra, F64>()
@@ -12,24 +12,26 @@ pub var scraps = Map<Extra, F64>()
 pub var is_on_show = false
 pub var title = ""
 
-pub live extras = @casting.extras()
+pub live extras = @job?.casting.extras() else Set()
 
-pub fn start_on(mold: Mold) {
-  @casting = Casting(mold)
+pub fn start_on(take next: Job) {
+  @job = next
   @scraps = Map()
   @is_on_show = false
 }
 
+pub fn clear() { @job = none }
+
 pub fn clip(chosen: Set<Extra>) {
-  before = @casting.extras()
-  @casting.clip(chosen)
+  before = copy @extras
+  if edit @job is some(job) { job.clip(chosen) }
   if Window.matches_media("(prefers-reduced-motion: reduce)") { return }
   for extra in before {
     if not @extras.has(extra) { @scraps[extra] = 0.0 }
   }
 }
 
-pub fn clip_all() { clip(@casting.extras()) }
+pub fn clip_all() { clip(@extras) }
 
 pub fn set_on_show(is_shown: Bool) { @is_on_show = is_shown }
 

@@ -65,6 +65,28 @@ test "a changed design is cast afresh, even while the last one's scraps are fall
   expect findings(tab) == ["1 feed", "1 vent", "1 piece"] and not is_bronze(tab, 500, 965)
 }
 
+test "each pattern is cast with the channels that it had on the board" {
+  tab = open_blank_board()
+  tab.set_frame_rate(4)
+  for pattern in ["Mudfish", "River leaves", "Rosette"] {
+    tab.click(pattern)
+    planned = findings(tab)
+    for button in ["Cast it", "Skip"] { tab.click(button) }
+    expect findings(tab) == planned + ["1 piece"]
+    tab.click("Back to the wax")
+  }
+}
+
+test "another tab's design doesn't change the casting, even when its extras are put back" {
+  tab = casting_of_u_and_dot()
+  tab.click("Clip all")
+  tab.store(:local, "design", `{"threads": []}`)
+  tab.click("Put back")
+  expect findings(tab) == ["2 feeds", "1 vent", "1 piece"] and is_bronze(tab, 500, 965)
+  tab.click("Back to the wax")
+  expect findings(tab) == ["0 feeds", "0 vents"]
+}
+
 test "the casting goes on show with its title, and can be saved as a picture" {
   tab = casting_of_u_and_dot()
   tab.click("Clip all")

@@ -1,25 +1,20 @@
 // What becomes of a design once it leaves the board.
 import ./bench
-import ./rules/mold { Mold }
+import ./job { Job }
 import ./timeline { Step, step_at, total_seconds }
-import ./wax/thread { Thread, cells_under }
+import ./wax/thread { Thread }
 
 // A hidden tab gets no frames, and shouldn't miss the pour.
 const longest_frame_ms = 250.0
 
-pub type Job { pub readonly threads: List<Thread>, pub readonly mold: Mold }
-
-pub var job: Job? = none
 pub var is_paused = false
 var seconds = 0.0
 
-pub live step = if @job is none { Step.wax } else { step_at(@seconds).0 }
+pub live step = if bench.job is none { Step.wax } else { step_at(@seconds).0 }
 pub live progress = step_at(@seconds).1
 
 pub fn begin(threads: [Thread]) {
-  mold = Mold(cells_under(threads))
-  bench.start_on(mold)
-  @job = Job { threads, mold }
+  bench.start_on(Job(threads))
   @seconds = 0.0
   @is_paused = false
 }
@@ -28,7 +23,7 @@ pub fn toggle_pause() { @is_paused = not @is_paused }
 
 pub fn skip_to_bronze() { @seconds = total_seconds }
 
-pub fn return_to_wax() { @job = none }
+pub fn return_to_wax() { bench.clear() }
 
 task play {
   run while @step.seconds > 0.0 and not @is_paused

@@ -3,10 +3,10 @@ import json { Json }
 import storage
 import extra/undo
 import ./geometry { Point, spaced }
-import ./rules/mold { Mold }
+import ./job { mold_for }
 import ./wax/brush { Brush, Repeat, Shape }
 import ./wax/patterns { Pattern }
-import ./wax/thread { Style, Thread, cells_under, is_near_board }
+import ./wax/thread { Style, Thread, is_near_board }
 
 // How far outside the board a stroke may begin.
 const rim_width = 30.0
@@ -39,7 +39,7 @@ pub var repeat = Repeat.mirrored
 var path: List<Point> = []
 var lifted = Set<Int>()
 
-pub live mold = Mold(cells_under(@threads))
+pub live mold = mold_for(@threads)
 pub live can_undo = @history.can_undo()
 pub live can_redo = @history.can_redo()
 pub live is_pressed = not @path.is_empty()

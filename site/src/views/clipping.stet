@@ -5,18 +5,19 @@ import ../art/bronze { Bronze, bronze_scale, draw_target, paint_cloth }
 import ../art/pen { Pen, isolated, pen_of, pivot }
 import ../art/targets { extra_at, targets_of }
 import ../bench
-import ../foundry { Job }
+import ../foundry
 import ../geometry { Point, sheet_center, sheet_height, sheet_width }
+import ../job { Job }
 import ../rules/layout { ChannelKind }
 import ./pointer { point_of }
 
 pub view ClippingScene(job: Job) {
   var screen: Pen? = none
   var cloth = paint_cloth()
-  var bronze = Bronze(job.threads, job.mold)
+  var bronze = Bronze(job.threads, job.casting.mold)
   var clippers: Point? = none
 
-  live all_targets = targets_of(job.mold)
+  live all_targets = targets_of(job.casting.mold)
   live targets = @all_targets.filter(target => bench.extras.has(target.extra))
   live aimed_at = if @clippers is some(point) { extra_at(@targets, point) } else { none }
 
@@ -72,13 +73,13 @@ pub view ClippingScene(job: Job) {
 
 fn count_left(job: Job, kind: ChannelKind) -> Int {
   bench.extras.count(
-    extra => extra is :channel(number) and job.mold.layout.channels[number].kind == kind
+    extra => extra is :channel(number) and job.casting.mold.layout.channels[number].kind == kind
   )
 }
 
 pub view ClippingPanel(job: Job) {
-  live pieces = bench.casting.count_pieces()
-  live is_untouched = bench.extras.size == job.mold.layout.channels.size + 1
+  live pieces = job.casting.count_pieces()
+  live is_untouched = bench.extras.size == job.casting.mold.layout.channels.size + 1
 
   <div class="story">
     <h2>"Clip off the extras"</h2>
@@ -109,7 +110,7 @@ pub view ClippingPanel(job: Job) {
     <button on.click={foundry.return_to_wax()}>
       <Icon name={icons.arrow_left}/>"Back to the wax"
     </button>
-    <button disabled={@is_untouched} on.click={bench.start_on(job.mold)}>
+    <button disabled={@is_untouched} on.click={bench.start_on(Job(job.threads))}>
       <Icon name={icons.undo_2}/>"Put back"
     </button>
     <button disabled={bench.extras.is_empty()} on.click={bench.clip_all()}>

@@ -3,13 +3,14 @@ import browser
 import icons { Icon }
 import ../art/film { Film }
 import ../art/pen { Pen, pen_of }
-import ../foundry { Job }
+import ../foundry
 import ../geometry { sheet_height, sheet_width }
+import ../job { Job }
 import ../timeline { Step }
 
 pub view PourScene(job: Job) {
   var screen: Pen? = none
-  var film = Film(job.threads, job.mold)
+  var film = Film(job.threads, job.casting.mold)
 
   // Someone who has asked for less motion gets one still picture of each step.
   var is_still = Window.matches_media("(prefers-reduced-motion: reduce)")

@@ -4,18 +4,19 @@ import icons { Icon }
 import ../art/pen { Pen, pen_of }
 import ../art/showcase { draw_label, paint_showcase }
 import ../bench
-import ../foundry { Job }
+import ../foundry
 import ../geometry { sheet_height, sheet_width }
+import ../job { Job }
 import ../studio
 
 live label = if bench.title.is_blank() { "Untitled ornament" } else { "{bench.title.trim()}" }
 
-live caption =
-  "Bronze, lost-wax cast, in {bench.casting.count_pieces().with_noun("piece", "pieces")}"
-
 pub view ShowScene(job: Job) {
   var screen: Pen? = none
-  var showcase = paint_showcase(job.threads, job.mold, bench.extras)
+  var showcase = paint_showcase(job.threads, job.casting.mold, bench.extras)
+
+  live pieces = job.casting.count_pieces()
+  live caption = "Bronze, lost-wax cast, in {@pieces.with_noun("piece", "pieces")}"
 
   task paint {
     restart on @screen, @label

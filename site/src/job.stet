@@ -1,0 +1,27 @@
+// A design and its casting. They're kept together, since the page draws the threads of one with the
+// channels of the other.
+import ./rules/casting { Casting, Extra }
+import ./rules/mold { Mold }
+import ./wax/thread { Thread, cells_under }
+
+pub type Job { pub readonly threads: List<Thread>, pub readonly casting: Casting }
+  // The casting came from the mold of these very threads.
+  claim identical(@casting.mold, mold_for(@threads))
+
+pub fn mold_for(threads: [Thread]) -> Mold {
+  claim result.drawn == cells_under(threads)
+
+  Mold(cells_under(threads))
+}
+
+pub fn Job.new(threads: [Thread]) -> Job {
+  claim identical(result.threads, threads) and identical(result.casting, Casting(mold_for(threads)))
+
+  Job { threads, casting: Casting(mold_for(threads)) }
+}
+
+pub fn Job.clip(edit self, chosen: Set<Extra>) {
+  claim identical(@threads, old @threads)
+
+  @casting.clip(chosen)
+}
