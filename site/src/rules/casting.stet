@@ -35,6 +35,8 @@ pub fn Casting.new(mold: Mold) -> Casting {
 
 // Clips off these extras. Any other falls too, if nothing else was holding it.
 pub fn Casting.clip(edit self, chosen: Set<Extra>) {
+  claim never panics
+  claim terminates
   claim identical(@mold, old @mold)
   claim every cell: Cell {
     if extra_in(@cells[cell]) is some(extra) { not chosen.has(extra) }

@@ -1,12 +1,13 @@
 // Joins every piece of wax to the pouring cup.
 import ./flood { Marks, are_fed, flood, has_no_vents, is_sealed, no_marks }
 import ./grid { Cell, cell_count, columns, row_of }
-import ./layout { Channel, Layout, end_of_run }
+import ./layout { Channel, Layout, end_of_run, has_whole_cup, is_in_cup }
+import ./extra_lemmas { cup_is_marked_whole }
 import ./feed_lemmas {
   fed_along_route, fed_along_row, fed_by_neighbor, marked_along_route, spout_is_fed, stays_fed,
   unmarked_is_unfed,
 }
-import ./passages { Cells, is_fed, adds_only_channels, spout }
+import ./passages { Cells, first_wax_row, is_fed, adds_only_channels, spout }
 import ./route { climb }
 
 spec fn is_fed_before(cells: Cells, end: Int) -> Bool {
@@ -28,17 +29,30 @@ spec fn is_reach(cells: Cells, marks: Marks) -> Bool {
 // piece, and a feed that climbs from there can stop at whatever it meets, which is already fed.
 pub fn add_feeds(edit layout: Layout) {
   proved require is_unvented(layout) and layout.cells[spout] == :cup
+  proved require has_whole_cup(layout.cells)
+    and every cell in 0..first_wax_row * columns { layout.cells[cell] is :clay | :cup }
+
   claim is_unvented(layout) and adds_only_channels(old layout.cells, layout.cells)
   claim is_fed_before(layout.cells, cell_count)
 
   var reached: Marks = no_marks()
   proof spout_is_fed(layout.cells)
   flood(layout.cells, edit reached, spout)
+
+  // The cup never needs a feed, so each feed starts below the spout and can climb to it.
+  prove every cell: Cell {
+    if is_in_cup(cell) { reached[cell] }
+  } by {
+    cup_is_marked_whole(layout.cells, reached, cell)
+  }
+
   for cell in 0..cell_count {
     invariant is_unvented(layout) and adds_only_channels(old layout.cells, layout.cells)
-    invariant is_fed_before(layout.cells, cell) and is_reach(layout.cells, reached)
+    invariant is_fed_before(layout.cells, max(cell, first_wax_row * columns))
+    invariant is_reach(layout.cells, reached)
 
     if reached[cell] or layout.cells[cell] == :clay { continue }
+    proof unmarked_is_unfed(layout.cells, reached, cell)
     feed_piece(edit layout, edit reached, cell)
   }
 }
@@ -48,7 +62,9 @@ pub fn add_feeds(edit layout: Layout) {
 fn feed_piece(edit layout: Layout, edit reached: Marks, top: Cell) {
   proved require is_unvented(layout) and layout.cells[spout] == :cup
   proved require layout.cells[top] != :clay and is_fed_before(layout.cells, top)
-  proved require is_reach(layout.cells, reached) and not reached[top]
+  proved require is_reach(layout.cells, reached)
+    and not reached[top]
+    and row_of(top) >= first_wax_row
   claim is_unvented(layout) and adds_only_channels(old layout.cells, layout.cells)
   claim is_fed_before(layout.cells, top + 1) and is_reach(layout.cells, reached)
   claim every cell: Cell {

@@ -68,7 +68,11 @@ pub fn flood(cells: Cells, edit marks: Marks, start: Cell) {
       }
     }
 
+    decreases marks.count(mark => not mark) + pending.size
+
+    spec work_left = marks.count(mark => not mark) + pending.size
     for next in neighbors(cell) {
+      invariant marks.count(mark => not mark) + pending.size == work_left
       invariant every marked: Cell {
         if marks[marked] and not (old marks)[marked] and marked != cell {
           pending.has(marked) or are_neighbors_marked(cells, marks, marked)

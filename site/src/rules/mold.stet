@@ -30,6 +30,8 @@ spec fn is_shown(drawn: [WaxCell], channels: [Channel], cell: Cell) -> Bool {
 
 pub fn Mold.new(take drawn: List<WaxCell>) -> Mold {
   claim result.drawn == old drawn
+  claim never panics
+  claim terminates
 
   var layout = Layout(drawn)
 

@@ -33,6 +33,11 @@ pub fn climb(cells: Cells, foot: Cell, goal: Cell) -> List<Cell> {
   while head != goal and cells[head] == :clay {
     invariant climbs_from(route, foot) and route[route.size - 1] == head
     invariant cells[head] != :clay or row_of(head) >= row_of(goal)
+    decreases if cells[head] == :clay {
+      1 + row_of(head) + (column_of(goal) - column_of(head)).abs()
+    } else {
+      0
+    }
 
     head = opening_beside(cells, head) else step_along_curve(head, foot, goal)
     route.push(head)
