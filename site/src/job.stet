@@ -2,11 +2,13 @@
 // channels of the other.
 import ./rules/casting { Casting, Extra }
 import ./rules/mold { Mold }
-import ./wax/thread { Thread, cells_under }
+import ./wax/thread { Thread, cells_under, is_under }
 
 pub type Job { pub readonly threads: List<Thread>, pub readonly casting: Casting }
   // The casting came from the mold of these very threads.
   claim identical(@casting.mold, mold_for(@threads))
+  // So it has no wax but what's under them.
+  claim every cell in @casting.mold.drawn { is_under(@threads, cell) }
 
 pub fn mold_for(threads: [Thread]) -> Mold {
   claim result.drawn == cells_under(threads)

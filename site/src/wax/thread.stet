@@ -2,7 +2,7 @@
 import json { Json }
 import ../geometry { Point, cell_size, center_of, segments, sheet_width }
 import ../rules/flood { Marks, no_marks }
-import ../rules/grid { cell_at, cell_count, columns, rows }
+import ../rules/grid { Cell, cell_at, cell_count, columns, rows }
 import ../rules/passages { WaxCell, first_wax_row }
 
 // The board is round, so that a thread is still on it when it's mirrored or turned.
@@ -38,15 +38,31 @@ pub fn onto_board(point: Point) -> Point {
   if distance <= board_radius { point } else { board_center.toward(point, board_radius / distance) }
 }
 
+pub spec fn is_under(threads: [Thread], cell: Cell) -> Bool {
+  any thread in threads {
+    any (from, to) in segments(thread.points) {
+      center_of(cell).distance_to_segment(from, to) <= thread.style.radius
+    }
+  }
+}
+
 // The cells whose centers are under a thread, from the top left.
 pub fn cells_under(threads: [Thread]) -> List<WaxCell> {
+  claim every cell in result { is_under(threads, cell) }
+
   var covered: Marks = no_marks()
   for thread in threads {
+    invariant every cell: Cell {
+      if covered[cell] { is_under(threads, cell) }
+    }
+
     for (from, to) in segments(thread.points) { cover(edit covered, from, to, thread.style.radius) }
   }
 
   var drawn = List<WaxCell>()
   for cell in first_wax_row * columns..cell_count {
+    invariant every wax in drawn { covered[wax] }
+
     if covered[cell] { drawn.push(cell) }
   }
 
@@ -54,6 +70,12 @@ pub fn cells_under(threads: [Thread]) -> List<WaxCell> {
 }
 
 fn cover(edit covered: Marks, from: Point, to: Point, radius: F64) {
+  claim every cell: Cell {
+    if covered[cell] {
+      (old covered)[cell] or center_of(cell).distance_to_segment(from, to) <= radius
+    }
+  }
+
   (left, right) = cell_span(from.x, to.x, radius, columns)
   (top, bottom) = cell_span(from.y, to.y, radius, rows)
   for row in top..=bottom {
