@@ -23,7 +23,13 @@ pub fn Job.new(threads: [Thread]) -> Job {
 }
 
 pub fn Job.clip(edit self, chosen: Set<Extra>) {
-  claim identical(@threads, old @threads)
+  claim identical(@threads, old @threads) and identical(@casting, clipped(old @casting, chosen))
 
   @casting.clip(chosen)
+}
+
+// Only the claim above uses this, since a claim can't make a call that edits.
+fn clipped(take casting: Casting, chosen: Set<Extra>) -> Casting {
+  casting.clip(chosen)
+  casting
 }

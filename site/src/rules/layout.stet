@@ -22,7 +22,7 @@ pub type Layout { pub readonly cells: Cells, pub readonly channels: List<Channel
   claim every cell: Cell {
     if @cells[cell] is :feed(number) | :vent(number) {
       0 <= number < @channels.size
-        and @channels[number].kind.fill(number) == @cells[cell]
+        and (@channels[number].kind == :vent) == (@cells[cell] is :vent(_))
         and @channels[number].route.has(cell)
     }
   }
