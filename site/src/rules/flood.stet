@@ -71,7 +71,9 @@ pub fn flood(cells: Cells, edit marks: Marks, start: Cell) {
     decreases marks.count(mark => not mark) + pending.size
 
     spec work_left = marks.count(mark => not mark) + pending.size
-    for next in neighbors(cell) {
+    around = neighbors(cell)
+    for at, next in around {
+      invariant every i in 0..at { marks[around[i]] or cells[around[i]] == :clay }
       invariant marks.count(mark => not mark) + pending.size == work_left
       invariant every marked: Cell {
         if marks[marked] and not (old marks)[marked] and marked != cell {
@@ -86,6 +88,7 @@ pub fn flood(cells: Cells, edit marks: Marks, start: Cell) {
       pending.push(next)
     }
 
+    // Nothing beside this cell is left to mark, so it needn't be pending any more.
     prove are_neighbors_marked(cells, marks, cell)
   }
 
