@@ -4,7 +4,7 @@ import ./flood { Marks, is_sealed }
 import ./grid { Cell, are_touching, column_of, columns, row_of }
 import ./layout { Layout, has_whole_cup, is_in_cup }
 import ./passages { Cells, spout }
-import ./route { climbs_from, climbs_through }
+import ./route { climbs_from }
 
 // From any cell of the cup, a way leads across to its middle, and then down to the spout.
 pub proof fn cup_is_marked_whole(cells: Cells, marks: Marks, cell: Cell) {
@@ -15,7 +15,6 @@ pub proof fn cup_is_marked_whole(cells: Cells, marks: Marks, cell: Cell) {
   if cell != spout {
     gap = column_of(spout) - column_of(cell)
     next: Cell = if gap > 0 { cell + 1 } else if gap < 0 { cell - 1 } else { cell + columns }
-    prove are_touching(cell, next) and are_touching(next, cell)
     cup_is_marked_whole(cells, marks, next)
   }
 }
@@ -26,10 +25,7 @@ proof fn route_is_marked_whole(cells: Cells, marks: Marks, route: [Cell], at: In
   claim marks[route[at]] == marks[route[1]]
   decreases at
 
-  if at > 1 {
-    prove are_touching(route[at - 1], route[at]) and are_touching(route[at], route[at - 1])
-    route_is_marked_whole(cells, marks, route, at - 1)
-  }
+  if at > 1 { route_is_marked_whole(cells, marks, route, at - 1) }
 }
 
 proof fn channel_is_marked_whole(
@@ -45,7 +41,6 @@ proof fn channel_is_marked_whole(
   claim marks[cell] == marks[layout.channels[number].route[1]]
 
   route = layout.channels[number].route
-  prove climbs_through(layout.cells, route, layout.cells[cell]) and route.has(cell)
   prove every at in 0..route.size {
     if route[at] == cell { marks[cell] == marks[route[1]] }
   } by {

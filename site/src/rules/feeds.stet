@@ -47,7 +47,6 @@ pub fn add_feeds(edit layout: Layout) {
   }
 
   for cell in 0..cell_count {
-    invariant is_unvented(layout) and adds_only_channels(old layout.cells, layout.cells)
     invariant is_fed_before(layout.cells, max(cell, first_wax_row * columns))
     invariant is_reach(layout.cells, reached)
 

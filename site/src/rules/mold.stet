@@ -39,6 +39,8 @@ pub fn Mold.new(take drawn: List<WaxCell>) -> Mold {
   add_feeds(edit layout)
   spec fed = layout.cells
   add_vents(edit layout)
+
+  // The vents only take clay away, so they cut nothing off from the cup.
   proof stays_fed(fed, layout.cells)
   Mold { drawn, layout }
 }

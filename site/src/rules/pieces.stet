@@ -24,6 +24,7 @@ pub fn find_pieces(cells: Cells, drawn: [WaxCell]) -> (Marks, Int) {
 
   var marks: Marks = no_marks(), count = 0
   for at, wax in drawn {
+    // The marks and the count are those of the drawn cells so far.
     invariant every cell: Cell { marks[cell] == is_held_by(cells, drawn[..at], cell) }
     invariant is_sealed(cells, marks) and count == piece_count(cells, drawn[..at])
 

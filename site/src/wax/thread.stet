@@ -61,8 +61,6 @@ pub fn cells_under(threads: [Thread]) -> List<WaxCell> {
 
   var drawn = List<WaxCell>()
   for cell in first_wax_row * columns..cell_count {
-    invariant every wax in drawn { covered[wax] }
-
     if covered[cell] { drawn.push(cell) }
   }
 
