@@ -1,5 +1,10 @@
 import test_tabs { css, open_tab, role }
-import ./visitor { findings }
+import ./art/bronze { bronze_scale }
+import ./art/targets { targets_of }
+import ./geometry { sheet_center }
+import ./job { mold_for }
+import ./visitor { color, findings, sight }
+import ./wax/patterns { Pattern }
 
 with test_tabs
 
@@ -16,6 +21,22 @@ test "each pattern gets its own channels" {
   tab = open_tab("/")
   tab.click("River leaves")
   expect findings(tab)[0] == "2 feeds"
+}
+
+test "every channel of the mudfish is painted on the board, and then in bronze" {
+  channels = targets_of(mold_for(Pattern.mudfish.threads())).filter(target => target.extra != :cup)
+  expect channels.size == 18
+  tab = open_tab("/")
+  for channel in channels {
+    expect sight(tab, channel.middle().x, channel.middle().y).name == channel.kind.name
+  }
+
+  for button in ["Cast it", "Skip"] { tab.click(button) }
+  for channel in channels {
+    place = sheet_center.toward(channel.middle(), bronze_scale)
+    seen = color(tab, place.x, place.y)
+    expect seen.r > seen.b + 30
+  }
 }
 
 test "the note on the casters opens and closes" {
