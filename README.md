@@ -19,27 +19,47 @@ It's written in Stet, whose pages are experimental, and has only been tried in C
 
 The mold is an upright grid of 125 by 140 cells. Bronze and air pass between cells that share a side. A *rising path* goes up or along a level, never down, and ends at the top of the mold. It may use a feed and the cup, so a plain ring needs no vent.
 
-**Proved,** for any set of drawn cells, of every `Mold` and `Casting` in site/src/rules:
+**Proved of every mold,** for any set of drawn cells (`Mold` and `Layout`):
 
 - Every piece of wax is connected to the pouring cup, without the help of a vent. A pour takes a `Mold`, so that holds before it begins.
+- A feed is added only where the bronze couldn't reach through the wax and the earlier feeds.
 - A vent is added only where air has no rising path out, through the wax, all the feeds and the vents that were added before it.
 - Once the vents are in, the air in every hollow cell has a rising path out.
-- No channel takes the place of a drawn cell, and clipping never removes one. Clipping does remove the cup or the channel that was chosen.
+- The wax is exactly the drawn cells. The only other hollows are the cup and the routes of the listed channels, which are what the page is given to draw.
+- Each listed route is unbroken and hollow, and climbs from one hollow to another or to the top. All of it between its ends is its own, and it has at least one cell to clip.
+- Planning always ends, without a panic.
 
-**Only tested:**
+**Proved of every casting,** whatever is clipped and in whatever order (`Casting` and `Job`):
 
-- Planning a mold ends without a panic, and adds a feed only to a piece that needs one.
-- Which cells a thread covers, and that one thread is always one piece.
+- The casting on the bench came from the mold of its job's threads, and the middle of each wax cell is under one of them.
+- Clipping never removes a drawn cell, and never adds bronze. It always ends, without a panic.
+- It removes the extras that were chosen. Any other stays if it's still joined to the ornament, and falls if it isn't.
+- Each extra is wholly on or wholly off, and is listed as on just if it has bronze.
+- The number of pieces is the number of separate lumps of bronze that have a drawn cell in them.
+
+**Proved of the picture:** a channel's smooth line has one point in each cell of its route, in order.
+
+**Where the proofs stop.** They say nothing of what's painted, or of which threads and extras the controls pass on. "Under a thread" is measured by the same geometry that finds the cells, and that geometry is only tested.
+
+**Checked at run time:** a thread is on the board. A saved design that isn't gives way to the example.
+
+**Only tested,** on generated designs from the brush, which have coils, rings and repeats all over the board:
+
+- No cell under a thread is missed, and one thread is always one piece.
 - The bronze fills every hollow, and takes the lowest that it touches first.
-- Clipping every channel leaves nothing but what was drawn, and an extra that's still held stays on.
-- The counts, the controls and the pictures. The canvas draws smooth threads and channels, and not cells, so a gap or a touch that's narrower than a cell may count either way.
+- A channel's rods follow its line through just its own cells, and touching its ring picks it.
+
+**Only tested on examples:** the brush, the controls, the counts that are shown, and the pictures, including that every listed channel is painted.
+
+The canvas draws smooth threads and channels, and not cells. So a gap or a touch of about a cell may count either way. Wax also fills the notches between a thread's beads or strands, which are tested to be under a cell deep.
 
 ## The code
 
 | In site/src | |
 |-|-|
-| rules/ | The grid, the feeds, the vents, the flow and the clipping. Start at mold.stet. |
+| rules/ | The grid, the feeds, the vents, the flow, the clipping and the pieces. Start at mold.stet. |
 | wax/ | Threads, the brush and the patterns. |
+| job | A design together with its casting. |
 | studio, foundry, bench | The state while drawing, pouring and clipping. |
 | art/ | The shading and the animation. |
 | views/ | Each screen's canvas and controls. |

@@ -15,13 +15,23 @@ pub fn thread_rods(thread: Thread) -> List<Rod> {
   radius = thread.style.radius
   match thread.style {
     :fine | :thick => rods_along(thread.points, radius)
-    :twisted => rods_along(thread.points, radius * 0.5) + strands(thread.points, radius)
-    :beaded => rods_along(thread.points, radius * 0.45) + beads(thread.points, radius)
+    :twisted => rods_along(thread.points, radius * 0.5)
+      + strands(thread.points, radius)
+      + tips(thread.points, radius)
+    :beaded => rods_along(thread.points, radius * 0.45)
+      + beads(thread.points, radius)
+      + tips(thread.points, radius)
   }
 }
 
 fn beads(line: [Point], radius: F64) -> List<Rod> {
   spaced(line, radius * 1.9).map(point => Rod { from: point, to: point, radius })
+}
+
+// Strands stop short of the wax's ends, and so does a short thread's only bead. Without these, two
+// tips could touch and still look apart.
+fn tips(line: [Point], radius: F64) -> List<Rod> {
+  [line[0], line[line.size - 1]].map(point => Rod { from: point, to: point, radius })
 }
 
 fn strands(line: [Point], radius: F64) -> List<Rod> {

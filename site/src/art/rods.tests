@@ -1,7 +1,7 @@
 import ../rules/grid { Cell, neighbors }
 import ../rules/mold { Mold }
 import ../wax/designs { brush_design, brush_mold }
-import ../wax/thread { cells_under }
+import ../wax/thread { Style, cells_under }
 
 // How far the middle of the cell is from the nearest rod. It's negative under a rod.
 fn gap(cell: Cell, rods: [Rod]) -> F64 {
@@ -25,6 +25,23 @@ test "no wax is as much as a cell away from the picture of its thread" (seed: u3
   thread = brush_design(seed).last() else panic("a design has a thread")
   rods = thread_rods(thread)
   for cell in cells_under([thread]) { expect gap(cell, rods) < cell_size }
+}
+
+// Two upright threads, one under the other, whose pictures are just over a cell apart.
+fn feeds_tip_to_tip(style: Style, shift: u8, length: u8) -> Int {
+  tip = 600.0 + F64(shift) / 32.0
+  upper = Thread { style, points: [Point(404, tip - F64(length)), Point(404, tip)] }
+  lowest = thread_rods(upper).map(rod => max(rod.from.y, rod.to.y) + rod.radius).max() else tip
+  start = tip + 2.0 * (lowest - tip) + cell_size + 0.1
+  lower = Thread { style, points: [Point(404, start), Point(404, start + F64(length))] }
+  Mold(cells_under([upper, lower])).count(:feed)
+}
+
+expect feeds_tip_to_tip(:twisted, 0, 100) == 2
+expect feeds_tip_to_tip(:beaded, 0, 4) == 2
+
+test "two tips that look over a cell apart get a feed each" (style: Style, shift: u8, length: u8) {
+  expect feeds_tip_to_tip(style, shift, length) == 2
 }
 
 test "the picture of the cup covers its cells, and at most those beside them" {
