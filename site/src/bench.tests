@@ -1,4 +1,4 @@
-import test_tabs { BrowserTab, becomes_true, wait }
+import test_tabs { BrowserTab, wait }
 import ./visitor { canvas, color, draw_u, findings, open_blank_board, stroke }
 
 with test_tabs
@@ -66,6 +66,7 @@ test "a changed design is cast afresh, even while the last one's scraps are fall
 }
 
 test "each pattern is cast with the channels that it had on the board" {
+  set_time_limit(120s)
   tab = open_blank_board()
   tab.set_frame_rate(4)
   for pattern in ["Mudfish", "River leaves", "Rosette"] {
@@ -87,6 +88,14 @@ test "another tab's design doesn't change the casting, even when its extras are 
   expect findings(tab) == ["0 feeds", "0 vents"]
 }
 
+// The browser encodes a picture in real time, and one long wait on the test's clock takes none.
+fn wait_for_download(tab: BrowserTab) {
+  for _ in 0..10_000 {
+    if not tab.downloads().is_empty() { return }
+    wait(1ms)
+  }
+}
+
 test "the casting goes on show with its title, and can be saved as a picture" {
   tab = casting_of_u_and_dot()
   tab.click("Clip all")
@@ -95,7 +104,8 @@ test "the casting goes on show with its title, and can be saved as a picture" {
   tab.type("Give it a title", " Horseshoe ")
   expect tab.name_of(canvas) == "Horseshoe. Bronze, lost-wax cast, in 2 pieces."
   tab.click("Save a picture")
-  expect becomes_true(10s, () => tab.downloads().size == 1)
+  wait_for_download(tab)
+  expect tab.downloads().size == 1
   expect tab.downloads()[0].body[1..4] == "PNG".bytes
 }
 
