@@ -23,6 +23,11 @@ test "a level branch needs no vent until its tip turns up" {
   expect feet(Mold(sketch(90, 40, ["#....", "#...#", "#####"])), :vent) == [cell_at(94, 41)]
 }
 
+test "a pocket gets no vent if its air can leave across the top of another vent" {
+  mold = Mold(sketch(90, 40, ["###.###", "#.....#", "#..#..#", "#######"]))
+  expect feet(mold, :vent) == [cell_at(93, 42)]
+}
+
 test "wax in the very corners is fed" {
   expect Mold([cell_at(0, 18), cell_at(124, 18), cell_at(0, 139), cell_at(124, 139)]).count(:feed)
     == 4
