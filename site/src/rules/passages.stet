@@ -27,6 +27,11 @@ pub fn is_open(fill: Fill, plugged_from: Int) -> Bool {
   }
 }
 
+// The mold with one vent stopped up. Only claims use this.
+pub fn plugged(cells: Cells, number: Int) -> Cells {
+  cells.map(fill => if fill == :vent(number) { :clay } else { fill })
+}
+
 // A list of cells of any length, which only proofs use.
 pub spec data Trail { steps: [Cell] }
 

@@ -1,7 +1,7 @@
 // Gives every pocket of trapped air a way out.
 import ./grid { Cell, Column, cell_at, cell_count, column_of, columns, row_of }
 import ./layout { Channel, Layout, end_of_run }
-import ./passages { Cells, can_breathe, is_open, is_whole_run, adds_only_channels }
+import ./passages { Cells, can_breathe, is_open, is_whole_run, adds_only_channels, plugged }
 import ./route { climb, climbs_through }
 import ./vent_lemmas {
   keeps_breathing, roofed_run_is_trapped, route_breathes, run_breathes, top_row_breathes,
@@ -15,6 +15,14 @@ pub spec fn needs_its_vents(layout: Layout) -> Bool {
   every number in 0..layout.channels.size {
     if layout.channels[number].kind == :vent {
       is_trapped(layout.cells, layout.channels[number].route[0], number)
+    }
+  }
+}
+
+pub spec fn has_no_spare_vent(layout: Layout) -> Bool {
+  every number, channel in layout.channels {
+    if channel.kind == :vent {
+      is_trapped(plugged(layout.cells, number), channel.route[0], layout.channels.size)
     }
   }
 }
