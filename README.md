@@ -23,7 +23,7 @@ The mold is an upright grid of 125 by 140 cells. Bronze and air pass between cel
 
 - Every piece of wax is connected to the pouring cup, without the help of a vent. A pour takes a `Mold`, so that holds before it begins.
 - A feed is added only where the bronze couldn't reach through the wax and the earlier feeds.
-- A vent is added only where air has no rising path out, through the wax, all the feeds and the vents that were added before it.
+- A vent is added only where air has no rising path out. Plugging any one vent of the finished mold traps the air at its foot.
 - Once the vents are in, the air in every hollow cell has a rising path out.
 - The wax is exactly the drawn cells. The only other hollows are the cup and the routes of the listed channels, which are what the page is given to draw.
 - Each listed route is unbroken and hollow, and climbs from one hollow to another or to the top. All of it between its ends is its own, and it has at least one cell to clip.

@@ -1,7 +1,7 @@
 // The facts about paths to the cup that the proofs use. None of this runs.
 import ./flood { Marks, are_neighbors_marked, is_sealed }
 import ./grid { Cell, are_touching, row_of }
-import ./passages { Cells, Trail, is_fed, is_open, is_path_to_cup, spout }
+import ./passages { Cells, Trail, can_feed, is_fed, is_path_to_cup, spout }
 import ./route { climbs_from }
 
 proof fn path_feeds(cells: Cells, cell: Cell, path: Trail) {
@@ -17,7 +17,7 @@ pub proof fn spout_is_fed(cells: Cells) {
 }
 
 pub proof fn fed_by_neighbor(cells: Cells, cell: Cell, neighbor: Cell) {
-  require is_open(cells[cell], 0) and are_touching(cell, neighbor) and is_fed(cells, neighbor)
+  require can_feed(cells[cell]) and are_touching(cell, neighbor) and is_fed(cells, neighbor)
   claim is_fed(cells, cell)
 
   prove every path: Trail {
@@ -30,7 +30,7 @@ pub proof fn fed_by_neighbor(cells: Cells, cell: Cell, neighbor: Cell) {
 // Opening more cells cuts nothing off.
 pub proof fn stays_fed(before: Cells, after: Cells) {
   require every cell: Cell {
-    if is_open(before[cell], 0) { is_open(after[cell], 0) }
+    if can_feed(before[cell]) { can_feed(after[cell]) }
   }
 
   claim every cell: Cell {
@@ -40,7 +40,7 @@ pub proof fn stays_fed(before: Cells, after: Cells) {
 
 pub proof fn fed_along_route(cells: Cells, route: [Cell], from: Int) {
   require 0 <= from < route.size and climbs_from(route, route[0])
-  require every i in 0..route.size { is_open(cells[route[i]], 0) }
+  require every i in 0..route.size { can_feed(cells[route[i]]) }
   require is_fed(cells, route[route.size - 1])
   claim every i in from..route.size { is_fed(cells, route[i]) }
   decreases route.size - from
@@ -53,7 +53,7 @@ pub proof fn fed_along_route(cells: Cells, route: [Cell], from: Int) {
 
 pub proof fn fed_along_row(cells: Cells, left: Cell, right: Cell) {
   require left <= right and row_of(left) == row_of(right) and is_fed(cells, right)
-  require every cell in left..right { is_open(cells[cell], 0) }
+  require every cell in left..right { can_feed(cells[cell]) }
   claim is_fed(cells, left)
   decreases right - left
 

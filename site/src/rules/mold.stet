@@ -4,7 +4,7 @@ import ./feeds { add_feeds }
 import ./grid { Cell, cell_count }
 import ./layout { Channel, ChannelKind, Layout, has_no_stray_wax, has_whole_cup, is_in_cup }
 import ./passages { WaxCell, is_fed, spout }
-import ./vents { add_vents, breathes_before, has_no_spare_vent, needs_its_vents }
+import ./vents { add_vents, has_no_spare_vent, traps_no_air }
 
 pub type Mold { pub readonly drawn: List<WaxCell>, pub readonly layout: Layout }
   // No channel takes the place of wax that the person drew.
@@ -17,12 +17,10 @@ pub type Mold { pub readonly drawn: List<WaxCell>, pub readonly layout: Layout }
   }
   // Every piece of wax is connected to the pouring cup.
   claim @layout.cells[spout] == :cup and every cell in @drawn { is_fed(@layout.cells, cell) }
-  // A vent is added only where air has no rising path out.
-  claim needs_its_vents(@layout)
-  // Plugging any one vent traps the air at its foot, though all the other channels are open.
+  // A vent is added only where air has no rising path out, even by all the other channels.
   claim has_no_spare_vent(@layout)
   // No air is left trapped, whether in the ornament or in a channel.
-  claim breathes_before(@layout, cell_count)
+  claim traps_no_air(@layout.cells)
 
 spec fn is_shown(drawn: [WaxCell], channels: [Channel], cell: Cell) -> Bool {
   is_in_cup(cell)

@@ -33,15 +33,15 @@ test "wax in the very corners is fed" {
     == 4
 }
 
-// A plain search of the mold as it was before a channel was added.
-fn reachable(mold: Mold, start: Cell, before: Int, may_descend: Bool) -> Set<Cell> {
+// A plain search of the mold with only some of its channels open.
+fn reachable(mold: Mold, start: Cell, may_descend: Bool, is_open: fn(Int) -> Bool) -> Set<Cell> {
   var seen = Set.of([start]), pending: List<Cell> = [start]
   while pending.pop() is some(cell) {
     for next in neighbors(cell) {
       was_hollow = match mold.layout.cells[next] {
         :clay => false
         :wax | :cup => true
-        :feed(number) | :vent(number) => number < before
+        :feed(number) | :vent(number) => is_open(number)
       }
 
       if was_hollow and not seen.has(next) and (may_descend or row_of(next) <= row_of(cell)) {
@@ -56,12 +56,16 @@ fn reachable(mold: Mold, start: Cell, before: Int, may_descend: Bool) -> Set<Cel
 
 fn expect_useful_channels(mold: Mold) {
   for number, channel in mold.layout.channels {
-    without = reachable(mold, channel.route[0], number, channel.kind == :feed)
-    with_it = reachable(mold, channel.route[0], number + 1, channel.kind == :feed)
+    foot = channel.route[0]
     match channel.kind {
-      :feed => expect not without.has(spout) and with_it.has(spout)
-      :vent =>
-        expect without.all(cell => row_of(cell) > 0) and with_it.any(cell => row_of(cell) == 0)
+      :feed => {
+        expect not reachable(mold, foot, true, other => other < number).has(spout)
+        expect reachable(mold, foot, true, other => other <= number).has(spout)
+      }
+      :vent => {
+        expect reachable(mold, foot, false, other => other != number).all(cell => row_of(cell) > 0)
+        expect reachable(mold, foot, false, _ => true).any(cell => row_of(cell) == 0)
+      }
     }
   }
 }

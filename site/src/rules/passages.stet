@@ -17,15 +17,8 @@ pub const first_wax_row = 18
 
 pub type WaxCell = Int where first_wax_row * columns <= it < cell_count
 
-// Whether the cell is hollow once the wax has melted, if the vents from `plugged_from` on are
-// plugged. Plugging them lets a claim speak of the mold as it was before a vent was added.
-pub fn is_open(fill: Fill, plugged_from: Int) -> Bool {
-  match fill {
-    :clay => false
-    :wax | :cup | :feed(_) => true
-    :vent(number) => 0 <= number < plugged_from
-  }
-}
+// A vent doesn't count as a way for the bronze to get in.
+pub fn can_feed(fill: Fill) -> Bool { fill is :wax | :cup | :feed(_) }
 
 // The mold with one vent stopped up. Only claims use this.
 pub fn plugged(cells: Cells, number: Int) -> Cells {
@@ -54,7 +47,7 @@ pub spec fn is_path_to_cup(cells: Cells, from: Cell, path: Trail) -> Bool {
   path.steps.size > 0
     and path.steps[0] == from
     and path.steps[path.steps.size - 1] == spout
-    and (every i in 0..path.steps.size { is_open(cells[path.steps[i]], 0) })
+    and (every i in 0..path.steps.size { can_feed(cells[path.steps[i]]) })
     and (every i in 1..path.steps.size { are_touching(path.steps[i - 1], path.steps[i]) })
 }
 
@@ -64,17 +57,17 @@ pub spec fn is_fed(cells: Cells, cell: Cell) -> Bool {
 }
 
 // An unbroken way from the cell to the top of the mold, which never goes down.
-pub spec fn is_path_out(cells: Cells, from: Cell, plugged_from: Int, path: Trail) -> Bool {
+pub spec fn is_path_out(cells: Cells, from: Cell, path: Trail) -> Bool {
   path.steps.size > 0
     and path.steps[0] == from
     and row_of(path.steps[path.steps.size - 1]) == 0
-    and (every i in 0..path.steps.size { is_open(cells[path.steps[i]], plugged_from) })
+    and (every i in 0..path.steps.size { cells[path.steps[i]] != :clay })
     and (every i in 1..path.steps.size { is_rising_step(path.steps[i - 1], path.steps[i]) })
 }
 
-pub spec fn can_breathe(cells: Cells, cell: Cell, plugged_from: Int) -> Bool {
+pub spec fn can_breathe(cells: Cells, cell: Cell) -> Bool {
   opaque
-  any path: Trail { is_path_out(cells, cell, plugged_from, path) }
+  any path: Trail { is_path_out(cells, cell, path) }
 }
 
 // A run is a level stretch of hollow cells. A whole one can't be made longer at either end.
@@ -84,6 +77,15 @@ pub spec fn is_whole_run(cells: Cells, first: Cell, last: Cell) -> Bool {
     and (every cell in first..last + 1 { cells[cell] != :clay })
     and (column_of(first) == 0 or cells[first - 1] == :clay)
     and (column_of(last) == columns - 1 or cells[last + 1] == :clay)
+}
+
+// A run whose whole roof is clay.
+pub spec fn is_pocket(cells: Cells, first: Cell, last: Cell) -> Bool {
+  every cell in first..last + 1 { row_of(cell) > 0 and cells[cell - columns] == :clay }
+}
+
+pub fn starts_run(cells: Cells, cell: Cell) -> Bool {
+  cells[cell] != :clay and (column_of(cell) == 0 or cells[cell - 1] == :clay)
 }
 
 // Nothing has changed, except that some clay may have become a channel.

@@ -21,12 +21,23 @@ pub spec fn climbs_through(cells: Cells, route: [Cell], fill: Fill) -> Bool {
     and (cells[route[route.size - 1]] != fill or row_of(route[route.size - 1]) == 0)
 }
 
+pub fn is_steep(foot: Cell, goal: Cell) -> Bool {
+  (column_of(goal) - column_of(foot)).abs() < row_of(foot) - row_of(goal)
+}
+
 // Climbs from `foot` toward `goal`, and stops early if it meets anything that isn't clay.
 pub fn climb(cells: Cells, foot: Cell, goal: Cell) -> List<Cell> {
   require row_of(goal) < row_of(foot)
   claim climbs_from(result, foot)
   claim every i in 1..result.size - 1 { cells[result[i]] == :clay }
   claim result[result.size - 1] == goal or cells[result[result.size - 1]] != :clay
+
+  // A steep route takes only one cell of clay from the row over its foot.
+  claim if is_steep(foot, goal) {
+    every i in 2..result.size {
+      cells[result[i]] != :clay or row_of(result[i]) < row_of(foot) - 1
+    }
+  }
 
   var head: Cell = foot - columns
   var route: List<Cell> = [foot, head]
@@ -55,6 +66,7 @@ fn opening_beside(cells: Cells, head: Cell) -> Cell? {
 fn step_along_curve(head: Cell, foot: Cell, goal: Cell) -> Cell {
   require head != goal and row_of(goal) <= row_of(head) < row_of(foot)
   claim is_rising_step(head, result) and row_of(result) >= row_of(goal)
+  claim if is_steep(foot, goal) and head == foot - columns { result == head - columns }
 
   gap = column_of(goal) - column_of(head)
   has_leaned_enough = (column_of(head) - column_of(foot)).abs() >= lean(row_of(head), foot, goal)

@@ -1,94 +1,164 @@
 // The facts about rising paths that the proofs use. None of this runs.
 import ./grid { Cell, columns, is_rising_step, row_of }
-import ./passages { Cells, Trail, can_breathe, is_open, is_path_out, is_whole_run }
-import ./route { climbs_from }
+import ./layout { end_of_run }
+import ./passages {
+  Cells, Trail, can_breathe, is_path_out, is_pocket, is_whole_run, plugged, starts_run,
+}
+import ./vents { way_up }
 
-proof fn path_lets_air_out(cells: Cells, cell: Cell, limit: Int, path: Trail) {
-  require is_path_out(cells, cell, limit, path)
-  claim can_breathe(cells, cell, limit)
+proof fn path_lets_air_out(cells: Cells, cell: Cell, path: Trail) {
+  require is_path_out(cells, cell, path)
+  claim can_breathe(cells, cell)
 }
 
-pub proof fn top_row_breathes(cells: Cells, cell: Cell, limit: Int) {
-  require is_open(cells[cell], limit)
-  claim if row_of(cell) == 0 { can_breathe(cells, cell, limit) }
+proof fn top_row_breathes(cells: Cells, cell: Cell) {
+  require cells[cell] != :clay
+  claim if row_of(cell) == 0 { can_breathe(cells, cell) }
 
-  if row_of(cell) == 0 {
-    path_lets_air_out(cells, cell, limit, Trail { steps: [cell] })
-  }
+  if row_of(cell) == 0 { path_lets_air_out(cells, cell, Trail { steps: [cell] }) }
 }
 
-proof fn breathes_through(cells: Cells, cell: Cell, next: Cell, limit: Int) {
-  require is_open(cells[cell], limit) and is_rising_step(cell, next)
-  require can_breathe(cells, next, limit)
-  claim can_breathe(cells, cell, limit)
+proof fn breathes_through(cells: Cells, cell: Cell, next: Cell) {
+  require cells[cell] != :clay and is_rising_step(cell, next)
+  require can_breathe(cells, next)
+  claim can_breathe(cells, cell)
 
   prove every path: Trail {
-    if is_path_out(cells, next, limit, path) { can_breathe(cells, cell, limit) }
+    if is_path_out(cells, next, path) { can_breathe(cells, cell) }
   } by {
-    path_lets_air_out(cells, cell, limit, Trail { steps: [cell] + path.steps })
+    path_lets_air_out(cells, cell, Trail { steps: [cell] + path.steps })
   }
 }
 
-// Opening more cells traps no air in those that were open.
-pub proof fn keeps_breathing(before: Cells, limit: Int, after: Cells, new_limit: Int) {
-  require every cell: Cell {
-    if is_open(before[cell], limit) { is_open(after[cell], new_limit) }
-  }
-
-  claim every cell: Cell {
-    if can_breathe(before, cell, limit) { can_breathe(after, cell, new_limit) }
-  }
-}
-
-pub proof fn route_breathes(cells: Cells, route: [Cell], from: Int, limit: Int) {
-  require 0 <= from < route.size and climbs_from(route, route[0])
-  require every i in 0..route.size { is_open(cells[route[i]], limit) }
-  require can_breathe(cells, route[route.size - 1], limit)
-  claim every i in from..route.size { can_breathe(cells, route[i], limit) }
-  decreases route.size - from
-
-  if from < route.size - 1 {
-    route_breathes(cells, route, from + 1, limit)
-    breathes_through(cells, route[from], route[from + 1], limit)
-  }
-}
-
-proof fn breathes_along_row(cells: Cells, from: Cell, to: Cell, limit: Int) {
-  require row_of(from) == row_of(to) and can_breathe(cells, to, limit)
-  require every cell in min(from, to)..max(from, to) + 1 { is_open(cells[cell], limit) }
-  claim can_breathe(cells, from, limit)
+proof fn breathes_along_row(cells: Cells, from: Cell, to: Cell) {
+  require row_of(from) == row_of(to) and can_breathe(cells, to)
+  require every cell in min(from, to)..max(from, to) + 1 { cells[cell] != :clay }
+  claim can_breathe(cells, from)
   decreases (to - from).abs()
 
   if from != to {
     next: Cell = if from < to { from + 1 } else { from - 1 }
-    breathes_along_row(cells, next, to, limit)
-    breathes_through(cells, from, next, limit)
+    breathes_along_row(cells, next, to)
+    breathes_through(cells, from, next)
   }
 }
 
 // A whole run breathes if air can get out by going up from one of its cells.
-pub proof fn run_breathes(cells: Cells, first: Cell, last: Cell, exit: Cell, limit: Int) {
+proof fn run_breathes(cells: Cells, first: Cell, last: Cell, exit: Cell) {
   require first <= exit <= last and row_of(first) == row_of(last)
-  require every cell in first..last + 1 { is_open(cells[cell], limit) }
-  require row_of(exit) == 0 or can_breathe(cells, exit - columns, limit)
-  claim every cell in first..last + 1 { can_breathe(cells, cell, limit) }
+  require every cell in first..last + 1 { cells[cell] != :clay }
+  require row_of(exit) == 0 or can_breathe(cells, exit - columns)
+  claim every cell in first..last + 1 { can_breathe(cells, cell) }
 
-  top_row_breathes(cells, exit, limit)
-  if row_of(exit) > 0 { breathes_through(cells, exit, exit - columns, limit) }
-  prove every cell in first..last + 1 { can_breathe(cells, cell, limit) } by {
-    breathes_along_row(cells, cell, exit, limit)
+  top_row_breathes(cells, exit)
+  if row_of(exit) > 0 { breathes_through(cells, exit, exit - columns) }
+  prove every cell in first..last + 1 { can_breathe(cells, cell) } by {
+    breathes_along_row(cells, cell, exit)
+  }
+}
+
+pub spec fn has_no_pocket_from(cells: Cells, start: Int) -> Bool {
+  every first: Cell {
+    every last: Cell {
+      if first >= start and is_whole_run(cells, first, last) { not is_pocket(cells, first, last) }
+    }
+  }
+}
+
+// With no pocket, air goes along each run to a gap in its roof, until it gets to the top.
+pub proof fn breathes_by_ways_up(cells: Cells, cell: Cell) {
+  require has_no_pocket_from(cells, 0) and cells[cell] != :clay
+  claim can_breathe(cells, cell)
+  decreases cell
+
+  if starts_run(cells, cell) {
+    last = end_of_run(cells, cell)
+    prove is_whole_run(cells, cell, last)
+    if way_up(cells, cell, last) is some(exit) {
+      if row_of(exit) > 0 { breathes_by_ways_up(cells, exit - columns) }
+      run_breathes(cells, cell, last, exit)
+    }
+  } else {
+    breathes_by_ways_up(cells, cell - 1)
+    breathes_through(cells, cell, cell - 1)
   }
 }
 
 // A path that never goes down can't leave a run that has clay above it and at both ends.
-pub proof fn roofed_run_is_trapped(cells: Cells, first: Cell, last: Cell, cell: Cell, limit: Int) {
+proof fn roofed_run_is_trapped(cells: Cells, first: Cell, last: Cell, cell: Cell) {
   require is_whole_run(cells, first, last) and first <= cell <= last and row_of(first) > 0
   require every below in first..last + 1 { cells[below - columns] == :clay }
-  claim not can_breathe(cells, cell, limit)
+  claim not can_breathe(cells, cell)
 
   prove every path: Trail {
-    if is_path_out(cells, cell, limit, path) { false }
+    if is_path_out(cells, cell, path) { false }
   } by {
     prove every i in 0..path.steps.size { first <= path.steps[i] <= last }
+  }
+}
+
+// The vent opens the run's roof over its foot, and nothing else opens it.
+spec fn is_only_way_up(cells: Cells, number: Int, foot: Cell, first: Cell, last: Cell) -> Bool {
+  is_whole_run(cells, first, last)
+    and first <= foot <= last
+    and row_of(first) > 0
+    and every cell in first..last + 1 {
+      cells[cell] != :vent(number)
+        and cells[cell - columns] == if cell == foot { :vent(number) } else { :clay }
+    }
+}
+
+pub spec fn is_sole_vent(cells: Cells, number: Int, foot: Cell) -> Bool {
+  opaque
+  any first: Cell {
+    any last: Cell { is_only_way_up(cells, number, foot, first, last) }
+  }
+}
+
+pub proof fn becomes_sole_vent(cells: Cells, number: Int, foot: Cell, first: Cell, last: Cell) {
+  require is_only_way_up(cells, number, foot, first, last)
+  claim is_sole_vent(cells, number, foot)
+}
+
+// Digging up from an earlier pocket leaves the vent's own run and roof as they were.
+pub proof fn stays_sole_vent(
+  before: Cells,
+  after: Cells,
+  number: Int,
+  foot: Cell,
+  left: Cell,
+  right: Cell,
+) {
+  require is_sole_vent(before, number, foot) and left < foot
+  require is_whole_run(before, left, right) and is_pocket(before, left, right)
+  require every cell: Cell {
+    if cell > right - columns { after[cell] == before[cell] }
+  }
+
+  claim is_sole_vent(after, number, foot)
+
+  prove every first: Cell {
+    every last: Cell {
+      if is_only_way_up(before, number, foot, first, last) { is_sole_vent(after, number, foot) }
+    }
+  } by {
+    prove before[foot - columns] != :clay and foot > right
+    prove first > right
+    becomes_sole_vent(after, number, foot, first, last)
+  }
+}
+
+pub proof fn sole_vent_is_needed(cells: Cells, number: Int, foot: Cell) {
+  require is_sole_vent(cells, number, foot)
+  claim not can_breathe(plugged(cells, number), foot)
+
+  prove every first: Cell {
+    every last: Cell {
+      if is_only_way_up(cells, number, foot, first, last) {
+        not can_breathe(plugged(cells, number), foot)
+      }
+    }
+  } by {
+    roofed_run_is_trapped(plugged(cells, number), first, last, foot)
   }
 }

@@ -1,99 +1,100 @@
 // Gives every pocket of trapped air a way out.
 import ./grid { Cell, Column, cell_at, cell_count, column_of, columns, row_of }
 import ./layout { Channel, Layout, end_of_run }
-import ./passages { Cells, can_breathe, is_open, is_whole_run, adds_only_channels, plugged }
-import ./route { climb, climbs_through }
+import ./passages {
+  Cells, can_breathe, is_pocket, is_whole_run, adds_only_channels, plugged, starts_run,
+}
+import ./route { climb, is_steep }
 import ./vent_lemmas {
-  keeps_breathing, roofed_run_is_trapped, route_breathes, run_breathes, top_row_breathes,
+  becomes_sole_vent, breathes_by_ways_up, has_no_pocket_from, is_sole_vent, sole_vent_is_needed,
+  stays_sole_vent,
 }
 
 // Vents head for a few places on either side of the cup, so that neighbors merge on their way up.
 const outlets: List<Column> = [10, 22, 34, 46, 78, 90, 102, 114]
 
-// Each vent starts in a hollow that has no rising path out without that vent and the later ones.
-pub spec fn needs_its_vents(layout: Layout) -> Bool {
-  every number in 0..layout.channels.size {
-    if layout.channels[number].kind == :vent {
-      is_trapped(layout.cells, layout.channels[number].route[0], number)
-    }
-  }
-}
-
+// Each vent starts in a hollow that has no rising path out without it, whatever the others do.
 pub spec fn has_no_spare_vent(layout: Layout) -> Bool {
   every number, channel in layout.channels {
+    if channel.kind == :vent { is_trapped(plugged(layout.cells, number), channel.route[0]) }
+  }
+}
+
+spec fn is_trapped(cells: Cells, cell: Cell) -> Bool {
+  cells[cell] != :clay and not can_breathe(cells, cell)
+}
+
+pub spec fn traps_no_air(cells: Cells) -> Bool {
+  every cell: Cell { not is_trapped(cells, cell) }
+}
+
+// Each vent has its foot at `start` or after it, and is the only way up from there.
+spec fn are_sole_vents(layout: Layout, start: Int) -> Bool {
+  every number, channel in layout.channels {
     if channel.kind == :vent {
-      is_trapped(plugged(layout.cells, number), channel.route[0], layout.channels.size)
+      channel.route[0] >= start and is_sole_vent(layout.cells, number, channel.route[0])
     }
   }
 }
 
-spec fn is_trapped(cells: Cells, cell: Cell, plugged_from: Int) -> Bool {
-  is_open(cells[cell], plugged_from) and not can_breathe(cells, cell, plugged_from)
-}
-
-pub spec fn breathes_before(layout: Layout, end: Int) -> Bool {
-  every cell: Cell {
-    if cell < end and layout.cells[cell] != :clay {
-      can_breathe(layout.cells, cell, layout.channels.size)
-    }
-  }
-}
-
-// This works down from the top, a run at a time. All that's above a run can already breathe, so the
-// run is a pocket only if its whole roof is clay.
+// This works up from the bottom, a run at a time. A vent changes only the rows above its foot, so
+// a run and its roof are final by its turn, and no later vent can give it a second way out.
 pub fn add_vents(edit layout: Layout) {
-  proved require needs_its_vents(layout)
-  claim needs_its_vents(layout)
-  claim breathes_before(layout, cell_count) and adds_only_channels(old layout.cells, layout.cells)
+  proved require every channel in layout.channels { channel.kind == :feed }
+  claim has_no_spare_vent(layout)
+  claim traps_no_air(layout.cells) and adds_only_channels(old layout.cells, layout.cells)
 
-  var first = 0
-  while first < cell_count {
-    // Everything above this cell, or to its left in the same row, has a way out.
-    invariant breathes_before(layout, first) and adds_only_channels(old layout.cells, layout.cells)
+  for first in reverse 0..cell_count {
+    invariant has_no_pocket_from(layout.cells, first) and are_sole_vents(layout, first)
+    invariant adds_only_channels(old layout.cells, layout.cells)
 
-    // The search never stops in the middle of a run.
-    invariant first % columns == 0
-      or layout.cells[first - 1] == :clay
-      or layout.cells[first] == :clay
+    if not starts_run(layout.cells, first) { continue }
+    last = end_of_run(layout.cells, first)
+    if way_up(layout.cells, first, last) is none { vent_pocket(edit layout, first, last) }
+  }
 
-    if layout.cells[first] == :clay {
-      first += 1
-    } else {
-      last = end_of_run(layout.cells, first)
-      vent_if_trapped(edit layout, first, last)
-      first = last + 1
-    }
+  prove every cell: Cell { not is_trapped(layout.cells, cell) } by {
+    breathes_by_ways_up(layout.cells, cell)
+  }
+
+  prove every number, channel in layout.channels {
+    if channel.kind == :vent { is_trapped(plugged(layout.cells, number), channel.route[0]) }
+  } by {
+    sole_vent_is_needed(layout.cells, number, channel.route[0])
   }
 }
 
-fn vent_if_trapped(edit layout: Layout, first: Cell, last: Cell) {
-  proved require needs_its_vents(layout)
-  proved require breathes_before(layout, first) and is_whole_run(layout.cells, first, last)
-  claim needs_its_vents(layout)
-  claim breathes_before(layout, last + 1) and adds_only_channels(old layout.cells, layout.cells)
-  claim is_whole_run(layout.cells, first, last)
-
-  if way_up(layout.cells, first, last) is some(exit) {
-    proof run_breathes(layout.cells, first, last, exit, layout.channels.size)
-    return
-  }
+fn vent_pocket(edit layout: Layout, first: Cell, last: Cell) {
+  proved require is_whole_run(layout.cells, first, last) and is_pocket(layout.cells, first, last)
+  proved require has_no_pocket_from(layout.cells, first + 1) and are_sole_vents(layout, first + 1)
+  claim has_no_pocket_from(layout.cells, first) and are_sole_vents(layout, first)
+  claim adds_only_channels(old layout.cells, layout.cells)
 
   foot: Cell = (first + last) / 2
-  proof roofed_run_is_trapped(layout.cells, first, last, foot, layout.channels.size)
-  vent = Channel { kind: :vent, route: climb(layout.cells, foot, nearest_outlet(foot)) }
-  dig_vent(edit layout, vent)
+  layout.dig(Channel { kind: :vent, route: climb(layout.cells, foot, nearest_outlet(foot)) })
 
-  proof top_row_breathes(layout.cells, vent.route[vent.route.size - 1], layout.channels.size)
-  proof route_breathes(layout.cells, vent.route, 0, layout.channels.size)
-  proof run_breathes(layout.cells, first, last, foot, layout.channels.size)
+  // From the pocket's roof down, the vent has taken just the cell over its foot.
+  prove layout.cells[foot - columns] == :vent(old layout.channels.size)
+  prove every cell: Cell {
+    if row_of(cell) >= row_of(foot) - 1 and cell != foot - columns {
+      layout.cells[cell] == (old layout.cells)[cell]
+    }
+  }
+
+  proof becomes_sole_vent(layout.cells, old layout.channels.size, foot, first, last)
+  prove every number, channel in old layout.channels {
+    if channel.kind == :vent { is_sole_vent(layout.cells, number, channel.route[0]) }
+  } by {
+    stays_sole_vent(old layout.cells, layout.cells, number, channel.route[0], first, last)
+  }
 }
 
 // A cell of the run that has no clay over it.
-fn way_up(cells: Cells, first: Cell, last: Cell) -> Cell? {
+pub fn way_up(cells: Cells, first: Cell, last: Cell) -> Cell? {
   claim if result is some(exit) {
     first <= exit <= last and (row_of(exit) == 0 or cells[exit - columns] != :clay)
   } else {
-    every cell in first..last + 1 { row_of(cell) > 0 and cells[cell - columns] == :clay }
+    is_pocket(cells, first, last)
   }
 
   for cell in first..last + 1 {
@@ -103,46 +104,11 @@ fn way_up(cells: Cells, first: Cell, last: Cell) -> Cell? {
   none
 }
 
+// A vent that would have to slope gently goes straight up, or it could open a neighbor's roof.
 fn nearest_outlet(foot: Cell) -> Cell {
-  claim row_of(result) == 0
+  require row_of(foot) > 0
+  claim row_of(result) == 0 and is_steep(foot, result)
 
   column = outlets.min_by(outlet => (outlet - column_of(foot)).abs()) else panic("no outlets")
-  cell_at(column, 0)
-}
-
-fn dig_vent(edit layout: Layout, vent: Channel) {
-  proved require needs_its_vents(layout)
-  proved require climbs_through(layout.cells, vent.route, :clay)
-  proved require vent.kind == :vent
-    and is_trapped(layout.cells, vent.route[0], layout.channels.size)
-  claim needs_its_vents(layout)
-  claim adds_only_channels(old layout.cells, layout.cells)
-  claim every cell: Cell {
-    (layout.cells[cell] != :clay) == ((old layout.cells)[cell] != :clay or vent.route.has(cell))
-  }
-
-  claim every cell: Cell {
-    if can_breathe(old layout.cells, cell, old layout.channels.size) {
-      can_breathe(layout.cells, cell, layout.channels.size)
-    }
-  }
-
-  layout.dig(vent)
-
-  // A new vent blocks nothing that had a way out.
-  proof keeps_breathing(
-    old layout.cells,
-    old layout.channels.size,
-    layout.cells,
-    layout.channels.size,
-  )
-
-  // With the new vent plugged, the mold is as it was, so each earlier vent is still justified.
-  prove every number in 0..layout.channels.size {
-    every cell: Cell {
-      if is_trapped(old layout.cells, cell, number) { is_trapped(layout.cells, cell, number) }
-    }
-  } by {
-    keeps_breathing(layout.cells, number, old layout.cells, number)
-  }
+  cell_at(if is_steep(foot, cell_at(column, 0)) { column } else { column_of(foot) }, 0)
 }
