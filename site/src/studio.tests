@@ -1,5 +1,5 @@
 import test_tabs { open_blank_tab, open_tab }
-import ./visitor { canvas, draw_u, findings, hold, open_blank_board, scale, sight, stroke }
+import ./visitor { canvas, color, draw_u, findings, hold, open_blank_board, scale, sight, stroke }
 
 with test_tabs
 
@@ -16,6 +16,13 @@ test "a vent goes away when a rising thread gives its air another way out" {
   draw_u(tab)
   stroke(tab, [(724, 500), (500, 420)])
   expect findings(tab) == ["1 feed", "0 vents"] and sight(tab, 724, 300) == :nothing
+}
+
+// The bars are 7 apart, which leaves no cell of clay between them.
+test "two threads that are too close to need a feed between them are seen to be joined" {
+  tab = open_blank_board()
+  for y in [502.5, 537.5] { stroke(tab, [(400, y), (600, y)]) }
+  expect findings(tab) == ["1 feed", "0 vents"] and color(tab, 500, 520).r > 120
 }
 
 test "a mirrored ring shows as it's dragged, and is fed when it's let go" {
