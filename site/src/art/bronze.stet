@@ -5,7 +5,7 @@ import ../rules/casting { Extra }
 import ../rules/mold { Mold }
 import ../wax/thread { Thread }
 import ./pen { Pen, isolated, new_layer, scatter, stroke_rods, trace_circle, tumble }
-import ./rods { channel_rods, cup_rods, rods_along, thread_rods }
+import ./rods { channel_rods, cup_rods, ornament_rods, rods_along }
 import ./sprite { Sprite }
 import ./targets { Target }
 import ./workbench { tones_of }
@@ -23,7 +23,7 @@ pub fn Bronze.new(threads: [Thread], mold: Mold) -> Bronze {
   }
 
   extras[:cup] = Sprite(cup_rods(), :bronze)
-  Bronze { ornament: Sprite(threads.flat_map(thread_rods), :bronze), extras }
+  Bronze { ornament: Sprite(ornament_rods(threads), :bronze), extras }
 }
 
 pub fn Bronze.draw(self, pen: Pen, is_on: fn(Extra) -> Bool) {

@@ -10,7 +10,7 @@ import ./clay { draw_packing, draw_shards, paint_mold }
 import ./fire { draw_drips, draw_flames }
 import ./molten { Molten }
 import ./pen { Pen, faded, isolated, new_layer, pivot }
-import ./rods { channel_rods, cup_rods, thread_rods }
+import ./rods { channel_rods, cup_rods, ornament_rods }
 import ./sprite { Sprite }
 import ./workbench { draw_channels, paint_board }
 
@@ -30,7 +30,7 @@ pub type Film {
 }
 
 pub fn Film.new(threads: [Thread], mold: Mold) -> Film {
-  ornament = threads.flat_map(thread_rods)
+  ornament = ornament_rods(threads)
   wax = new_layer()
   draw_channels(wax, mold.layout.channels)
   Sprite(ornament, :wax).draw(wax)

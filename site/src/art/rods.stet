@@ -11,6 +11,8 @@ pub fn rods_along(line: [Point], radius: F64) -> List<Rod> {
   segments(line).map(((from, to)) => Rod { from, to, radius })
 }
 
+pub fn ornament_rods(threads: [Thread]) -> List<Rod> { threads.flat_map(thread_rods) }
+
 pub fn thread_rods(thread: Thread) -> List<Rod> {
   radius = thread.style.radius
   match thread.style {

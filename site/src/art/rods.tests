@@ -1,7 +1,11 @@
+import math { tau }
+import random
 import ../rules/grid { Cell, neighbors }
 import ../rules/mold { Mold }
+import ../wax/brush { Brush }
 import ../wax/designs { brush_design, brush_mold }
-import ../wax/thread { Style, cells_under }
+import ../wax/thread { Style, board_center, cells_under }
+import ./relief { shade }
 
 // How far the middle of the cell is from the nearest rod. It's negative under a rod.
 fn gap(cell: Cell, rods: [Rod]) -> F64 {
@@ -42,6 +46,42 @@ expect feeds_tip_to_tip(:beaded, 0, 4) == 2
 
 test "two tips that look over a cell apart get a feed each" (style: Style, shift: u8, length: u8) {
   expect feeds_tip_to_tip(style, shift, length) == 2
+}
+
+// Two strokes that overlap a little or just miss, side by side or at any angle.
+fn close_pair(seed: u32) -> List<Thread> {
+  var rng = random.new(seed)
+  (first, second) = (Style.all[rng.below(4)], Style.all[rng.below(4)])
+  start = board_center.moved(tau * rng.float(), 200.0 * rng.float())
+  angle = tau * rng.float()
+  end = start.moved(angle, 60.0 * rng.float())
+  apart = first.radius + second.radius + 12.0 * rng.float() - 4.0
+  beside = start.toward(end, rng.float()).moved(angle + tau / 4.0, apart)
+  turn = if rng.chance(0.5) { 0.0 } else { tau / 2.0 * rng.float() }
+  Brush { style: first }.threads([start, end])
+    + Brush { style: second }.threads([beside, beside.moved(angle + turn, 60.0 * rng.float())])
+}
+
+// How many separate patches of solid pixels the rods make.
+fn count_patches(rods: [Rod]) -> Int {
+  picture = shade(rods, :hollow)
+  var is_left = picture.pixels.chunks(4).map(pixel => pixel[3] == 255), count = 0
+  for start in 0..is_left.size {
+    if is_left[start] { count += 1 }
+    var pending: List<Int> = [start]
+    while pending.pop() is some(at) {
+      if not is_left[at] { continue }
+      is_left[at] = false
+      pending.extend([at - 1, at + 1, at - picture.frame.width, at + picture.frame.width])
+    }
+  }
+
+  count
+}
+
+test "there's a feed for every piece of wax that's seen to be apart" (seed: u32) {
+  threads = close_pair(seed)
+  expect count_patches(ornament_rods(threads)) <= Mold(cells_under(threads)).count(:feed)
 }
 
 test "the picture of the cup covers its cells, and at most those beside them" {

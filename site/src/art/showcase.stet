@@ -7,7 +7,7 @@ import ../wax/thread { Thread }
 import ./bronze { paint_cloth }
 import ./pen { Pen, pen_of }
 import ./relief { frame_around }
-import ./rods { Rod, channel_rods, cup_rods, thread_rods }
+import ./rods { Rod, channel_rods, cup_rods, ornament_rods }
 import ./sprite { Sprite }
 
 const display_center = Point(sheet_center.x, 490)
@@ -15,7 +15,7 @@ const display_size = 860.0
 const largest_scale = 1.8
 
 pub fn paint_showcase(threads: [Thread], mold: Mold, extras: Set<Extra>) -> HTMLCanvasElement {
-  var rods = threads.flat_map(thread_rods)
+  var rods = ornament_rods(threads)
   for extra in extras {
     match extra {
       :cup => rods.append(cup_rods())

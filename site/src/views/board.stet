@@ -1,7 +1,7 @@
 // The canvas on which the wax is drawn.
 import browser
 import ../art/pen { Pen, pen_of }
-import ../art/rods { thread_rods }
+import ../art/rods { ornament_rods }
 import ../art/sprite { Sprite }
 import ../art/workbench {
   draw_channels, draw_cursor, draw_guides, draw_hint, draw_soft_wax, label_cup, paint_board,
@@ -27,7 +27,7 @@ pub view Board() {
   task shade_wax {
     restart on studio.kept_threads
 
-    @wax = Sprite(studio.kept_threads.flat_map(thread_rods), :wax)
+    @wax = Sprite(ornament_rods(studio.kept_threads), :wax)
   }
 
   task paint {
