@@ -52,10 +52,14 @@ pub fn Point.moved(self, angle: F64, distance: F64) -> Point {
 }
 
 pub fn Point.distance_to_segment(self, from: Point, to: Point) -> F64 {
+  @distance_to(@nearest_on_segment(from, to))
+}
+
+pub fn Point.nearest_on_segment(self, from: Point, to: Point) -> Point {
   (dx, dy) = (to.x - from.x, to.y - from.y)
-  if dx == 0.0 and dy == 0.0 { return @distance_to(from) }
+  if dx == 0.0 and dy == 0.0 { return from }
   along = ((@x - from.x) * dx + (@y - from.y) * dy) / (dx * dx + dy * dy)
-  @distance_to(from.toward(to, along.clamp(0.0, 1.0)))
+  from.toward(to, along.clamp(0.0, 1.0))
 }
 
 pub fn Point.distance_to_line(self, line: [Point]) -> F64 {

@@ -3,7 +3,8 @@ import ../geometry { Point, cell_size, center_of, segments, spaced }
 import ../rules/grid { row_of }
 import ../rules/layout { Channel }
 import ../rules/passages { spout }
-import ../wax/thread { Thread }
+import ../wax/thread { Style, Thread }
+import ./necks { neck_rods }
 
 pub data Rod { from: Point, to: Point, radius: F64 }
 
@@ -11,18 +12,26 @@ pub fn rods_along(line: [Point], radius: F64) -> List<Rod> {
   segments(line).map(((from, to)) => Rod { from, to, radius })
 }
 
-pub fn ornament_rods(threads: [Thread]) -> List<Rod> { threads.flat_map(thread_rods) }
+pub fn ornament_rods(threads: [Thread]) -> List<Rod> {
+  threads.flat_map(thread_rods) + neck_rods(threads)
+}
+
+// The part of a thread that's solid all the way along, under any strands or beads.
+pub fn core_radius(style: Style) -> F64 {
+  match style {
+    :fine | :thick => style.radius
+    :twisted => style.radius * 0.5
+    :beaded => style.radius * 0.45
+  }
+}
 
 pub fn thread_rods(thread: Thread) -> List<Rod> {
   radius = thread.style.radius
+  core = rods_along(thread.points, core_radius(thread.style))
   match thread.style {
-    :fine | :thick => rods_along(thread.points, radius)
-    :twisted => rods_along(thread.points, radius * 0.5)
-      + strands(thread.points, radius)
-      + tips(thread.points, radius)
-    :beaded => rods_along(thread.points, radius * 0.45)
-      + beads(thread.points, radius)
-      + tips(thread.points, radius)
+    :fine | :thick => core
+    :twisted => core + strands(thread.points, radius) + tips(thread.points, radius)
+    :beaded => core + beads(thread.points, radius) + tips(thread.points, radius)
   }
 }
 

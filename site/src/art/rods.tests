@@ -84,6 +84,18 @@ test "there's a feed for every piece of wax that's seen to be apart" (seed: u32)
   expect count_patches(ornament_rods(threads)) <= Mold(cells_under(threads)).count(:feed)
 }
 
+test "no neck joins two pieces that the mold keeps apart" (seed: u32) {
+  threads = close_pair(seed)
+  if Mold(cells_under(threads)).count(:feed) == 1 { return }
+  expect count_patches(ornament_rods(threads)) == count_patches(threads.flat_map(thread_rods))
+}
+
+test "a thread that nearly meets itself gets a neck too" {
+  points = [Point(500, 510), Point(500, 400), Point(600, 600), Point(500, 600), Point(500, 530)]
+  rods = ornament_rods([Thread { style: :fine, points }])
+  expect rods.any(rod => Point(500, 520).distance_to_segment(rod.from, rod.to) < rod.radius)
+}
+
 test "the picture of the cup covers its cells, and at most those beside them" {
   cells = Mold([]).layout.cells
   for cell, fill in cells {

@@ -84,7 +84,8 @@ fn cover(edit covered: Marks, from: Point, to: Point, radius: F64) {
   }
 }
 
-fn cell_span(a: F64, b: F64, radius: F64, count: Int) -> (Int, Int) {
+// The first and last of the columns, or the rows, that a segment's wax can reach.
+pub fn cell_span(a: F64, b: F64, radius: F64, count: Int) -> (Int, Int) {
   low = (min(a, b) - radius) / cell_size
   high = (max(a, b) + radius) / cell_size
   (low.to_int_clamped(0, count - 1), high.to_int_clamped(0, count - 1))

@@ -1,0 +1,51 @@
+// Threads that are within a cell of each other may be joined in the mold. Necks of wax show that.
+import ../geometry { Point, center_of, segments }
+import ../rules/grid { cell_at, cell_count, columns, neighbors, rows }
+import ../wax/thread { Thread, cell_span }
+import ./rods { Rod, core_radius }
+
+// This is over half a cell, so that a row of necks makes one seam.
+const neck_radius = 4.5
+
+// Where a cell of wax meets the core of its thread. `depth` is how far inside the thread it lies.
+type Root { point: Point, core: F64, depth: F64 }
+
+// A neck for every two cells of wax that touch, unless their cores clearly overlap.
+pub fn neck_rods(threads: [Thread]) -> List<Rod> {
+  roots = find_roots(threads)
+  var necks = List<Rod>()
+  for cell, root in roots {
+    here = root else continue
+    for next in neighbors(cell) {
+      there = roots[next] else continue
+      if next > cell and here.point.distance_to(there.point) > here.core + there.core - 1.0 {
+        necks.push(Rod { from: here.point, to: there.point, radius: neck_radius })
+      }
+    }
+  }
+
+  necks
+}
+
+// A cell that's under several threads belongs to the one that it's deepest in.
+fn find_roots(threads: [Thread]) -> List<Root?> {
+  var roots: List<Root?> = List.filled(cell_count, none)
+  for thread in threads {
+    radius = thread.style.radius
+    for (from, to) in segments(thread.points) {
+      (left, right) = cell_span(from.x, to.x, radius, columns)
+      (top, bottom) = cell_span(from.y, to.y, radius, rows)
+      for row in top..=bottom {
+        for cell in cell_at(left, row)..=cell_at(right, row) {
+          point = center_of(cell).nearest_on_segment(from, to)
+          depth = radius - center_of(cell).distance_to(point)
+          if depth >= (roots[cell]?.depth else 0.0) {
+            roots[cell] = Root { point, core: core_radius(thread.style), depth }
+          }
+        }
+      }
+    }
+  }
+
+  roots
+}
