@@ -1,4 +1,4 @@
-import test_tabs { BrowserTab, wait }
+import test_tabs { BrowserTab, open_tab, wait }
 import ./visitor { canvas, color, draw_u, findings, open_blank_board, stroke }
 
 with test_tabs
@@ -146,6 +146,14 @@ test "the clippers reach a fingertip's width from where a vent is drawn, and no 
   expect findings(tab)[1] == "1 vent"
   clip_at(tab, 682, 300)
   expect findings(tab)[1] == "0 vents"
+}
+
+// The ring is on the outer vent of the right eddy, just under the feed that holds the eddy on.
+test "touching the top of a vent's ring clips that vent, and not the feed over it" {
+  tab = open_tab("/")
+  for button in ["Cast it", "Skip"] { tab.click(button) }
+  stroke(tab, [(729, 719)])
+  expect findings(tab) == ["5 feeds", "12 vents", "1 piece"]
 }
 
 test "the title is drawn in the picture" {
