@@ -7,7 +7,7 @@ import ../wax/thread { Thread }
 import ./pen { Pen, isolated, new_layer, scatter, stroke_rods, trace_circle, tumble }
 import ./rods { channel_rods, cup_rods, ornament_rods, rods_along }
 import ./sprite { Sprite }
-import ./targets { Target }
+import ./targets { Target, ring_radius, ring_width }
 import ./workbench { tones_of }
 
 // The casting is drawn a little small, so that there's cloth all round it.
@@ -54,12 +54,12 @@ pub fn draw_target(pen: Pen, target: Target, is_aimed_at: Bool) {
     stroke_rods(pen, rods_along(target.line, 3), tones.light)
   }
 
-  trace_circle(pen, target.middle(), if is_aimed_at { 20.0 } else { 13.0 })
+  trace_circle(pen, target.middle(), if is_aimed_at { 20.0 } else { ring_radius })
   pen.stroke_style = "rgb(0 0 0 / 0.5)"
-  pen.line_width = 7
+  pen.line_width = ring_width
   pen.stroke()
   pen.stroke_style = if is_aimed_at { tones.light } else { tones.body }
-  pen.line_width = 3.5
+  pen.line_width = ring_width / 2.0
   pen.stroke()
 }
 

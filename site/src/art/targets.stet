@@ -9,6 +9,9 @@ import ./rods { channel_line }
 // This is wide enough for a fingertip on a phone.
 const reach = 34.0
 
+pub const ring_radius = 13.0
+pub const ring_width = 7.0
+
 // The cup is marked in the color of a feed.
 pub data Target { extra: Extra, kind: ChannelKind, line: List<Point> }
 
@@ -31,8 +34,10 @@ pub fn Target.middle(self) -> Point {
   @line[(@line.size - 1) / 2].toward(@line[@line.size / 2], 0.5)
 }
 
-// The nearest extra that's within reach.
+// The extra whose ring the point is in, or else the nearest that's within reach.
 pub fn extra_at(targets: [Target], point: Point) -> Extra? {
+  ringed = try targets.min_by(target => point.distance_to(target.middle()))
+  if point.distance_to(ringed.middle()) <= ring_radius + ring_width / 2.0 { return ringed.extra }
   nearest = try targets.min_by(target => point.distance_to_line(target.line))
   if point.distance_to_line(nearest.line) <= reach { nearest.extra } else { none }
 }
