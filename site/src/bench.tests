@@ -1,5 +1,5 @@
 import test_tabs { BrowserTab, open_tab, wait }
-import ./visitor { canvas, color, draw_u, findings, open_blank_board, stroke }
+import ./visitor { canvas, color, draw_u, findings, open_blank_board, scale, stroke }
 
 with test_tabs
 
@@ -154,6 +154,15 @@ test "touching the top of a vent's ring clips that vent, and not the feed over i
   for button in ["Cast it", "Skip"] { tab.click(button) }
   stroke(tab, [(729, 719)])
   expect findings(tab) == ["5 feeds", "12 vents", "1 piece"]
+}
+
+test "sliding off a button and letting go over a feed clips nothing" {
+  tab = casting_of_u_and_dot()
+  tab.hover("Clip all")
+  tab.pointer_down()
+  tab.point_at(canvas, 500.0 * scale(tab), 300.0 * scale(tab))
+  tab.pointer_up()
+  expect findings(tab) == ["2 feeds", "1 vent", "1 piece"]
 }
 
 test "the title is drawn in the picture" {
