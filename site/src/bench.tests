@@ -1,5 +1,5 @@
-import test_tabs { BrowserTab, open_tab, wait }
-import ./visitor { canvas, color, draw_u, findings, open_blank_board, scale, stroke }
+import test_tabs { BrowserTab, css, open_tab, role, wait }
+import ./visitor { canvas, color, draw_u, findings, hold, open_blank_board, scale, stroke }
 
 with test_tabs
 
@@ -156,11 +156,24 @@ test "touching the top of a vent's ring clips that vent, and not the feed over i
   expect findings(tab) == ["5 feeds", "12 vents", "1 piece"]
 }
 
-test "sliding off a button and letting go over a feed clips nothing" {
+test "letting go over a feed clips it only if the press began on the casting" {
   tab = casting_of_u_and_dot()
-  tab.hover("Clip all")
-  tab.pointer_down()
-  tab.point_at(canvas, 500.0 * scale(tab), 300.0 * scale(tab))
+  clip_at(tab, 200, 600)
+  for start in [role(:button, "Clip all"), css("h2"), canvas] {
+    tab.point_at(start, 20, 20)
+    tab.pointer_down()
+    tab.point_at(canvas, 500.0 * scale(tab), 300.0 * scale(tab))
+    tab.pointer_up()
+    expect findings(tab)
+      == [if start == canvas { "1 feed" } else { "2 feeds" }, "1 vent", "1 piece"]
+  }
+}
+
+test "a press that's held from the pour clips nothing" {
+  tab = casting_of_u_and_dot()
+  for button in ["Back to the wax", "Cast it"] { tab.click(button) }
+  hold(tab, [(500, 300)])
+  tab.press_in("Skip", "enter")
   tab.pointer_up()
   expect findings(tab) == ["2 feeds", "1 vent", "1 piece"]
 }
