@@ -17,6 +17,9 @@ pub view ClippingScene(job: Job) {
   var bronze = Bronze(job.threads, job.casting.mold)
   var clippers: Point? = none
 
+  // A press that began somewhere else clips nothing, even if it ends here.
+  var pressed_pointers = Set<Int>()
+
   live all_targets = targets_of(job.casting.mold)
   live targets = @all_targets.filter(target => bench.extras.has(target.extra))
   live aimed_at = if @clippers is some(point) { extra_at(@targets, point) } else { none }
@@ -50,6 +53,13 @@ pub view ClippingScene(job: Job) {
     @clippers = none
   }
 
+  fn release(event: PointerEvent) {
+    was_pressed_here = @pressed_pointers.swap_remove(event.id)
+    if not was_pressed_here or event.button != 0 { return }
+    aim(event)
+    clip()
+  }
+
   <canvas
     class.aimed={@aimed_at is not none}
     width={sheet_width}
@@ -63,11 +73,9 @@ pub view ClippingScene(job: Job) {
     on.mount={@screen = pen_of(element)}
     on.pointermove={aim(event)}
     on.pointerleave={@clippers = none}
-    on.pointerup={
-      if event.button != 0 { return }
-      aim(event)
-      clip()
-    }
+    on.pointerdown={@pressed_pointers.add(event.id)}
+    on.pointercancel={@pressed_pointers.swap_remove(event.id)}
+    on.pointerup={release(event)}
   ></canvas>
 }
 
