@@ -131,6 +131,15 @@ test "the next ornament starts with a blank board and no title" {
   expect tab.name_of(canvas) == "Untitled ornament. Bronze, lost-wax cast, in 1 piece."
 }
 
+test "Draw another leaves a design that another tab has made since the casting" {
+  tab = casting_of_u_and_dot()
+  tab.click("Put it on show")
+  other = open_tab("/")
+  other.click("Rosette")
+  tab.click("Draw another")
+  expect findings(other) == ["1 feed", "10 vents"] and findings(tab) == findings(other)
+}
+
 // The keys go round in the order cup, feeds, vents, so two steps back from the cup is the last
 // feed.
 test "extras can be picked and clipped from the keyboard" {

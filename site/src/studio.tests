@@ -102,6 +102,14 @@ test "another tab's design shows here, and can't be undone from here" {
   expect sight(tab, 300, 700) == :wax and tab.is_disabled("Undo")
 }
 
+test "a tab that slept through another's stroke doesn't erase it" {
+  tab = open_blank_board()
+  tab.store(:local, "design", saved_dot("300"), is_heard: false)
+  stroke(tab, [(700, 700)])
+  tab.reload()
+  expect sight(tab, 300, 700) == :wax and sight(tab, 700, 700) == :wax
+}
+
 test "a saved design that's far off the board gives way to the example" {
   tab = open_blank_tab()
   tab.store(:local, "design", saved_dot("1e15"))
