@@ -110,6 +110,20 @@ test "a tab that slept through another's stroke doesn't erase it" {
   expect sight(tab, 300, 700) == :wax and sight(tab, 700, 700) == :wax
 }
 
+test "whatever a tab that missed a save does next, that save is at most an Undo away" {
+  set_time_limit(120s)
+  tab = open_blank_board()
+  for y in [500.0, 700.0, 900.0] { stroke(tab, [(700, y)]) }
+  tab.click("Undo")
+  tab.store(:local, "design", saved_dot("300"), is_heard: false)
+  button = each("Line", "Lift", "Undo", "Redo", "Blank", "Rosette")
+  tab.click(button)
+  if button is "Line" | "Lift" { stroke(tab, [(700, 500)]) }
+  if button is "Blank" | "Rosette" { tab.click("Undo") }
+  tab.reload()
+  expect sight(tab, 300, 700) == :wax
+}
+
 test "a saved design that's far off the board gives way to the example" {
   tab = open_blank_tab()
   tab.store(:local, "design", saved_dot("1e15"))
