@@ -61,7 +61,7 @@ view Panel() {
     none => <WaxPanel/>
     some(_) if foundry.step != :clip => <PourPanel/>
     some(job) if not bench.is_on_show => <ClippingPanel job={job}/>
-    some(_) => <ShowPanel/>
+    some(job) => <ShowPanel job={job}/>
   }
 }
 

@@ -69,7 +69,7 @@ pub fn choose_style(choice: Style) { @style = choice }
 pub fn choose_repeat(choice: Repeat) { @repeat = choice }
 
 pub fn press(point: Point) {
-  cancel_stroke()
+  begin_change()
   if not is_near_board(point, rim_width) { return }
   @path = [point]
   drag_to(point)
@@ -96,21 +96,33 @@ pub fn cancel_stroke() {
   @lifted = Set()
 }
 
-pub fn replace_design(take replacement: List<Thread>) {
+// A tab that was asleep may not have heard of another's save, and would write over it.
+fn begin_change() {
   cancel_stroke()
+  @saved.read_again()
+}
+
+pub fn replace_design(take replacement: List<Thread>) {
+  begin_change()
   if replacement == @threads { return }
   @history.record(@saved.value)
   @saved.set(Design { threads: replacement })
 }
 
+// Clears the board, unless another tab has put a different design on it.
+pub fn clear_away(finished: [Thread]) {
+  begin_change()
+  if @threads == finished { replace_design([]) }
+}
+
 pub fn undo_step() {
-  cancel_stroke()
+  begin_change()
   var design = copy @saved.value
   if @history.undo(edit design) { @saved.set(design) }
 }
 
 pub fn redo_step() {
-  cancel_stroke()
+  begin_change()
   var design = copy @saved.value
   if @history.redo(edit design) { @saved.set(design) }
 }

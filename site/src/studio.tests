@@ -136,6 +136,9 @@ test "drawing goes on when nothing can be saved" {
   tab.set_storage_full(true)
   draw_u(tab)
   expect findings(tab) == ["1 feed", "1 vent"]
+  expect tab.is_visible("Your changes couldn't be saved on this device.")
+  for _ in 0..2 { tab.click("Undo") }
+  expect sight(tab, 500, 600) == :wax and sight(tab, 610, 800) == :nothing
 }
 
 test "a thread can be drawn, undone and redone from the keyboard" {

@@ -42,14 +42,14 @@ fn save_picture() {
   Files.download(File([picture], "my-bronze.png", type: "image/png"))
 }
 
-fn draw_another() {
+fn draw_another(job: Job) {
   bench.set_title("")
-  studio.replace_design([])
+  studio.clear_away(job.threads)
   studio.choose_tool(:line)
   foundry.return_to_wax()
 }
 
-pub view ShowPanel() {
+pub view ShowPanel(job: Job) {
   <div class="story">
     <h2>"Your ornament, in bronze"</h2>
     <p>
@@ -73,6 +73,6 @@ pub view ShowPanel() {
     <button on.click={bench.set_on_show(false)}>
       <Icon name={icons.arrow_left}/>"Back to the clippers"
     </button>
-    <button on.click={draw_another()}><Icon name={icons.line_squiggle}/>"Draw another"</button>
+    <button on.click={draw_another(job)}><Icon name={icons.line_squiggle}/>"Draw another"</button>
   </div>
 }
