@@ -160,3 +160,12 @@ test "Escape drops a stroke, though the hand goes on moving" {
   tab.pointer_up()
   expect findings(tab)[0] == "0 feeds"
 }
+
+test "the Undo key takes back just the stroke that's being drawn" {
+  tab = open_blank_board()
+  stroke(tab, [(300, 700)])
+  for key in ["space", "down", "down", "ctrl+z"] { tab.press(key) }
+  expect sight(tab, 300, 700) == :wax and sight(tab, 500, 670) == :nothing
+  tab.press("ctrl+shift+z")
+  expect sight(tab, 500, 670) == :wax
+}
