@@ -169,3 +169,21 @@ test "the Undo key takes back just the stroke that's being drawn" {
   tab.press("ctrl+shift+z")
   expect sight(tab, 500, 670) == :wax
 }
+
+test "nothing but Escape loses a stroke that the keyboard has begun" {
+  set_time_limit(120s)
+  tab = open_blank_board()
+  tab.focus(canvas)
+  for key in ["space", "down", "down"] { tab.press(key) }
+  interruption = each("on the board", "beside the board", "Ring", "tab", "ctrl+shift+z", "escape")
+  match interruption {
+    "on the board" => stroke(tab, [(300, 700)])
+    "beside the board" => stroke(tab, [(60, 60)])
+    "Ring" => tab.click(interruption)
+    else => tab.press(interruption)
+  }
+
+  tab.click("Fine")
+  tab.reload()
+  expect (sight(tab, 500, 670) == :wax) == (interruption != "escape")
+}
