@@ -69,6 +69,7 @@ pub fn choose_style(choice: Style) { @style = choice }
 pub fn choose_repeat(choice: Repeat) { @repeat = choice }
 
 pub fn press(point: Point) {
+  finish_stroke()
   begin_change()
   if not is_near_board(point, rim_width) { return }
   @path = [point]
@@ -89,7 +90,9 @@ fn lift_along(points: [Point]) {
   }
 }
 
-pub fn finish_stroke() { replace_design(@kept_threads + @new_threads) }
+pub fn finish_stroke() {
+  if @is_pressed { replace_design(@kept_threads + @new_threads) }
+}
 
 pub fn cancel_stroke() {
   @path = []
@@ -116,12 +119,14 @@ pub fn clear_away(finished: [Thread]) {
 }
 
 pub fn undo_step() {
+  finish_stroke()
   begin_change()
   var design = copy @saved.value
   if @history.undo(edit design) { @saved.set(design) }
 }
 
 pub fn redo_step() {
+  if @is_pressed { return }
   begin_change()
   var design = copy @saved.value
   if @history.redo(edit design) { @saved.set(design) }
