@@ -39,6 +39,12 @@ test "every channel of the mudfish is painted on the board, and then in bronze" 
   }
 }
 
+test "someone who tabs to the board is shown its keys" {
+  tab = open_tab("/")
+  tab.press("tab")
+  expect tab.has_text(css(".scene"), "Space")
+}
+
 test "the note on the casters opens and closes" {
   tab = open_tab("/")
   tab.click("Who are the casters of Benin City?")

@@ -187,3 +187,15 @@ test "nothing but Escape loses a stroke that the keyboard has begun" {
   tab.reload()
   expect (sight(tab, 500, 670) == :wax) == (interruption != "escape")
 }
+
+test "the keyboard can put wax between its large steps" {
+  tab = open_blank_board()
+  tab.click("Fine")
+  tab.focus(canvas)
+  for _ in 0..4 {
+    for key in ["shift+right", "shift+down"] { tab.press(key) }
+  }
+
+  for _ in 0..2 { tab.press("space") }
+  expect sight(tab, 512, 648) == :wax
+}
