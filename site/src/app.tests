@@ -39,10 +39,20 @@ test "every channel of the mudfish is painted on the board, and then in bronze" 
   }
 }
 
-test "someone who tabs to the board is shown its keys" {
+test "on every screen, a canvas that takes the focus shows its keys while it has it" {
+  set_time_limit(120s)
   tab = open_tab("/")
-  tab.press("tab")
-  expect tab.has_text(css(".scene"), "Space")
+  var shown = 0
+  for button in ["Rosette", "Cast it", "Skip", "Put it on show"] {
+    tab.press_in(button, "enter")
+    expect not tab.has_text(css(".scene"), "Space")
+    if tab.count(css("canvas[tabindex]")) == 0 { continue }
+    tab.focus(css("canvas"))
+    expect tab.has_text(css(".scene"), "Space")
+    shown += 1
+  }
+
+  expect shown == 2
 }
 
 test "the note on the casters opens and closes" {

@@ -1,5 +1,8 @@
-import test_tabs { open_blank_tab, open_tab }
+import math { tau }
+import random
+import test_tabs { BrowserTab, open_blank_tab, open_tab }
 import ./visitor { canvas, color, draw_u, findings, hold, open_blank_board, scale, sight, stroke }
+import ./wax/thread { board_center }
 
 with test_tabs
 
@@ -198,4 +201,26 @@ test "the keyboard can put wax between its large steps" {
 
   for _ in 0..2 { tab.press("space") }
   expect sight(tab, 512, 648) == :wax
+}
+
+test "the keyboard can put a dot within two units of any place near its cursor" {
+  set_time_limit(120s)
+  tab = open_blank_board()
+  var rng = random.new(1)
+  for _ in 0..8 {
+    goal = board_center.moved(tau * rng.float(), 24.0 * rng.float())
+    tab.focus(canvas)
+    nudge(tab, goal.x - board_center.x, "left", "right")
+    nudge(tab, goal.y - board_center.y, "up", "down")
+    for _ in 0..2 { tab.press("space") }
+    design = json.decode<Design>(tab.stored(:local, "design") else "")
+    expect design.threads[0].points[0].distance_to(goal) <= 2.0
+    tab.click("Blank")
+  }
+}
+
+fn nudge(tab: BrowserTab, distance: F64, back: Str, forward: Str) {
+  for _ in 0..(distance.abs() / 2.0).round().to_int_clamped() {
+    tab.press("shift+{if distance < 0.0 { back } else { forward }}")
+  }
 }
