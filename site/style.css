@@ -78,6 +78,18 @@ canvas {
 canvas.workable { cursor: crosshair; touch-action: none }
 canvas.aimed { cursor: pointer }
 
+.keys {
+  display: none;
+  position: absolute;
+  inset: auto 0 0;
+  font-size: 0.8rem;
+  text-align: center;
+  text-shadow: 0 0 4px black;
+  pointer-events: none;
+}
+
+canvas:focus-visible + .keys { display: block }
+
 .panel { grid-area: panel; display: flex; flex-direction: column; gap: 0.75rem }
 .panel:focus { outline: none }
 .panel p { color: var(--quiet); font-size: 0.95rem; line-height: 1.5 }

@@ -195,7 +195,7 @@ test "the keyboard can put wax between its large steps" {
   tab = open_blank_board()
   tab.click("Fine")
   tab.focus(canvas)
-  for _ in 0..4 {
+  for _ in 0..6 {
     for key in ["shift+right", "shift+down"] { tab.press(key) }
   }
 

@@ -12,6 +12,8 @@ import ../wax/thread { board_center, onto_board }
 import ./pointer { point_of }
 
 const cursor_step = 24.0
+const fine_cursor_step = 2.0
+const keys = "The arrow keys move the brush, finely with Shift. Space starts or ends a stroke."
 
 pub view Board() {
   var screen: Pen? = none
@@ -69,7 +71,7 @@ pub view Board() {
 
   fn move_cursor(right: F64, down: F64) {
     from = @cursor else board_center
-    to = onto_board(Point(from.x + right * cursor_step, from.y + down * cursor_step))
+    to = onto_board(Point(from.x + right, from.y + down))
     @cursor = to
     studio.drag_to(to)
   }
@@ -82,11 +84,12 @@ pub view Board() {
 
   fn use_key(event: KeyEvent) {
     if @drawing_pointer is not none and event.key != "Escape" { return }
+    step = if event.shift { fine_cursor_step } else { cursor_step }
     match event.key {
-      "ArrowLeft" => move_cursor(-1, 0)
-      "ArrowRight" => move_cursor(1, 0)
-      "ArrowUp" => move_cursor(0, -1)
-      "ArrowDown" => move_cursor(0, 1)
+      "ArrowLeft" => move_cursor(-step, 0)
+      "ArrowRight" => move_cursor(step, 0)
+      "ArrowUp" => move_cursor(0, -step)
+      "ArrowDown" => move_cursor(0, step)
       " " | "Enter" => if not event.repeat { press_or_raise() }
       "Escape" => studio.cancel_stroke()
       else => return
@@ -105,7 +108,7 @@ pub view Board() {
     height={sheet_height}
     tabindex="0"
     role="application"
-    aria-label="Wax board. The arrow keys move the brush, and Space starts or ends a stroke."
+    aria-label="Wax board. {keys}"
     on.keydown={use_key(event)}
     on.blur={put_cursor_away()}
     on.mount={@screen = pen_of(element)}
@@ -114,4 +117,5 @@ pub view Board() {
     on.pointerup={release(event, true)}
     on.pointercancel={release(event, false)}
   ></canvas>
+  <p class="keys">{keys}</p>
 }

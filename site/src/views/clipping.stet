@@ -11,6 +11,8 @@ import ../job { Job }
 import ../rules/layout { ChannelKind }
 import ./pointer { point_of }
 
+const keys = "The left and right keys pick an extra, and Space clips it."
+
 pub view ClippingScene(job: Job) {
   var screen: Pen? = none
   var cloth = paint_cloth()
@@ -66,7 +68,7 @@ pub view ClippingScene(job: Job) {
     height={sheet_height}
     tabindex="0"
     role="application"
-    aria-label="Bronze casting. The left and right keys pick an extra, and Space clips it."
+    aria-label="Bronze casting. {keys}"
     on.keydown.left.prevent={aim_at_next(-1)}
     on.keydown.right.prevent={aim_at_next(1)}
     on.keydown.space.prevent={clip()}
@@ -77,6 +79,7 @@ pub view ClippingScene(job: Job) {
     on.pointercancel={@pressed_pointers.swap_remove(event.id)}
     on.pointerup={release(event)}
   ></canvas>
+  <p class="keys">{keys}</p>
 }
 
 fn count_left(job: Job, kind: ChannelKind) -> Int {
