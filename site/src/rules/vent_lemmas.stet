@@ -73,14 +73,12 @@ pub proof fn breathes_by_ways_up(cells: Cells, cell: Cell) {
 
   if starts_run(cells, cell) {
     last = end_of_run(cells, cell)
-    prove is_whole_run(cells, cell, last)
     if way_up(cells, cell, last) is some(exit) {
       if row_of(exit) > 0 { breathes_by_ways_up(cells, exit - columns) }
       run_breathes(cells, cell, last, exit)
     }
   } else {
     breathes_by_ways_up(cells, cell - 1)
-    breathes_through(cells, cell, cell - 1)
   }
 }
 
@@ -136,16 +134,6 @@ pub proof fn stays_sole_vent(
   }
 
   claim is_sole_vent(after, number, foot)
-
-  prove every first: Cell {
-    every last: Cell {
-      if is_only_way_up(before, number, foot, first, last) { is_sole_vent(after, number, foot) }
-    }
-  } by {
-    prove before[foot - columns] != :clay and foot > right
-    prove first > right
-    becomes_sole_vent(after, number, foot, first, last)
-  }
 }
 
 pub proof fn sole_vent_is_needed(cells: Cells, number: Int, foot: Cell) {

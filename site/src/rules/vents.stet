@@ -45,8 +45,8 @@ pub fn add_vents(edit layout: Layout) {
   claim traps_no_air(layout.cells) and adds_only_channels(old layout.cells, layout.cells)
 
   for first in reverse 0..cell_count {
+    // Each run so far has a way up, and a vent only if that's its one way.
     invariant has_no_pocket_from(layout.cells, first) and are_sole_vents(layout, first)
-    invariant adds_only_channels(old layout.cells, layout.cells)
 
     if not starts_run(layout.cells, first) { continue }
     last = end_of_run(layout.cells, first)
