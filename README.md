@@ -7,13 +7,21 @@ Draw an ornament in threads of wax, and cast it by the lost-wax method of the ca
 3. **Clip** the cup and the channels by touching them. Leave a feed on, and it holds a loose piece in place.
 4. **Put it on show,** give it a title and save a picture.
 
-On the canvas, the arrow keys move the brush or the clippers, and Space draws or clips. Escape drops a stroke, and Ctrl+Z undoes one. The design is kept in the browser, but a casting isn't.
+On the canvas, the arrow keys move the brush or the clippers, and Space draws or clips. Shift makes the brush's steps fine. Escape drops a stroke, and Ctrl+Z undoes one. The design is kept in the browser and shared by its tabs, but a casting isn't. Draw another clears the board, unless another tab has changed the design since it was cast.
 
 It's written in Stet, whose pages are experimental, and has only been tried in Chromium.
 
     stet run --watch                   # serves the page
     stet prove --thorough              # proves the rules
     stet test --thorough --scripts     # runs the tests, some of them in Chromium
+
+## Questions for the owner
+
+1. **Should air be allowed out by a feed?** Today it is, and a vent may end in wax or in a feed. So a plain ring has no vent, and in the pour the bronze runs *down* 8 of the mudfish's 13 vents. The alternative is a way out that uses no feed, which means more vents.
+2. **Should a casting be kept?** Today a reload loses the clipping and the title, and Back to the wax loses the clipping without asking. The title stays until Draw another, even for a different design. The alternative is to save both with their design.
+3. **Should Undo outlast a reload?** Today one touch on a pattern, Blank or Draw another replaces the design, and only Undo brings it back. The alternative is to ask first, or to save the last design too.
+4. **Should there be a limit on wax?** Today there's none. Four board-wide coils, each repeated six times, fill the browser's storage. The page then says that it can't save, and a stroke takes about two seconds.
+5. **Is the grid fine enough?** Two threads that overlap by under half a cell may count as apart, and get a short feed. A channel that passes within about a cell of something may count either way. Smaller cells would narrow both, and be slower.
 
 ## The rules
 
@@ -39,7 +47,7 @@ The mold is an upright grid of 125 by 140 cells. Bronze and air pass between cel
 
 **Proved of the picture:** a channel's smooth line has one point in each cell of its route, in order.
 
-**Where the proofs stop.** They say nothing of what's painted, or of which threads and extras the controls pass on. "Under a thread" is measured by the same geometry that finds the cells, and that geometry is only tested.
+**Where the proofs stop.** They say nothing of what's painted, or of which threads and extras the controls pass on. "Under a thread" is measured by the same geometry that finds the cells, and that geometry is only tested. So the proofs protect the cells that were found under the threads, and finding all of them is only tested.
 
 **Checked at run time:** a thread is on the board. A saved design that isn't gives way to the example.
 
@@ -47,11 +55,12 @@ The mold is an upright grid of 125 by 140 cells. Bronze and air pass between cel
 
 - No cell under a thread is missed, and one thread is always one piece.
 - The bronze fills every hollow, and takes the lowest that it touches first.
-- A channel's rods follow its line through just its own cells, and touching its ring picks it.
+- A channel's rods follow its line through just its own cells, and touching its ring picks it. Where rings overlap, the nearest middle wins.
+- Wherever the mold joins two threads, so does the picture. A neck of wax is drawn across any gap.
 
 **Only tested on examples:** the brush, the controls, the counts that are shown, and the pictures, including that every listed channel is painted.
 
-The canvas draws smooth threads and channels, and not cells. So a gap or a touch of about a cell may count either way. Wax also fills the notches between a thread's beads or strands, which are tested to be under a cell deep.
+The canvas draws smooth threads and channels, and not cells. In the mold, wax also fills the notches between a thread's beads or strands, which are tested to be under a cell deep.
 
 ## The code
 
