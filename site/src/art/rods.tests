@@ -62,22 +62,26 @@ fn close_pair(seed: u32) -> List<Thread> {
     + Brush { style: second }.threads([beside, beside.moved(angle + turn, 60.0 * rng.float())])
 }
 
-// How many separate patches of solid pixels the rods make.
+// How many separate patches the rods make. Their smooth outline is where a pixel is half covered.
 fn count_patches(rods: [Rod]) -> Int {
   picture = shade(rods, :hollow)
-  var is_left = picture.pixels.chunks(4).map(pixel => pixel[3] == 255), count = 0
+  var is_left = picture.pixels.chunks(4).map(pixel => pixel[3] >= 128), count = 0
   for start in 0..is_left.size {
     if is_left[start] { count += 1 }
     var pending: List<Int> = [start]
     while pending.pop() is some(at) {
       if not is_left[at] { continue }
       is_left[at] = false
-      pending.extend([at - 1, at + 1, at - picture.frame.width, at + picture.frame.width])
+      for middle in [at - picture.frame.width, at, at + picture.frame.width] {
+        pending.extend([middle - 1, middle, middle + 1])
+      }
     }
   }
 
   count
 }
+
+expect count_patches(ornament_rods(close_pair(each(16711686, 17260, 1942)))) == 1
 
 test "there's a feed for every piece of wax that's seen to be apart" (seed: u32) {
   threads = close_pair(seed)
