@@ -15,15 +15,18 @@ It's written in Stet, whose pages are experimental, and has only been tried in C
     stet prove --thorough              # proves the rules
     stet test --thorough --scripts     # runs the tests, some of them in Chromium
 
-## Questions for the owner
+**The history text has no sources.** A curator must read it before it's shown. Most of it is in site/src/views/about.stet, and the rest is in pour.stet and show.stet beside that.
 
-1. **Should air be allowed out by a feed?** Today it is, and a vent may end in wax or in a feed. So a plain ring has no vent, and in the pour the bronze runs *down* 8 of the mudfish's 13 vents. The alternative is a way out that uses no feed, which means more vents.
-2. **Should a casting be kept?** Today a reload loses the clipping and the title, and Back to the wax loses the clipping without asking. The title stays until Draw another, even for a different design. The alternative is to save both with their design.
-3. **Should Undo outlast a reload?** Today one touch on a pattern, Blank or Draw another replaces the design, and only Undo brings it back. The alternative is to ask first, or to save the last design too.
-4. **Should there be a limit on wax?** Today there's none. Four board-wide coils, each repeated six times, fill the browser's storage. The page then says that it can't save, and a stroke takes about two seconds.
-5. **Is the grid fine enough?** Two threads that overlap by under half a cell may count as apart, and get a short feed. A channel that passes within about a cell of something may count either way. Smaller cells would narrow both, and be slower.
+## Rules and limits
 
-## The rules
+- **A title and a clipping belong to one casting.** Cast it always makes a new casting, with every extra on and no title. Put back and Back to the clippers keep the title.
+- **The last casting is remembered,** once it has reached the clippers. Whenever the board holds exactly the threads that it was cast from, Back to the bronze goes straight to it, as it was left. Cast it, Draw another and a reload each forget it.
+- **A reload keeps the design,** but not the casting or Undo.
+- **A design's threads may total 200 times the board's width,** counting every copy, whatever its style. A stroke that lays wax and would leave more is refused whole, and changes nothing. The page says so by the board, until the next stroke begins or the design changes. A design that was saved over the limit still opens whole, and can be cast or lifted from.
+- **Air may run level,** and may leave by a feed and the cup. A vent may end in wax or in a feed, so the bronze runs down some vents in the pour.
+- **The grid is fine enough.** Two threads that overlap by under half a cell may count as apart, and get a short feed. A channel that passes within about a cell of something may count either way.
+
+## What's proved and what's tested
 
 The mold is an upright grid of 125 by 140 cells. Bronze and air pass between cells that share a side. A *rising path* goes up or along a level, never down, and ends at the top of the mold. It may use a feed and the cup, so a plain ring needs no vent.
 
