@@ -194,3 +194,38 @@ test "the title is drawn in the picture" {
   tab.type("Give it a title", "█".repeat(40))
   expect color(tab, 200, 985).r > 150
 }
+
+fn click_each(tab: BrowserTab, buttons: [Str]) {
+  for button in buttons { tab.click(button) }
+}
+
+// These two start and end at the clippers.
+fn give_title(tab: BrowserTab, words: Str) {
+  tab.click("Put it on show")
+  tab.type("Give it a title", words)
+  tab.click("Back to the clippers")
+}
+
+fn expect_title(tab: BrowserTab, words: Str) {
+  tab.click("Put it on show")
+  expect tab.value("Give it a title") == words
+  expect tab.name_of(canvas).cut('.').0 == if words == "" { "Untitled ornament" } else { words }
+  tab.click("Back to the clippers")
+}
+
+// The mudfish has been cast, clipped bare and titled, and the visitor has gone back to the wax.
+fn board_after_my_mudfish() -> BrowserTab {
+  tab = open_tab("/")
+  tab.set_frame_rate(4)
+  click_each(tab, ["Cast it", "Skip", "Clip all"])
+  give_title(tab, "My mudfish")
+  tab.click("Back to the wax")
+  tab
+}
+
+test "the rosette doesn't get the mudfish's title" {
+  set_time_limit(120s)
+  tab = board_after_my_mudfish()
+  click_each(tab, ["Rosette", "Cast it", "Skip"])
+  expect_title(tab, "")
+}
