@@ -1,5 +1,7 @@
 import test_tabs { BrowserTab, css, open_tab, role, wait }
-import ./visitor { canvas, color, draw_u, findings, hold, open_blank_board, scale, stroke }
+import ./visitor {
+  canvas, color, draw_u, findings, hold, open_blank_board, saved_dot, scale, stroke,
+}
 
 with test_tabs
 
@@ -228,4 +230,38 @@ test "the rosette doesn't get the mudfish's title" {
   tab = board_after_my_mudfish()
   click_each(tab, ["Rosette", "Cast it", "Skip"])
   expect_title(tab, "")
+}
+
+test "however the next casting comes about, it has every extra on and no title" {
+  set_time_limit(180s)
+  tab = casting_of_u_and_dot()
+  for way in ["unchanged", "a stroke", "Undo", "a dropped pour", "Rosette", "a tab", "another"] {
+    tab.click("Clip all")
+    give_title(tab, "Before {way}")
+    click_each(
+      tab,
+      if way == "another" { ["Put it on show", "Draw another"] } else { ["Back to the wax"] },
+    )
+    match way {
+      "unchanged" => {}
+      "a stroke" | "another" => stroke(tab, [(300, 700)])
+      "a dropped pour" => click_each(tab, ["Cast it", "Back to the wax"])
+      "a tab" => tab.store(:local, "design", saved_dot("300"))
+      else => tab.click(way)
+    }
+
+    planned = findings(tab)
+    click_each(tab, ["Cast it", "Skip"])
+    expect findings(tab) == planned + ["1 piece"] and tab.is_disabled("Put back")
+    expect_title(tab, "")
+  }
+}
+
+test "a casting keeps its title while it's clipped and put back" {
+  tab = casting_of_u_and_dot()
+  give_title(tab, "Horseshoe")
+  for button in ["Clip all", "Put back"] {
+    tab.click(button)
+    expect_title(tab, "Horseshoe")
+  }
 }

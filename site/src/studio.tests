@@ -1,7 +1,7 @@
 import math { tau }
 import random
 import test_tabs { BrowserTab, open_blank_tab, open_tab }
-import ./visitor { canvas, color, draw_u, findings, hold, open_blank_board, scale, sight, stroke }
+import ./visitor { canvas, color, draw_u, findings, hold, open_blank_board, saved_dot, scale, sight, stroke }
 import ./wax/thread { board_center }
 
 with test_tabs
@@ -93,10 +93,6 @@ test "a design outlasts a reload" {
   draw_u(tab)
   tab.reload()
   expect findings(tab) == ["1 feed", "1 vent"] and sight(tab, 724, 700) == :wax
-}
-
-fn saved_dot(x: Str) -> Text {
-  `{"threads": [{"style": "thick", "points": [{"y": 700, "x": ` + x + `}]}]}`
 }
 
 test "another tab's design shows here, and can't be undone from here" {

@@ -33,6 +33,10 @@ pub fn draw_u(tab: BrowserTab) {
   stroke(tab, [(724, 800), (724, 500)])
 }
 
+pub fn saved_dot(x: Str) -> Text {
+  `{"threads": [{"style": "thick", "points": [{"y": 700, "x": ` + x + `}]}]}`
+}
+
 pub fn findings(tab: BrowserTab) -> List<Text> { tab.texts(css(".findings strong")) }
 
 pub fn color(tab: BrowserTab, x: F64, y: F64) -> TestColor {
