@@ -10,7 +10,6 @@ pub var job: Job? = none
 pub var scraps = Map<Extra, F64>()
 
 pub var is_on_show = false
-pub var title = ""
 
 pub live extras = @job?.casting.extras() else Set()
 
@@ -33,9 +32,16 @@ pub fn clip(chosen: Set<Extra>) {
 
 pub fn clip_all() { clip(@extras) }
 
+pub fn put_back() {
+  if edit @job is some(job) { job.put_back() }
+  @scraps = Map()
+}
+
 pub fn set_on_show(is_shown: Bool) { @is_on_show = is_shown }
 
-pub fn set_title(words: Str) { @title = words }
+pub fn set_title(words: Str) {
+  if edit @job is some(job) { job.title = words }
+}
 
 task drop_scraps {
   run while not @scraps.is_empty()

@@ -1,7 +1,9 @@
 import math { tau }
 import random
 import test_tabs { BrowserTab, open_blank_tab, open_tab }
-import ./visitor { canvas, color, draw_u, findings, hold, open_blank_board, saved_dot, scale, sight, stroke }
+import ./visitor {
+  canvas, color, draw_u, findings, hold, open_blank_board, saved_dot, scale, sight, stroke,
+}
 import ./wax/thread { board_center }
 
 with test_tabs

@@ -121,7 +121,7 @@ pub view ClippingPanel(job: Job) {
     <button on.click={foundry.return_to_wax()}>
       <Icon name={icons.arrow_left}/>"Back to the wax"
     </button>
-    <button disabled={@is_untouched} on.click={bench.start_on(Job(job.threads))}>
+    <button disabled={@is_untouched} on.click={bench.put_back()}>
       <Icon name={icons.undo_2}/>"Put back"
     </button>
     <button disabled={bench.extras.is_empty()} on.click={bench.clip_all()}>

@@ -9,12 +9,11 @@ import ../geometry { sheet_height, sheet_width }
 import ../job { Job }
 import ../studio
 
-live label = if bench.title.is_blank() { "Untitled ornament" } else { "{bench.title.trim()}" }
-
 pub view ShowScene(job: Job) {
   var screen: Pen? = none
   var showcase = paint_showcase(job.threads, job.casting.mold, bench.extras)
 
+  live label = if job.title.is_blank() { "Untitled ornament" } else { "{job.title.trim()}" }
   live pieces = job.casting.count_pieces()
   live caption = "Bronze, lost-wax cast, in {@pieces.with_noun("piece", "pieces")}"
 
@@ -43,7 +42,6 @@ fn save_picture() {
 }
 
 fn draw_another(job: Job) {
-  bench.set_title("")
   studio.clear_away(job.threads)
   studio.choose_tool(:line)
   foundry.return_to_wax()
@@ -62,7 +60,7 @@ pub view ShowPanel(job: Job) {
     <input
       maxlength="48"
       placeholder="Untitled ornament"
-      value={bench.title}
+      value={job.title}
       on.input={bench.set_title(value)}
     />
   </label>
