@@ -265,3 +265,13 @@ test "a casting keeps its title while it's clipped and put back" {
     expect_title(tab, "Horseshoe")
   }
 }
+
+test "Back to the bronze finds the mudfish as it was left" {
+  set_time_limit(120s)
+  tab = board_after_my_mudfish()
+  tab.click("Back to the bronze")
+  expect findings(tab) == ["0 feeds", "0 vents", "5 pieces"]
+  tab.click("Put back")
+  expect findings(tab) == ["5 feeds", "13 vents", "1 piece"]
+  expect_title(tab, "My mudfish")
+}
