@@ -73,6 +73,20 @@ test "every screen fits a phone" {
   }
 }
 
+test "Back to the bronze fits a desktop and a phone" {
+  set_time_limit(120s)
+  tab = open_tab("/")
+  for button in ["Cast it", "Skip", "Back to the wax"] { tab.click(button) }
+  for (width, height) in [(1280, 800), (360, 740)] {
+    tab.resize(width, height)
+    (box, panel) = (tab.bounding_box("Back to the bronze"), tab.bounding_box(css(".panel")))
+    expect box.x >= panel.x and box.x + box.width <= panel.x + panel.width
+    expect tab.bounding_boxes(css("button, canvas")).count(other => other.overlaps(box)) == 1
+    expect not tab.overflows_horizontally("Back to the bronze")
+    expect not tab.overflows_horizontally(css("html"))
+  }
+}
+
 test "random steps break nothing" {
   set_time_limit(120s)
   tab = open_tab("/")

@@ -1,10 +1,14 @@
 // The job in hand, and the clipping of its casting.
 import ./job { Job }
 import ./rules/casting { Extra }
+import ./wax/thread { Thread }
 
 const falling_ms = 1100.0
 
 pub var job: Job? = none
+
+// The last job, while the visitor is back at the wax.
+var shelved: Job? = none
 
 // How far each extra that has just come off has fallen, from 0 to 1.
 pub var scraps = Map<Extra, F64>()
@@ -15,11 +19,27 @@ pub live extras = @job?.casting.extras() else Set()
 
 pub fn start_on(take next: Job) {
   @job = next
+  @shelved = none
   @scraps = Map()
   @is_on_show = false
 }
 
 pub fn clear() { @job = none }
+
+pub fn shelve() { @shelved = @job.take() }
+
+pub fn has_shelved(threads: [Thread]) -> Bool { @shelved is some(last) and last.threads == threads }
+
+pub fn unshelve(threads: [Thread]) {
+  // The job comes back just as it was left, and only for its own design.
+  claim if old @shelved is some(last) and last.threads == threads {
+    identical(@job, old @shelved)
+  } else {
+    identical(@job, old @job)
+  }
+
+  if has_shelved(threads) and @shelved.take() is some(last) { start_on(last) }
+}
 
 pub fn clip(chosen: Set<Extra>) {
   before = copy @extras

@@ -1,8 +1,10 @@
 import random
 import test_tabs { BrowserTab, css, open_tab, role, wait }
 import ./visitor {
-  canvas, color, draw_u, findings, hold, open_blank_board, saved_dot, scale, sight, stroke,
+  canvas, color, draw_u, findings, hold, open_blank_board, save_threads, saved_dot, saved_threads,
+  scale, sight, stroke,
 }
+import ./wax/thread { Thread }
 
 with test_tabs
 
@@ -339,13 +341,13 @@ test "a stroke that a finger is still drawing is dropped on the way back to the 
 type Move = draw | undo | redo | save_elsewhere | restore_elsewhere | cast | drop_pour | reload
 
 // What the visitor remembers of the last casting.
-data Memory { design: Text?, findings: List<Text>, title: Text }
+data Memory { design: List<Thread>, findings: List<Text>, title: Text }
 
 fn clip_one_and_leave(tab: BrowserTab, title: Str) -> Memory {
   tab.focus(canvas)
   for key in ["right", "left", "space"] { tab.press(key) }
   give_title(tab, title)
-  memory = Memory { design: tab.stored(:local, "design"), findings: findings(tab), title }
+  memory = Memory { design: saved_threads(tab), findings: findings(tab), title }
   tab.click("Back to the wax")
   memory
 }
@@ -362,7 +364,7 @@ test "in any visit, the last casting is there as it was left, just while its des
       :undo => tab.press_in(canvas, "ctrl+z")
       :redo => tab.press_in(canvas, "ctrl+shift+z")
       :save_elsewhere => tab.store(:local, "design", saved_dot("{300 + turn}"))
-      :restore_elsewhere => if last is some(memory) { tab.store(:local, "design", memory.design) }
+      :restore_elsewhere => if last is some(memory) { save_threads(tab, memory.design) }
       :cast => {
         click_each(tab, ["Cast it", "Skip"])
         last = clip_one_and_leave(tab, "Cast {turn}")
@@ -372,7 +374,7 @@ test "in any visit, the last casting is there as it was left, just while its des
     }
 
     if move is :drop_pour | :reload { last = none }
-    if last is some(memory) and memory.design == tab.stored(:local, "design") {
+    if last is some(memory) and memory.design == saved_threads(tab) {
       tab.click("Back to the bronze")
       expect findings(tab) == memory.findings
       expect_title(tab, memory.title)

@@ -1,6 +1,7 @@
 // What becomes of a design once it leaves the board.
 import ./bench
 import ./job { Job }
+import ./studio
 import ./timeline { Step, step_at, total_seconds }
 import ./wax/thread { Thread }
 
@@ -12,6 +13,7 @@ var seconds = 0.0
 
 pub live step = if bench.job is none { Step.wax } else { step_at(@seconds).0 }
 pub live progress = step_at(@seconds).1
+pub live can_return_to_bronze = bench.has_shelved(studio.threads)
 
 pub fn begin(threads: [Thread]) {
   bench.start_on(Job(threads))
@@ -23,7 +25,16 @@ pub fn toggle_pause() { @is_paused = not @is_paused }
 
 pub fn skip_to_bronze() { @seconds = total_seconds }
 
-pub fn return_to_wax() { bench.clear() }
+pub fn return_to_wax() {
+  if @step == :clip { bench.shelve() } else { bench.clear() }
+  studio.catch_up()
+}
+
+pub fn return_to_bronze() {
+  studio.catch_up()
+  bench.unshelve(studio.threads)
+  skip_to_bronze()
+}
 
 task play {
   run while @step.seconds > 0.0 and not @is_paused

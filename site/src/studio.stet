@@ -70,7 +70,7 @@ pub fn choose_repeat(choice: Repeat) { @repeat = choice }
 
 pub fn press(point: Point) {
   finish_stroke()
-  begin_change()
+  catch_up()
   if not is_near_board(point, rim_width) { return }
   @path = [point]
   drag_to(point)
@@ -100,13 +100,13 @@ pub fn cancel_stroke() {
 }
 
 // A tab that was asleep may not have heard of another's save, and would write over it.
-fn begin_change() {
+pub fn catch_up() {
   cancel_stroke()
   @saved.read_again()
 }
 
 pub fn replace_design(take replacement: List<Thread>) {
-  begin_change()
+  catch_up()
   if replacement == @threads { return }
   @history.record(@saved.value)
   @saved.set(Design { threads: replacement })
@@ -114,20 +114,20 @@ pub fn replace_design(take replacement: List<Thread>) {
 
 // Clears the board, unless another tab has put a different design on it.
 pub fn clear_away(finished: [Thread]) {
-  begin_change()
+  catch_up()
   if @threads == finished { replace_design([]) }
 }
 
 pub fn undo_step() {
   finish_stroke()
-  begin_change()
+  catch_up()
   var design = copy @saved.value
   if @history.undo(edit design) { @saved.set(design) }
 }
 
 pub fn redo_step() {
   if @is_pressed { return }
-  begin_change()
+  catch_up()
   var design = copy @saved.value
   if @history.redo(edit design) { @saved.set(design) }
 }

@@ -1,5 +1,7 @@
 // What a visitor does and sees, for the page tests. Places are given on the sheet.
+import json { Json }
 import test_tabs { BrowserTab, TestColor, css, open_tab }
+import ./wax/thread { Thread }
 
 pub const canvas = css("canvas")
 
@@ -35,6 +37,18 @@ pub fn draw_u(tab: BrowserTab) {
 
 pub fn saved_dot(x: Str) -> Text {
   `{"threads": [{"style": "thick", "points": [{"y": 700, "x": ` + x + `}]}]}`
+}
+
+data Saved { threads: List<Thread> }
+Saved is Json
+
+pub fn saved_threads(tab: BrowserTab) -> List<Thread> {
+  json.decode<Saved>(tab.stored(:local, "design") else panic("nothing is saved")).threads
+}
+
+// Saves a design as another tab would.
+pub fn save_threads(tab: BrowserTab, threads: [Thread]) {
+  tab.store(:local, "design", json.encode(Saved { threads }))
 }
 
 pub fn findings(tab: BrowserTab) -> List<Text> { tab.texts(css(".findings strong")) }

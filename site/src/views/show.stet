@@ -4,7 +4,6 @@ import icons { Icon }
 import ../art/pen { Pen, pen_of }
 import ../art/showcase { draw_label, paint_showcase }
 import ../bench
-import ../foundry
 import ../geometry { sheet_height, sheet_width }
 import ../job { Job }
 import ../studio
@@ -44,7 +43,7 @@ fn save_picture() {
 fn draw_another(job: Job) {
   studio.clear_away(job.threads)
   studio.choose_tool(:line)
-  foundry.return_to_wax()
+  bench.clear()
 }
 
 pub view ShowPanel(job: Job) {

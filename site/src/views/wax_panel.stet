@@ -45,6 +45,13 @@ pub view WaxPanel() {
       <Icon name={icons.flame}/>"Cast it"
     </button>
   </div>
+  if foundry.can_return_to_bronze {
+    <div class="actions">
+      <button on.click={foundry.return_to_bronze()}>
+        <Icon name={icons.scissors}/>"Back to the bronze"
+      </button>
+    </div>
+  }
 }
 
 view Choices(label: Str, children: view()) {
