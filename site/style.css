@@ -65,7 +65,8 @@ h2 { font: 1.7rem var(--font-heading); letter-spacing: 0 }
 .story { min-height: 9.5rem }
 .story h2 { margin-block: 0.5rem }
 
-.scene { grid-area: scene; align-self: start; position: sticky; top: 1rem }
+.scene { grid-area: scene; align-self: start; position: sticky; top: 1rem; display: grid }
+.scene > :is(canvas, .refusal) { grid-area: 1 / 1 }
 
 canvas {
   display: block;
@@ -89,6 +90,19 @@ canvas.aimed { cursor: pointer }
 }
 
 canvas:focus-visible + .keys { display: block }
+
+/* This lies over the cup, so it neither moves the board nor hides it, and stays in the window. */
+.refusal { place-self: start center; position: sticky; top: 0.5rem; pointer-events: none }
+
+.refusal p {
+  padding: 0.4rem 0.75rem;
+  border: 1px solid var(--gold);
+  border-radius: var(--radius);
+  background: var(--room);
+  font-size: 0.9rem;
+  line-height: 1.35;
+  text-align: center;
+}
 
 .panel { grid-area: panel; display: flex; flex-direction: column; gap: 0.75rem }
 .panel:focus { outline: none }

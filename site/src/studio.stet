@@ -5,6 +5,7 @@ import extra/undo
 import ./geometry { Point, spaced }
 import ./job { mold_for }
 import ./wax/brush { Brush, Repeat, Shape }
+import ./wax/limit { after_stroke }
 import ./wax/patterns { Pattern }
 import ./wax/thread { Style, Thread, is_near_board }
 
@@ -39,6 +40,9 @@ pub var repeat = Repeat.mirrored
 var path: List<Point> = []
 var lifted = Set<Int>()
 
+// Whether the last stroke was too much wax for the design that's on the board.
+pub var was_refused = false
+
 pub live mold = mold_for(@threads)
 pub live can_undo = @history.can_undo()
 pub live can_redo = @history.can_redo()
@@ -72,6 +76,7 @@ pub fn press(point: Point) {
   finish_stroke()
   catch_up()
   if not is_near_board(point, rim_width) { return }
+  @was_refused = false
   @path = [point]
   drag_to(point)
 }
@@ -91,7 +96,13 @@ fn lift_along(points: [Point]) {
 }
 
 pub fn finish_stroke() {
-  if @is_pressed { replace_design(@kept_threads + @new_threads) }
+  if not @is_pressed { return }
+  if after_stroke(@kept_threads, @new_threads) is some(design) {
+    replace_design(design)
+  } else {
+    cancel_stroke()
+    @was_refused = true
+  }
 }
 
 pub fn cancel_stroke() {
@@ -109,7 +120,12 @@ pub fn replace_design(take replacement: List<Thread>) {
   catch_up()
   if replacement == @threads { return }
   @history.record(@saved.value)
-  @saved.set(Design { threads: replacement })
+  save(Design { threads: replacement })
+}
+
+fn save(design: Design) {
+  @saved.set(design)
+  @was_refused = false
 }
 
 // Clears the board, unless another tab has put a different design on it.
@@ -119,21 +135,28 @@ pub fn clear_away(finished: [Thread]) {
 }
 
 pub fn undo_step() {
-  finish_stroke()
+  if @is_pressed {
+    finish_stroke()
+
+    // The stroke that was to be taken back has gone, and the one before it has to stay.
+    if @was_refused { return }
+  }
+
   catch_up()
   var design = copy @saved.value
-  if @history.undo(edit design) { @saved.set(design) }
+  if @history.undo(edit design) { save(design) }
 }
 
 pub fn redo_step() {
   if @is_pressed { return }
   catch_up()
   var design = copy @saved.value
-  if @history.redo(edit design) { @saved.set(design) }
+  if @history.redo(edit design) { save(design) }
 }
 
 // Another tab has changed the design, and an Undo here would erase its work.
 fn forget_steps() {
   cancel_stroke()
   @history.clear()
+  @was_refused = false
 }

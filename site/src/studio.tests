@@ -1,9 +1,11 @@
 import math { tau }
 import random
-import test_tabs { BrowserTab, open_blank_tab, open_tab }
+import test_tabs { BrowserTab, css, open_blank_tab, open_tab, role }
 import ./visitor {
-  canvas, color, draw_u, findings, hold, open_blank_board, saved_dot, scale, sight, stroke,
+  canvas, color, draw_u, findings, hold, open_blank_board, save_threads, saved_dot, saved_threads,
+  scale, sight, stroke,
 }
+import ./wax/limit { bars, total_length }
 import ./wax/thread { board_center }
 
 with test_tabs
@@ -220,5 +222,157 @@ test "the keyboard can put a dot within two units of any place near its cursor" 
 fn nudge(tab: BrowserTab, distance: F64, back: Str, forward: Str) {
   for _ in 0..(distance.abs() / 2.0).round().to_int_clamped() {
     tab.press("shift+{if distance < 0.0 { back } else { forward }}")
+  }
+}
+
+const refusal = "That’s more wax than the board can hold. Lift a thread, or draw a shorter one."
+
+fn is_refused(tab: BrowserTab) -> Bool { tab.is_visible(refusal) }
+
+fn saved_widths(tab: BrowserTab) -> F64 { total_length(saved_threads(tab)) / 880.0 }
+
+fn drag_to_rim(tab: BrowserTab) { stroke(tab, [(500, 636), (940, 636)]) }
+
+fn board_with_long_coils() -> BrowserTab {
+  tab = open_blank_board()
+  for choice in ["Coil", "Fine", "Six"] { tab.click(choice) }
+  drag_to_rim(tab)
+  expect saved_widths(tab).round() == 143.0 and not is_refused(tab)
+  tab
+}
+
+// There's room for 40 more units of thread.
+fn nearly_full_board() -> BrowserTab {
+  tab = open_blank_board()
+  save_threads(tab, bars(199, 880) + bars(1, 840))
+  tab
+}
+
+test "a second long sixfold coil is refused, and leaves nothing more to undo" {
+  set_time_limit(180s)
+  tab = board_with_long_coils()
+  before = (tab.stored(:local, "design"), findings(tab))
+  drag_to_rim(tab)
+  expect is_refused(tab) and tab.has_text(role(:alert), refusal)
+  expect (tab.stored(:local, "design"), findings(tab)) == before
+  tab.click("Undo")
+  expect saved_threads(tab).is_empty() and findings(tab) == ["0 feeds", "0 vents"]
+  expect not is_refused(tab)
+}
+
+test "Redo outlasts a refused stroke" {
+  set_time_limit(180s)
+  tab = board_with_long_coils()
+  stroke(tab, [(720, 636)])
+  with_small_coils = saved_threads(tab)
+  expect saved_widths(tab).round() == 146.0
+  tab.click("Undo")
+  drag_to_rim(tab)
+  expect is_refused(tab)
+  tab.click("Redo")
+  expect saved_threads(tab) == with_small_coils and not is_refused(tab)
+}
+
+test "a design that was saved over the limit opens whole, and can be cast or lifted from" {
+  set_time_limit(180s)
+  coils = Brush { shape: :coil, repeat: :six }.threads([board_center, Point(940, 636)])
+  tab = open_blank_tab()
+  save_threads(tab, coils + coils)
+  tab.visit("/")
+  tab.set_frame_rate(4)
+  planned = findings(tab)
+  for button in ["Cast it", "Skip"] { tab.click(button) }
+  expect findings(tab) == planned + ["1 piece"]
+  tab.click("Back to the wax")
+  stroke(tab, [(720, 636)])
+  expect is_refused(tab) and saved_widths(tab).round() == 286.0
+  tab.click("Lift")
+  stroke(tab, [(945, 636)])
+  expect 0 < saved_threads(tab).size < 12 and not is_refused(tab)
+  tab.click("Undo")
+  expect saved_threads(tab) == coils + coils
+}
+
+test "a lift is taken even if it leaves the design over the limit" {
+  tab = open_blank_board()
+  save_threads(tab, bars(201, 880) + Brush {}.threads([Point(300, 800)]))
+  tab.click("Lift")
+  stroke(tab, [(300, 800)])
+  expect saved_threads(tab) == bars(201, 880) and not is_refused(tab)
+}
+
+test "a stroke can fill the board exactly" {
+  set_time_limit(120s)
+  tab = nearly_full_board()
+  tab.press_in(canvas, "space")
+  nudge(tab, 40, "up", "down")
+  tab.press("space")
+  expect saved_widths(tab) == 200.0 and not is_refused(tab)
+}
+
+test "however the keyboard's stroke ends, too long a one is refused and loses nothing" {
+  set_time_limit(180s)
+  tab = nearly_full_board()
+  for x in [300.0, 700.0] { stroke(tab, [(x, 800)]) }
+  tab.click("Undo")
+  before = (saved_threads(tab), findings(tab))
+  for ending in ["space", "enter", "tab", "ctrl+z", "Line", "beside the board"] {
+    tab.focus(canvas)
+    for key in ["space", "down", "down"] { tab.press(key) }
+    expect not is_refused(tab)
+    match ending {
+      "Line" => tab.click(ending)
+      "beside the board" => stroke(tab, [(60, 1060)])
+      else => tab.press(ending)
+    }
+
+    expect is_refused(tab) and (saved_threads(tab), findings(tab)) == before
+    expect sight(tab, 500, 670) == :nothing
+  }
+
+  tab.click("Redo")
+  expect sight(tab, 700, 800) == :wax
+  for _ in 0..2 { tab.click("Undo") }
+  expect saved_threads(tab).size == 200 and tab.is_disabled("Undo")
+}
+
+test "wax that another tab saved counts, even if this one missed it" {
+  tab = open_blank_board()
+  tab.store(:local, "design", json.encode(Design { threads: bars(200, 880) }), is_heard: false)
+  stroke(tab, [(300, 700), (300, 800)])
+  expect is_refused(tab) and saved_threads(tab) == bars(200, 880)
+}
+
+test "the refusal stays until a stroke begins or the design changes" {
+  set_time_limit(120s)
+  tab = nearly_full_board()
+  drag_to_rim(tab)
+  tab.press("ctrl+z")
+  tab.click("Lift")
+  stroke(tab, [(60, 1060)])
+  expect is_refused(tab)
+  match each("a press", "a pattern", "another tab") {
+    "a press" => hold(tab, [(300, 800)])
+    "a pattern" => tab.click("Rosette")
+    else => save_threads(tab, [])
+  }
+
+  expect not is_refused(tab)
+}
+
+test "the refusal shows by the board without moving it, on a desktop and a scrolled phone" {
+  set_time_limit(120s)
+  tab = nearly_full_board()
+  for (width, height) in [(1280, 800), (360, 740), (740, 360)] {
+    tab.resize(width, height)
+    tab.scroll_by(css("html"), 0, tab.bounding_box(canvas).y + 100.0)
+    hold(tab, [(300, 700), (300, 800)])
+    board = tab.bounding_box(canvas)
+    tab.pointer_up()
+    box = tab.bounding_box(css(".refusal p"))
+    expect tab.bounding_box(canvas) == board and box.overlaps(board)
+    expect box.x >= 0.0 and box.x + box.width <= F64(width)
+    expect box.y >= 0.0 and box.y + box.height <= F64(height)
+    expect (board.y < 0.0) == (width < 1280)
   }
 }

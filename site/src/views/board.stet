@@ -102,6 +102,11 @@ pub view Board() {
     if @cursor.take() is not none { studio.finish_stroke() }
   }
 
+  <div class="refusal" role="alert">
+    if studio.was_refused {
+      <p>"That’s more wax than the board can hold. Lift a thread, or draw a shorter one."</p>
+    }
+  </div>
   <canvas
     class="workable"
     width={sheet_width}

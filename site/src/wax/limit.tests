@@ -1,0 +1,40 @@
+import ../geometry { Point }
+import ./brush { Brush, Repeat }
+import ./patterns { Pattern }
+import ./thread { Style }
+
+// Level threads that start at the board's left edge, and lie on top of each other.
+pub fn bars(count: Int, length: F64) -> List<Thread> {
+  List.filled(count, Thread { style: :fine, points: [Point(60, 636), Point(60.0 + length, 636)] })
+}
+
+test "exactly 200 widths are allowed, and a tenth of a unit more isn't" {
+  expect after_stroke(bars(199, 880), bars(1, 880)) == bars(200, 880)
+  expect after_stroke(bars(199, 880), bars(1, 880) + bars(1, 0.1)) is none
+}
+
+test "exactly 200 widths are allowed, however their sum is rounded" {
+  for tenths in 1..=44 {
+    kept = bars(200, 880.0 - F64(tenths) / 10.0)
+    expect after_stroke(kept, bars(1, 20.0 * F64(tenths))) is not none
+  }
+}
+
+test "every copy counts by its length, whatever its style" {
+  (repeat, copies) = each((Repeat.once, 1), (Repeat.mirrored, 2), (Repeat.four, 4), (Repeat.six, 6))
+  laid = Brush { style: each(Style.all), repeat }.threads([Point(61, 636), Point(939, 636)])
+  expect after_stroke(bars(200 - copies, 880), laid) is not none
+  expect after_stroke(bars(201 - copies, 880), laid) is none
+}
+
+test "a dot has no length, so it's refused only on a board that's over the limit" {
+  dot = Brush {}.threads([Point(500, 500)])
+  expect after_stroke(bars(200, 880), dot) is not none
+  expect after_stroke(bars(201, 880), dot) is none
+}
+
+expect after_stroke(bars(201, 880), []) == bars(201, 880)
+
+test "the patterns use 9 to 12 widths" {
+  expect 9.0 <= (total_length(each(Pattern.all).threads()) / 880.0).round() <= 12.0
+}
