@@ -4,6 +4,7 @@ import ../rules/grid { Cell, neighbors }
 import ../rules/mold { Mold }
 import ../wax/brush { Brush }
 import ../wax/designs { brush_design, brush_mold }
+import ../wax/patterns { Pattern }
 import ../wax/thread { Style, board_center, cells_under }
 import ./relief { shade }
 
@@ -107,4 +108,22 @@ test "the picture of the cup covers its cells, and at most those beside them" {
     if fill == :cup { expect is_covered }
     if is_covered { expect neighbors(cell).any(next => cells[next] == :cup) }
   }
+}
+
+// The sharpest turn from one rod to the next in the last few of a channel, in degrees.
+fn hook_of(channel: Channel) -> F64 {
+  rods = channel_rods(channel).filter(rod => rod.from != rod.to)
+  leans =
+    rods[max(rods.size - 5, 0)..].map(rod => (rod.to.x - rod.from.x).atan2(rod.from.y - rod.to.y))
+  List.filled_by(leans.size - 1, i => (leans[i + 1] - leans[i]).abs() * 360.0 / tau).max() else 0.0
+}
+
+fn tall_vents(mold: Mold) -> List<Channel> {
+  mold.layout.channels.filter(channel => channel.route.any(cell => row_of(cell) == 0))
+}
+
+test "none of the mudfish's four tall vents ends in a hook" {
+  vents = tall_vents(Mold(cells_under(Pattern.mudfish.threads())))
+  expect vents.size == 4
+  for vent in vents { expect hook_of(vent) < 10.0 }
 }
