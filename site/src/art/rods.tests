@@ -110,12 +110,13 @@ test "the picture of the cup covers its cells, and at most those beside them" {
   }
 }
 
-// The sharpest turn from one rod to the next in the last few of a channel, in degrees.
-fn hook_of(channel: Channel) -> F64 {
+// How many degrees from upright a channel leans, before and after each of its last few bends.
+fn last_bends(channel: Channel) -> List<(F64, F64)> {
   rods = channel_rods(channel).filter(rod => rod.from != rod.to)
-  leans =
-    rods[max(rods.size - 5, 0)..].map(rod => (rod.to.x - rod.from.x).atan2(rod.from.y - rod.to.y))
-  List.filled_by(leans.size - 1, i => (leans[i + 1] - leans[i]).abs() * 360.0 / tau).max() else 0.0
+  leans = rods[rods.size - 5..].map(
+    rod => (rod.to.x - rod.from.x).atan2(rod.from.y - rod.to.y) * 360.0 / tau
+  )
+  List.filled_by(leans.size - 1, i => (leans[i], leans[i + 1]))
 }
 
 fn tall_vents(mold: Mold) -> List<Channel> {
@@ -125,5 +126,11 @@ fn tall_vents(mold: Mold) -> List<Channel> {
 test "none of the mudfish's four tall vents ends in a hook" {
   vents = tall_vents(Mold(cells_under(Pattern.mudfish.threads())))
   expect vents.size == 4
-  for vent in vents { expect hook_of(vent) < 10.0 }
+  for (before, after) in vents.flat_map(last_bends) { expect (after - before).abs() < 10.0 }
+}
+
+test "no vent turns aside as it comes to the top of the mold" (seed: u32) {
+  for (before, after) in tall_vents(brush_mold(seed)).flat_map(last_bends) {
+    expect after.abs() < before.abs() + 10.0
+  }
 }

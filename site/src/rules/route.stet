@@ -2,12 +2,14 @@
 import ./grid { Cell, Row, column_of, columns, is_rising_step, neighbors, row_of }
 import ./passages { Cells, Fill }
 
-// The route starts at `foot`, leaves its row at once, and never goes down.
+// The route starts at `foot`, leaves its row at once, and never goes down. It doesn't go on along
+// the top of the mold, where the air is already out and a step sideways would only make a hook.
 pub spec fn climbs_from(route: [Cell], foot: Cell) -> Bool {
   route.size >= 2
     and route[0] == foot
     and (every i in 1..route.size { is_rising_step(route[i - 1], route[i]) })
     and (every i in 1..route.size { row_of(route[i]) < row_of(foot) })
+    and (every i in 0..route.size - 1 { row_of(route[i]) > 0 })
 }
 
 // The route starts in something else, and climbs through nothing but `fill` until it comes out of
