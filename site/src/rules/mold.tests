@@ -15,7 +15,7 @@ test "an arch needs no vent, since its air leaves by the feed" {
 test "a U is fed by one arm, and vented from the other to the top of the mold" {
   mold = Mold(sketch(90, 40, ["#...#", "#...#", "#####"]))
   expect feet(mold, :feed) == [cell_at(90, 40)] and feet(mold, :vent) == [cell_at(94, 40)]
-  expect mold.layout.channels[1].route.last() == cell_at(90, 0)
+  expect mold.layout.channels[1].route.last() == cell_at(91, 0)
 }
 
 test "a level branch needs no vent until its tip turns up" {

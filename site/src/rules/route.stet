@@ -27,12 +27,13 @@ pub fn is_steep(foot: Cell, goal: Cell) -> Bool {
   (column_of(goal) - column_of(foot)).abs() < row_of(foot) - row_of(goal)
 }
 
-// Climbs from `foot` toward `goal`, and stops early if it meets anything that isn't clay.
+// Climbs from `foot` toward `goal`, and stops early at the top or at anything that isn't clay.
 pub fn climb(cells: Cells, foot: Cell, goal: Cell) -> List<Cell> {
   require row_of(goal) < row_of(foot)
   claim climbs_from(result, foot)
   claim every i in 1..result.size - 1 { cells[result[i]] == :clay }
-  claim result[result.size - 1] == goal or cells[result[result.size - 1]] != :clay
+  spec end = result[result.size - 1]
+  claim end == goal or cells[end] != :clay or (row_of(end) == 0 and row_of(goal) == 0)
 
   // A steep route takes only one cell of clay from the row over its foot.
   claim if is_steep(foot, goal) {
@@ -43,7 +44,7 @@ pub fn climb(cells: Cells, foot: Cell, goal: Cell) -> List<Cell> {
 
   var head: Cell = foot - columns
   var route: List<Cell> = [foot, head]
-  while head != goal and cells[head] == :clay {
+  while head != goal and row_of(head) > 0 and cells[head] == :clay {
     invariant climbs_from(route, foot) and route[route.size - 1] == head
     invariant cells[head] != :clay or row_of(head) >= row_of(goal)
     decreases if cells[head] == :clay {
