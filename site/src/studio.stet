@@ -100,9 +100,16 @@ pub fn finish_stroke() {
   if after_stroke(@kept_threads, @new_threads) is some(design) {
     replace_design(design)
   } else {
-    cancel_stroke()
-    @was_refused = true
+    refuse_stroke()
   }
+}
+
+fn refuse_stroke() {
+  // A refused stroke loses nothing.
+  claim identical(@saved.found, old @saved.found) and identical(@history, old @history)
+
+  cancel_stroke()
+  @was_refused = true
 }
 
 pub fn cancel_stroke() {
