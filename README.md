@@ -22,7 +22,7 @@ It's written in Stet, whose pages are experimental, and has only been tried in C
 - **A title and a clipping belong to one casting.** Cast it always makes a new casting, with every extra on and no title. Put back and Back to the clippers keep the title.
 - **The last casting is remembered,** once it has reached the clippers. Whenever the board holds exactly the threads that it was cast from, Back to the bronze goes straight to it, as it was left. Cast it, Draw another and a reload each forget it.
 - **A reload keeps the design,** but not the casting or Undo.
-- **A design's threads may total 200 times the board's width,** counting every copy, whatever its style. A stroke that lays wax and would leave more is refused whole, and changes nothing. The page says so by the board, until the next stroke begins or the design changes. A design that was saved over the limit still opens whole, and can be cast or lifted from.
+- **A design's threads may total 200 times the board's width,** counting every copy, whatever its style. A dot has no length. A stroke that lays wax and would leave more is refused whole, and changes nothing, even if Ctrl+Z ended it. The page says so by the board, until the next stroke begins or the design changes. A design that was saved over the limit still opens whole, and can be cast or lifted from.
 - **Air may run level,** and may leave by a feed and the cup. A vent may end in wax or in a feed, so the bronze runs down some vents in the pour.
 - **The grid is fine enough.** Two threads that overlap by under half a cell may count as apart, and get a short feed. A channel that passes within about a cell of something may count either way.
 
@@ -37,7 +37,7 @@ The mold is an upright grid of 125 by 140 cells. Bronze and air pass between cel
 - A vent is added only where air has no rising path out. Plugging any one vent of the finished mold traps the air at its foot.
 - Once the vents are in, the air in every hollow cell has a rising path out.
 - The wax is exactly the drawn cells. The only other hollows are the cup and the routes of the listed channels, which are what the page is given to draw.
-- Each listed route is unbroken and hollow, and climbs from one hollow to another or to the top. All of it between its ends is its own, and it has at least one cell to clip.
+- Each listed route is unbroken and hollow, and climbs from one hollow to another or to the top. All of it between its ends is its own, and it has at least one cell to clip. It never goes on along the top.
 - Planning always ends, without a panic.
 
 **Proved of every casting,** whatever is clipped and in whatever order (`Casting` and `Job`):
@@ -47,6 +47,10 @@ The mold is an upright grid of 125 by 140 cells. Bronze and air pass between cel
 - It removes the extras that were chosen. Any other stays if it's still joined to the ornament, and falls if it isn't.
 - Each extra is wholly on or wholly off, and is listed as on just if it has bronze.
 - The number of pieces is the number of separate lumps of bronze that have a drawn cell in them.
+- A new casting has every extra on and no title. Clipping and putting back keep its title, and putting back restores every extra.
+- A remembered casting comes back unchanged, and only when it's asked for by its own threads (`bench.unshelve`).
+
+**Proved of every stroke** (`after_stroke` and `studio.refuse_stroke`): it's taken whole, unless it lays wax and would leave the total over the limit. Refusing it changes neither the design nor Undo and Redo. The limit allows a millionth of a unit for rounding, on a board that's 880 wide. Measuring the threads is only tested, as is that every way of ending a stroke asks the limit.
 
 **Proved of the picture:** a channel's smooth line has one point in each cell of its route, in order.
 
@@ -59,9 +63,10 @@ The mold is an upright grid of 125 by 140 cells. Bronze and air pass between cel
 - No cell under a thread is missed, and one thread is always one piece.
 - The bronze fills every hollow, and takes the lowest that it touches first.
 - A channel's rods follow its line through just its own cells, and touching its ring picks it. Where rings overlap, the nearest middle wins.
+- No vent turns aside as it comes to the top. One that ends in the side of a thread or a channel does turn to join it.
 - Wherever the mold joins two threads, so does the picture. A neck of wax is drawn across any gap.
 
-**Only tested on examples:** the brush, the controls, the counts that are shown, and the pictures, including that every listed channel is painted.
+**Only tested on examples:** when a casting is remembered, offered and forgotten (also over a long shuffled visit), the refusal's message, the brush, the controls, the counts that are shown, and the pictures, including that every listed channel is painted.
 
 The canvas draws smooth threads and channels, and not cells. In the mold, wax also fills the notches between a thread's beads or strands, which are tested to be under a cell deep.
 
@@ -70,10 +75,10 @@ The canvas draws smooth threads and channels, and not cells. In the mold, wax al
 | In site/src | |
 |-|-|
 | rules/ | The grid, the feeds, the vents, the flow, the clipping and the pieces. Start at mold.stet. |
-| wax/ | Threads, the brush and the patterns. |
+| wax/ | Threads, the brush, the patterns and the limit on wax. |
 | job | A design together with its casting. |
 | studio, foundry, bench | The state while drawing, pouring and clipping. |
 | art/ | The shading and the animation. |
 | views/ | Each screen's canvas and controls. |
 
-It uses Stet's look, icons, dialog, shortcuts, storage and extra/undo. It leaves out extra/zoomable, since a drag on the canvas draws, and tooltips and toasts, since every button has its name on it and every result stays on the screen.
+It uses Stet's look, icons, dialog, shortcuts, storage and extra/undo. It leaves out extra/zoomable, since a drag on the canvas draws, and tooltips and toasts, since every button has its name on it and every result stays on the screen. The refusal of a stroke has to stay by the board until the next one, and a toast is in the window's corner.
