@@ -2,7 +2,7 @@
 
 Draw an ornament in threads of wax, and cast it by the lost-wax method of the casters of Benin City. After each stroke, the page adds red **feeds** to the pieces that bronze couldn't reach, and blue **vents** to the pockets that would trap air.
 
-1. **Draw** lines, rings and coils, on a blank board or over a pattern. They can be mirrored or repeated round the board, and Lift takes a thread off.
+1. **Draw** lines, rings and coils, on a blank board or over a pattern. They can be mirrored or repeated round the board, and Lift takes a thread off. The page says how many pieces the ornament will be. A **backing** holds them together, and Pierce cuts openings in it.
 2. **Cast it.** The wax is packed in clay and melted out, the bronze is poured, and the mold is broken.
 3. **Clip** the cup and the channels by touching them. Leave a feed on, and it holds a loose piece in place.
 4. **Put it on show,** give it a title and save a picture.
@@ -19,10 +19,15 @@ It's written in Stet, whose pages are experimental, and has only been tried in C
 
 ## Rules and limits
 
+- **A design is its threads, its backing and its cuts,** and their order counts. Each change is one step of Undo. Blank, the patterns and Draw another leave no backing, and a design that was saved before there were backings has none.
+- **The board counts the pieces that Clip all will leave.** If there are several, a dashed line goes round each but the one with most wax. On a tie that's the highest, and then the one that reaches farthest left. Wax is measured in cells of the mold, so two like dots may not tie.
+- **A backing reaches 30 beyond the threads' center lines,** and stops at the rim of the board, which is 880 wide. Round is a disc about the middle, and Fitted follows a string pulled tight round the threads. It's ornament, so it's fed, vented and poured, and can't be clipped. With no threads there's no sheet, but the choice and the cuts stay.
+- **Pierce cuts a slot 40 wide, in the backing alone.** A patch that no thread lies on drops out, for as long as that's so. A stroke that takes no backing away changes nothing, and isn't refused. Backing that's hidden under threads counts, and if one copy of a stroke takes some, every copy is kept. Cuts stay between Round and Fitted, and None discards them. Whenever the design has no backing, Line takes over from Pierce.
+- **Lift takes the threads that it touches.** If it touches none, it mends the cuts that it touches, each copy separately, even one that the backing no longer reaches.
 - **A title and a clipping belong to one casting.** Cast it always makes a new casting, with every extra on and no title. Put back and Back to the clippers keep the title.
-- **The last casting is remembered,** once it has reached the clippers. Whenever the board holds exactly the threads that it was cast from, Back to the bronze goes straight to it, as it was left. Cast it, Draw another and a reload each forget it.
+- **The last casting is remembered,** once it has reached the clippers. Whenever the board holds exactly the design that it was cast from, Back to the bronze goes straight to it, as it was left. Cast it, Draw another and a reload each forget it.
 - **A reload keeps the design,** but not the casting or Undo.
-- **A design's threads may total 200 times the board's width,** counting every copy, whatever its style. A dot has no length. A stroke that lays wax and would leave more is refused whole, and changes nothing, even if Ctrl+Z ended it. The page says so by the board, until the next stroke begins or the design changes. A design that was saved over the limit still opens whole, and can be cast or lifted from.
+- **A design's threads and cuts may total 200 times the board's width,** counting every copy, whatever its style. A dot or a hole has no length, and the backing counts for nothing. A stroke that lays wax or cuts, and would leave more, is refused whole, and changes nothing, even if Ctrl+Z ended it. The page says so by the board, until the next stroke begins or the design changes. A design that was saved over the limit still opens whole, and can be cast or lifted from.
 - **Air may run level,** and may leave by a feed and the cup. A vent may end in wax or in a feed, so the bronze runs down some vents in the pour.
 - **The grid is fine enough.** Two threads that overlap by under half a cell may count as apart, and get a short feed. A channel that passes within about a cell of something may count either way.
 
