@@ -153,6 +153,8 @@ button.primary:not(:disabled):hover { background: #f5cb7c }
   list-style: none;
 }
 
+.findings.planned { grid-template-columns: repeat(3, 1fr); gap: 0.375rem }
+.findings.planned li { padding-left: 0.5rem }
 .findings li { margin: 0; padding-left: 0.75rem; border-left: 5px solid var(--gold) }
 .findings .feed { border-color: var(--feed) }
 .findings .vent { border-color: var(--vent) }

@@ -12,9 +12,9 @@ with test_tabs
 // whiskers, three turns in each whisker's coil, two in each eddy, and the fork of the tail.
 test "the page opens with an example, which can be cleared away" {
   tab = open_tab("/")
-  expect findings(tab) == ["5 feeds", "13 vents"]
+  expect findings(tab) == ["5 feeds", "13 vents", "5 pieces"]
   tab.click("Blank")
-  expect findings(tab) == ["0 feeds", "0 vents"]
+  expect findings(tab) == ["0 feeds", "0 vents", "0 pieces"]
 }
 
 test "each pattern gets its own channels" {

@@ -70,7 +70,7 @@ test "a changed design is cast afresh, even while the last one's scraps are fall
   expect findings(tab) == ["1 feed", "1 vent", "1 piece"] and not is_bronze(tab, 500, 965)
 }
 
-test "each pattern is cast with the channels that it had on the board" {
+test "each pattern is cast with the channels and the pieces that it had on the board" {
   set_time_limit(120s)
   tab = open_blank_board()
   tab.set_frame_rate(4)
@@ -78,7 +78,9 @@ test "each pattern is cast with the channels that it had on the board" {
     tab.click(pattern)
     planned = findings(tab)
     for button in ["Cast it", "Skip"] { tab.click(button) }
-    expect findings(tab) == planned + ["1 piece"]
+    expect findings(tab) == planned[..2] + ["1 piece"]
+    tab.click("Clip all")
+    expect findings(tab)[2] == planned[2]
     tab.click("Back to the wax")
   }
 }
@@ -90,7 +92,7 @@ test "another tab's design doesn't change the casting, even when its extras are 
   tab.click("Put back")
   expect findings(tab) == ["2 feeds", "1 vent", "1 piece"] and is_bronze(tab, 500, 965)
   tab.click("Back to the wax")
-  expect findings(tab) == ["0 feeds", "0 vents"]
+  expect findings(tab) == ["0 feeds", "0 vents", "0 pieces"]
 }
 
 // The browser encodes a picture in real time, and one long wait on the test's clock takes none.
@@ -130,7 +132,7 @@ test "the next ornament starts with a blank board and no title" {
   tab.click("Put it on show")
   tab.type("Give it a title", "Horseshoe")
   tab.click("Draw another")
-  expect findings(tab) == ["0 feeds", "0 vents"]
+  expect findings(tab) == ["0 feeds", "0 vents", "0 pieces"]
   stroke(tab, [(500, 700)])
   for button in ["Cast it", "Skip", "Put it on show"] { tab.click(button) }
   expect tab.name_of(canvas) == "Untitled ornament. Bronze, lost-wax cast, in 1 piece."
@@ -142,7 +144,7 @@ test "Draw another leaves a design that another tab has made since the casting" 
   other = open_tab("/")
   other.click("Rosette")
   tab.click("Draw another")
-  expect findings(other) == ["1 feed", "10 vents"] and findings(tab) == findings(other)
+  expect findings(other) == ["1 feed", "10 vents", "1 piece"] and findings(tab) == findings(other)
 }
 
 // The keys go round in the order cup, feeds, vents, so two steps back from the cup is the last
@@ -255,7 +257,7 @@ test "however the next casting comes about, it has every extra on and no title" 
 
     planned = findings(tab)
     click_each(tab, ["Cast it", "Skip"])
-    expect findings(tab) == planned + ["1 piece"] and tab.is_disabled("Put back")
+    expect findings(tab) == planned[..2] + ["1 piece"] and tab.is_disabled("Put back")
     expect_title(tab, "")
   }
 }
@@ -313,7 +315,8 @@ test "there's no bronze to go back to at first, or after a dropped pour, Draw an
       else => tab.reload()
     }
 
-    expect findings(tab) == ["5 feeds", "13 vents"] and not tab.is_visible("Back to the bronze")
+    expect findings(tab) == ["5 feeds", "13 vents", "5 pieces"]
+      and not tab.is_visible("Back to the bronze")
   }
 }
 
@@ -324,7 +327,8 @@ test "a tab that missed a save doesn't go back to the bronze of the design befor
   if not is_saved_first { tab.click("Back to the wax") }
   tab.store(:local, "design", saved_dot("300"), is_heard: false)
   tab.click(if is_saved_first { "Back to the wax" } else { "Back to the bronze" })
-  expect findings(tab) == ["1 feed", "0 vents"] and not tab.is_visible("Back to the bronze")
+  expect findings(tab) == ["1 feed", "0 vents", "1 piece"]
+    and not tab.is_visible("Back to the bronze")
 }
 
 test "a stroke that a finger is still drawing is dropped on the way back to the bronze" {

@@ -31,7 +31,7 @@ test "a pause holds the step, and doesn't carry over to the next casting" {
   wait(30s)
   expect step_and_title(tab) == ["Fire", "Lose the wax"]
   tab.click("Back to the wax")
-  expect findings(tab) == ["1 feed", "1 vent"] and sight(tab, 500, 600) == :wax
+  expect findings(tab) == ["1 feed", "1 vent", "1 piece"] and sight(tab, 500, 600) == :wax
   tab.click("Cast it")
   expect step_and_title(tab)[0] == "Clay"
   wait(5s)
@@ -77,5 +77,5 @@ test "the Undo key leaves the design alone while it's being cast" {
   tab = cast_u()
   tab.press("ctrl+z")
   tab.click("Back to the wax")
-  expect findings(tab) == ["1 feed", "1 vent"]
+  expect findings(tab) == ["1 feed", "1 vent", "1 piece"]
 }

@@ -13,23 +13,35 @@ with test_tabs
 test "a U gets a feed on its taller arm and a vent on the other" {
   tab = open_blank_board()
   draw_u(tab)
-  expect findings(tab) == ["1 feed", "1 vent"]
+  expect findings(tab) == ["1 feed", "1 vent", "1 piece"]
   expect sight(tab, 500, 600) == :wax and sight(tab, 610, 600) == :nothing
   expect sight(tab, 500, 300) == :feed and sight(tab, 724, 300) == :vent
+}
+
+test "the board advises joining the pieces just while there are several" {
+  advice = "Join them in wax, or add a backing."
+  tab = open_blank_board()
+  expect not tab.is_visible(advice)
+  stroke(tab, [(400, 636)])
+  expect findings(tab)[2] == "1 piece" and not tab.is_visible(advice)
+  stroke(tab, [(600, 636)])
+  expect findings(tab)[2] == "2 pieces" and tab.is_visible(advice)
+  stroke(tab, [(400, 636), (600, 636)])
+  expect findings(tab)[2] == "1 piece" and not tab.is_visible(advice)
 }
 
 test "a vent goes away when a rising thread gives its air another way out" {
   tab = open_blank_board()
   draw_u(tab)
   stroke(tab, [(724, 500), (500, 420)])
-  expect findings(tab) == ["1 feed", "0 vents"] and sight(tab, 724, 300) == :nothing
+  expect findings(tab) == ["1 feed", "0 vents", "1 piece"] and sight(tab, 724, 300) == :nothing
 }
 
 // The bars are 7 apart, which leaves no cell of clay between them.
 test "two threads that are too close to need a feed between them are seen to be joined" {
   tab = open_blank_board()
   for y in [502.5, 537.5] { stroke(tab, [(400, y), (600, y)]) }
-  expect findings(tab) == ["1 feed", "0 vents"] and color(tab, 500, 520).r > 120
+  expect findings(tab) == ["1 feed", "0 vents", "1 piece"] and color(tab, 500, 520).r > 120
 }
 
 test "a mirrored ring shows as it's dragged, and is fed when it's let go" {
@@ -37,10 +49,10 @@ test "a mirrored ring shows as it's dragged, and is fed when it's let go" {
   tab.click("Ring")
   tab.click("Mirror")
   hold(tab, [(300, 600), (400, 600)])
-  expect sight(tab, 700, 700) == :wax and findings(tab) == ["0 feeds", "0 vents"]
+  expect sight(tab, 700, 700) == :wax and findings(tab) == ["0 feeds", "0 vents", "0 pieces"]
   tab.pointer_up()
   expect sight(tab, 700, 700) == :wax and sight(tab, 700, 600) == :nothing
-  expect findings(tab) == ["2 feeds", "0 vents"]
+  expect findings(tab) == ["2 feeds", "0 vents", "2 pieces"]
 }
 
 test "a quick swipe lifts the thread that it crosses, and that can be undone and redone" {
@@ -48,9 +60,9 @@ test "a quick swipe lifts the thread that it crosses, and that can be undone and
   draw_u(tab)
   tab.click("Lift")
   stroke(tab, [(610, 700), (610, 900)])
-  expect findings(tab) == ["2 feeds", "0 vents"] and sight(tab, 610, 800) == :nothing
+  expect findings(tab) == ["2 feeds", "0 vents", "2 pieces"] and sight(tab, 610, 800) == :nothing
   tab.click("Undo")
-  expect findings(tab) == ["1 feed", "1 vent"] and sight(tab, 610, 800) == :wax
+  expect findings(tab) == ["1 feed", "1 vent", "1 piece"] and sight(tab, 610, 800) == :wax
   tab.click("Redo")
   expect sight(tab, 610, 800) == :nothing and tab.is_disabled("Redo")
 }
@@ -89,14 +101,14 @@ test "a second finger draws nothing, and an interrupted stroke is dropped" {
   tab.finger_move(canvas, 300.0 * factor, 700.0 * factor)
   expect sight(tab, 300, 680) == :wax and sight(tab, 700, 680) == :nothing
   tab.cancel_touch()
-  expect sight(tab, 300, 680) == :nothing and findings(tab) == ["0 feeds", "0 vents"]
+  expect sight(tab, 300, 680) == :nothing and findings(tab) == ["0 feeds", "0 vents", "0 pieces"]
 }
 
 test "a design outlasts a reload" {
   tab = open_blank_board()
   draw_u(tab)
   tab.reload()
-  expect findings(tab) == ["1 feed", "1 vent"] and sight(tab, 724, 700) == :wax
+  expect findings(tab) == ["1 feed", "1 vent", "1 piece"] and sight(tab, 724, 700) == :wax
 }
 
 test "another tab's design shows here, and can't be undone from here" {
@@ -138,7 +150,7 @@ test "drawing goes on when nothing can be saved" {
   tab = open_blank_board()
   tab.set_storage_full(true)
   draw_u(tab)
-  expect findings(tab) == ["1 feed", "1 vent"]
+  expect findings(tab) == ["1 feed", "1 vent", "1 piece"]
   expect tab.is_visible("Your changes couldn't be saved on this device.")
   for _ in 0..2 { tab.click("Undo") }
   expect sight(tab, 500, 600) == :wax and sight(tab, 610, 800) == :nothing
@@ -256,7 +268,7 @@ test "a second long sixfold coil is refused, and leaves nothing more to undo" {
   expect is_refused(tab) and tab.has_text(role(:alert), refusal)
   expect (tab.stored(:local, "design"), findings(tab)) == before
   tab.click("Undo")
-  expect saved_threads(tab).is_empty() and findings(tab) == ["0 feeds", "0 vents"]
+  expect saved_threads(tab).is_empty() and findings(tab) == ["0 feeds", "0 vents", "0 pieces"]
   expect not is_refused(tab)
 }
 
@@ -282,7 +294,7 @@ test "a design that was saved over the limit opens whole, and can be cast or lif
   tab.set_frame_rate(4)
   planned = findings(tab)
   for button in ["Cast it", "Skip"] { tab.click(button) }
-  expect findings(tab) == planned + ["1 piece"]
+  expect findings(tab) == planned[..2] + ["1 piece"]
   tab.click("Back to the wax")
   stroke(tab, [(720, 636)])
   expect is_refused(tab) and saved_widths(tab).round() == 286.0

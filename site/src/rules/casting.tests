@@ -41,6 +41,7 @@ test "clipping all the extras off a design from the brush leaves what was drawn"
   expect casting.extras().size == mold.layout.channels.size + 1
   casting.clip(casting.extras())
   expect casting.cells.count(fill => fill != :clay) == mold.drawn.size
+  expect casting.count_pieces() == mold.count_pieces()
 }
 
 // A plain model of the pieces, which merges cells in place of flooding them. Two cells are in the

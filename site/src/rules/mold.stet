@@ -4,6 +4,7 @@ import ./feeds { add_feeds }
 import ./grid { Cell, cell_count }
 import ./layout { Channel, ChannelKind, Layout, has_no_stray_wax, has_whole_cup, is_in_cup }
 import ./passages { WaxCell, is_fed, spout }
+import ./pieces { find_pieces, only_wax, piece_count }
 import ./vents { add_vents, has_no_spare_vent, traps_no_air }
 
 pub type Mold { pub readonly drawn: List<WaxCell>, pub readonly layout: Layout }
@@ -47,4 +48,11 @@ pub fn Mold.new(take drawn: List<WaxCell>) -> Mold {
 
 pub fn Mold.count(self, kind: ChannelKind) -> Int {
   @layout.channels.count(channel => channel.kind == kind)
+}
+
+// How many pieces the ornament will be once everything is clipped.
+pub fn Mold.count_pieces(self) -> Int {
+  claim result == piece_count(only_wax(@drawn), @drawn)
+
+  find_pieces(only_wax(@drawn), @drawn).1
 }

@@ -1,8 +1,8 @@
 // The separate pieces that an ornament is in.
 import ./flood { Marks, flood, is_sealed, no_marks }
-import ./grid { Cell }
+import ./grid { Cell, cell_count }
 import ./join_lemmas { joined_cells_are_marked }
-import ./passages { Cells, WaxCell, are_joined }
+import ./passages { Cells, Fill, WaxCell, are_joined }
 
 pub spec fn is_held_by(cells: Cells, drawn: [WaxCell], cell: Cell) -> Bool {
   any wax in drawn { are_joined(cells, wax, cell) }
@@ -35,4 +35,15 @@ pub fn find_pieces(cells: Cells, drawn: [WaxCell]) -> (Marks, Int) {
   }
 
   (marks, count)
+}
+
+// These cells alone, with no cup and no channels.
+pub fn only_wax(drawn: [WaxCell]) -> Cells {
+  claim every cell: Cell {
+    result[cell] == if (any wax in drawn { wax == cell }) { :wax } else { :clay }
+  }
+
+  var cells: Cells = List.filled(cell_count, Fill.clay)
+  for cell in drawn { cells[cell] = :wax }
+  cells
 }

@@ -96,14 +96,26 @@ view BrushChoices() {
 }
 
 view Findings() {
-  <ul class="findings" aria-live="polite">
+  live pieces = studio.mold.count_pieces()
+
+  <ul class="findings planned" aria-live="polite">
     <li class="feed">
       <strong>{studio.mold.count(:feed).with_noun("feed", "feeds")}</strong>
-      <span>"for pieces that bronze from the cup couldn’t reach"</span>
+      <span>"for wax that bronze couldn’t reach"</span>
     </li>
     <li class="vent">
       <strong>{studio.mold.count(:vent).with_noun("vent", "vents")}</strong>
-      <span>"for high pockets where air would be trapped"</span>
+      <span>"for high pockets that would trap air"</span>
+    </li>
+    <li>
+      <strong>{@pieces.with_noun("piece", "pieces")}</strong>
+      <span>
+        if @pieces > 1 {
+          "Join them in wax, or add a backing."
+        } else {
+          "once everything is clipped"
+        }
+      </span>
     </li>
   </ul>
 }
