@@ -1,9 +1,9 @@
 import test_tabs { css, open_tab, role }
 import ./art/bronze { bronze_scale }
 import ./art/targets { targets_of }
-import ./geometry { sheet_center }
+import ./geometry { Point, sheet_center }
 import ./job { mold_for }
-import ./visitor { color, findings, sight }
+import ./visitor { color, findings, is_marked, sight }
 import ./wax/patterns { Pattern }
 
 with test_tabs
@@ -15,6 +15,18 @@ test "the page opens with an example, which can be cleared away" {
   expect findings(tab) == ["5 feeds", "13 vents", "5 pieces"]
   tab.click("Blank")
   expect findings(tab) == ["0 feeds", "0 vents", "0 pieces"]
+}
+
+test "the mudfish's eyes and eddies are marked on the board, and nowhere else" {
+  set_time_limit(120s)
+  tab = open_tab("/")
+  for x in [452.0, 548.0] { expect is_marked(tab, Point(x, 455), Point(x, 476)) }
+  for x in [240.0, 760.0] { expect is_marked(tab, Point(x, 892), Point(x, 913)) }
+  expect not is_marked(tab, Point(276, 443), Point(276, 464))
+
+  // On the cloth, the left eddy's mark would be here.
+  for button in ["Cast it", "Skip"] { tab.click(button) }
+  expect not is_marked(tab, Point(261, 865), Point(261, 886))
 }
 
 test "each pattern gets its own channels" {

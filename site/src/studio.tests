@@ -2,8 +2,8 @@ import math { tau }
 import random
 import test_tabs { BrowserTab, css, open_blank_tab, open_tab, role }
 import ./visitor {
-  canvas, color, draw_u, findings, hold, open_blank_board, save_threads, saved_dot, saved_threads,
-  scale, sight, stroke,
+  canvas, color, draw_u, findings, hold, is_marked, open_blank_board, save_threads, saved_dot,
+  saved_threads, scale, sight, stroke,
 }
 import ./wax/limit { bars, total_length }
 import ./wax/thread { board_center }
@@ -28,6 +28,21 @@ test "the board advises joining the pieces just while there are several" {
   expect findings(tab)[2] == "2 pieces" and tab.is_visible(advice)
   stroke(tab, [(400, 636), (600, 636)])
   expect findings(tab)[2] == "1 piece" and not tab.is_visible(advice)
+}
+
+test "the mark moves to the other dot when the marked one gets more wax" {
+  set_time_limit(120s)
+  tab = open_blank_board()
+  for x in [600.0, 400.0] { stroke(tab, [(x, 636)]) }
+  expect marked_dots(tab) == [600.0]
+  stroke(tab, [(600, 636), (600, 560)])
+  expect marked_dots(tab) == [400.0]
+  stroke(tab, [(400, 636), (600, 636)])
+  expect marked_dots(tab).is_empty()
+}
+
+fn marked_dots(tab: BrowserTab) -> List<F64> {
+  [400.0, 600.0].filter(x => is_marked(tab, Point(x, 652), Point(x, 673)))
 }
 
 test "a vent goes away when a rising thread gives its air another way out" {

@@ -1,6 +1,8 @@
 // What a visitor does and sees, for the page tests. Places are given on the sheet.
 import json { Json }
+import math { tau }
 import test_tabs { BrowserTab, TestColor, css, open_tab }
+import ./geometry { Point, spaced }
 import ./wax/thread { Thread }
 
 pub const canvas = css("canvas")
@@ -66,4 +68,15 @@ pub fn sight(tab: BrowserTab, x: F64, y: F64) -> Sight {
   if seen.b > seen.r + 30 { return :vent }
   if seen.r > seen.g + 70 { return :feed }
   if seen.r > 180 { :wax } else { :nothing }
+}
+
+// Whether a white dash of a loose piece's mark is on the way from one place to another. A dash can
+// have a gap just there, so this also looks a little to each side.
+pub fn is_marked(tab: BrowserTab, from: Point, to: Point) -> Bool {
+  across = from.angle_to(to) + tau / 4.0
+  spaced([from, to], 3).any(point => [0.0, -6.0, 6.0].any(aside => {
+    place = point.moved(across, aside)
+    seen = color(tab, place.x, place.y)
+    min(seen.r, seen.b) > 225
+  }))
 }

@@ -38,6 +38,15 @@ pub fn trace_circle(pen: Pen, center: Point, radius: F64) {
   pen.arc(center.x, center.y, radius, 0, tau)
 }
 
+// Adds a line to the path that's being traced.
+pub fn trace_line(pen: Pen, line: [Point]) {
+  start = line.first() else return
+
+  // Some browsers draw nothing for a line of no length.
+  pen.move_to(start.x + 0.01, start.y)
+  for point in line { pen.line_to(point.x, point.y) }
+}
+
 // Draws rods in one flat color. `share` scales their thickness.
 pub fn stroke_rods(pen: Pen, rods: [Rod], color: Str, share: F64 = 1.0) {
   pen.stroke_style = color

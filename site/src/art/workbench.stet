@@ -5,7 +5,7 @@ import ../geometry { Point, sheet_height, sheet_width }
 import ../rules/layout { Channel, ChannelKind }
 import ../wax/brush { Repeat }
 import ../wax/thread { Thread, board_center, board_radius }
-import ./pen { Pen, Tones, isolated, new_layer, scatter, sketch_rods, trace_circle }
+import ./pen { Pen, Tones, isolated, new_layer, scatter, sketch_rods, trace_circle, trace_line }
 import ./rods { channel_rods, cup_rods, thread_rods }
 
 const rim_radius = board_radius + 26.0
@@ -68,6 +68,22 @@ pub fn draw_guides(pen: Pen, repeat: Repeat) {
       pen.line_to(end.x, end.y)
     }
 
+    pen.stroke()
+  })
+}
+
+// White dashes on a dark line, which show on wood and on wax alike.
+pub fn draw_halos(pen: Pen, halos: [List<Point>]) {
+  isolated(pen, () => {
+    pen.begin_path()
+    for halo in halos { trace_line(pen, halo) }
+    pen.line_cap = :butt
+    pen.stroke_style = "rgb(14 7 3 / 0.7)"
+    pen.line_width = 7
+    pen.stroke()
+    pen.set_line_dash([11, 8])
+    pen.stroke_style = "white"
+    pen.line_width = 4
     pen.stroke()
   })
 }

@@ -1,12 +1,14 @@
 // The canvas on which the wax is drawn.
 import browser
+import ../art/halo { halo_of }
 import ../art/pen { Pen, pen_of }
 import ../art/rods { ornament_rods }
 import ../art/sprite { Sprite }
 import ../art/workbench {
-  draw_channels, draw_cursor, draw_guides, draw_hint, draw_soft_wax, label_cup, paint_board,
+  draw_channels, draw_cursor, draw_guides, draw_halos, draw_hint, draw_soft_wax, label_cup, paint_board,
 }
 import ../geometry { Point, sheet_height, sheet_width }
+import ../rules/loose { loose_pieces }
 import ../studio
 import ../wax/thread { board_center, onto_board }
 import ./pointer { point_of }
@@ -25,6 +27,8 @@ pub view Board() {
 
   // The keyboard's place on the board, which only shows once a key has been used.
   var cursor: Point? = none
+
+  live halos = loose_pieces(studio.mold.drawn).flat_map(halo_of)
 
   task shade_wax {
     restart on studio.kept_threads
@@ -52,6 +56,7 @@ pub view Board() {
     draw_channels(pen, studio.mold.layout.channels)
     label_cup(pen)
     if @wax is some(wax) { wax.draw(pen) }
+    draw_halos(pen, @halos)
     draw_soft_wax(pen, studio.new_threads)
     if @cursor is some(cursor) { draw_cursor(pen, cursor) }
   }
