@@ -36,7 +36,7 @@ test "each pattern gets its own channels" {
 }
 
 test "every channel of the mudfish is painted on the board, and then in bronze" {
-  channels = targets_of(mold_for(Pattern.mudfish.threads())).filter(target => target.extra != :cup)
+  channels = targets_of(mold_for(Pattern.mudfish.design())).filter(target => target.extra != :cup)
   expect channels.size == 18
   tab = open_tab("/")
   for channel in channels {

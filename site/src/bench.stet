@@ -1,7 +1,7 @@
 // The job in hand, and the clipping of its casting.
 import ./job { Job }
 import ./rules/casting { Extra }
-import ./wax/thread { Thread }
+import ./wax/design { Design }
 
 const falling_ms = 1100.0
 
@@ -28,17 +28,17 @@ pub fn clear() { @job = none }
 
 pub fn shelve() { @shelved = @job.take() }
 
-pub fn has_shelved(threads: [Thread]) -> Bool { @shelved is some(last) and last.threads == threads }
+pub fn has_shelved(design: Design) -> Bool { @shelved is some(last) and last.design == design }
 
-pub fn unshelve(threads: [Thread]) {
+pub fn unshelve(design: Design) {
   // The job comes back just as it was left, and only for its own design.
-  claim if old @shelved is some(last) and last.threads == threads {
+  claim if old @shelved is some(last) and last.design == design {
     identical(@job, old @shelved)
   } else {
     identical(@job, old @job)
   }
 
-  if has_shelved(threads) and @shelved.take() is some(last) { start_on(last) }
+  if has_shelved(design) and @shelved.take() is some(last) { start_on(last) }
 }
 
 pub fn clip(chosen: Set<Extra>) {

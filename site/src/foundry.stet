@@ -3,7 +3,7 @@ import ./bench
 import ./job { Job }
 import ./studio
 import ./timeline { Step, step_at, total_seconds }
-import ./wax/thread { Thread }
+import ./wax/design { Design }
 
 // A hidden tab gets no frames, and shouldn't miss the pour.
 const longest_frame_ms = 250.0
@@ -13,10 +13,10 @@ var seconds = 0.0
 
 pub live step = if bench.job is none { Step.wax } else { step_at(@seconds).0 }
 pub live progress = step_at(@seconds).1
-pub live can_return_to_bronze = bench.has_shelved(studio.threads)
+pub live can_return_to_bronze = bench.has_shelved(studio.design)
 
-pub fn begin(threads: [Thread]) {
-  bench.start_on(Job(threads))
+pub fn begin(design: Design) {
+  bench.start_on(Job(design))
   @seconds = 0.0
   @is_paused = false
 }
@@ -32,7 +32,7 @@ pub fn return_to_wax() {
 
 pub fn return_to_bronze() {
   studio.catch_up()
-  bench.unshelve(studio.threads)
+  bench.unshelve(studio.design)
   skip_to_bronze()
 }
 

@@ -2,36 +2,37 @@
 // be shown with another job's.
 import ./rules/casting { Casting, Extra }
 import ./rules/mold { Mold }
-import ./wax/thread { Thread, cells_under, is_under }
+import ./wax/design { Design }
+import ./wax/thread { cells_under, is_under }
 
-pub type Job { pub readonly threads: List<Thread>, pub readonly casting: Casting, pub title: Text }
-  // The casting came from the mold of these very threads.
-  claim identical(@casting.mold, mold_for(@threads))
-  // So it has no wax but what's under them.
-  claim every cell in @casting.mold.drawn { is_under(@threads, cell) }
+pub type Job { pub readonly design: Design, pub readonly casting: Casting, pub title: Text }
+  // The casting came from the mold of this very design.
+  claim identical(@casting.mold, mold_for(@design))
+  // So it has no wax but what's under the threads.
+  claim every cell in @casting.mold.drawn { is_under(@design.threads, cell) }
 
-pub fn mold_for(threads: [Thread]) -> Mold {
-  claim result.drawn == cells_under(threads)
+pub fn mold_for(design: Design) -> Mold {
+  claim result.drawn == cells_under(design.threads)
 
-  Mold(cells_under(threads))
+  Mold(cells_under(design.threads))
 }
 
-pub fn Job.new(threads: [Thread]) -> Job {
-  claim identical(result.threads, threads) and identical(result.casting, Casting(mold_for(threads)))
+pub fn Job.new(design: Design) -> Job {
+  claim identical(result.design, design) and identical(result.casting, Casting(mold_for(design)))
   claim result.title == ""
 
-  Job { threads, casting: Casting(mold_for(threads)), title: "" }
+  Job { design, casting: Casting(mold_for(design)), title: "" }
 }
 
 pub fn Job.put_back(edit self) {
-  claim identical(@threads, old @threads) and identical(@casting, Job(@threads).casting)
+  claim identical(@design, old @design) and identical(@casting, Job(@design).casting)
   claim @title == old @title
 
   @casting = Casting(copy @casting.mold)
 }
 
 pub fn Job.clip(edit self, chosen: Set<Extra>) {
-  claim identical(@threads, old @threads) and identical(@casting, clipped(old @casting, chosen))
+  claim identical(@design, old @design) and identical(@casting, clipped(old @casting, chosen))
   claim @title == old @title
 
   @casting.clip(chosen)

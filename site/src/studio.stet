@@ -1,10 +1,10 @@
 // The design that's on the board, and the stroke that's being added to it.
-import json { Json }
 import storage
 import extra/undo
 import ./geometry { Point, spaced }
 import ./job { mold_for }
 import ./wax/brush { Brush, Repeat, Shape }
+import ./wax/design { Design, blank }
 import ./wax/limit { after_stroke }
 import ./wax/patterns { Pattern }
 import ./wax/thread { Style, Thread, is_near_board }
@@ -20,16 +20,10 @@ pub table Tool | label: Str | shape: Shape? | hint: Str {
   lift         | "Lift"     | none          | "Touch a thread to lift it off the board."
 }
 
-data Design { threads: List<Thread> }
-Design is Json
+live saved = storage.slot("design", Pattern.mudfish.design(), on.outside_change: forget_steps())
 
-live saved = storage.slot(
-  "design",
-  Design { threads: Pattern.mudfish.threads() },
-  on.outside_change: forget_steps(),
-)
-
-pub live threads = @saved.value.threads
+pub live design = @saved.value
+pub live threads = @design.threads
 var history = undo.History<Design>.new(max_steps: 100)
 
 pub var tool = Tool.line
@@ -43,7 +37,7 @@ var lifted = Set<Int>()
 // Whether the last stroke was too much wax for the design that's on the board.
 pub var was_refused = false
 
-pub live mold = mold_for(@threads)
+pub live mold = mold_for(@design)
 pub live can_undo = @history.can_undo()
 pub live can_redo = @history.can_redo()
 pub live is_pressed = not @path.is_empty()
@@ -97,8 +91,8 @@ fn lift_along(points: [Point]) {
 
 pub fn finish_stroke() {
   if not @is_pressed { return }
-  if after_stroke(@kept_threads, @new_threads) is some(design) {
-    replace_design(design)
+  if after_stroke(@kept_threads, @new_threads) is some(threads) {
+    replace_design(Design { threads })
   } else {
     refuse_stroke()
   }
@@ -123,22 +117,22 @@ pub fn catch_up() {
   @saved.read_again()
 }
 
-pub fn replace_design(take replacement: List<Thread>) {
+pub fn replace_design(take replacement: Design) {
   catch_up()
-  if replacement == @threads { return }
-  @history.record(@saved.value)
-  save(Design { threads: replacement })
+  if replacement == @design { return }
+  @history.record(@design)
+  save(replacement)
 }
 
-fn save(design: Design) {
-  @saved.set(design)
+fn save(next: Design) {
+  @saved.set(next)
   @was_refused = false
 }
 
 // Clears the board, unless another tab has put a different design on it.
-pub fn clear_away(finished: [Thread]) {
+pub fn clear_away(finished: Design) {
   catch_up()
-  if @threads == finished { replace_design([]) }
+  if @design == finished { replace_design(blank) }
 }
 
 pub fn undo_step() {
@@ -150,15 +144,15 @@ pub fn undo_step() {
   }
 
   catch_up()
-  var design = copy @saved.value
-  if @history.undo(edit design) { save(design) }
+  var restored = copy @design
+  if @history.undo(edit restored) { save(restored) }
 }
 
 pub fn redo_step() {
   if @is_pressed { return }
   catch_up()
-  var design = copy @saved.value
-  if @history.redo(edit design) { save(design) }
+  var restored = copy @design
+  if @history.redo(edit restored) { save(restored) }
 }
 
 // Another tab has changed the design, and an Undo here would erase its work.

@@ -1,3 +1,4 @@
+import json
 import math { tau }
 import random
 import test_tabs { BrowserTab, css, open_blank_tab, open_tab, role }
@@ -240,8 +241,7 @@ test "the keyboard can put a dot within two units of any place near its cursor" 
     nudge(tab, goal.x - board_center.x, "left", "right")
     nudge(tab, goal.y - board_center.y, "up", "down")
     for _ in 0..2 { tab.press("space") }
-    design = json.decode<Design>(tab.stored(:local, "design") else "")
-    expect design.threads[0].points[0].distance_to(goal) <= 2.0
+    expect saved_threads(tab)[0].points[0].distance_to(goal) <= 2.0
     tab.click("Blank")
   }
 }

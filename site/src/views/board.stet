@@ -5,7 +5,8 @@ import ../art/pen { Pen, pen_of }
 import ../art/rods { ornament_rods }
 import ../art/sprite { Sprite }
 import ../art/workbench {
-  draw_channels, draw_cursor, draw_guides, draw_halos, draw_hint, draw_soft_wax, label_cup, paint_board,
+  draw_channels, draw_cursor, draw_guides, draw_halos, draw_hint, draw_soft_wax, label_cup,
+  paint_board,
 }
 import ../geometry { Point, sheet_height, sheet_width }
 import ../rules/loose { loose_pieces }

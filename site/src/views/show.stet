@@ -10,7 +10,7 @@ import ../studio
 
 pub view ShowScene(job: Job) {
   var screen: Pen? = none
-  var showcase = paint_showcase(job.threads, job.casting.mold, bench.extras)
+  var showcase = paint_showcase(job.design.threads, job.casting.mold, bench.extras)
 
   live label = if job.title.is_blank() { "Untitled ornament" } else { "{job.title.trim()}" }
   live pieces = job.casting.count_pieces()
@@ -41,7 +41,7 @@ fn save_picture() {
 }
 
 fn draw_another(job: Job) {
-  studio.clear_away(job.threads)
+  studio.clear_away(job.design)
   studio.choose_tool(:line)
   bench.clear()
 }

@@ -3,6 +3,7 @@ import icons { Icon }
 import ../foundry
 import ../studio { Tool }
 import ../wax/brush { Repeat }
+import ../wax/design { blank }
 import ../wax/patterns { Pattern }
 import ../wax/thread { Style }
 
@@ -23,7 +24,7 @@ table repeat_icon(repeat: Repeat) -> icons.Drawing {
 fn cast() {
   // Another finger may still be on the board.
   studio.cancel_stroke()
-  foundry.begin(studio.threads)
+  foundry.begin(studio.design)
 }
 
 pub view WaxPanel() {
@@ -63,9 +64,9 @@ view Choices(label: Str, children: view()) {
 
 view Patterns() {
   <Choices label="Start from">
-    <button on.click={studio.replace_design([])}>"Blank"</button>
+    <button on.click={studio.replace_design(blank)}>"Blank"</button>
     for pattern in Pattern.all {
-      <button on.click={studio.replace_design(pattern.threads())}>{pattern.label}</button>
+      <button on.click={studio.replace_design(pattern.design())}>{pattern.label}</button>
     }
   </Choices>
 }

@@ -1,6 +1,7 @@
 // Designs to start from. They borrow motifs from Benin art, and aren't copies of any object.
 import ../geometry { Point }
 import ./brush { Brush, Repeat, Shape }
+import ./design { Design }
 import ./thread { Style, Thread }
 
 pub table Pattern | label: Str {
@@ -8,6 +9,8 @@ pub table Pattern | label: Str {
   leaves          | "River leaves"
   rosette         | "Rosette"
 }
+
+pub fn Pattern.design(self) -> Design { Design { threads: @threads() } }
 
 pub fn Pattern.threads(self) -> List<Thread> {
   strokes = match self {
