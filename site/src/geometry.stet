@@ -112,3 +112,26 @@ pub fn steadied(take line: List<Point>, passes: Int) -> List<Point> {
 
   line
 }
+
+// Positive if the way from `from` through `by` to `to` turns clockwise, and 0 if it's straight.
+pub fn turn_of(from: Point, by: Point, to: Point) -> F64 {
+  (by.x - from.x) * (to.y - from.y) - (by.y - from.y) * (to.x - from.x)
+}
+
+// The corners of a string that's pulled tight round the points. It runs clockwise, and ends where
+// it began.
+pub fn hull_of(points: [Point]) -> List<Point> {
+  if points.is_empty() { return [] }
+  in_order = points.sorted_by(point => (point.x, point.y))
+  half_hull(in_order) + half_hull(in_order.reversed())[1..]
+}
+
+fn half_hull(in_order: [Point]) -> List<Point> {
+  var corners = List<Point>()
+  for point in in_order {
+    while corners is [.., from, by] and turn_of(from, by, point) <= 0.0 { _ = corners.pop() }
+    corners.push(point)
+  }
+
+  corners
+}

@@ -16,3 +16,8 @@ test "a rounded line keeps its ends and misses its corner" {
   expect curve.first() == Point(0, 0) and curve.last() == Point(40, 40)
   expect 5.0 < Point(40, 0).distance_to_line(curve) < 10.0
 }
+
+expect hull_of([]).is_empty()
+expect hull_of([Point(3, 4)]) == [Point(3, 4)]
+expect hull_of([Point(0, 5), Point(0, 9), Point(0, 1)]) == [Point(0, 1), Point(0, 9), Point(0, 1)]
+expect hull_of(corner + [Point(15, 2)]) == [Point(0, 0), Point(20, 0), Point(20, 10), Point(0, 0)]

@@ -3,18 +3,20 @@
 import ./rules/casting { Casting, Extra }
 import ./rules/mold { Mold }
 import ./wax/design { Design }
-import ./wax/thread { cells_under, is_under }
+import ./wax/thread { is_under }
 
 pub type Job { pub readonly design: Design, pub readonly casting: Casting, pub title: Text }
   // The casting came from the mold of this very design.
   claim identical(@casting.mold, mold_for(@design))
-  // So it has no wax but what's under the threads.
-  claim every cell in @casting.mold.drawn { is_under(@design.threads, cell) }
+  // So it has no wax but the backing, and what's under the threads.
+  claim every cell in @casting.mold.drawn {
+    is_under(@design.threads, cell) or @design.is_backed(cell)
+  }
 
 pub fn mold_for(design: Design) -> Mold {
-  claim result.drawn == cells_under(design.threads)
+  claim result.drawn == design.cells()
 
-  Mold(cells_under(design.threads))
+  Mold(design.cells())
 }
 
 pub fn Job.new(design: Design) -> Job {

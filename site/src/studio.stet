@@ -92,7 +92,7 @@ fn lift_along(points: [Point]) {
 pub fn finish_stroke() {
   if not @is_pressed { return }
   if after_stroke(@kept_threads, @new_threads) is some(threads) {
-    replace_design(Design { threads })
+    replace_design(Design { ..@design, threads })
   } else {
     refuse_stroke()
   }

@@ -1,8 +1,24 @@
 // All that the visitor has made on the board. This is what's saved, undone and cast.
 import json { Json }
-import ./thread { Thread }
+import ../rules/grid { Cell }
+import ../rules/passages { WaxCell }
+import ./backing { Backing }
+import ./thread { Thread, cells_under, wax_cells }
 
-pub data Design { threads: List<Thread> }
+pub data Design { threads: List<Thread>, backing: Backing? = none }
 pub Design is Json
 
 pub const blank = Design { threads: [] }
+
+// The cells of the threads and of the backing, from the top left.
+pub fn Design.cells(self) -> List<WaxCell> {
+  under_threads = cells_under(@threads)
+  backing = @backing else return under_threads
+  var marks = backing.cells(@threads)
+  for cell in under_threads { marks[cell] = true }
+  wax_cells(marks)
+}
+
+pub spec fn Design.is_backed(self, cell: Cell) -> Bool {
+  @backing is some(backing) and backing.cells(@threads)[cell]
+}

@@ -59,15 +59,25 @@ pub fn cells_under(threads: [Thread]) -> List<WaxCell> {
     for (from, to) in segments(thread.points) { cover(edit covered, from, to, thread.style.radius) }
   }
 
+  wax_cells(covered)
+}
+
+// The marked cells that wax can be in, from the top left.
+pub fn wax_cells(marks: Marks) -> List<WaxCell> {
+  claim every cell in result { marks[cell] }
+  claim every cell: WaxCell {
+    if marks[cell] { result.has(cell) }
+  }
+
   var drawn = List<WaxCell>()
   for cell in first_wax_row * columns..cell_count {
-    if covered[cell] { drawn.push(cell) }
+    if marks[cell] { drawn.push(cell) }
   }
 
   drawn
 }
 
-fn cover(edit covered: Marks, from: Point, to: Point, radius: F64) {
+pub fn cover(edit covered: Marks, from: Point, to: Point, radius: F64) {
   claim every cell: Cell {
     if covered[cell] {
       (old covered)[cell] or center_of(cell).distance_to_segment(from, to) <= radius
