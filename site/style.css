@@ -120,8 +120,9 @@ button.primary:not(:disabled):hover { background: #f5cb7c }
 .choices > div { display: flex; gap: 0.375rem }
 .choices button { flex: auto; padding-inline: 0.25rem; font-size: 0.8rem }
 
-.choices button[aria-pressed] {
-  flex: 1;
+.choices button[aria-pressed] { flex: 1 }
+
+.choices button:has(svg, .swatch) {
   flex-direction: column;
   gap: 0.125rem;
   height: auto;

@@ -3,6 +3,7 @@ import storage
 import extra/undo
 import ./geometry { Point, spaced }
 import ./job { mold_for }
+import ./wax/border { Outline }
 import ./wax/brush { Brush, Repeat, Shape }
 import ./wax/design { Design, blank }
 import ./wax/limit { after_stroke }
@@ -65,6 +66,11 @@ pub fn choose_tool(choice: Tool) {
 pub fn choose_style(choice: Style) { @style = choice }
 
 pub fn choose_repeat(choice: Repeat) { @repeat = choice }
+
+pub fn choose_backing(choice: Outline?) {
+  catch_up()
+  replace_design(@design.with_outline(choice))
+}
 
 pub fn press(point: Point) {
   finish_stroke()

@@ -55,19 +55,23 @@ pub fn save_threads(tab: BrowserTab, threads: [Thread]) {
 
 pub fn findings(tab: BrowserTab) -> List<Text> { tab.texts(css(".findings strong")) }
 
+pub fn is_chosen(tab: BrowserTab, button: Str) -> Bool {
+  tab.attribute(button, "aria-pressed") == "true"
+}
+
 pub fn color(tab: BrowserTab, x: F64, y: F64) -> TestColor {
   factor = scale(tab)
   tab.color_at(canvas, x * factor, y * factor)
 }
 
-pub type Sight = wax | feed | vent | nothing
+pub type Sight = wax | backing | feed | vent | nothing
 
 // What's at a place on the board, going by its color.
 pub fn sight(tab: BrowserTab, x: F64, y: F64) -> Sight {
   seen = color(tab, x, y)
   if seen.b > seen.r + 30 { return :vent }
   if seen.r > seen.g + 70 { return :feed }
-  if seen.r > 180 { :wax } else { :nothing }
+  if seen.r > 180 { :wax } else if seen.r > 125 { :backing } else { :nothing }
 }
 
 // Whether a white dash of a loose piece's mark is on the way from one place to another. A dash can

@@ -57,6 +57,15 @@ pub fn Material.color_at(self, spot: Spot) -> Color {
   }
 }
 
+// A backing is darker than the threads, so that they stand out on it.
+pub fn Material.flat_color_at(self, spot: Spot) -> Color {
+  match self {
+    :wax => @color_at(spot).mixed(wax_tones[0], 0.65)
+    :bronze => @color_at(spot).mixed(bronze_tones[1], 0.3)
+    :hollow => @color_at(spot).mixed(hollow_tones[0], 0.5)
+  }
+}
+
 fn bronze_at(spot: Spot, lit: F64) -> Color {
   // Metal also mirrors the room, which brightens the edge that's away from the lamp.
   bounce = max(0.6 * spot.x + 0.65 * spot.y + 0.45 * spot.z, 0.0).powi(6)

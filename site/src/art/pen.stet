@@ -47,6 +47,16 @@ pub fn trace_line(pen: Pen, line: [Point]) {
   for point in line { pen.line_to(point.x, point.y) }
 }
 
+// Draws all that's within `radius` of a line, and leaves the line as the path.
+pub fn stroke_line(pen: Pen, line: [Point], radius: F64) {
+  pen.line_cap = :round
+  pen.line_join = :round
+  pen.line_width = 2.0 * radius
+  pen.begin_path()
+  trace_line(pen, line)
+  pen.stroke()
+}
+
 // Draws rods in one flat color. `share` scales their thickness.
 pub fn stroke_rods(pen: Pen, rods: [Rod], color: Str, share: F64 = 1.0) {
   pen.stroke_style = color

@@ -15,12 +15,16 @@ pub fn Sprite.new(rods: [Rod], material: Material) -> Sprite {
   (width, height) = (F64(picture.frame.width), F64(picture.frame.height))
   bare = new_layer(width: width, height: height)
   bare.put_image_data(ImageData(Uint8ClampedArray(picture.pixels), width), 0, 0)
+  Sprite.of(bare.canvas, Point(F64(picture.frame.left), F64(picture.frame.top)), material)
+}
 
+// Gives a shadow to a picture whose top left corner is at `corner`.
+pub fn Sprite.of(bare: HTMLCanvasElement, corner: Point, material: Material) -> Sprite {
+  (width, height) = (F64(bare.width), F64(bare.height))
   pen = new_layer(width: width + 2.0 * shadow_margin, height: height + 2.0 * shadow_margin)
   if material != :hollow { add_shadow(pen) }
-  pen.draw_image(bare.canvas, shadow_margin, shadow_margin)
-  corner = Point(F64(picture.frame.left) - shadow_margin, F64(picture.frame.top) - shadow_margin)
-  Sprite { canvas: pen.canvas, corner }
+  pen.draw_image(bare, shadow_margin, shadow_margin)
+  Sprite { canvas: pen.canvas, corner: Point(corner.x - shadow_margin, corner.y - shadow_margin) }
 }
 
 fn add_shadow(pen: Pen) {

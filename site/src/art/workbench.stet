@@ -6,7 +6,9 @@ import ../rules/layout { Channel, ChannelKind }
 import ../wax/brush { Repeat }
 import ../wax/thread { Thread, board_center, board_radius }
 import ./pen { Pen, Tones, isolated, new_layer, scatter, sketch_rods, trace_circle, trace_line }
+import ./plate { Plate }
 import ./rods { channel_rods, cup_rods, thread_rods }
+import ./slab { slab_of }
 
 const rim_radius = board_radius + 26.0
 const soft_wax = Tones { dark: "#b5843f", body: "#eccb86", light: "#fdf0c6" }
@@ -41,6 +43,14 @@ pub fn paint_board() -> HTMLCanvasElement {
   pen.line_width = 18
   trace_circle(pen, board_center, rim_radius)
   pen.stroke()
+  pen.canvas
+}
+
+// The board and the backing are one picture, so that a backing adds nothing to a frame of a stroke.
+pub fn with_backing(board: HTMLCanvasElement, plate: Plate) -> HTMLCanvasElement {
+  pen = new_layer()
+  pen.draw_image(board, 0, 0)
+  slab_of(plate, :wax).draw(pen)
   pen.canvas
 }
 

@@ -2,11 +2,12 @@
 import browser
 import ../art/halo { halo_of }
 import ../art/pen { Pen, pen_of }
+import ../art/plate { plate_of }
 import ../art/rods { ornament_rods }
 import ../art/sprite { Sprite }
 import ../art/workbench {
   draw_channels, draw_cursor, draw_guides, draw_halos, draw_hint, draw_soft_wax, label_cup,
-  paint_board,
+  paint_board, with_backing,
 }
 import ../geometry { Point, sheet_height, sheet_width }
 import ../rules/loose { loose_pieces }
@@ -21,6 +22,7 @@ const keys = "The arrow keys move the brush, finely with Shift. Space starts or 
 pub view Board() {
   var screen: Pen? = none
   var board = paint_board()
+  var backed_board: HTMLCanvasElement? = none
   var wax: Sprite? = none
 
   // Only the pointer that began a stroke can go on with it, so a resting palm draws nothing.
@@ -30,6 +32,13 @@ pub view Board() {
   var cursor: Point? = none
 
   live halos = loose_pieces(studio.mold.drawn).flat_map(halo_of)
+  live plate = plate_of(studio.design)
+
+  task lay_backing {
+    restart on @plate
+
+    @backed_board = @plate.map(plate => with_backing(@board, plate))
+  }
 
   task shade_wax {
     restart on studio.kept_threads
@@ -39,6 +48,7 @@ pub view Board() {
 
   task paint {
     restart on @screen,
+      @backed_board,
       @wax,
       @cursor,
       studio.threads,
@@ -48,7 +58,7 @@ pub view Board() {
 
     pen = @screen else return
     pen.clear_rect(0, 0, sheet_width, sheet_height)
-    pen.draw_image(@board, 0, 0)
+    pen.draw_image(@backed_board else @board, 0, 0)
     draw_guides(pen, studio.repeat)
     if studio.threads.is_empty() and studio.new_threads.is_empty() {
       draw_hint(pen, studio.tool.hint)

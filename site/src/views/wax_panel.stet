@@ -2,6 +2,7 @@
 import icons { Icon }
 import ../foundry
 import ../studio { Tool }
+import ../wax/border { Outline }
 import ../wax/brush { Repeat }
 import ../wax/design { blank }
 import ../wax/patterns { Pattern }
@@ -33,6 +34,7 @@ pub view WaxPanel() {
     "stroke, the brush adds the channels that it will take to cast it in bronze."
   </p>
   <Patterns/>
+  <Backings/>
   <BrushChoices/>
   <Findings/>
   <div class="actions">
@@ -67,6 +69,19 @@ view Patterns() {
     <button on.click={studio.replace_design(blank)}>"Blank"</button>
     for pattern in Pattern.all {
       <button on.click={studio.replace_design(pattern.design())}>{pattern.label}</button>
+    }
+  </Choices>
+}
+
+view Backings() {
+  live chosen = studio.design.outline()
+
+  <Choices label="Backing">
+    <button aria-pressed={@chosen is none} on.click={studio.choose_backing(none)}>"None"</button>
+    for outline in Outline.all {
+      <button aria-pressed={@chosen == outline} on.click={studio.choose_backing(outline)}>
+        {outline.label}
+      </button>
     }
   </Choices>
 }

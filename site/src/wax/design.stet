@@ -3,12 +3,19 @@ import json { Json }
 import ../rules/grid { Cell }
 import ../rules/passages { WaxCell }
 import ./backing { Backing }
+import ./border { Outline }
 import ./thread { Thread, cells_under, wax_cells }
 
 pub data Design { threads: List<Thread>, backing: Backing? = none }
 pub Design is Json
 
 pub const blank = Design { threads: [] }
+
+pub fn Design.outline(self) -> Outline? { @backing?.outline }
+
+pub fn Design.with_outline(self, choice: Outline?) -> Design {
+  Design { ..self, backing: choice.map(outline => Backing { outline }) }
+}
 
 // The cells of the threads and of the backing, from the top left.
 pub fn Design.cells(self) -> List<WaxCell> {

@@ -1,0 +1,84 @@
+import test_tabs { BrowserTab, TestColor, open_tab }
+import ./visitor { canvas, color, findings, is_chosen, open_blank_board, saved_dot, sight, stroke }
+
+with test_tabs
+
+const whole: List<Text> = ["1 feed", "0 vents", "1 piece"]
+const in_two: List<Text> = ["2 feeds", "0 vents", "2 pieces"]
+
+fn board_with_two_dots() -> BrowserTab {
+  tab = open_blank_board()
+  for x in [400.0, 600.0] { stroke(tab, [(x, 636)]) }
+  tab
+}
+
+test "either backing joins two dots, and each choice is one step of Undo" {
+  set_time_limit(120s)
+  tab = board_with_two_dots()
+  expect findings(tab) == in_two and is_chosen(tab, "None")
+  tab.click("Fitted")
+  expect findings(tab) == whole
+  expect sight(tab, 500, 636) == :backing and sight(tab, 500, 700) == :nothing
+  for _ in 0..2 { tab.click("Round") }
+  expect findings(tab) == whole and sight(tab, 400, 636) == :wax
+  expect sight(tab, 500, 750) == :backing and sight(tab, 500, 780) == :nothing
+  tab.click("Undo")
+  expect is_chosen(tab, "Fitted") and not is_chosen(tab, "Round")
+  tab.click("Undo")
+  expect is_chosen(tab, "None") and findings(tab) == in_two and sight(tab, 500, 636) == :nothing
+}
+
+test "a backing follows the threads, and stays chosen while there are none" {
+  set_time_limit(120s)
+  tab = open_blank_board()
+  tab.click("Round")
+  expect findings(tab) == ["0 feeds", "0 vents", "0 pieces"] and tab.is_disabled("Cast it")
+  expect sight(tab, 500, 650) == :nothing
+  stroke(tab, [(400, 636)])
+  expect sight(tab, 500, 650) == :backing and sight(tab, 700, 700) == :nothing
+  stroke(tab, [(935, 636)])
+  expect sight(tab, 70, 636) == :backing and sight(tab, 52, 636) == :nothing
+  tab.click("Lift")
+  stroke(tab, [(935, 636), (400, 636)])
+  expect sight(tab, 500, 650) == :nothing and tab.is_disabled("Cast it") and is_chosen(tab, "Round")
+}
+
+test "Blank and the patterns have no backing, even the pattern that's on the board" {
+  set_time_limit(120s)
+  tab = open_tab("/")
+  for start in ["Mudfish", "Rosette", "Blank", "Blank"] {
+    for button in ["Fitted", start] { tab.click(button) }
+    expect is_chosen(tab, "None")
+  }
+}
+
+test "choosing a backing keeps the threads of a save that this tab missed" {
+  tab = board_with_two_dots()
+  tab.store(:local, "design", saved_dot("300"), is_heard: false)
+  tab.click("Fitted")
+  expect sight(tab, 300, 700) == :wax and sight(tab, 278, 700) == :backing
+  expect sight(tab, 600, 636) == :nothing
+}
+
+test "a backing that another tab chooses is part of its design, and outlasts Draw another" {
+  set_time_limit(120s)
+  tab = open_tab("/")
+  for button in ["Cast it", "Skip", "Clip all", "Put it on show"] { tab.click(button) }
+  shown = picture(tab)
+  open_tab("/").click("Round")
+  expect picture(tab) == shown and shown.0.ends_with("in 5 pieces.")
+  tab.click("Draw another")
+  expect is_chosen(tab, "Round") and findings(tab) == whole and sight(tab, 452, 425) == :wax
+}
+
+// What the canvas is called, and the colors across its middle.
+fn picture(tab: BrowserTab) -> (Text, List<TestColor>) {
+  (tab.name_of(canvas), List.filled_by(20, i => color(tab, 50.0 * F64(i), 500)))
+}
+
+test "Draw another takes the backing away with the ornament that was cast" {
+  set_time_limit(120s)
+  tab = board_with_two_dots()
+  for button in ["Round", "Cast it", "Skip", "Put it on show", "Draw another"] { tab.click(button) }
+  expect is_chosen(tab, "None") and tab.is_disabled("Cast it")
+}
