@@ -1,5 +1,9 @@
-import test_tabs { BrowserTab, TestColor, open_tab }
-import ./visitor { canvas, color, findings, is_chosen, open_blank_board, saved_dot, sight, stroke }
+import test_tabs { BrowserTab, TestColor, open_tab, wait }
+import ./geometry { Point }
+import ./visitor {
+  canvas, color, findings, is_bronze, is_chosen, is_marked, open_blank_board, saved_dot, sight,
+  stroke,
+}
 
 with test_tabs
 
@@ -10,6 +14,20 @@ fn board_with_two_dots() -> BrowserTab {
   tab = open_blank_board()
   for x in [400.0, 600.0] { stroke(tab, [(x, 636)]) }
   tab
+}
+
+// On show, (540, 500) is between two of the right-hand ribs.
+test "a fitted backing makes the mudfish one piece, from the board to the show" {
+  set_time_limit(120s)
+  tab = open_tab("/")
+  tab.set_frame_rate(4)
+  expect is_chosen(tab, "None") and findings(tab) == ["5 feeds", "13 vents", "5 pieces"]
+  for button in ["Cast it", "Skip", "Clip all", "Put it on show"] { tab.click(button) }
+  expect not is_bronze(tab, 540, 500)
+  for button in ["Back to the clippers", "Back to the wax", "Fitted"] { tab.click(button) }
+  expect findings(tab) == whole and not is_marked(tab, Point(240, 892), Point(240, 913))
+  for button in ["Cast it", "Skip", "Clip all", "Put it on show"] { tab.click(button) }
+  expect tab.name_of(canvas).ends_with("in 1 piece.") and is_bronze(tab, 540, 500)
 }
 
 test "either backing joins two dots, and each choice is one step of Undo" {
@@ -81,4 +99,25 @@ test "Draw another takes the backing away with the ornament that was cast" {
   tab = board_with_two_dots()
   for button in ["Round", "Cast it", "Skip", "Put it on show", "Draw another"] { tab.click(button) }
   expect is_chosen(tab, "None") and tab.is_disabled("Cast it")
+}
+
+// In the mold, the backing is at (500, 790) and the left dot at (420, 733). On the cloth, they're
+// at (500, 700) and (408, 630).
+test "the backing shows at every step, and the threads stand out on it" {
+  set_time_limit(120s)
+  tab = board_with_two_dots()
+  tab.set_frame_rate(4)
+  for button in ["Round", "Cast it"] { tab.click(button) }
+  wait(3s)
+  expect color(tab, 500, 790).r > color(tab, 500, 790).b + 80 and sight(tab, 420, 733) == :wax
+  wait(7500ms)
+  expect color(tab, 500, 790).r < 70 and color(tab, 500, 880).r > 110
+  wait(8s)
+  expect color(tab, 500, 790).r > 230 and color(tab, 500, 880).r < 180
+  expect color(tab, 420, 733).b > color(tab, 450, 733).b + 20
+  wait(7s)
+  tab.click("Clip all")
+  wait(2s)
+  expect is_bronze(tab, 500, 700) and not is_bronze(tab, 500, 770)
+  expect color(tab, 404, 625).r > color(tab, 500, 700).r + 70
 }

@@ -1,8 +1,8 @@
 import random
 import test_tabs { BrowserTab, css, open_tab, role, wait }
 import ./visitor {
-  canvas, color, draw_u, findings, hold, open_blank_board, save_threads, saved_dot, saved_threads,
-  scale, sight, stroke,
+  canvas, color, draw_u, findings, hold, is_bronze, open_blank_board, save_threads, saved_dot,
+  saved_threads, scale, sight, stroke,
 }
 import ./wax/thread { Thread }
 
@@ -23,11 +23,6 @@ fn casting_of_u_and_dot() -> BrowserTab {
 fn clip_at(tab: BrowserTab, x: F64, y: F64) {
   stroke(tab, [(x, y)])
   wait(2s)
-}
-
-fn is_bronze(tab: BrowserTab, x: F64, y: F64) -> Bool {
-  seen = color(tab, x, y)
-  seen.r > seen.b + 30
 }
 
 test "touching a vent clips just that vent" {

@@ -64,6 +64,11 @@ pub fn color(tab: BrowserTab, x: F64, y: F64) -> TestColor {
   tab.color_at(canvas, x * factor, y * factor)
 }
 
+pub fn is_bronze(tab: BrowserTab, x: F64, y: F64) -> Bool {
+  seen = color(tab, x, y)
+  seen.r > seen.b + 30
+}
+
 pub type Sight = wax | backing | feed | vent | nothing
 
 // What's at a place on the board, going by its color.

@@ -3,9 +3,11 @@ import browser
 import ../geometry { sheet_center, sheet_height, sheet_width }
 import ../rules/casting { Extra }
 import ../rules/mold { Mold }
-import ../wax/thread { Thread }
+import ../wax/design { Design }
 import ./pen { Pen, isolated, new_layer, scatter, stroke_rods, trace_circle, tumble }
+import ./plate { plate_of }
 import ./rods { channel_rods, cup_rods, ornament_rods, rods_along }
+import ./slab { backed }
 import ./sprite { Sprite }
 import ./targets { Target, ring_radius, ring_width }
 import ./workbench { tones_of }
@@ -15,7 +17,7 @@ pub const bronze_scale = 0.92
 
 pub type Bronze { ornament: Sprite, extras: Map<Extra, Sprite> }
 
-pub fn Bronze.new(threads: [Thread], mold: Mold) -> Bronze {
+pub fn Bronze.new(design: Design, mold: Mold) -> Bronze {
   // They're drawn in this order, so each channel's end is hidden by what it joins.
   var extras = Map<Extra, Sprite>()
   for number, channel in reverse mold.layout.channels {
@@ -23,7 +25,8 @@ pub fn Bronze.new(threads: [Thread], mold: Mold) -> Bronze {
   }
 
   extras[:cup] = Sprite(cup_rods(), :bronze)
-  Bronze { ornament: Sprite(ornament_rods(threads), :bronze), extras }
+  threads = Sprite(ornament_rods(design.threads), :bronze)
+  Bronze { ornament: backed(threads, plate_of(design), :bronze), extras }
 }
 
 pub fn Bronze.draw(self, pen: Pen, is_on: fn(Extra) -> Bool) {

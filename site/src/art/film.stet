@@ -4,13 +4,15 @@ import math { pi }
 import ../geometry { Point, sheet_center, sheet_height, sheet_width }
 import ../rules/mold { Mold }
 import ../timeline { Step, ease, ramp }
-import ../wax/thread { Thread }
+import ../wax/design { Design }
 import ./bronze { Bronze, bronze_scale, paint_cloth }
 import ./clay { draw_packing, draw_shards, paint_mold }
 import ./fire { draw_drips, draw_flames }
 import ./molten { Molten }
 import ./pen { Pen, faded, isolated, new_layer, pivot }
+import ./plate { plate_of }
 import ./rods { channel_rods, cup_rods, ornament_rods }
+import ./slab { backed }
 import ./sprite { Sprite }
 import ./workbench { draw_channels, paint_board }
 
@@ -29,20 +31,23 @@ pub type Film {
   cloth: HTMLCanvasElement,
 }
 
-pub fn Film.new(threads: [Thread], mold: Mold) -> Film {
-  ornament = ornament_rods(threads)
+pub fn Film.new(design: Design, mold: Mold) -> Film {
+  ornament = ornament_rods(design.threads)
+  plate = plate_of(design)
   wax = new_layer()
   draw_channels(wax, mold.layout.channels)
-  Sprite(ornament, :wax).draw(wax)
+  threads = Sprite(ornament, :wax)
+  backed(threads, plate, :wax).draw(wax)
+  passages = ornament + mold.layout.channels.flat_map(channel_rods) + cup_rods()
   Film {
     board: paint_board(),
     wax: wax.canvas,
     wet_mold: paint_mold(:wet),
     fired_mold: paint_mold(:fired),
     dim_mold: paint_mold(:dim),
-    hollows: Sprite(ornament + mold.layout.channels.flat_map(channel_rods) + cup_rods(), :hollow),
-    molten: Molten(mold),
-    bronze: Bronze(threads, mold),
+    hollows: backed(Sprite(passages, :hollow), plate, :hollow),
+    molten: Molten(mold, if plate is none { none } else { threads }),
+    bronze: Bronze(design, mold),
     cloth: paint_cloth(),
   }
 }

@@ -46,6 +46,7 @@ const bronze_tones = [
 ]
 
 const hollow_tones = [Color(74, 36, 22), Color(34, 16, 11), Color(14, 7, 6)]
+const tarnish = Color(68, 42, 18)
 const patina = Color(38, 74, 62)
 
 pub fn Material.color_at(self, spot: Spot) -> Color {
@@ -61,7 +62,7 @@ pub fn Material.color_at(self, spot: Spot) -> Color {
 pub fn Material.flat_color_at(self, spot: Spot) -> Color {
   match self {
     :wax => @color_at(spot).mixed(wax_tones[0], 0.65)
-    :bronze => @color_at(spot).mixed(bronze_tones[1], 0.3)
+    :bronze => @color_at(spot).mixed(tarnish, 0.72)
     :hollow => @color_at(spot).mixed(hollow_tones[0], 0.5)
   }
 }

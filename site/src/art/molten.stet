@@ -13,14 +13,16 @@ import ./sprite { Sprite }
 
 const lip = Point(sheet_center.x, -120)
 
-pub type Molten { heat: Heat, outlets: List<Cell>, cells: Pen, haze: Pen, metal: Pen }
+// On a backing, the threads would be lost in one even glow. So `threads` shows faintly through it.
+pub type Molten { heat: Heat, outlets: List<Cell>, threads: Sprite?, cells: Pen, haze: Pen, metal: Pen }
 
-pub fn Molten.new(mold: Mold) -> Molten {
+pub fn Molten.new(mold: Mold, threads: Sprite?) -> Molten {
   Molten {
     heat: Heat(mold),
     outlets: mold.layout.channels
       .filter_map(channel => channel.route.last())
       .filter(cell => row_of(cell) == 0),
+    threads,
     cells: new_layer(width: F64(columns), height: F64(rows)),
     haze: new_haze_layer(),
     metal: new_layer(),
@@ -59,6 +61,8 @@ pub fn Molten.draw_metal(self, pen: Pen, hollows: Sprite, time: F64) {
   @metal.draw_image(@cells.canvas, 0, 0, sheet_width, sheet_height)
   @metal.global_composite_operation = :destination_in
   hollows.draw(@metal)
+  @metal.global_composite_operation = :source_atop
+  if @threads is some(threads) { faded(@metal, 0.4, () => threads.draw(@metal)) }
 
   @haze.clear_rect(0, 0, columns, rows)
   @haze.draw_image(@cells.canvas, -columns, 0)

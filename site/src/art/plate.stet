@@ -1,11 +1,30 @@
 // The shape of a backing, as it's painted.
+import ../geometry { center_of }
+import ../rules/flood { Marks }
+import ../wax/backing { cell_reach }
 import ../wax/border { Border }
 import ../wax/design { Design }
+import ./rods { Rod }
 
-pub data Plate { border: Border }
+// `spread` covers the backing's cells, and a little more.
+pub data Plate { border: Border, spread: List<Rod> }
 
 pub fn plate_of(design: Design) -> Plate? {
   backing = try design.backing
-  if design.threads.is_empty() { return none }
-  Plate { border: backing.outline.around(design.threads) }
+  cells = backing.cells(design.threads)
+  if not cells.has(true) { return none }
+  Plate { border: backing.outline.around(design.threads), spread: spread_over(cells) }
+}
+
+// A rod for each run of cells. No backing gets to the grid's sides, so no run goes round them.
+fn spread_over(cells: Marks) -> List<Rod> {
+  var rods = List<Rod>(), first = 0
+  for cell in 1..cells.size {
+    if cells[cell] and not cells[cell - 1] { first = cell }
+    if cells[cell - 1] and not cells[cell] {
+      rods.push(Rod { from: center_of(first), to: center_of(cell - 1), radius: cell_reach })
+    }
+  }
+
+  rods
 }

@@ -3,19 +3,21 @@ import browser
 import ../geometry { Point, sheet_center, sheet_width }
 import ../rules/casting { Extra }
 import ../rules/mold { Mold }
-import ../wax/thread { Thread }
+import ../wax/design { Design }
 import ./bronze { paint_cloth }
 import ./pen { Pen, pen_of }
+import ./plate { plate_of }
 import ./relief { frame_around }
 import ./rods { Rod, channel_rods, cup_rods, ornament_rods }
+import ./slab { placed_slab_of }
 import ./sprite { Sprite }
 
 const display_center = Point(sheet_center.x, 490)
 const display_size = 860.0
 const largest_scale = 1.8
 
-pub fn paint_showcase(threads: [Thread], mold: Mold, extras: Set<Extra>) -> HTMLCanvasElement {
-  var rods = ornament_rods(threads)
+pub fn paint_showcase(design: Design, mold: Mold, extras: Set<Extra>) -> HTMLCanvasElement {
+  var rods = ornament_rods(design.threads)
   for extra in extras {
     match extra {
       :cup => rods.append(cup_rods())
@@ -23,29 +25,44 @@ pub fn paint_showcase(threads: [Thread], mold: Mold, extras: Set<Extra>) -> HTML
     }
   }
 
+  plate = plate_of(design)
+  fit = fit_of(rods + (plate?.spread else []))
   cloth = paint_cloth()
-  Sprite(fitted(rods), :bronze).draw(pen_of(cloth))
+  if plate is some(shape) {
+    placed_slab_of(shape, :bronze, pen => fit.move(pen)).draw(pen_of(cloth))
+  }
+
+  Sprite(rods.map(rod => fit.rod(rod)), :bronze).draw(pen_of(cloth))
   cloth
 }
 
-// The rods are scaled before they're shaded, so that a small ornament stays sharp.
-fn fitted(rods: [Rod]) -> List<Rod> {
+// The casting is scaled before it's shaded, so that a small ornament stays sharp.
+type Fit { middle: Point, scale: F64 }
+
+fn fit_of(rods: [Rod]) -> Fit {
   frame = frame_around(rods)
   (width, height) = (F64(frame.width), F64(frame.height))
-  scale = min(display_size / max(width, height), largest_scale)
-  middle = Point(F64(frame.left) + width / 2.0, F64(frame.top) + height / 2.0)
-  rods.map(rod => Rod {
-    from: placed(rod.from, middle, scale),
-    to: placed(rod.to, middle, scale),
-    radius: rod.radius * scale,
-  })
+  Fit {
+    middle: Point(F64(frame.left) + width / 2.0, F64(frame.top) + height / 2.0),
+    scale: min(display_size / max(width, height), largest_scale),
+  }
 }
 
-fn placed(point: Point, middle: Point, scale: F64) -> Point {
+fn Fit.rod(self, rod: Rod) -> Rod {
+  Rod { from: @point(rod.from), to: @point(rod.to), radius: rod.radius * @scale }
+}
+
+fn Fit.point(self, point: Point) -> Point {
   Point(
-    display_center.x + (point.x - middle.x) * scale,
-    display_center.y + (point.y - middle.y) * scale,
+    display_center.x + (point.x - @middle.x) * @scale,
+    display_center.y + (point.y - @middle.y) * @scale,
   )
+}
+
+fn Fit.move(self, pen: Pen) {
+  origin = @point(Point(0, 0))
+  pen.translate(origin.x, origin.y)
+  pen.scale(@scale, @scale)
 }
 
 pub fn draw_label(pen: Pen, title: Str, caption: Str) {

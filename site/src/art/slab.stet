@@ -19,9 +19,24 @@ table edge_colors(material: Material) -> (Str, Str) {
   :hollow => ("#0e0706", "#4a2416")
 }
 
+// Lays a picture of threads on their backing, if they have one.
+pub fn backed(threads: Sprite, plate: Plate?, material: Material) -> Sprite {
+  shape = plate else return threads
+  slab_of(shape, material).with_on_top(threads)
+}
+
 pub fn slab_of(plate: Plate, material: Material) -> Sprite {
+  placed_slab_of(plate, material, _ => {})
+}
+
+// `place` moves and scales the pen before the shape is cut, so that a small one stays sharp.
+pub fn placed_slab_of(plate: Plate, material: Material, place: fn(Pen)) -> Sprite {
   pen = new_layer()
-  isolated(pen, () => cut_out(pen, plate))
+  isolated(pen, () => {
+    place(pen)
+    cut_out(pen, plate)
+  })
+
   isolated(pen, () => {
     pen.global_composite_operation = :source_in
     pen.draw_image(paint_surface(material), 0, 0, sheet_width, sheet_height)

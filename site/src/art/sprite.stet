@@ -39,3 +39,12 @@ pub fn Sprite.draw(self, pen: Pen) { pen.draw_image(@canvas, @corner.x, @corner.
 pub fn Sprite.center(self) -> Point {
   Point(@corner.x + F64(@canvas.width) / 2.0, @corner.y + F64(@canvas.height) / 2.0)
 }
+
+// One picture of both, which is as large as this one.
+pub fn Sprite.with_on_top(self, top: Sprite) -> Sprite {
+  pen = new_layer(width: F64(@canvas.width), height: F64(@canvas.height))
+  pen.translate(-@corner.x, -@corner.y)
+  @draw(pen)
+  top.draw(pen)
+  Sprite { canvas: pen.canvas, corner: @corner }
+}

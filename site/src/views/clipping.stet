@@ -16,7 +16,7 @@ const keys = "The left and right keys pick an extra, and Space clips it."
 pub view ClippingScene(job: Job) {
   var screen: Pen? = none
   var cloth = paint_cloth()
-  var bronze = Bronze(job.design.threads, job.casting.mold)
+  var bronze = Bronze(job.design, job.casting.mold)
   var clippers: Point? = none
 
   // A press that began somewhere else clips nothing, even if it ends here.

@@ -10,7 +10,7 @@ import ../timeline { Step }
 
 pub view PourScene(job: Job) {
   var screen: Pen? = none
-  var film = Film(job.design.threads, job.casting.mold)
+  var film = Film(job.design, job.casting.mold)
 
   // Someone who has asked for less motion gets one still picture of each step.
   var is_still = Window.matches_media("(prefers-reduced-motion: reduce)")

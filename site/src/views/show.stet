@@ -10,7 +10,7 @@ import ../studio
 
 pub view ShowScene(job: Job) {
   var screen: Pen? = none
-  var showcase = paint_showcase(job.design.threads, job.casting.mold, bench.extras)
+  var showcase = paint_showcase(job.design, job.casting.mold, bench.extras)
 
   live label = if job.title.is_blank() { "Untitled ornament" } else { "{job.title.trim()}" }
   live pieces = job.casting.count_pieces()
