@@ -14,7 +14,14 @@ import ./sprite { Sprite }
 const lip = Point(sheet_center.x, -120)
 
 // On a backing, the threads would be lost in one even glow. So `threads` shows faintly through it.
-pub type Molten { heat: Heat, outlets: List<Cell>, threads: Sprite?, cells: Pen, haze: Pen, metal: Pen }
+pub type Molten {
+  heat: Heat,
+  outlets: List<Cell>,
+  threads: Sprite?,
+  cells: Pen,
+  haze: Pen,
+  metal: Pen,
+}
 
 pub fn Molten.new(mold: Mold, threads: Sprite?) -> Molten {
   Molten {

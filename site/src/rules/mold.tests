@@ -1,4 +1,4 @@
-import ../wax/designs { brush_mold }
+import ../wax/designs { brush_mold, pierced_design }
 import ./grid { Cell, cell_at, neighbors, row_of }
 import ./helpers { Bar, cells_of_bars, sketch }
 
@@ -77,4 +77,9 @@ test "a plain search agrees that each channel was needed, and did its job" (bars
 test "each channel of a design from the brush was needed, and did its job" (seed: u32) {
   set_time_limit(120s)
   expect_useful_channels(brush_mold(seed))
+}
+
+test "each channel of a pierced design was needed, and did its job" (seed: u32) {
+  set_time_limit(120s)
+  expect_useful_channels(Mold(pierced_design(seed).cells()))
 }

@@ -1,6 +1,7 @@
-// Turns the path of a hand into threads of wax.
+// Turns the path of a hand into threads of wax, or into cuts.
 import math { tau }
 import ../geometry { Point, rounded, sheet_width, spaced, steadied }
+import ./backing { Cut }
 import ./thread { Style, Thread, board_center, onto_board }
 
 const point_spacing = 5.0
@@ -23,8 +24,14 @@ pub table Repeat | label: Str | turns: Int {
 
 pub data Brush { shape: Shape = :line, style: Style = :fine, repeat: Repeat = :once }
 
-// A ring or a coil is centered where the path begins, and reaches to where it ends.
 pub fn Brush.threads(self, path: [Point]) -> List<Thread> {
+  @lines(path).map(points => Thread { style: @style, points })
+}
+
+pub fn Brush.cuts(self, path: [Point]) -> List<Cut> { @lines(path).map(points => Cut { points }) }
+
+// A ring or a coil is centered where the path begins, and reaches to where it ends.
+fn Brush.lines(self, path: [Point]) -> List<List<Point>> {
   start = path.first() else return []
   end = path[path.size - 1]
   edge = if start.distance_to(end) > longest_tap { end } else { start.moved(0, tapped_radius) }
@@ -34,8 +41,7 @@ pub fn Brush.threads(self, path: [Point]) -> List<Thread> {
     :coil => coil(start, edge, 2.0 * @style.radius + coil_gap)
   }
 
-  copies(spaced(line.map(onto_board), point_spacing), @repeat)
-    .map(points => Thread { style: @style, points: points.map(to_tenths) })
+  copies(spaced(line.map(onto_board), point_spacing), @repeat).map(points => points.map(to_tenths))
 }
 
 // Each wobble of a hand would be a pocket of air with its own vent, so they're smoothed away.

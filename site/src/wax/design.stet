@@ -2,7 +2,7 @@
 import json { Json }
 import ../rules/grid { Cell }
 import ../rules/passages { WaxCell }
-import ./backing { Backing }
+import ./backing { Backing, Cut }
 import ./border { Outline }
 import ./thread { Thread, cells_under, wax_cells }
 
@@ -13,8 +13,11 @@ pub const blank = Design { threads: [] }
 
 pub fn Design.outline(self) -> Outline? { @backing?.outline }
 
+pub fn Design.cuts(self) -> List<Cut> { @backing?.cuts else [] }
+
+// The cuts stay from one outline to the other, and go with the backing.
 pub fn Design.with_outline(self, choice: Outline?) -> Design {
-  Design { ..self, backing: choice.map(outline => Backing { outline }) }
+  Design { ..self, backing: choice.map(outline => Backing { outline, cuts: @cuts() }) }
 }
 
 // The cells of the threads and of the backing, from the top left.

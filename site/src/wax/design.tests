@@ -2,7 +2,7 @@ import math { tau }
 import ../rules/loose { list_pieces }
 import ../rules/mold { Mold }
 import ./border { Outline }
-import ./designs { brush_design }
+import ./designs { brush_design, pierced_design }
 import ./patterns { Pattern }
 import ./thread { board_center, board_radius }
 
@@ -35,6 +35,19 @@ test "an uncut backing holds fine dots that are right on the rim" {
 
     expect list_pieces(backed(threads, outline).cells()).size == 1
   }
+}
+
+test "piercing leaves every thread whole, and no piece without a thread" (seed: u32) {
+  design = pierced_design(seed)
+  (threads, cells) = (Set.of(cells_under(design.threads).map(cell => Int(cell))), design.cells())
+  expect cells.count(cell => threads.has(cell)) == threads.size
+  expect list_pieces(cells).all(piece => piece.any(cell => threads.has(cell)))
+}
+
+test "cuts stay from one outline to the other, and None discards them" (seed: u32) {
+  design = pierced_design(seed)
+  expect design.with_outline(each(Outline.all)).cuts() == design.cuts()
+  expect design.with_outline(none).with_outline(:round) == backed(design.threads, :round)
 }
 
 test "a design that was saved before there were backings has none, and is saved as it was" {

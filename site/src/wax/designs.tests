@@ -6,7 +6,10 @@ import ../geometry { Point }
 import ../rules/grid { column_of, row_of }
 import ../rules/layout { ChannelKind }
 import ../rules/mold { Mold }
+import ./backing { Backing, Cut }
+import ./border { Outline }
 import ./brush { Brush, Repeat, Shape }
+import ./design { Design }
 import ./patterns { Pattern }
 import ./thread { Style, Thread, board_center, board_radius, cells_under }
 
@@ -24,12 +27,25 @@ pub fn brush_design(seed: u32) -> List<Thread> {
   threads
 }
 
+// A design from the brush on either backing, with up to six strokes of Pierce.
+pub fn pierced_design(seed: u32) -> Design {
+  var rng = random.new(Int(seed) + 1), cuts = List<Cut>()
+  for _ in 0..=rng.below(6) {
+    cuts.append(Brush { repeat: pick(edit rng, Repeat.all) }.cuts(hand_path(edit rng)))
+  }
+
+  Design {
+    threads: brush_design(seed),
+    backing: Backing { outline: pick(edit rng, Outline.all), cuts },
+  }
+}
+
 pub fn brush_mold(seed: u32) -> Mold { Mold(cells_under(brush_design(seed))) }
 
 fn pick<T: Copy>(edit rng: random.Rng, choices: [T]) -> T { choices[rng.below(choices.size)] }
 
 // A tap or a drag that starts anywhere on the board, and may run off it.
-fn hand_path(edit rng: random.Rng) -> List<Point> {
+pub fn hand_path(edit rng: random.Rng) -> List<Point> {
   var hand = board_center.moved(tau * rng.float(), board_radius * rng.float().sqrt())
   var path: List<Point> = [hand]
   for _ in 0..rng.below(5) {
