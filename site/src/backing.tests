@@ -7,10 +7,10 @@ import ./visitor {
 
 with test_tabs
 
-const whole: List<Text> = ["1 feed", "0 vents", "1 piece"]
-const in_two: List<Text> = ["2 feeds", "0 vents", "2 pieces"]
+pub const whole: List<Text> = ["1 feed", "0 vents", "1 piece"]
+pub const in_two: List<Text> = ["2 feeds", "0 vents", "2 pieces"]
 
-fn board_with_two_dots() -> BrowserTab {
+pub fn board_with_two_dots() -> BrowserTab {
   tab = open_blank_board()
   for x in [400.0, 600.0] { stroke(tab, [(x, 636)]) }
   tab
@@ -21,7 +21,8 @@ test "a fitted backing makes the mudfish one piece, from the board to the show" 
   set_time_limit(120s)
   tab = open_tab("/")
   tab.set_frame_rate(4)
-  expect is_chosen(tab, "None") and findings(tab) == ["5 feeds", "13 vents", "5 pieces"]
+  expect is_chosen(tab, "None") and tab.is_disabled("Pierce")
+  expect findings(tab) == ["5 feeds", "13 vents", "5 pieces"]
   for button in ["Cast it", "Skip", "Clip all", "Put it on show"] { tab.click(button) }
   expect not is_bronze(tab, 540, 500)
   for button in ["Back to the clippers", "Back to the wax", "Fitted"] { tab.click(button) }

@@ -1,8 +1,8 @@
 import random
 import test_tabs { BrowserTab, css, open_tab, role, wait }
 import ./visitor {
-  canvas, color, draw_u, findings, hold, is_bronze, open_blank_board, save_threads, saved_dot,
-  saved_threads, scale, sight, stroke,
+  canvas, click_each, color, draw_u, findings, hold, is_bronze, open_blank_board, save_threads,
+  saved_dot, saved_threads, scale, sight, stroke,
 }
 import ./wax/thread { Thread }
 
@@ -195,10 +195,6 @@ test "the title is drawn in the picture" {
   expect color(tab, 200, 985).r < 80
   tab.type("Give it a title", "█".repeat(40))
   expect color(tab, 200, 985).r > 150
-}
-
-fn click_each(tab: BrowserTab, buttons: [Str]) {
-  for button in buttons { tab.click(button) }
 }
 
 // These two start and end at the clippers.

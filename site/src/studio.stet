@@ -18,7 +18,13 @@ pub table Tool | label: Str | shape: Shape? | hint: Str {
   line         | "Line"     | :line         | "Drag on the board to lay a thread of wax."
   ring         | "Ring"     | :ring         | "Drag outward from the middle of a ring."
   coil         | "Coil"     | :coil         | "Drag outward from the middle of a coil."
+  pierce       | "Pierce"   | none          | "Drag to cut the backing, or tap to punch a hole."
   lift         | "Lift"     | none          | "Touch a thread to lift it off the board."
+}
+
+pub table Refusal | message: Str {
+  wax             | "That’s more wax than the board can hold. Lift a thread, or draw a shorter one."
+  cutting         | "That’s more cutting than the board can hold. Lift something, or make a shorter cut."
 }
 
 live saved = storage.slot("design", Pattern.mudfish.design(), on.outside_change: forget_steps())
@@ -35,8 +41,8 @@ pub var repeat = Repeat.mirrored
 var path: List<Point> = []
 var lifted = Set<Int>()
 
-// Whether the last stroke was too much wax for the design that's on the board.
-pub var was_refused = false
+// Why the last stroke was too much for the design that's on the board, if it was.
+pub var refusal: Refusal? = none
 
 pub live mold = mold_for(@design)
 pub live can_undo = @history.can_undo()
@@ -49,6 +55,8 @@ pub live kept_threads = without(@threads, @lifted)
 pub live new_threads =
   @tool.shape.map(shape => Brush { shape, style: @style, repeat: @repeat }.threads(@path)) else []
 
+pub live new_cuts = if @tool == :pierce { Brush { repeat: @repeat }.cuts(@path) } else { [] }
+
 fn without(all: [Thread], positions: Set<Int>) -> List<Thread> {
   var kept = List<Thread>()
   for i, thread in all {
@@ -57,6 +65,8 @@ fn without(all: [Thread], positions: Set<Int>) -> List<Thread> {
 
   kept
 }
+
+pub fn can_use(choice: Tool) -> Bool { choice != :pierce or @design.backing is not none }
 
 pub fn choose_tool(choice: Tool) {
   cancel_stroke()
@@ -74,9 +84,12 @@ pub fn choose_backing(choice: Outline?) {
 
 pub fn press(point: Point) {
   finish_stroke()
+  meant = @tool
   catch_up()
-  if not is_near_board(point, rim_width) { return }
-  @was_refused = false
+
+  // If another tab has taken the backing away, what was meant as a cut shouldn't lay a thread.
+  if @tool != meant or not is_near_board(point, rim_width) { return }
+  @refusal = none
   @path = [point]
   drag_to(point)
 }
@@ -97,19 +110,23 @@ fn lift_along(points: [Point]) {
 
 pub fn finish_stroke() {
   if not @is_pressed { return }
-  if after_stroke(@kept_threads, @new_threads) is some(threads) {
-    replace_design(Design { ..@design, threads })
+  if is_cutting_nothing() { return cancel_stroke() }
+  kept = @design.with_parts(@kept_threads, @design.cuts())
+  if after_stroke(kept, @new_threads, @new_cuts) is some(next) {
+    replace_design(next)
   } else {
     refuse_stroke()
   }
 }
+
+fn is_cutting_nothing() -> Bool { @tool == :pierce and not @design.is_pierced_by(@new_cuts) }
 
 fn refuse_stroke() {
   // A refused stroke loses nothing.
   claim identical(@saved.found, old @saved.found) and identical(@history, old @history)
 
   cancel_stroke()
-  @was_refused = true
+  @refusal = if @tool == :pierce { :cutting } else { :wax }
 }
 
 pub fn cancel_stroke() {
@@ -132,7 +149,12 @@ pub fn replace_design(take replacement: Design) {
 
 fn save(next: Design) {
   @saved.set(next)
-  @was_refused = false
+  follow_design()
+}
+
+fn follow_design() {
+  @refusal = none
+  if not can_use(@tool) { @tool = :line }
 }
 
 // Clears the board, unless another tab has put a different design on it.
@@ -143,10 +165,10 @@ pub fn clear_away(finished: Design) {
 
 pub fn undo_step() {
   if @is_pressed {
+    // A stroke that leaves no step has gone already, and the one before it has to stay.
+    if is_cutting_nothing() { return cancel_stroke() }
     finish_stroke()
-
-    // The stroke that was to be taken back has gone, and the one before it has to stay.
-    if @was_refused { return }
+    if @refusal is not none { return }
   }
 
   catch_up()
@@ -165,5 +187,5 @@ pub fn redo_step() {
 fn forget_steps() {
   cancel_stroke()
   @history.clear()
-  @was_refused = false
+  follow_design()
 }

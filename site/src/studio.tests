@@ -252,9 +252,10 @@ fn nudge(tab: BrowserTab, distance: F64, back: Str, forward: Str) {
   }
 }
 
-const refusal = "That’s more wax than the board can hold. Lift a thread, or draw a shorter one."
+const too_much_wax =
+  "That’s more wax than the board can hold. Lift a thread, or draw a shorter one."
 
-fn is_refused(tab: BrowserTab) -> Bool { tab.is_visible(refusal) }
+fn is_refused(tab: BrowserTab) -> Bool { tab.is_visible(too_much_wax) }
 
 fn saved_widths(tab: BrowserTab) -> F64 { total_length(saved_threads(tab)) / 880.0 }
 
@@ -280,7 +281,7 @@ test "a second long sixfold coil is refused, and leaves nothing more to undo" {
   tab = board_with_long_coils()
   before = (tab.stored(:local, "design"), findings(tab))
   drag_to_rim(tab)
-  expect is_refused(tab) and tab.has_text(role(:alert), refusal)
+  expect is_refused(tab) and tab.has_text(role(:alert), too_much_wax)
   expect (tab.stored(:local, "design"), findings(tab)) == before
   tab.click("Undo")
   expect saved_threads(tab).is_empty() and findings(tab) == ["0 feeds", "0 vents", "0 pieces"]

@@ -3,6 +3,7 @@ import json { Json }
 import math { tau }
 import test_tabs { BrowserTab, TestColor, css, open_tab }
 import ./geometry { Point, spaced }
+import ./wax/design { Design }
 import ./wax/thread { Thread }
 
 pub const canvas = css("canvas")
@@ -14,6 +15,10 @@ pub fn open_blank_board() -> BrowserTab {
 }
 
 pub fn scale(tab: BrowserTab) -> F64 { tab.bounding_box(canvas).width / 1000.0 }
+
+pub fn click_each(tab: BrowserTab, buttons: [Str]) {
+  for button in buttons { tab.click(button) }
+}
 
 // Presses at the first place and drags through the rest, without letting go.
 pub fn hold(tab: BrowserTab, places: [(F64, F64)]) {
@@ -43,6 +48,10 @@ pub fn saved_dot(x: Str) -> Text {
 
 data Saved { threads: List<Thread> }
 Saved is Json
+
+pub fn saved_design(tab: BrowserTab) -> Design {
+  json.decode<Design>(tab.stored(:local, "design") else panic("nothing is saved"))
+}
 
 pub fn saved_threads(tab: BrowserTab) -> List<Thread> {
   json.decode<Saved>(tab.stored(:local, "design") else panic("nothing is saved")).threads

@@ -1,19 +1,24 @@
 // The shape of a backing, as it's painted.
 import ../geometry { center_of }
 import ../rules/flood { Marks }
-import ../wax/backing { cell_reach }
+import ../wax/backing { Cut, cell_reach }
 import ../wax/border { Border }
 import ../wax/design { Design }
 import ./rods { Rod }
 
-// `spread` covers the backing's cells, and a little more.
-pub data Plate { border: Border, spread: List<Rod> }
+// It's all that's within the border and the spread, and in no slot. The spread covers the
+// backing's cells and a little more, so it leaves out the patches that have dropped.
+pub data Plate { border: Border, cuts: List<Cut>, spread: List<Rod> }
 
 pub fn plate_of(design: Design) -> Plate? {
   backing = try design.backing
   cells = backing.cells(design.threads)
   if not cells.has(true) { return none }
-  Plate { border: backing.outline.around(design.threads), spread: spread_over(cells) }
+  Plate {
+    border: backing.outline.around(design.threads),
+    cuts: backing.cuts,
+    spread: spread_over(cells),
+  }
 }
 
 // A rod for each run of cells. No backing gets to the grid's sides, so no run goes round them.

@@ -2,9 +2,10 @@
 // it, which is far quicker than shading each pixel as a thread's are.
 import browser
 import ../geometry { Point, sheet_height, sheet_width }
+import ../wax/backing { slot_radius }
 import ../wax/thread { board_center, board_radius }
 import ./material { Material, Spot }
-import ./pen { Pen, isolated, new_layer, stroke_line, trace_circle }
+import ./pen { Pen, isolated, new_layer, stroke_line, stroke_rods, trace_circle }
 import ./plate { Plate }
 import ./sprite { Sprite }
 
@@ -51,6 +52,10 @@ fn cut_out(pen: Pen, plate: Plate) {
   pen.clip()
   stroke_line(pen, plate.border.string, plate.border.reach)
   pen.fill()
+  pen.global_composite_operation = :destination_out
+  for cut in plate.cuts { stroke_line(pen, cut.points, slot_radius) }
+  pen.global_composite_operation = :destination_in
+  stroke_rods(pen, plate.spread, "black")
 }
 
 // All that's round the shape casts a light and a dark shadow onto it. It's drawn off to the left,

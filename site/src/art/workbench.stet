@@ -3,9 +3,12 @@ import browser
 import math { tau }
 import ../geometry { Point, sheet_height, sheet_width }
 import ../rules/layout { Channel, ChannelKind }
+import ../wax/backing { Cut, slot_radius }
 import ../wax/brush { Repeat }
 import ../wax/thread { Thread, board_center, board_radius }
-import ./pen { Pen, Tones, isolated, new_layer, scatter, sketch_rods, trace_circle, trace_line }
+import ./pen {
+  Pen, Tones, isolated, new_layer, scatter, sketch_rods, stroke_line, trace_circle, trace_line,
+}
 import ./plate { Plate }
 import ./rods { channel_rods, cup_rods, thread_rods }
 import ./slab { slab_of }
@@ -108,6 +111,15 @@ pub fn draw_hint(pen: Pen, hint: Str) {
 // The threads of a stroke that isn't finished.
 pub fn draw_soft_wax(pen: Pen, threads: [Thread]) {
   for thread in threads { sketch_rods(pen, thread_rods(thread), soft_wax) }
+}
+
+// The cuts of a stroke that isn't finished. They're painted with the bare board.
+pub fn draw_fresh_cuts(pen: Pen, cuts: [Cut], board: HTMLCanvasElement) {
+  if cuts.is_empty() { return }
+  isolated(pen, () => {
+    pen.stroke_style = pen.create_pattern(board, "no-repeat") else panic("the board is empty")
+    for cut in cuts { stroke_line(pen, cut.points, slot_radius) }
+  })
 }
 
 pub fn draw_cursor(pen: Pen, cursor: Point) {

@@ -6,8 +6,8 @@ import ../art/plate { plate_of }
 import ../art/rods { ornament_rods }
 import ../art/sprite { Sprite }
 import ../art/workbench {
-  draw_channels, draw_cursor, draw_guides, draw_halos, draw_hint, draw_soft_wax, label_cup,
-  paint_board, with_backing,
+  draw_channels, draw_cursor, draw_fresh_cuts, draw_guides, draw_halos, draw_hint, draw_soft_wax,
+  label_cup, paint_board, with_backing,
 }
 import ../geometry { Point, sheet_height, sheet_width }
 import ../rules/loose { loose_pieces }
@@ -53,12 +53,14 @@ pub view Board() {
       @cursor,
       studio.threads,
       studio.new_threads,
+      studio.new_cuts,
       studio.repeat,
       studio.tool
 
     pen = @screen else return
     pen.clear_rect(0, 0, sheet_width, sheet_height)
     pen.draw_image(@backed_board else @board, 0, 0)
+    draw_fresh_cuts(pen, studio.new_cuts, @board)
     draw_guides(pen, studio.repeat)
     if studio.threads.is_empty() and studio.new_threads.is_empty() {
       draw_hint(pen, studio.tool.hint)
@@ -119,9 +121,7 @@ pub view Board() {
   }
 
   <div class="refusal" role="alert">
-    if studio.was_refused {
-      <p>"That’s more wax than the board can hold. Lift a thread, or draw a shorter one."</p>
-    }
+    if studio.refusal is some(refusal) { <p>{refusal.message}</p> }
   </div>
   <canvas
     class="workable"

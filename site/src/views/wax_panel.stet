@@ -9,10 +9,11 @@ import ../wax/patterns { Pattern }
 import ../wax/thread { Style }
 
 table tool_icon(tool: Tool) -> icons.Drawing {
-  :line => icons.line_squiggle
-  :ring => icons.circle
-  :coil => icons.shell
-  :lift => icons.eraser
+  :line   => icons.line_squiggle
+  :ring   => icons.circle
+  :coil   => icons.shell
+  :pierce => icons.slice
+  :lift   => icons.eraser
 }
 
 table repeat_icon(repeat: Repeat) -> icons.Drawing {
@@ -89,7 +90,11 @@ view Backings() {
 view BrushChoices() {
   <Choices label="Tool">
     for tool in Tool.all {
-      <button aria-pressed={studio.tool == tool} on.click={studio.choose_tool(tool)}>
+      <button
+        aria-pressed={studio.tool == tool}
+        disabled={not studio.can_use(tool)}
+        on.click={studio.choose_tool(tool)}
+      >
         <Icon name={tool_icon(tool)}/>{tool.label}
       </button>
     }

@@ -20,6 +20,15 @@ pub fn Design.with_outline(self, choice: Outline?) -> Design {
   Design { ..self, backing: choice.map(outline => Backing { outline, cuts: @cuts() }) }
 }
 
+// With no backing, there's nothing for the cuts to be in.
+pub fn Design.with_parts(self, threads: List<Thread>, cuts: List<Cut>) -> Design {
+  Design { threads, backing: @outline().map(outline => Backing { outline, cuts }) }
+}
+
+pub fn Design.is_pierced_by(self, cuts: [Cut]) -> Bool {
+  @backing is some(backing) and backing.is_pierced_by(@threads, cuts)
+}
+
 // The cells of the threads and of the backing, from the top left.
 pub fn Design.cells(self) -> List<WaxCell> {
   under_threads = cells_under(@threads)
