@@ -96,6 +96,39 @@ test "mirrored slots show at every step, down to the cloth" {
   expect is_bronze(tab, 500, 560)
 }
 
+test "Lift mends one copy of a cut, and None discards the other until that's undone" {
+  set_time_limit(120s)
+  tab = ring_to_pierce()
+  tab.click("Mirror")
+  stroke(tab, [(400, 700), (500, 560)])
+  click_each(tab, ["Cast it", "Skip", "Clip all", "Back to the wax", "Lift"])
+  stroke(tab, [(450, 630)])
+  expect sight(tab, 450, 630) == :backing and sight(tab, 550, 630) == :nothing
+  expect findings(tab) == whole
+  tab.click("None")
+  expect is_chosen(tab, "Lift")
+  tab.click("Round")
+  expect sight(tab, 550, 630) == :backing
+  click_each(tab, ["Undo", "Undo"])
+  expect sight(tab, 450, 630) == :backing and sight(tab, 550, 630) == :nothing
+}
+
+test "a Lift that touches a thread mends nothing, whichever it touches first" {
+  set_time_limit(120s)
+  tab = dots_to_pierce()
+  stroke(tab, [(500, 580), (500, 700)])
+  tab.click("Lift")
+  hold(tab, [(500, 636)])
+  expect sight(tab, 500, 690) == :backing
+  tab.press("escape")
+  tab.pointer_up()
+  for (from, to) in [(500.0, 600.0), (600.0, 500.0)] {
+    stroke(tab, [(from, 636), (to, 636)])
+    expect sight(tab, 500, 690) == :nothing and sight(tab, 600, 636) == :backing
+    tab.click("Undo")
+  }
+}
+
 test "a backing and its cuts are part of the design that's cast and saved" {
   set_time_limit(120s)
   tab = open_tab("/")

@@ -19,7 +19,7 @@ pub table Tool | label: Str | shape: Shape? | hint: Str {
   ring         | "Ring"     | :ring         | "Drag outward from the middle of a ring."
   coil         | "Coil"     | :coil         | "Drag outward from the middle of a coil."
   pierce       | "Pierce"   | none          | "Drag to cut the backing, or tap to punch a hole."
-  lift         | "Lift"     | none          | "Touch a thread to lift it off the board."
+  lift         | "Lift"     | none          | "Touch a thread to lift it, or a cut to mend it."
 }
 
 pub table Refusal | message: Str {
@@ -40,6 +40,7 @@ pub var repeat = Repeat.mirrored
 // Where the hand has been since it was pressed. The design doesn't change until it's raised.
 var path: List<Point> = []
 var lifted = Set<Int>()
+var touched_cuts = Set<Int>()
 
 // Why the last stroke was too much for the design that's on the board, if it was.
 pub var refusal: Refusal? = none
@@ -49,18 +50,21 @@ pub live can_undo = @history.can_undo()
 pub live can_redo = @history.can_redo()
 pub live is_pressed = not @path.is_empty()
 
-// The threads that the stroke leaves on the board, and the ones that it adds.
+// What the stroke leaves on the board, and what it adds.
 pub live kept_threads = without(@threads, @lifted)
+
+// Lift mends cuts only if it has touched no thread.
+pub live kept_cuts = without(@design.cuts(), if @lifted.is_empty() { @touched_cuts } else { Set() })
 
 pub live new_threads =
   @tool.shape.map(shape => Brush { shape, style: @style, repeat: @repeat }.threads(@path)) else []
 
 pub live new_cuts = if @tool == :pierce { Brush { repeat: @repeat }.cuts(@path) } else { [] }
 
-fn without(all: [Thread], positions: Set<Int>) -> List<Thread> {
-  var kept = List<Thread>()
-  for i, thread in all {
-    if not positions.has(i) { kept.push(thread) }
+fn without<T: Copy>(all: [T], positions: Set<Int>) -> List<T> {
+  var kept = List<T>()
+  for i, item in all {
+    if not positions.has(i) { kept.push(item) }
   }
 
   kept
@@ -106,12 +110,18 @@ fn lift_along(points: [Point]) {
       @lifted.add(i)
     }
   }
+
+  for i, cut in @design.cuts() {
+    if not @touched_cuts.has(i) and points.any(point => cut.is_near(point, lifting_reach)) {
+      @touched_cuts.add(i)
+    }
+  }
 }
 
 pub fn finish_stroke() {
   if not @is_pressed { return }
   if is_cutting_nothing() { return cancel_stroke() }
-  kept = @design.with_parts(@kept_threads, @design.cuts())
+  kept = @design.with_parts(@kept_threads, @kept_cuts)
   if after_stroke(kept, @new_threads, @new_cuts) is some(next) {
     replace_design(next)
   } else {
@@ -132,6 +142,7 @@ fn refuse_stroke() {
 pub fn cancel_stroke() {
   @path = []
   @lifted = Set()
+  @touched_cuts = Set()
 }
 
 // A tab that was asleep may not have heard of another's save, and would write over it.

@@ -32,7 +32,11 @@ pub view Board() {
   var cursor: Point? = none
 
   live halos = loose_pieces(studio.mold.drawn).flat_map(halo_of)
-  live plate = plate_of(studio.design)
+
+  // A cut closes as soon as Lift touches it, but the backing keeps its outline until the stroke
+  // ends.
+  live mended = studio.design.with_parts(studio.threads, studio.kept_cuts)
+  live plate = plate_of(@mended)
 
   task lay_backing {
     restart on @plate

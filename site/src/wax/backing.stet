@@ -22,6 +22,10 @@ pub data Cut { points: List<Point> }
 
 pub Cut is Json
 
+pub fn Cut.is_near(self, point: Point, reach: F64) -> Bool {
+  point.distance_to_line(@points) <= slot_radius + reach
+}
+
 pub data Backing { outline: Outline, cuts: List<Cut> = [] }
 pub Backing is Json
 
