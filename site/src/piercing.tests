@@ -1,3 +1,4 @@
+import math { tau }
 import test_tabs { BrowserTab, open_blank_tab, open_tab, role, wait }
 import ./backing { board_with_two_dots, in_two, whole }
 import ./geometry { Point }
@@ -127,6 +128,15 @@ test "a Lift that touches a thread mends nothing, whichever it touches first" {
     expect sight(tab, 500, 690) == :nothing and sight(tab, 600, 636) == :backing
     tab.click("Undo")
   }
+}
+
+// The hole leaves a gap of 4 on the dot's left, which is under a cell.
+test "a dot that's still joined to the side of its hole is seen to be" {
+  tab = dots_to_pierce()
+  stroke(tab, [(402, 636)])
+  expect findings(tab)[2] == "1 piece"
+  gap = List.filled_by(24, step => Point(400, 636).moved(tau * F64(step) / 24.0, 16.3))
+  expect 1 <= gap.count(place => color(tab, place.x, place.y).r > 90) <= 4
 }
 
 test "a backing and its cuts are part of the design that's cast and saved" {

@@ -1,6 +1,7 @@
 // Threads that are within a cell of each other may be joined in the mold. Necks of wax show that.
 import ../geometry { Point, center_of, segments }
-import ../rules/grid { cell_at, cell_count, columns, neighbors, rows }
+import ../rules/flood { Marks, no_marks }
+import ../rules/grid { Cell, cell_at, cell_count, columns, neighbors, rows }
 import ../wax/thread { Thread, cell_span }
 import ./rods { Rod, core_radius }
 
@@ -25,6 +26,49 @@ pub fn neck_rods(threads: [Thread]) -> List<Rod> {
   }
 
   necks
+}
+
+// A thread in a slot may be near enough to its side to be joined to it in the mold. It gets one
+// neck, and only if nothing else joins the two, since more would make the slot ragged.
+pub fn backing_necks(threads: [Thread], backing: Marks) -> List<Rod> {
+  roots = find_roots(threads)
+  var necks = List<Rod>(), seen: Marks = no_marks()
+  for start, root in roots {
+    if root is none or seen[start] { continue }
+
+    // A gap is crossed only once there's nowhere left to go without one.
+    var pending: List<Cell> = [start], gaps = List<(Cell, Rod)>()
+    loop {
+      while pending.pop() is some(cell) {
+        if seen[cell] { continue }
+        seen[cell] = true
+        for next in neighbors(cell) {
+          if seen[next] or not (backing[next] or roots[next] is not none) { continue }
+          match neck_between(cell, next, roots, backing) {
+            some(neck) => gaps.push((next, neck))
+            none => pending.push(next)
+          }
+        }
+      }
+
+      gaps.retain(((beyond, _)) => not seen[beyond])
+      (beyond, neck) = gaps.min_by(((_, rod)) => rod.from.distance_to(rod.to)) else break
+      necks.push(neck)
+      pending.push(beyond)
+    }
+  }
+
+  necks
+}
+
+// Two cells need none if both have backing, or both have a thread.
+fn neck_between(a: Cell, b: Cell, roots: [Root?], backing: Marks) -> Rod? {
+  if backing[a] and backing[b] { return none }
+  match (roots[a], roots[b]) {
+    (some(root), none) => Rod { from: root.point, to: center_of(b), radius: neck_radius }
+    (none, some(root)) => Rod { from: root.point, to: center_of(a), radius: neck_radius }
+    else => none
+  }
 }
 
 // A cell that's under several threads belongs to the one that it's deepest in.

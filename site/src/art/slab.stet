@@ -54,8 +54,11 @@ fn cut_out(pen: Pen, plate: Plate) {
   pen.fill()
   pen.global_composite_operation = :destination_out
   for cut in plate.cuts { stroke_line(pen, cut.points, slot_radius) }
+  stroke_rods(pen, plate.cracks, "black")
   pen.global_composite_operation = :destination_in
   stroke_rods(pen, plate.spread, "black")
+  pen.global_composite_operation = :source_over
+  stroke_rods(pen, plate.necks, "black")
 }
 
 // All that's round the shape casts a light and a dark shadow onto it. It's drawn off to the left,

@@ -1,0 +1,106 @@
+import math { tau }
+import random
+import ../geometry { Point }
+import ../wax/backing { Backing }
+import ../wax/border { Outline }
+import ../wax/brush { Brush }
+import ../wax/designs { brush_design }
+import ../wax/thread { Thread, board_center }
+import ./rods { ornament_rods }
+
+fn is_in(rods: [Rod], point: Point) -> Bool {
+  rods.any(rod => point.distance_to_segment(rod.from, rod.to) <= rod.radius)
+}
+
+fn Plate.covers(self, point: Point) -> Bool {
+  is_cut = @cuts.any(cut => cut.is_near(point, 0)) or is_in(@cracks, point)
+  is_in(@necks, point) or (not is_cut and @border.holds(point) and is_in(@spread, point))
+}
+
+// How many separate patches are painted within 100 of the board's middle.
+fn count_painted(design: Design) -> Int {
+  (plate, rods) = (plate_of(design), ornament_rods(design.threads))
+  var is_left = List.filled_by(200 * 200, at => {
+    point = Point(400.5 + F64(at % 200), 536.5 + F64(at / 200))
+    is_in(rods, point) or (plate is some(shape) and shape.covers(point))
+  })
+
+  var count = 0
+  for start in 0..is_left.size {
+    if is_left[start] { count += 1 }
+    var pending: List<Int> = [start]
+    while pending.pop() is some(at) {
+      if not is_left[at] { continue }
+      is_left[at] = false
+      for middle in [at - 200, at, at + 200] { pending.extend([middle - 1, middle, middle + 1]) }
+    }
+  }
+
+  count
+}
+
+fn dots(places: [Point]) -> List<Thread> {
+  places.map(place => Thread { style: :thick, points: [place] })
+}
+
+fn pierced(threads: List<Thread>, lines: [List<Point>]) -> Design {
+  Design {
+    threads,
+    backing: Backing { outline: :fitted, cuts: lines.map(points => Cut { points }) },
+  }
+}
+
+// Each of these takes a seed for where it lies on the grid.
+fn place_and_angle(seed: Int) -> (Point, F64) {
+  var rng = random.new(seed)
+  (board_center.moved(tau * rng.float(), 8.0 * rng.float()), tau * rng.float())
+}
+
+test "a dot in a hole is painted as joined to its side just if the mold joins them" {
+  var counts = Set<Int>()
+  for seed in 0..24 {
+    (middle, angle) = place_and_angle(seed)
+    threads = dots([middle.moved(angle, -50), middle.moved(angle, 50)])
+      + [Thread { style: if seed % 2 == 0 { :thick } else { :fine }, points: [middle] }]
+    design = pierced(threads, [[middle]])
+    expect count_painted(design) == list_pieces(design.cells()).size
+    counts.add(count_painted(design))
+  }
+
+  expect counts.size > 1
+}
+
+test "a thin bridge between two slots is painted whole just if it holds in the mold" {
+  var counts = Set<Int>()
+  for seed in 0..60 {
+    (middle, angle) = place_and_angle(seed)
+    start = 21.0 + F64(seed % 6)
+    slots: List<List<Point>> = [1.0, -1.0].map(side => List.filled_by(2, end => {
+      middle.moved(angle + tau / 4.0, side * (start + 40.0 * F64(end)))
+    }))
+
+    design = pierced(dots([middle.moved(angle, -50), middle.moved(angle, 50)]), slots)
+    expect count_painted(design) == list_pieces(design.cells()).size
+    counts.add(count_painted(design))
+  }
+
+  expect counts.size > 1
+}
+
+test "a thread that bridges a slot gets no neck" {
+  threads = Brush { style: :thick }.threads([Point(440, 600), Point(560, 680)])
+  plate = plate_of(pierced(threads, [[Point(500, 560), Point(500, 720)]]))
+  expect plate?.necks.size == 0
+}
+
+// Only a corner at the board's rim can be too sharp for the spread to reach its tip.
+test "the spread takes no bite out of an uncut backing's edge" (outline: Outline, seed: u32) {
+  plate = plate_of(Design { threads: brush_design(seed), backing: Backing { outline } })
+    else panic("a design has a thread")
+  for corner in plate.border.string {
+    for step in 0..24 {
+      edge = corner.moved(tau * F64(step) / 24.0, plate.border.reach)
+      if edge.distance_to(board_center) < 425.0 { expect is_in(plate.spread, edge) }
+    }
+  }
+}
