@@ -29,7 +29,8 @@ pub fn paint_showcase(design: Design, mold: Mold, extras: Set<Extra>) -> HTMLCan
   fit = fit_of(rods + (plate?.spread else []))
   cloth = paint_cloth()
   if plate is some(shape) {
-    placed_slab_of(shape, :bronze, pen => fit.move(pen)).draw(pen_of(cloth))
+    frame = frame_around((shape.spread + shape.necks).map(rod => fit.rod(rod)))
+    placed_slab_of(shape, :bronze, frame, pen => fit.move(pen)).draw(pen_of(cloth))
   }
 
   Sprite(rods.map(rod => fit.rod(rod)), :bronze).draw(pen_of(cloth))

@@ -5,46 +5,70 @@ import ../geometry { Point, sheet_height, sheet_width }
 import ../wax/backing { slot_radius }
 import ../wax/thread { board_center, board_radius }
 import ./material { Material, Spot }
-import ./pen { Pen, isolated, new_layer, stroke_line, stroke_rods, trace_circle }
+import ./pen { Pen, faded, new_layer, stroke_line, stroke_rods, trace_circle }
 import ./plate { Plate }
+import ./relief { Frame, frame_around }
 import ./sprite { Sprite }
 
-// The surface has only broad dents, so a small picture of it is stretched over the sheet.
-const surface_width = 200
-const surface_height = 224
+// The surface has only broad dents, so a small picture of it is stretched this many times.
+const surface_scale = 5
+
+const edge_width = 2.0
 
 // The color of an edge that faces the lamp, and of one that faces away.
 table edge_colors(material: Material) -> (Str, Str) {
-  :wax    => ("#efcb85", "#5c3813")
-  :bronze => ("#f0c878", "#160c05")
+  :wax    => ("#d9b06a", "#6b4419")
+  :bronze => ("#c4964a", "#24150a")
   :hollow => ("#0e0706", "#4a2416")
 }
 
 // Lays a picture of threads on their backing, if they have one.
 pub fn backed(threads: Sprite, plate: Plate?, material: Material) -> Sprite {
   shape = plate else return threads
-  slab_of(shape, material).with_on_top(threads)
+  pen = new_layer()
+  slab_of(shape, material).draw(pen)
+  threads.draw(pen)
+  Sprite.at(pen.canvas, Point(0, 0))
 }
 
 pub fn slab_of(plate: Plate, material: Material) -> Sprite {
-  placed_slab_of(plate, material, _ => {})
+  placed_slab_of(plate, material, frame_around(plate.spread + plate.necks), _ => {})
 }
 
 // `place` moves and scales the pen before the shape is cut, so that a small one stays sharp.
-pub fn placed_slab_of(plate: Plate, material: Material, place: fn(Pen)) -> Sprite {
-  pen = new_layer()
-  isolated(pen, () => {
-    place(pen)
-    cut_out(pen, plate)
-  })
+// `frame` is round where that puts it.
+pub fn placed_slab_of(plate: Plate, material: Material, frame: Frame, place: fn(Pen)) -> Sprite {
+  (width, height) = (F64(frame.width), F64(frame.height))
+  shape = new_layer(width: width, height: height)
+  shape.translate(-frame.left, -frame.top)
+  place(shape)
+  cut_out(shape, plate)
 
-  isolated(pen, () => {
-    pen.global_composite_operation = :source_in
-    pen.draw_image(paint_surface(material), 0, 0, sheet_width, sheet_height)
-  })
+  // The surface is trimmed by the shape, shifted each way, and an edge's color fills what that
+  // bares.
+  pen = new_layer(width: width, height: height)
+  draw_surface(pen, frame, material)
+  (light, dark) = edge_colors(material)
+  for (color, shift) in [(light, edge_width), (dark, -edge_width)] {
+    pen.global_composite_operation = :destination_in
+    pen.draw_image(shape.canvas, shift, shift)
+    pen.global_composite_operation = :destination_over
+    pen.fill_style = color
+    pen.fill_rect(0, 0, width, height)
+  }
 
-  bevel(pen, material)
-  Sprite.of(pen.canvas, Point(0, 0), material)
+  pen.global_composite_operation = :destination_in
+  pen.draw_image(shape.canvas, 0, 0)
+
+  // A thin sheet has a short, sharp shadow. A blur this large would hold up each stroke.
+  if material != :hollow {
+    pen.global_composite_operation = :destination_over
+    for drop in [3, 6] {
+      faded(pen, 0.25, () => pen.draw_image(shape.canvas, drop * 2 / 3, drop))
+    }
+  }
+
+  Sprite.at(pen.canvas, Point(F64(frame.left), F64(frame.top)))
 }
 
 fn cut_out(pen: Pen, plate: Plate) {
@@ -61,29 +85,13 @@ fn cut_out(pen: Pen, plate: Plate) {
   stroke_rods(pen, plate.necks, "black")
 }
 
-// All that's round the shape casts a light and a dark shadow onto it. It's drawn off to the left,
-// so that only the shadows land.
-fn bevel(pen: Pen, material: Material) {
-  around = new_layer()
-  around.fill_rect(0, 0, sheet_width, sheet_height)
-  around.global_composite_operation = :destination_out
-  around.draw_image(pen.canvas, 0, 0)
-
-  (light, dark) = edge_colors(material)
-  pen.global_composite_operation = :source_atop
-  pen.shadow_blur = 3
-  for (color, side) in [(dark, -1.0), (light, 1.0)] {
-    pen.shadow_color = color
-    pen.shadow_offset_x = sheet_width + 2.0 * side
-    pen.shadow_offset_y = 2.0 * side
-    pen.draw_image(around.canvas, -sheet_width, 0)
-  }
-}
-
-fn paint_surface(material: Material) -> HTMLCanvasElement {
-  var pixels = List.filled(4 * surface_width * surface_height, u8(0))
-  for at in 0..surface_width * surface_height {
-    (x, y) = (F64(at % surface_width), F64(at / surface_width))
+// The dents go by their place on the sheet, so they stay put while the backing grows.
+fn draw_surface(pen: Pen, frame: Frame, material: Material) {
+  (width, height) = (frame.width / surface_scale + 1, frame.height / surface_scale + 1)
+  var pixels = List.filled(4 * width * height, u8(0))
+  for at in 0..width * height {
+    x = F64(frame.left) / F64(surface_scale) + F64(at % width)
+    y = F64(frame.top) / F64(surface_scale) + F64(at / width)
 
     // Crossed waves that wander look like the marks of a thumb.
     across = (0.47 * x + 0.13 * y + 1.9 * (0.21 * y - 0.06 * x).sin()).sin()
@@ -92,7 +100,7 @@ fn paint_surface(material: Material) -> HTMLCanvasElement {
     material.flat_color_at(spot).put(edit pixels, at, 1)
   }
 
-  pen = new_layer(width: F64(surface_width), height: F64(surface_height))
-  pen.put_image_data(ImageData(Uint8ClampedArray(pixels), surface_width), 0, 0)
-  pen.canvas
+  small = new_layer(width: F64(width), height: F64(height))
+  small.put_image_data(ImageData(Uint8ClampedArray(pixels), width), 0, 0)
+  pen.draw_image(small.canvas, 0, 0, width * surface_scale, height * surface_scale)
 }

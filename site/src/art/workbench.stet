@@ -86,11 +86,12 @@ pub fn draw_guides(pen: Pen, repeat: Repeat) {
 }
 
 // White dashes on a dark line, which show on wood and on wax alike.
-pub fn draw_halos(pen: Pen, halos: [List<Point>]) {
-  isolated(pen, () => {
+pub fn paint_halos(halos: [List<Point>]) -> HTMLCanvasElement {
+  pen = new_layer()
+  for halo in halos {
     pen.begin_path()
-    for halo in halos { trace_line(pen, halo) }
-    pen.line_cap = :butt
+    trace_line(pen, halo)
+    pen.set_line_dash([])
     pen.stroke_style = "rgb(14 7 3 / 0.7)"
     pen.line_width = 7
     pen.stroke()
@@ -98,7 +99,9 @@ pub fn draw_halos(pen: Pen, halos: [List<Point>]) {
     pen.stroke_style = "white"
     pen.line_width = 4
     pen.stroke()
-  })
+  }
+
+  pen.canvas
 }
 
 pub fn draw_hint(pen: Pen, hint: Str) {

@@ -6,8 +6,8 @@ import ../art/plate { plate_of }
 import ../art/rods { ornament_rods }
 import ../art/sprite { Sprite }
 import ../art/workbench {
-  draw_channels, draw_cursor, draw_fresh_cuts, draw_guides, draw_halos, draw_hint, draw_soft_wax,
-  label_cup, paint_board, with_backing,
+  draw_channels, draw_cursor, draw_fresh_cuts, draw_guides, draw_hint, draw_soft_wax, label_cup,
+  paint_board, paint_halos, with_backing,
 }
 import ../geometry { Point, sheet_height, sheet_width }
 import ../rules/loose { loose_pieces }
@@ -24,6 +24,7 @@ pub view Board() {
   var board = paint_board()
   var backed_board: HTMLCanvasElement? = none
   var wax: Sprite? = none
+  var marks: HTMLCanvasElement? = none
 
   // Only the pointer that began a stroke can go on with it, so a resting palm draws nothing.
   var drawing_pointer: Int? = none
@@ -50,10 +51,17 @@ pub view Board() {
     @wax = Sprite(ornament_rods(studio.kept_threads), :wax)
   }
 
+  task mark_loose_pieces {
+    restart on @halos
+
+    @marks = if @halos.is_empty() { none } else { paint_halos(@halos) }
+  }
+
   task paint {
     restart on @screen,
       @backed_board,
       @wax,
+      @marks,
       @cursor,
       studio.threads,
       studio.new_threads,
@@ -73,7 +81,7 @@ pub view Board() {
     draw_channels(pen, studio.mold.layout.channels)
     label_cup(pen)
     if @wax is some(wax) { wax.draw(pen) }
-    draw_halos(pen, @halos)
+    if @marks is some(marks) { pen.draw_image(marks, 0, 0) }
     draw_soft_wax(pen, studio.new_threads)
     if @cursor is some(cursor) { draw_cursor(pen, cursor) }
   }
