@@ -171,4 +171,10 @@ button.primary:not(:disabled):hover { background: #f5cb7c }
 
   h1 { font-size: 1.9rem }
   .scene { position: relative; top: 0; margin-bottom: 0.75rem }
+
+  /* The counts come right under the board, and Undo and Cast it stay in the window. */
+  .findings.planned { order: -1 }
+  .intro, .panel > .link { order: 1 }
+  .at-hand { position: sticky; bottom: 0; margin-block: -0.5rem; padding-block: 0.5rem; background: var(--room) }
+  html { scroll-padding-bottom: 4.5rem }
 }

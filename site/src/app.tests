@@ -1,9 +1,9 @@
-import test_tabs { css, open_tab, role }
+import test_tabs { BoundingBox, css, open_tab, role }
 import ./art/bronze { bronze_scale }
 import ./art/targets { targets_of }
 import ./geometry { Point, sheet_center }
 import ./job { mold_for }
-import ./visitor { color, findings, is_marked, sight }
+import ./visitor { color, findings, is_chosen, is_marked, sight }
 import ./wax/patterns { Pattern }
 
 with test_tabs
@@ -96,6 +96,35 @@ test "Back to the bronze fits a desktop and a phone" {
     expect tab.bounding_boxes(css("button, canvas")).count(other => other.overlaps(box)) == 1
     expect not tab.overflows_horizontally("Back to the bronze")
     expect not tab.overflows_horizontally(css("html"))
+  }
+}
+
+fn is_in_window(box: BoundingBox, width: F64, height: F64) -> Bool {
+  box.x >= 0.0 and box.y >= 0.0 and box.x + box.width <= width and box.y + box.height <= height
+}
+
+test "at 1280 by 800, every button beside the board shows without scrolling" {
+  set_time_limit(120s)
+  tab = open_tab("/")
+  tab.resize(1280, 800)
+  for button in ["Cast it", "Skip", "Back to the wax"] { tab.click(button) }
+  expect tab.is_visible("Back to the bronze") and tab.bounding_box(css("main")).height <= 800.0
+  expect tab.bounding_boxes(css("button")).all(box => is_in_window(box, 1280, 800))
+}
+
+test "on a phone of 390 by 800, the board, its counts, Undo and Cast it are in view together" {
+  set_time_limit(120s)
+  tab = open_tab("/")
+  tab.resize(390, 800)
+  boxes = [css("canvas"), css(".findings"), "Undo", "Cast it"].map(part => tab.bounding_box(part))
+  expect boxes.all(
+    box => is_in_window(box, 390, 800) and boxes.count(other => other.overlaps(box)) == 1
+  )
+
+  // No button is stuck behind those two.
+  for button in ["Round", "Pierce", "Beaded", "Six"] {
+    tab.click(button)
+    expect is_chosen(tab, button) and is_in_window(tab.bounding_box("Undo"), 390, 800)
   }
 }
 

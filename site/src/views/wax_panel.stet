@@ -30,7 +30,7 @@ fn cast() {
 }
 
 pub view WaxPanel() {
-  <p>
+  <p class="intro">
     "Draw an ornament in threads of beeswax, on a blank board or over a pattern. After each "
     "stroke, the brush adds the channels that it will take to cast it in bronze."
   </p>
@@ -38,7 +38,7 @@ pub view WaxPanel() {
   <Backings/>
   <BrushChoices/>
   <Findings/>
-  <div class="actions">
+  <div class="actions at-hand">
     <button disabled={not studio.can_undo} on.click={studio.undo_step()}>
       <Icon name={icons.undo_2}/>"Undo"
     </button>
