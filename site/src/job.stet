@@ -1,9 +1,10 @@
 // A design, its casting and that casting's title. They're kept together, so that none of them can
 // be shown with another job's.
-import ./rules/casting { Casting, Extra }
+import ./rules/casting { Casting, Extra, clipped }
 import ./rules/mold { Mold }
+import ./rules/passages { WaxCell }
 import ./wax/design { Design }
-import ./wax/thread { is_under }
+import ./wax/thread { cells_under, is_under }
 
 pub type Job { pub readonly design: Design, pub readonly casting: Casting, pub title: Text }
   // The casting came from the mold of this very design.
@@ -11,6 +12,11 @@ pub type Job { pub readonly design: Design, pub readonly casting: Casting, pub t
   // So it has no wax but the backing, and what's under the threads.
   claim every cell in @casting.mold.drawn {
     is_under(@design.threads, cell) or @design.is_backed(cell)
+  }
+  // And it has all of both, which the casting's own claims then keep from the clippers.
+  claim every cell in cells_under(@design.threads) { @casting.mold.drawn.has(cell) }
+  claim every cell: WaxCell {
+    if @design.is_backed(cell) { @casting.mold.drawn.has(cell) }
   }
 
 pub fn mold_for(design: Design) -> Mold {
@@ -38,10 +44,4 @@ pub fn Job.clip(edit self, chosen: Set<Extra>) {
   claim @title == old @title
 
   @casting.clip(chosen)
-}
-
-// Only the claim above uses this, since a claim can't make a call that edits.
-fn clipped(take casting: Casting, chosen: Set<Extra>) -> Casting {
-  casting.clip(chosen)
-  casting
 }

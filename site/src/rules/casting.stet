@@ -90,3 +90,14 @@ fn extra_in(fill: Fill) -> Extra? {
     :clay | :wax => none
   }
 }
+
+// The count on the board is what's left once every extra that's still on has been clipped.
+pub proof fn clip_all_leaves_the_count(casting: Casting) {
+  claim clipped(casting, casting.extras()).count_pieces() == casting.mold.count_pieces()
+}
+
+// Only claims use this, since they can't make a call that edits.
+pub fn clipped(take casting: Casting, chosen: Set<Extra>) -> Casting {
+  casting.clip(chosen)
+  casting
+}
