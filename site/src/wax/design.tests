@@ -56,3 +56,9 @@ test "a design that was saved before there were backings has none, and is saved 
   expect design.backing is none and design.cells() == cells_under(design.threads)
   expect json.encode(design) == text
 }
+
+test "a saved design is read with its cuts, unless one is empty or off the board" {
+  (points, is_read) = each((`{"x":500,"y":400}`, true), (`{"x":1e15,"y":400}`, false), ("", false))
+  text = `{"threads":[],"backing":{"outline":"fitted","cuts":[{"points":[` + points + `]}]}}`
+  expect json.try_decode<Design>(text)?.cuts().size == if is_read { some(1) } else { none }
+}
