@@ -29,7 +29,7 @@ It's written in Stet, whose pages are experimental, and has only been tried in C
 - **A reload keeps the design,** but not the casting or Undo.
 - **A design's threads and cuts may total 200 times the board's width,** counting every copy, whatever its style. A dot or a hole has no length, and the backing counts for nothing. A stroke that lays wax or cuts, and would leave more, is refused whole, and changes nothing, even if Ctrl+Z ended it. The page says so by the board, until the next stroke begins or the design changes. A design that was saved over the limit still opens whole, and can be cast or lifted from.
 - **Air may run level,** and may leave by a feed and the cup. A vent may end in wax or in a feed, so the bronze runs down some vents in the pour.
-- **The grid is fine enough.** Two threads that overlap by under half a cell may count as apart, and get a short feed. A channel that passes within about a cell of something may count either way.
+- **The grid is fine enough.** Two threads that overlap by under half a cell may count as apart, and get a short feed. A channel that passes within about a cell of something may count either way. So may a bridge of backing that's under a cell and a half wide, or a patch that a thread overlaps by under a cell. A sliver of backing with no cell in it drops out.
 
 ## What's proved and what's tested
 
@@ -47,40 +47,44 @@ The mold is an upright grid of 125 by 140 cells. Bronze and air pass between cel
 
 **Proved of every casting,** whatever is clipped and in whatever order (`Casting` and `Job`):
 
-- The casting on the bench came from the mold of its job's threads, and the middle of each wax cell is under one of them.
-- Clipping never removes a drawn cell, and never adds bronze. It always ends, without a panic.
+- The casting on the bench came from the mold of its job's design. Its drawn cells are all those that were found under the threads, whatever has been cut, and all that's left of the backing. The middle of any that isn't backing is under a thread.
+- Clipping never removes a drawn cell, whether thread or backing, and never adds bronze. It always ends, without a panic.
 - It removes the extras that were chosen. Any other stays if it's still joined to the ornament, and falls if it isn't.
 - Each extra is wholly on or wholly off, and is listed as on just if it has bronze.
-- The number of pieces is the number of separate lumps of bronze that have a drawn cell in them.
+- The number of pieces is the number of separate lumps of bronze that have a drawn cell in them. Once every extra is clipped, that's the number that was worked out for the board (`clip_all_leaves_the_count`).
 - A new casting has every extra on and no title. Clipping and putting back keep its title, and putting back restores every extra.
-- A remembered casting comes back unchanged, and only when it's asked for by its own threads (`bench.unshelve`).
+- A remembered casting comes back unchanged, and only when it's asked for by its own design (`bench.unshelve`).
 
-**Proved of every stroke** (`after_stroke` and `studio.refuse_stroke`): it's taken whole, unless it lays wax and would leave the total over the limit. Refusing it changes neither the design nor Undo and Redo. The limit allows a millionth of a unit for rounding, on a board that's 880 wide. Measuring the threads is only tested, as is that every way of ending a stroke asks the limit.
+**Proved of every backing** (`held_backing` and `Design`), given the cells of its sheet and of its slots: none of it stays in a slot, and the rest stays just if it's joined, without crossing a slot, to a thread that's outside the slots. Finding those cells is only tested. Choosing a backing keeps the threads, Round and Fitted keep the cuts, and None discards them. A design with no backing is cast as its threads alone.
+
+**Proved of every stroke** (`after_stroke` and `studio.refuse_stroke`): it's taken whole, unless it lays wax or cuts, and would leave their total over the limit. Refusing it changes neither the design nor Undo and Redo. The limit allows a millionth of a unit for rounding, on a board that's 880 wide. Measuring the threads and cuts is only tested, as is that every way of ending a stroke asks the limit. A cut that takes no backing away is dropped before that, and telling which do is only tested.
 
 **Proved of the picture:** a channel's smooth line has one point in each cell of its route, in order.
 
-**Where the proofs stop.** They say nothing of what's painted, or of which threads and extras the controls pass on. "Under a thread" is measured by the same geometry that finds the cells, and that geometry is only tested. So the proofs protect the cells that were found under the threads, and finding all of them is only tested.
+**Where the proofs stop.** They say nothing of what's painted, or of which threads, cuts and extras the controls pass on. "Under a thread" is measured by the same geometry that finds the cells, and that geometry is only tested. So the proofs protect the cells that were found under the threads, and finding all of them is only tested.
 
 **Checked at run time:** a thread is on the board. A saved design that isn't gives way to the example.
 
 **Only tested,** on generated designs from the brush, which have coils, rings and repeats all over the board:
 
 - No cell under a thread is missed, and one thread is always one piece.
+- With an uncut backing, any ornament is one piece, even with fine dots on the rim. Fitted has the cells that a plain model gives it.
+- A plain model agrees on what's left of a pierced backing, and every piece has a thread in it. Making a cut again takes nothing.
 - The bronze fills every hollow, and takes the lowest that it touches first.
 - A channel's rods follow its line through just its own cells, and touching its ring picks it. Where rings overlap, the nearest middle wins.
 - No vent turns aside as it comes to the top. One that ends in the side of a thread or a channel does turn to join it.
 - Wherever the mold joins two threads, so does the picture. A neck of wax is drawn across any gap.
 
-**Only tested on examples:** when a casting is remembered, offered and forgotten (also over a long shuffled visit), the refusal's message, the brush, the controls, the counts that are shown, and the pictures, including that every listed channel is painted.
+**Only tested on examples:** when a casting is remembered, offered and forgotten (also over a long shuffled visit), the refusals' messages, which pieces are marked, Round's size, mending, the layout, the brush, the controls, the counts that are shown, and the pictures, including that every listed channel is painted and that a backing and its slots show at every step.
 
-The canvas draws smooth threads and channels, and not cells. In the mold, wax also fills the notches between a thread's beads or strands, which are tested to be under a cell deep.
+The canvas draws smooth threads and channels, and not cells. In the mold, wax also fills the notches between a thread's beads or strands, which are tested to be under a cell deep. A backing is painted from its outline and its slots too. Where the mold joins a thread to the side of its slot, a neck is painted, and where a bridge is too thin to join two pieces, it's painted as broken.
 
 ## The code
 
 | In site/src | |
 |-|-|
-| rules/ | The grid, the feeds, the vents, the flow, the clipping and the pieces. Start at mold.stet. |
-| wax/ | Threads, the brush, the patterns and the limit on wax. |
+| rules/ | The grid, the feeds, the vents, the flow, the clipping, the pieces and the patches that stay. Start at mold.stet. |
+| wax/ | The design with its threads, backing and cuts, the brush, the patterns and the limit. |
 | job | A design together with its casting. |
 | studio, foundry, bench | The state while drawing, pouring and clipping. |
 | art/ | The shading and the animation. |
