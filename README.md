@@ -4,10 +4,10 @@ Draw an ornament in threads of wax, and cast it by the lost-wax method of the ca
 
 1. **Draw** lines, rings and coils, on a blank board or over a pattern. They can be mirrored or repeated round the board, and Lift takes a thread off. The page says how many pieces the ornament will be. A **backing** holds them together, and Pierce cuts openings in it.
 2. **Cast it.** The wax is packed in clay and melted out, the bronze is poured, and the mold is broken.
-3. **Clip** the cup and the channels by touching them. Leave a feed on, and it holds a loose piece in place.
+3. **Clip** the cup and the channels by touching them. Leave a feed on, and it holds a loose piece in place. Touch a dashed ring to put one back.
 4. **Put it on show,** give it a title and save a picture.
 
-On the canvas, the arrow keys move the brush or the clippers, and Space draws or clips. Shift makes the brush's steps fine. Escape drops a stroke, and Ctrl+Z undoes one. The design is kept in the browser and shared by its tabs, but a casting isn't. Draw another clears the board, unless another tab has changed the design since it was cast.
+On the canvas, the arrow keys move the brush or the clippers, and Space draws, clips or puts back. Shift makes the brush's steps fine. Escape drops a stroke, and Ctrl+Z undoes one. The design is kept in the browser and shared by its tabs, but a casting isn't. Draw another clears the board, unless another tab has changed the design since it was cast.
 
 It's written in Stet, whose pages are experimental, and has only been tried in Chromium.
 
@@ -20,10 +20,12 @@ It's written in Stet, whose pages are experimental, and has only been tried in C
 ## Rules and limits
 
 - **A design is its threads, its backing and its cuts,** and their order counts. Each change is one step of Undo. Blank, the patterns and Draw another leave no backing, and a design that was saved before there were backings has none.
-- **The board counts the pieces that Clip all will leave.** If there are several, a dashed line goes round each but the one with most wax. On a tie that's the highest, and then the one that reaches farthest left. Wax is measured in cells of the mold, so two like dots may not tie.
+- **The board counts the pieces that Clip all will leave.** If there are several, a dashed line goes round each but the one with most wax. On a tie that's the highest, and then the one that reaches farthest left. Wax is measured in cells of the mold, so two like dots may not tie. The page advises joining them in wax, or else adding a backing, or mending a cut if there already is a backing.
 - **A backing reaches 30 beyond the threads' center lines,** and stops at the rim of the board, which is 880 wide. Round is a disc about the middle, and Fitted follows a string pulled tight round the threads. It's ornament, so it's fed, vented and poured, and can't be clipped. With no threads there's no sheet, but the choice and the cuts stay.
 - **Pierce cuts a slot 40 wide, in the backing alone.** A patch that no thread lies on drops out, for as long as that's so. A stroke that takes no backing away changes nothing, and isn't refused. Backing that's hidden under threads counts, and if one copy of a stroke takes some, every copy is kept. Cuts stay between Round and Fitted, and None discards them. Whenever the design has no backing, Line takes over from Pierce.
 - **Lift takes the threads that it touches.** If it touches none, it mends the cuts that it touches, each copy separately, even one that the backing no longer reaches.
+- **An extra that's off leaves a faint dashed ring,** at the clippers alone. Touching it puts back just that extra, even while it's falling, and whatever fell with it stays off. So the cup can be put back before its feed. It then hangs where it was, counts as no piece, and falls at the next clip unless something holds it by then.
+- **A touch inside a ring goes to the nearest middle,** dashed or not. Any other goes to the nearest within 34: an extra that's on, or the middle of a dashed ring. On a tie, the one that's on wins. The keys go round both kinds of ring, in the order cup, feeds, vents, and start again from the cup after Space.
 - **A title and a clipping belong to one casting.** Cast it always makes a new casting, with every extra on and no title. Put back and Back to the clippers keep the title.
 - **The last casting is remembered,** once it has reached the clippers. Whenever the board holds exactly the design that it was cast from, Back to the bronze goes straight to it, as it was left. Cast it, Draw another and a reload each forget it.
 - **A reload keeps the design,** but not the casting or Undo.
