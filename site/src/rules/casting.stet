@@ -68,6 +68,30 @@ fn without(cells: Cells, chosen: Set<Extra>) -> Cells {
   cells.map(fill => if extra_in(fill) is some(extra) and chosen.has(extra) { :clay } else { fill })
 }
 
+// Puts this extra back as it was poured, and no other, even if nothing is there to hold it.
+pub fn Casting.put_back_one(edit self, extra: Extra) {
+  claim never panics
+  claim terminates
+  claim identical(@mold, old @mold)
+  claim every other: Extra {
+    is_put_back = other == extra and Casting(@mold).extras().has(extra)
+    @extras().has(other) == (is_put_back or (old self).extras().has(other))
+  }
+
+  // No bronze is taken away, and none is added that the pour didn't make.
+  claim every cell: Cell {
+    if (old @cells)[cell] != :clay { @cells[cell] == (old @cells)[cell] }
+  }
+
+  claim every cell: Cell {
+    if @cells[cell] != :clay { @cells[cell] == Casting(@mold).cells[cell] }
+  }
+
+  for cell, poured in @mold.layout.cells {
+    if extra_in(poured) == extra { @cells[cell] = poured }
+  }
+}
+
 // The extras that are still on, from the top down.
 pub fn Casting.extras(self) -> Set<Extra> {
   claim every extra: Extra {

@@ -26,6 +26,43 @@ test "clipping a channel twice, or one that isn't there, changes nothing" {
   expect casting == before
 }
 
+test "a feed that's put back holds its piece again, and can be clipped again" {
+  var casting = Casting(Mold(sketch(60, 40, ["#####", "#...#", "#.#.#", "#...#", "#####"])))
+  casting.clip(casting.extras())
+  bare = copy casting
+  casting.put_back_one(:channel(1))
+  expect casting.count_pieces() == 1 and casting.extras() == these([:channel(1)])
+  casting.clip(these([:channel(1)]))
+  expect casting == bare and casting.count_pieces() == 2
+}
+
+test "the cup and the feed that it fell with come back one at a time, in either order" {
+  whole = Casting(Mold(sketch(90, 40, ["#...#", "#...#", "#####"])))
+  (first, second) = each((Extra.cup, Extra.channel(0)), (Extra.channel(0), Extra.cup))
+  var casting = copy whole
+  casting.clip(these([:channel(0)]))
+  casting.put_back_one(first)
+  expect casting.extras() == these([first, :channel(1)]) and casting.count_pieces() == 1
+  casting.put_back_one(second)
+  expect casting == whole
+}
+
+test "a cup that's put back with nothing to hold it falls at the next clip" {
+  var casting = Casting(Mold(sketch(90, 40, ["#...#", "#...#", "#####"])))
+  casting.clip(these([:channel(0)]))
+  casting.put_back_one(:cup)
+  casting.clip(these([:channel(1)]))
+  expect casting.extras().is_empty()
+}
+
+test "putting back an extra that's on, or one that isn't there, changes nothing" {
+  var casting = Casting(Mold(sketch(90, 40, ["#...#", "#####"])))
+  casting.clip(these([:channel(1)]))
+  before = copy casting
+  casting.put_back_one(each(Extra.cup, Extra.channel(0), Extra.channel(2), Extra.channel(-1)))
+  expect casting == before
+}
+
 test "clipping every channel leaves exactly what was drawn" (bars: List<Bar>) {
   mold = Mold(cells_of_bars(bars))
   var casting = Casting(mold)
@@ -89,4 +126,23 @@ test "a plain model agrees on what's left and its pieces, in any order of clippi
 
     expect casting.cells == model and casting.count_pieces() == pieces.size
   }
+}
+
+test "putting the extras back in any order never adds a piece, and ends as it was poured" (
+  seed: u32,
+) {
+  whole = Casting(brush_mold(seed))
+  var casting = copy whole, extras = whole.extras().keys(), rng = random.new(seed)
+  rng.shuffle(edit extras)
+  casting.clip(whole.extras())
+  for at, extra in extras {
+    before = casting.count_pieces()
+    casting.put_back_one(extra)
+    expect casting.extras() == these(extras[..=at]) and casting.count_pieces() <= before
+    parents = merge_cells(casting.cells)
+    expect casting.count_pieces()
+      == Set.of(whole.mold.drawn.map(cell => root_of(parents, cell))).size
+  }
+
+  expect casting == whole
 }
