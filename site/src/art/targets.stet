@@ -34,10 +34,24 @@ pub fn Target.middle(self) -> Point {
   @line[(@line.size - 1) / 2].toward(@line[@line.size / 2], 0.5)
 }
 
-// The extra whose ring the point is in, or else the nearest that's within reach.
-pub fn extra_at(targets: [Target], point: Point) -> Extra? {
-  ringed = try targets.min_by(target => point.distance_to(target.middle()))
-  if point.distance_to(ringed.middle()) <= ring_radius + ring_width / 2.0 { return ringed.extra }
-  nearest = try targets.min_by(target => point.distance_to_line(target.line))
-  if point.distance_to_line(nearest.line) <= reach { nearest.extra } else { none }
+// The extra whose ring the point is in, or else the nearest that's within reach. All that's left of
+// one that's off is its ring, and it loses a tie with one that's on.
+pub fn extra_at(targets: [Target], still_on: Set<Extra>, point: Point) -> Extra? {
+  ringed = nearest_within(ring_radius + ring_width / 2.0, targets, still_on, target => {
+    point.distance_to(target.middle())
+  })
+
+  ringed else nearest_within(reach, targets, still_on, target => {
+    point.distance_to_line(if still_on.has(target.extra) { target.line } else { [target.middle()] })
+  })
+}
+
+fn nearest_within(
+  limit: F64,
+  targets: [Target],
+  still_on: Set<Extra>,
+  distance_to: fn(Target) -> F64,
+) -> Extra? {
+  nearest = try targets.min_by(target => (distance_to(target), not still_on.has(target.extra)))
+  if distance_to(nearest) <= limit { nearest.extra } else { none }
 }

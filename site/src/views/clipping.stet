@@ -24,7 +24,7 @@ pub view ClippingScene(job: Job) {
 
   live all_targets = targets_of(job.casting.mold)
   live targets = @all_targets.filter(target => bench.extras.has(target.extra))
-  live aimed_at = if @clippers is some(point) { extra_at(@targets, point) } else { none }
+  live aimed_at = if @clippers is some(point) { extra_at(@targets, bench.extras, point) } else { none }
 
   task paint {
     restart on @screen, @aimed_at, bench.extras, bench.scraps
