@@ -57,6 +57,11 @@ pub fn put_back() {
   @scraps = Map()
 }
 
+pub fn put_back_one(extra: Extra) {
+  if edit @job is some(job) { job.put_back_one(extra) }
+  @scraps.retain((scrap, _) => scrap != extra)
+}
+
 pub fn set_on_show(is_shown: Bool) { @is_on_show = is_shown }
 
 pub fn set_title(words: Str) {

@@ -1,6 +1,6 @@
 // A design, its casting and that casting's title. They're kept together, so that none of them can
 // be shown with another job's.
-import ./rules/casting { Casting, Extra, clipped }
+import ./rules/casting { Casting, Extra, clipped, with_one_back }
 import ./rules/mold { Mold }
 import ./rules/passages { WaxCell }
 import ./wax/design { Design }
@@ -37,6 +37,13 @@ pub fn Job.put_back(edit self) {
   claim @title == old @title
 
   @casting = Casting(copy @casting.mold)
+}
+
+pub fn Job.put_back_one(edit self, extra: Extra) {
+  claim identical(@design, old @design) and identical(@casting, with_one_back(old @casting, extra))
+  claim @title == old @title
+
+  @casting.put_back_one(extra)
 }
 
 pub fn Job.clip(edit self, chosen: Set<Extra>) {

@@ -1,5 +1,6 @@
 // The cold casting, on a cloth. Each part has its own picture, so that it can fall by itself.
 import browser
+import math { tau }
 import ../geometry { sheet_center, sheet_height, sheet_width }
 import ../rules/casting { Extra }
 import ../rules/mold { Mold }
@@ -14,6 +15,9 @@ import ./workbench { tones_of }
 
 // The casting is drawn a little small, so that there's cloth all round it.
 pub const bronze_scale = 0.92
+
+const aimed_ring_radius = 20.0
+const ring_dashes = 8.0
 
 pub type Bronze { ornament: Sprite, extras: Map<Extra, Sprite> }
 
@@ -57,13 +61,30 @@ pub fn draw_target(pen: Pen, target: Target, is_aimed_at: Bool) {
     stroke_rods(pen, rods_along(target.line, 3), tones.light)
   }
 
-  trace_circle(pen, target.middle(), if is_aimed_at { 20.0 } else { ring_radius })
+  trace_circle(pen, target.middle(), if is_aimed_at { aimed_ring_radius } else { ring_radius })
   pen.stroke_style = "rgb(0 0 0 / 0.5)"
   pen.line_width = ring_width
   pen.stroke()
   pen.stroke_style = if is_aimed_at { tones.light } else { tones.body }
   pen.line_width = ring_width / 2.0
   pen.stroke()
+}
+
+// Marks where an extra was. It's faint, so as not to spoil the ornament, until the clippers are on
+// it.
+pub fn draw_dashed_ring(pen: Pen, target: Target, is_aimed_at: Bool) {
+  tones = tones_of(target.kind)
+  radius = if is_aimed_at { aimed_ring_radius } else { ring_radius }
+  dash_and_gap = tau * radius / ring_dashes
+  isolated(pen, () => {
+    pen.global_alpha = if is_aimed_at { 1.0 } else { 0.7 }
+    pen.stroke_style = if is_aimed_at { tones.light } else { tones.body }
+    pen.line_width = if is_aimed_at { ring_width / 2.0 } else { 3.0 }
+    pen.line_cap = :butt
+    pen.set_line_dash([0.55 * dash_and_gap, 0.45 * dash_and_gap])
+    trace_circle(pen, target.middle(), radius)
+    pen.stroke()
+  })
 }
 
 // Indigo cloth under a spotlight.

@@ -120,8 +120,13 @@ pub proof fn clip_all_leaves_the_count(casting: Casting) {
   claim clipped(casting, casting.extras()).count_pieces() == casting.mold.count_pieces()
 }
 
-// Only claims use this, since they can't make a call that edits.
+// Only claims use these two, since they can't make a call that edits.
 pub fn clipped(take casting: Casting, chosen: Set<Extra>) -> Casting {
   casting.clip(chosen)
+  casting
+}
+
+pub fn with_one_back(take casting: Casting, extra: Extra) -> Casting {
+  casting.put_back_one(extra)
   casting
 }

@@ -1,7 +1,7 @@
 // The casting on its cloth, and the controls for clipping it.
 import browser
 import icons { Icon }
-import ../art/bronze { Bronze, bronze_scale, draw_target, paint_cloth }
+import ../art/bronze { Bronze, bronze_scale, draw_dashed_ring, draw_target, paint_cloth }
 import ../art/pen { Pen, isolated, pen_of, pivot }
 import ../art/targets { extra_at, targets_of }
 import ../bench
@@ -11,7 +11,7 @@ import ../job { Job }
 import ../rules/layout { ChannelKind }
 import ./pointer { point_of }
 
-const keys = "The left and right keys pick an extra, and Space clips it."
+const keys = "The left and right keys pick a ring, dashed or not. Space clips or puts back."
 
 pub view ClippingScene(job: Job) {
   var screen: Pen? = none
@@ -22,9 +22,12 @@ pub view ClippingScene(job: Job) {
   // A press that began somewhere else clips nothing, even if it ends here.
   var pressed_pointers = Set<Int>()
 
-  live all_targets = targets_of(job.casting.mold)
-  live targets = @all_targets.filter(target => bench.extras.has(target.extra))
-  live aimed_at = if @clippers is some(point) { extra_at(@targets, bench.extras, point) } else { none }
+  live targets = targets_of(job.casting.mold)
+  live aimed_at = if @clippers is some(point) {
+    extra_at(@targets, bench.extras, point)
+  } else {
+    none
+  }
 
   task paint {
     restart on @screen, @aimed_at, bench.extras, bench.scraps
@@ -34,7 +37,16 @@ pub view ClippingScene(job: Job) {
     isolated(pen, () => {
       pivot(pen, sheet_center, scale: bronze_scale)
       @bronze.draw(pen, extra => bench.extras.has(extra))
-      for target in @targets { draw_target(pen, target, @aimed_at == target.extra) }
+      for target in @targets {
+        if not bench.extras.has(target.extra) {
+          draw_dashed_ring(pen, target, @aimed_at == target.extra)
+        }
+      }
+
+      for target in @targets {
+        if bench.extras.has(target.extra) { draw_target(pen, target, @aimed_at == target.extra) }
+      }
+
       for extra, fallen in bench.scraps { @bronze.draw_scrap(pen, extra, fallen) }
     })
   }
@@ -44,14 +56,16 @@ pub view ClippingScene(job: Job) {
   }
 
   fn aim_at_next(direction: Int) {
-    if @targets.is_empty() { return }
     current = @targets.find_where(target => @aimed_at == target.extra)
     next = current.map(at => (at + direction).floor_mod(@targets.size)) else 0
     @clippers = @targets[next].middle()
   }
 
-  fn clip() {
-    if @aimed_at is some(extra) { bench.clip(Set.of([extra])) }
+  fn clip_or_put_back() {
+    if @aimed_at is some(extra) {
+      if bench.extras.has(extra) { bench.clip(Set.of([extra])) } else { bench.put_back_one(extra) }
+    }
+
     @clippers = none
   }
 
@@ -59,7 +73,7 @@ pub view ClippingScene(job: Job) {
     was_pressed_here = @pressed_pointers.swap_remove(event.id)
     if not was_pressed_here or event.button != 0 { return }
     aim(event)
-    clip()
+    clip_or_put_back()
   }
 
   <canvas
@@ -71,7 +85,7 @@ pub view ClippingScene(job: Job) {
     aria-label="Bronze casting. {keys}"
     on.keydown.left.prevent={aim_at_next(-1)}
     on.keydown.right.prevent={aim_at_next(1)}
-    on.keydown.space.prevent={clip()}
+    on.keydown.space.prevent={clip_or_put_back()}
     on.mount={@screen = pen_of(element)}
     on.pointermove={aim(event)}
     on.pointerleave={@clippers = none}
@@ -95,8 +109,8 @@ pub view ClippingPanel(job: Job) {
   <div class="story">
     <h2>"Clip off the extras"</h2>
     <p>
-      "The cup and the channels filled with bronze too. Touch a ringed one to clip it off. The "
-      "clippers can’t cut anything that you drew."
+      "The cup and the channels filled with bronze too. Touch a ringed one to clip it off. "
+      "Touch a dashed ring to put one back. The clippers can’t cut anything that you drew."
     </p>
   </div>
   <ul class="findings" aria-live="polite">

@@ -1,0 +1,171 @@
+// Putting one extra back. Places are on the canvas, as it's shown at the clippers.
+import math { tau }
+import test_tabs { BrowserTab, css, open_tab, wait }
+import ./geometry { Point }
+import ./visitor { canvas, click_each, color, findings, is_bronze, stroke }
+
+with test_tabs
+
+const untouched: List<Text> = ["5 feeds", "13 vents", "1 piece"]
+const bare: List<Text> = ["0 feeds", "0 vents", "5 pieces"]
+
+// The feeds that hold the mudfish's eyes and eddies.
+const holding_feeds: List<(F64, F64)> = [(456, 385), (544, 385), (264, 683), (728, 679)]
+
+fn cast_mudfish() -> BrowserTab {
+  tab = open_tab("/")
+  tab.set_frame_rate(4)
+  click_each(tab, ["Cast it", "Skip"])
+  expect findings(tab) == untouched
+  tab
+}
+
+fn touch(tab: BrowserTab, x: F64, y: F64) { stroke(tab, [(x, y)]) }
+
+type Ring = solid_feed | solid_vent | dashed_feed | dashed_vent
+
+// The ring that's painted round a place, going by how much of it is red or blue.
+fn ring_at(tab: BrowserTab, x: F64, y: F64) -> Ring? {
+  colors = List.filled_by(20, step => {
+    place = Point(x, y).moved(tau * F64(step) / 20.0, 12)
+    color(tab, place.x, place.y)
+  })
+
+  red = colors.count(seen => seen.r > seen.g + 65)
+  blue = colors.count(seen => seen.g > seen.r + 45)
+  if max(red, blue) < 4 { return none }
+  if max(red, blue) > 16 {
+    return if red > blue { :solid_feed } else { :solid_vent }
+  }
+
+  if red > blue { :dashed_feed } else { :dashed_vent }
+}
+
+fn whole_fish() -> BrowserTab {
+  tab = cast_mudfish()
+  tab.click("Clip all")
+  expect findings(tab) == bare
+  touch(tab, 456, 385)
+  expect findings(tab) == ["1 feed", "0 vents", "4 pieces"]
+  for (x, y) in holding_feeds[1..] { touch(tab, x, y) }
+  expect findings(tab) == ["4 feeds", "0 vents", "1 piece"]
+  tab
+}
+
+test "four feeds that are put back keep the mudfish whole, and it goes on show with no rings" {
+  set_time_limit(120s)
+  tab = whole_fish()
+  expect tab.has_text(css(".story"), "Touch a dashed ring to put one back.")
+  wait(2s)
+  for (x, y) in holding_feeds {
+    expect ring_at(tab, x, y) == :solid_feed and is_bronze(tab, x, y)
+  }
+
+  expect ring_at(tab, 500, 222) == :dashed_feed and ring_at(tab, 287, 192) == :dashed_vent
+  tab.click("Put it on show")
+  expect tab.name_of(canvas).ends_with("in 1 piece.")
+
+  // On show the mudfish is larger. These are its four feeds, and where the vent in its tail was.
+  for (x, y) in [(446.0, 144.0), (553.0, 144.0), (213.0, 499.0), (776.0, 499.0)] {
+    expect is_bronze(tab, x, y) and ring_at(tab, x, y) is none
+  }
+
+  expect not is_bronze(tab, 497, 793) and ring_at(tab, 497, 793) is none
+}
+
+test "a feed that's put back while it's falling stops falling" {
+  set_time_limit(120s)
+  tab = cast_mudfish()
+  tab.set_frame_rate(10)
+  touch(tab, 456, 385)
+  expect findings(tab) == ["4 feeds", "13 vents", "2 pieces"]
+
+  // It falls as far as the left of the tail, and the test's clock stands still from then on.
+  wait(600ms)
+  expect is_bronze(tab, 408, 784)
+  expect ring_at(tab, 456, 385) == :dashed_feed and not is_bronze(tab, 456, 385)
+  touch(tab, 456, 385)
+  expect findings(tab) == untouched and tab.is_disabled("Put back")
+  expect ring_at(tab, 456, 385) == :solid_feed and is_bronze(tab, 456, 385)
+  expect not is_bronze(tab, 408, 784)
+}
+
+test "the cup stays off when the feed that it fell with is put back" {
+  set_time_limit(120s)
+  tab = cast_mudfish()
+  touch(tab, 500, 222)
+  expect findings(tab) == ["4 feeds", "13 vents", "1 piece"]
+  touch(tab, 500, 222)
+  wait(2s)
+  expect findings(tab) == untouched and tab.is_enabled("Put back")
+  expect is_bronze(tab, 500, 180) and not is_bronze(tab, 460, 55)
+  touch(tab, 500, 74)
+  expect is_bronze(tab, 460, 55) and tab.is_disabled("Put back")
+}
+
+test "the cup can be put back before its feed" {
+  set_time_limit(120s)
+  tab = cast_mudfish()
+  for y in [222.0, 74.0] { touch(tab, 500, y) }
+  wait(2s)
+  expect findings(tab) == ["4 feeds", "13 vents", "1 piece"]
+  expect is_bronze(tab, 460, 55) and not is_bronze(tab, 500, 180)
+  touch(tab, 500, 222)
+  expect findings(tab) == untouched and tab.is_disabled("Put back")
+}
+
+test "a touch inside two dashed rings puts back the one whose middle is nearer" {
+  set_time_limit(120s)
+  tab = cast_mudfish()
+  for (x, y, vents) in [(294.0, 374.0, 12), (287.0, 356.0, 11), (292.0, 368.0, 12)] {
+    touch(tab, x, y)
+    expect findings(tab)[1] == "{vents} vents"
+  }
+
+  // Only the one that's still off is left to put back.
+  touch(tab, 287, 356)
+  expect findings(tab) == untouched and tab.is_disabled("Put back")
+}
+
+test "a vent is put back from beside its dashed ring, and not from where it used to run" {
+  set_time_limit(120s)
+  tab = cast_mudfish()
+  for (x, y, vents) in [(287.0, 192.0, 12), (287.0, 100.0, 12), (307.0, 192.0, 13)] {
+    touch(tab, x, y)
+    expect findings(tab) == ["5 feeds", "{vents} vents", "1 piece"]
+  }
+}
+
+test "the same keys clip a feed and put it back" {
+  set_time_limit(120s)
+  tab = cast_mudfish()
+  tab.focus(canvas)
+  for key in ["right", "right", "right", "space"] { tab.press(key) }
+  wait(2s)
+  expect findings(tab) == ["4 feeds", "13 vents", "2 pieces"]
+  expect ring_at(tab, 456, 385) == :dashed_feed
+
+  // The ring that's picked grows, which leaves nothing where it was.
+  for key in ["right", "right", "right"] { tab.press(key) }
+  expect ring_at(tab, 456, 385) is none
+  tab.press("space")
+  expect findings(tab) == untouched
+  expect tab.has_text(css(".keys"), "dashed or not. Space clips or puts back.")
+}
+
+test "the extras that were put back are still on after Back to the bronze, with the title" {
+  set_time_limit(120s)
+  tab = whole_fish()
+  tab.click("Put it on show")
+  tab.type("Give it a title", "Whole fish")
+  tab.click("Back to the clippers")
+  touch(tab, 706, 192)
+  expect findings(tab) == ["4 feeds", "1 vent", "1 piece"]
+  click_each(tab, ["Back to the wax", "Back to the bronze"])
+  expect findings(tab) == ["4 feeds", "1 vent", "1 piece"]
+  expect ring_at(tab, 706, 192) == :solid_vent and ring_at(tab, 287, 192) == :dashed_vent
+  tab.click("Put it on show")
+  expect tab.name_of(canvas) == "Whole fish. Bronze, lost-wax cast, in 1 piece."
+  click_each(tab, ["Back to the clippers", "Clip all"])
+  expect findings(tab) == bare
+}
