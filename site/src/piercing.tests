@@ -27,6 +27,19 @@ fn ring_to_pierce() -> BrowserTab {
   tab
 }
 
+test "the board advises adding a backing, or mending a cut once it has one" {
+  set_time_limit(120s)
+  advice = ["Join them in wax, or add a backing.", "Join them in wax, or mend a cut."]
+  tab = board_with_two_dots()
+  expect advice.map(words => tab.is_visible(words)) == [true, false]
+  click_each(tab, ["Round", "Pierce"])
+  expect not advice.any(words => tab.is_visible(words))
+  stroke(tab, [(500, 480), (500, 790)])
+  expect findings(tab) == in_two and advice.map(words => tab.is_visible(words)) == [false, true]
+  tab.click("None")
+  expect advice.map(words => tab.is_visible(words)) == [true, false]
+}
+
 test "a thread bridges a slot, and cutting that again changes nothing" {
   set_time_limit(120s)
   tab = dots_to_pierce()

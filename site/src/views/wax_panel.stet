@@ -131,10 +131,12 @@ view Findings() {
     <li>
       <strong>{@pieces.with_noun("piece", "pieces")}</strong>
       <span>
-        if @pieces > 1 {
+        if @pieces <= 1 {
+          "once everything is clipped"
+        } else if studio.design.backing is none {
           "Join them in wax, or add a backing."
         } else {
-          "once everything is clipped"
+          "Join them in wax, or mend a cut."
         }
       </span>
     </li>
