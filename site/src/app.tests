@@ -29,6 +29,15 @@ test "the mudfish's eyes and eddies are marked on the board, and nowhere else" {
   expect not is_marked(tab, Point(261, 865), Point(261, 886))
 }
 
+// A mark's line starts at its upper left, where a sharp join would stick out along y = 382.
+test "no spike, dark or white, comes off the mark round either of the mudfish's eyes" {
+  tab = open_tab("/")
+  for x in [420.0, 422.0, 514.0, 517.0, 520.0] {
+    shades = [378.0, 380.0, 381.0, 382.0, 383.0].map(y => color(tab, x, y).r)
+    expect shades.all(shade => (shade - shades[0]).abs() < 15)
+  }
+}
+
 test "each pattern gets its own channels" {
   tab = open_tab("/")
   tab.click("River leaves")

@@ -1,7 +1,7 @@
 // The wax on its board.
 import browser
 import math { tau }
-import ../geometry { Point, sheet_height, sheet_width }
+import ../geometry { Point, length_of, sheet_height, sheet_width }
 import ../rules/layout { Channel, ChannelKind }
 import ../wax/backing { Cut, slot_radius }
 import ../wax/brush { Repeat }
@@ -88,14 +88,21 @@ pub fn draw_guides(pen: Pen, repeat: Repeat) {
 // White dashes on a dark line, which show on wood and on wax alike.
 pub fn paint_halos(halos: [List<Point>]) -> HTMLCanvasElement {
   pen = new_layer()
+
+  // A traced line doubles back as it starts, and a sharp join would make a spike of that.
+  pen.line_join = :round
   for halo in halos {
     pen.begin_path()
     trace_line(pen, halo)
+    pen.close_path()
     pen.set_line_dash([])
     pen.stroke_style = "rgb(14 7 3 / 0.7)"
     pen.line_width = 7
     pen.stroke()
-    pen.set_line_dash([11, 8])
+
+    // A whole number of dashes go round, so that the loop has no seam.
+    dash_and_gap = length_of(halo) / (length_of(halo) / 19.0).ceil()
+    pen.set_line_dash([0.58 * dash_and_gap, 0.42 * dash_and_gap])
     pen.stroke_style = "white"
     pen.line_width = 4
     pen.stroke()
