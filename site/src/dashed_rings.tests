@@ -1,5 +1,6 @@
 // Putting one extra back. Places are on the canvas, as it's shown at the clippers.
 import math { tau }
+import random
 import test_tabs { BrowserTab, css, open_tab, wait }
 import ./geometry { Point }
 import ./visitor { canvas, click_each, color, findings, is_bronze, stroke }
@@ -168,4 +169,35 @@ test "the extras that were put back are still on after Back to the bronze, with 
   expect tab.name_of(canvas) == "Whole fish. Bronze, lost-wax cast, in 1 piece."
   click_each(tab, ["Back to the clippers", "Clip all"])
   expect findings(tab) == bare
+}
+
+// The cup, its feed, the four feeds that hold a piece, and two vents.
+const rings: List<(F64, F64)> =
+  [(500.0, 74.0), (500.0, 222.0)] + holding_feeds + [(287.0, 192.0), (706.0, 192.0)]
+
+test "after any touches, the counts and Back to the bronze have just the extras that were left on" {
+  set_time_limit(180s)
+  tab = cast_mudfish()
+  var is_on = List.filled(rings.size, true), rng = random.new(1)
+  var touches = List.filled_by(5 * rings.size, i => i / 5)
+  rng.shuffle(edit touches)
+  for turn, ring in touches {
+    touch(tab, rings[ring].0, rings[ring].1)
+    is_on[ring] = not is_on[ring]
+
+    // Whatever is clipped, the cup falls if its feed isn't there to hold it.
+    if not is_on[ring] and not is_on[1] { is_on[0] = false }
+    if turn % 10 == 9 {
+      click_each(tab, ["Back to the wax", "Back to the bronze"])
+      expect rings.map(((x, y)) => is_bronze(tab, x, y)) == is_on
+    }
+
+    expect findings(tab) == [
+      is_on[1..6].count(on => on).with_noun("feed", "feeds"),
+      "{13 - is_on[6..].count(on => not on)} vents",
+      (5 - is_on[2..6].count(on => on)).with_noun("piece", "pieces"),
+    ]
+
+    expect tab.is_disabled("Put back") == is_on.all(on => on)
+  }
 }
