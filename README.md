@@ -47,14 +47,15 @@ The mold is an upright grid of 125 by 140 cells. Bronze and air pass between cel
 - Each listed route is unbroken and hollow, and climbs from one hollow to another or to the top. All of it between its ends is its own, and it has at least one cell to clip. It never goes on along the top.
 - Planning always ends, without a panic.
 
-**Proved of every casting,** whatever is clipped and in whatever order (`Casting` and `Job`):
+**Proved of every casting,** whatever is clipped or put back, and in whatever order (`Casting` and `Job`):
 
 - The casting on the bench came from the mold of its job's design. Its drawn cells are all those that were found under the threads, whatever has been cut, and all that's left of the backing. The middle of any that isn't backing is under a thread.
 - Clipping never removes a drawn cell, whether thread or backing, and never adds bronze. It always ends, without a panic.
 - It removes the extras that were chosen. Any other stays if it's still joined to the ornament, and falls if it isn't.
+- Putting one extra back turns just that one on, never takes bronze away, and adds none that the pour didn't make. It always ends, without a panic.
 - Each extra is wholly on or wholly off, and is listed as on just if it has bronze.
 - The number of pieces is the number of separate lumps of bronze that have a drawn cell in them. Once every extra is clipped, that's the number that was worked out for the board (`clip_all_leaves_the_count`).
-- A new casting has every extra on and no title. Clipping and putting back keep its title, and putting back restores every extra.
+- A new casting has every extra on and no title. Clipping and putting back keep its title, and Put back restores every extra.
 - A remembered casting comes back unchanged, and only when it's asked for by its own design (`bench.unshelve`).
 
 **Proved of every backing** (`held_backing` and `Design`), given the cells of its sheet and of its slots: none of it stays in a slot, and the rest stays just if it's joined, without crossing a slot, to a thread that's outside the slots. Finding those cells is only tested. Choosing a backing keeps the threads, Round and Fitted keep the cuts, and None discards them. A design with no backing is cast as its threads alone.
@@ -73,11 +74,12 @@ The mold is an upright grid of 125 by 140 cells. Bronze and air pass between cel
 - With an uncut backing, any ornament is one piece, even with fine dots on the rim. Fitted has the cells that a plain model gives it.
 - A plain model agrees on what's left of a pierced backing, and every piece has a thread in it. Making a cut again takes nothing.
 - The bronze fills every hollow, and takes the lowest that it touches first.
-- A channel's rods follow its line through just its own cells, and touching its ring picks it. Where rings overlap, the nearest middle wins.
+- A channel's rods follow its line through just its own cells, and touching its ring picks it, dashed or not. Where rings overlap, the nearest middle wins.
+- Putting the extras back one at a time never adds a piece, and ends with the casting as it was poured.
 - No vent turns aside as it comes to the top. One that ends in the side of a thread or a channel does turn to join it.
 - Wherever the mold joins two threads, so does the picture. A neck of wax is drawn across any gap.
 
-**Only tested on examples:** when a casting is remembered, offered and forgotten (also over a long shuffled visit), the refusals' messages, which pieces are marked, Round's size, mending, the layout, the brush, the controls, the counts that are shown, and the pictures, including that every listed channel is painted and that a backing and its slots show at every step.
+**Only tested on examples:** when a casting is remembered, offered and forgotten (also over a long shuffled visit), the refusals' messages, which pieces are marked, Round's size, mending, the layout, the brush, the controls, the reach of a dashed ring and its ties, the counts that are shown (also over a shuffled run of touches), and the pictures. Those tests include that every listed channel is painted, that a backing and its slots show at every step, and that the casting on show has just the extras that were left on, and no rings.
 
 The canvas draws smooth threads and channels, and not cells. In the mold, wax also fills the notches between a thread's beads or strands, which are tested to be under a cell deep. A backing is painted from its outline and its slots too. Where the mold joins a thread to the side of its slot, a neck is painted, and where a bridge is too thin to join two pieces, it's painted as broken.
 
