@@ -35,38 +35,49 @@ It's written in Stet, whose pages are experimental, and has only been tried in C
 
 ## What's proved and what's tested
 
-The mold is an upright grid of 125 by 140 cells. Bronze and air pass between cells that share a side. A *rising path* goes up or along a level, never down, and ends at the top of the mold. It may use a feed and the cup, so a plain ring needs no vent.
+The mold is an upright grid of 125 by 140 cells, each 8 wide. Bronze and air pass between cells that share a side. A *drawn cell* is one of thread or backing, and an *extra* is the cup, a feed or a vent. A *rising path* goes up or along a level, never down, and ends at the top of the mold. It may use a feed and the cup, so a plain ring needs no vent.
 
-**Proved of every mold,** for any set of drawn cells (`Mold` and `Layout`):
+**Where the proofs stop.** Three gaps apply to all the rules below:
 
-- Every piece of wax is connected to the pouring cup, without the help of a vent. A pour takes a `Mold`, so that holds before it begins.
+- **They're about cells.** Finding the cells of the threads, the backing and the slots is only tested. Shapes that overlap a little on the screen may be apart in the mold.
+- **They don't cover the controls.** It's only tested that a touch, a key or a button asks for the right change, and that the page keeps the result.
+- **They don't cover what's shown.** The pictures and the counts on the screen are only tested. All that's proved of them is that a channel's smooth line has a point in each of its cells, in order.
+
+**Proved of every mold** (`Mold` and `Layout`):
+
+- Before the pour begins, every piece of wax is connected to the pouring cup, without the help of a vent.
 - A feed is added only where the bronze couldn't reach through the wax and the earlier feeds.
-- A vent is added only where air has no rising path out. Plugging any one vent of the finished mold traps the air at its foot.
-- Once the vents are in, the air in every hollow cell has a rising path out.
-- The wax is exactly the drawn cells. The only other hollows are the cup and the routes of the listed channels, which are what the page is given to draw.
-- Each listed route is unbroken and hollow, and climbs from one hollow to another or to the top. All of it between its ends is its own, and it has at least one cell to clip. It never goes on along the top.
-- Planning always ends, without a panic.
+- A vent is added only where air has no rising path out. Plugging any one vent traps the air at its foot.
+- Once the vents are in, the air in every hollow has a rising path out.
+- The wax is exactly the drawn cells. The only other hollows are the cup, the feeds and the vents.
+- Each channel is unbroken, and climbs from one hollow to another or to the top, where it stops. It cuts through nothing but clay, and has at least one cell to clip.
+- Planning the channels always ends, without a panic.
 
-**Proved of every casting,** whatever is clipped or put back, and in whatever order (`Casting` and `Job`):
+**Proved of every casting,** whatever is clipped or put back, and in whatever order (`Casting`, `Job` and `bench.unshelve`):
 
-- The casting on the bench came from the mold of its job's design. Its drawn cells are all those that were found under the threads, whatever has been cut, and all that's left of the backing. The middle of any that isn't backing is under a thread.
-- Clipping never removes a drawn cell, whether thread or backing, and never adds bronze. It always ends, without a panic.
-- It removes the extras that were chosen. Any other stays if it's still joined to the ornament, and falls if it isn't.
-- Putting one extra back turns just that one on, never takes bronze away, and adds none that the pour didn't make. It always ends, without a panic.
-- Each extra is wholly on or wholly off, and is listed as on just if it has bronze.
-- The number of pieces is the number of separate lumps of bronze that have a drawn cell in them. Once every extra is clipped, that's the number that was worked out for the board (`clip_all_leaves_the_count`).
+- A casting comes from the mold of its own design. Its drawn cells include all that were found for the threads, whatever was pierced, and all that were found for the backing. Any that isn't backing is under a thread.
+- Clipping never removes a drawn cell, and never adds bronze.
+- Clipping removes the extras that were chosen. Any other stays if it's still joined to the ornament, and falls if it isn't.
+- Putting one extra back restores just that one, even if nothing holds it. It takes no bronze away, and adds none that the pour didn't make.
+- Clipping and putting one back always end, without a panic.
+- Each extra is wholly on or wholly off.
+- The number of pieces is the number of separate lumps of bronze that have a drawn cell in them, so a cup that hangs in the air isn't one. Clipping every extra leaves the number that was worked out for the board (`clip_all_leaves_the_count`).
 - A new casting has every extra on and no title. Clipping and putting back keep its title, and Put back restores every extra.
-- A remembered casting comes back unchanged, and only when it's asked for by its own design (`bench.unshelve`).
+- Back to the bronze brings back the casting that was remembered, and only for its own design. That it was remembered just as it was left is only tested.
 
-**Proved of every backing** (`held_backing` and `Design`), given the cells of its sheet and of its slots: none of it stays in a slot, and the rest stays just if it's joined, without crossing a slot, to a thread that's outside the slots. Finding those cells is only tested. Choosing a backing keeps the threads, Round and Fitted keep the cuts, and None discards them. A design with no backing is cast as its threads alone.
+**Proved of every backing** (`held_backing` and `Design`):
 
-**Proved of every stroke** (`after_stroke` and `studio.refuse_stroke`): it's taken whole, unless it lays wax or cuts, and would leave their total over the limit. Refusing it changes neither the design nor Undo and Redo. The limit allows a millionth of a unit for rounding, on a board that's 880 wide. Measuring the threads and cuts is only tested, as is that every way of ending a stroke asks the limit. A cut that takes no backing away is dropped before that, and telling which do is only tested.
+- None of it stays in a slot.
+- A patch stays if it's joined to a cell of a thread, and drops out if it isn't. The part of a thread that's over a slot holds nothing.
+- Choosing a backing keeps the threads. Round and Fitted keep the cuts, and None discards them.
+- A design with no backing is cast as its threads alone.
 
-**Proved of the picture:** a channel's smooth line has one point in each cell of its route, in order.
+**Proved of every stroke** (`after_stroke` and `studio.refuse_stroke`):
 
-**Where the proofs stop.** They say nothing of what's painted, or of which threads, cuts and extras the controls pass on. "Under a thread" is measured by the same geometry that finds the cells, and that geometry is only tested. So the proofs protect the cells that were found under the threads, and finding all of them is only tested.
+- It's taken whole, unless it lays wax or cuts and would leave their total over the limit, give or take a millionth of a unit. Measuring that total is only tested. So is dropping a cut that takes no backing away, which happens first.
+- Refusing a stroke changes neither the design nor Undo and Redo.
 
-**Checked at run time:** a thread is on the board. A saved design that isn't gives way to the example.
+**Checked at run time:** every thread and cut is on the board. If one in a saved design isn't, the page opens with the Mudfish.
 
 **Only tested,** on generated designs from the brush, which have coils, rings and repeats all over the board:
 
@@ -79,7 +90,7 @@ The mold is an upright grid of 125 by 140 cells. Bronze and air pass between cel
 - No vent turns aside as it comes to the top. One that ends in the side of a thread or a channel does turn to join it.
 - Wherever the mold joins two threads, so does the picture. A neck of wax is drawn across any gap.
 
-**Only tested on examples:** when a casting is remembered, offered and forgotten (also over a long shuffled visit), the refusals' messages, which pieces are marked, Round's size, mending, the layout, the brush, the controls, the reach of a dashed ring and its ties, the counts that are shown (also over a shuffled run of touches), and the pictures. Those tests include that every listed channel is painted, that a backing and its slots show at every step, and that the casting on show has just the extras that were left on, and no rings.
+**Only tested on examples:** how and when a casting is remembered, offered and forgotten (also over a long shuffled visit), the refusals' messages, which pieces are marked, Round's size, mending, the layout, the brush, the controls, the reach of a dashed ring and its ties, the counts that are shown (also over a shuffled run of touches), and the pictures. Those tests include that every listed channel is painted, that a backing and its slots show at every step, and that the casting on show has just the extras that were left on, and no rings.
 
 The canvas draws smooth threads and channels, and not cells. In the mold, wax also fills the notches between a thread's beads or strands, which are tested to be under a cell deep. A backing is painted from its outline and its slots too. Where the mold joins a thread to the side of its slot, a neck is painted, and where a bridge is too thin to join two pieces, it's painted as broken.
 
