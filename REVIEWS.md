@@ -33,3 +33,37 @@ These were all seen, and aren't counted as bugs.
 - **A double click on the cup's feed loses the cup.** On the Mudfish, at (500, 222), the feed is clipped and put straight back, and the cup falls. The three counts are as they were.
 - **One hole can take the whole backing, with no word of why.** Tap a Thick dot at (400, 636), choose Round, and tap the dot with Pierce. Only the dot is left, and Round is still chosen. Should the page say that a patch needs a thread on it?
 - **The history text still has no sources,** as README.md warns. It wasn't checked here.
+
+## 2027-01-08, a second review, at ce69d55
+
+Two more small bugs were found, both at the clippers, and Put back undoes the harm of each. No panic was seen, and no break of SPEC.md's three rules. The code hasn't changed since the first review, so its two bugs are still open.
+
+### What was tried
+
+It was the built page, in Chromium, and the places are as above. The first review was mostly about the cells and the pictures, so this one was about the controls, the advice and long use.
+
+- 25 random visits of 60 steps, with every tool, Escape, Undo, Redo and casting. What was saved always agreed with a plain model of Undo, and a reload gave the same picture.
+- Touches on the cup, each pattern clipped bare by the keys, a whole visit by keyboard, held keys, Ctrl+Z in a stroke and under the dialog, a pen, two mouse buttons at once, and a title that's edited in the middle with an input method.
+- Twelve windows from 320 by 568 to 3840 by 2160, less motion, forced colors, the browser's Back, and twelve frames of the pour of a pierced backing that reaches the rim.
+- 151 castings with no reload, in which memory didn't grow, and scribbles of up to 2,449 moves.
+- 3,000 random rings and straight lines, each alone, through the rules and not the page. All that fitted on the board got 1 feed and no vent, with or without a backing.
+
+### Bugs
+
+1. **A touch on the lower part of the cup clips a feed in its place.**
+   - Input: on a first visit, choose Blank and tap (300, 636), which Mirror makes two dots. Cast it, Skip, and touch (500, 100). That's in the middle of the cup's width, about 20 above its tip, and in no ring. A mouse and a finger do the same.
+   - Right answer: the cup falls and both feeds stay. README.md and TICKET.md give such a touch to the nearest extra that's on, and this one is on the cup itself.
+   - What it did: a feed fell and the cup stayed, leaving 1 feed and 2 pieces. On the Mudfish, the same touch takes the feed as well as the cup. With the cup put back alone after Clip all, a touch on its tip at (500, 112) does nothing.
+2. **The page advises leaving the feeds on when they're all on, and they don't hold the pieces.**
+   - Input: cast those two dots, Skip, and touch the cup's ring at (500, 74).
+   - Right answer: advice that works. Both feeds end in the cup, so it's the cup that has to stay. README.md also says, with no exception, "Leave a feed on, and it holds a loose piece in place."
+   - What it did: it showed 2 feeds still on and 2 pieces, which is right, and said "To keep them together, leave their feeds on, or join them in wax." It doesn't mention the cup.
+
+### For the owner to decide
+
+These were all seen, and aren't counted as bugs.
+
+- **Ctrl+Z in a Lift that has touched nothing undoes the stroke before it.** Choose Blank, tap (300, 636), and choose Lift. On the canvas, press Space and then Ctrl+Z, and both dots go. Redo brings them back. With Line, or a Pierce that has cut nothing, only the stroke in hand goes. Should Lift do the same?
+- **Ctrl+Z in a stroke loses what Redo held.** Draw, Undo, begin a line and press Ctrl+Z before it ends. Redo now gives the abandoned line, and the first drawing is gone for good.
+- **A long scribble drags more and more.** With Twisted and Mirror, a move took 17 ms at first and about 90 ms after 2,400 moves. With Six, it took about 130 ms after 1,500. Both were well under the wax limit, and the browser had no GPU.
+- **A small phone on its side can't show the whole board.** At 800 by 360 the canvas is 466 high, and the page opens on the top of the board, with no button in view. At 844 by 390 it fits.
