@@ -1,7 +1,7 @@
 // Putting one extra back. Places are on the canvas, as it's shown at the clippers.
 import math { tau }
 import random
-import test_tabs { BrowserTab, css, open_tab, wait }
+import test_tabs { BrowserTab, css, open_tab, role, wait }
 import ./geometry { Point }
 import ./visitor { canvas, click_each, color, findings, is_bronze, stroke }
 
@@ -113,6 +113,51 @@ test "the cup can be put back before its feed" {
   expect is_bronze(tab, 460, 55) and not is_bronze(tab, 500, 180)
   touch(tab, 500, 222)
   expect findings(tab) == untouched and tab.is_disabled("Put back")
+}
+
+fn is_refused(tab: BrowserTab) -> Bool {
+  words = "Nothing would hold it. Put its feed back first."
+  expect tab.is_visible(words) == tab.texts(role(:alert)).has(words)
+  tab.is_visible(words)
+}
+
+test "the cup stays off while nothing would hold it, and doesn't float on show" {
+  set_time_limit(120s)
+  tab = cast_mudfish()
+  tab.click("Clip all")
+  wait(2s)
+  expect not is_refused(tab)
+  touch(tab, 500, 74)
+  expect not is_bronze(tab, 460, 55) and ring_at(tab, 500, 74) == :dashed_feed
+  expect findings(tab) == bare and tab.is_disabled("Clip all") and is_refused(tab)
+  touch(tab, 456, 385)
+  expect not is_refused(tab)
+  for (x, y) in holding_feeds[1..] { touch(tab, x, y) }
+  expect findings(tab) == ["4 feeds", "0 vents", "1 piece"]
+  touch(tab, 500, 74)
+  expect is_refused(tab) and not is_bronze(tab, 460, 55)
+  tab.click("Put it on show")
+  expect tab.name_of(canvas).ends_with("in 1 piece.") and not is_refused(tab)
+
+  // With no cup over it, the fish fills the picture, and this is the feed of its left eye.
+  expect is_bronze(tab, 446, 144) and not is_bronze(tab, 500, 70)
+  tab.click("Back to the clippers")
+  expect not is_refused(tab)
+}
+
+test "Space is refused the cup too, which goes back on after its feed and then stays" {
+  set_time_limit(120s)
+  tab = cast_mudfish()
+  tab.click("Clip all")
+  wait(2s)
+  tab.focus(canvas)
+  for key in ["right", "space"] { tab.press(key) }
+  expect tab.is_disabled("Clip all") and is_refused(tab)
+  for y in [222.0, 74.0] { touch(tab, 500, y) }
+  expect findings(tab) == ["1 feed", "0 vents", "5 pieces"] and is_bronze(tab, 460, 55)
+  for _ in 0..2 { touch(tab, 456, 385) }
+  wait(2s)
+  expect findings(tab) == ["1 feed", "0 vents", "5 pieces"] and is_bronze(tab, 460, 55)
 }
 
 test "a touch inside two dashed rings puts back the one whose middle is nearer" {
