@@ -1,9 +1,10 @@
 // The bronze that comes out of the clay, and the clipping of its channels.
-import ./extra_lemmas { extras_are_marked_whole }
+import ./extra_lemmas { extras_are_marked_whole, pour_is_held }
 import ./grid { Cell, cell_count }
+import ./join_lemmas { stays_held }
 import ./mold { Mold }
 import ./passages { Cells, Fill }
-import ./pieces { find_pieces, is_held_by, piece_count }
+import ./pieces { find_pieces, is_all_held, is_held_by, piece_count }
 
 // Each cell that isn't clay is bronze now, and its Fill says what it was in the mold.
 pub type Casting { pub readonly mold: Mold, cells: Cells }
@@ -15,6 +16,8 @@ pub type Casting { pub readonly mold: Mold, cells: Cells }
   }
   // Each extra is wholly on or wholly off, which is how the page draws it.
   claim has_whole_extras(@cells, @mold.layout.cells)
+  // No bronze hangs in the air. Only a mold with no wax, which can't be cast, has a cup on its own.
+  claim @mold.drawn.is_empty() or is_all_held(@cells, @mold.drawn)
 
 // A part of the casting that the person didn't draw.
 pub type Extra = cup | channel(Int)
@@ -30,6 +33,7 @@ pub spec fn has_whole_extras(cells: Cells, poured: Cells) -> Bool {
 pub fn Casting.new(mold: Mold) -> Casting {
   claim identical(result.mold, mold) and result.cells == mold.layout.cells
 
+  proof if not mold.drawn.is_empty() { pour_is_held(mold) }
   Casting { mold, cells: mold.layout.cells }
 }
 
@@ -52,6 +56,7 @@ pub fn Casting.clip(edit self, chosen: Set<Extra>) {
   (held, _) = find_pieces(rest, @mold.drawn)
   proof extras_are_marked_whole(@mold.layout, rest, held)
   @cells = List.filled_by(cell_count, cell => if held[cell] { rest[cell] } else { :clay })
+  proof stays_held(rest, @cells, @mold.drawn)
 }
 
 fn without(cells: Cells, chosen: Set<Extra>) -> Cells {

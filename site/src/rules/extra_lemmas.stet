@@ -1,9 +1,12 @@
 // Why the cup and each channel hold together, so that they stay or fall whole. None of this runs.
 import ./casting { has_whole_extras }
 import ./flood { Marks, is_sealed }
-import ./grid { Cell, are_touching, column_of, columns, row_of }
+import ./grid { Cell, are_touching, column_of, columns, row_of, rows }
+import ./join_lemmas { fed_is_joined }
 import ./layout { Layout, has_whole_cup, is_in_cup }
+import ./mold { Mold }
 import ./passages { Cells, spout }
+import ./pieces { find_pieces, is_all_held }
 import ./route { climbs_from }
 
 // From any cell of the cup, a way leads across to its middle, and then down to the spout.
@@ -72,5 +75,42 @@ pub proof fn extras_are_marked_whole(layout: Layout, cells: Cells, marks: Marks)
     }
   } by {
     channel_is_marked_whole(layout, cells, marks, number, cell)
+  }
+}
+
+// Each channel stands on something lower, so going down from one ends in the wax or the cup.
+proof fn channels_are_marked(layout: Layout, marks: Marks, cell: Cell) {
+  require is_sealed(layout.cells, marks) and layout.cells[cell] != :clay
+  require every other: Cell {
+    if layout.cells[other] is :wax | :cup { marks[other] }
+  }
+
+  claim marks[cell]
+  decreases rows - row_of(cell)
+
+  if layout.cells[cell] is :feed(number) | :vent(number) {
+    channels_are_marked(layout, marks, layout.channels[number].route[0])
+    channel_is_marked_whole(layout, layout.cells, marks, number, cell)
+  }
+}
+
+// All that's poured is joined to the ornament.
+pub proof fn pour_is_held(mold: Mold) {
+  require not mold.drawn.is_empty()
+  claim is_all_held(mold.layout.cells, mold.drawn)
+
+  cells = mold.layout.cells
+  (held, _) = find_pieces(cells, mold.drawn)
+  fed_is_joined(cells, mold.drawn[0])
+  prove every cell: Cell {
+    if cells[cell] == :cup { held[cell] }
+  } by {
+    cup_is_marked_whole(cells, held, cell)
+  }
+
+  prove every cell: Cell {
+    if cells[cell] != :clay { held[cell] }
+  } by {
+    channels_are_marked(mold.layout, held, cell)
   }
 }

@@ -1,7 +1,10 @@
 // The facts about joined cells that the proofs use. None of this runs.
 import ./flood { Marks, is_sealed }
 import ./grid { Cell, are_touching }
-import ./passages { Cells, Trail, are_joined, is_path_between }
+import ./passages {
+  Cells, Trail, WaxCell, are_joined, is_fed, is_path_between, is_path_to_cup, spout,
+}
+import ./pieces { is_held_by }
 
 proof fn path_joins(cells: Cells, from: Cell, to: Cell, path: Trail) {
   require is_path_between(cells, from, to, path)
@@ -39,5 +42,55 @@ pub proof fn joined_cells_are_marked(cells: Cells, marks: Marks, from: Cell) {
     }
   } by {
     prove every i in 0..path.steps.size { marks[path.steps[i]] }
+  }
+}
+
+pub proof fn fed_is_joined(cells: Cells, cell: Cell) {
+  require is_fed(cells, cell)
+  claim are_joined(cells, cell, spout)
+
+  prove every path: Trail {
+    if is_path_to_cup(cells, cell, path) { are_joined(cells, cell, spout) }
+  } by {
+    path_joins(cells, cell, spout, path)
+  }
+}
+
+proof fn stays_joined(before: Cells, after: Cells, from: Cell, to: Cell) {
+  require are_joined(before, from, to)
+  require every cell: Cell {
+    if before[cell] != :clay and are_joined(before, from, cell) { after[cell] != :clay }
+  }
+
+  claim are_joined(after, from, to)
+
+  prove every path: Trail {
+    if is_path_between(before, from, to, path) { are_joined(after, from, to) }
+  } by {
+    joined_to_itself(before, from)
+    prove every i in 0..path.steps.size { are_joined(before, from, path.steps[i]) } by {
+      path_joins(before, from, path.steps[i], Trail { steps: path.steps[..i + 1] })
+    }
+
+    path_joins(after, from, to, path)
+  }
+}
+
+// What's held stays held, so long as none of it is taken away.
+pub proof fn stays_held(before: Cells, after: Cells, drawn: [WaxCell]) {
+  require every cell: Cell {
+    if before[cell] != :clay and is_held_by(before, drawn, cell) { after[cell] != :clay }
+  }
+
+  claim every cell: Cell {
+    if is_held_by(before, drawn, cell) { is_held_by(after, drawn, cell) }
+  }
+
+  prove every cell: Cell {
+    every wax in drawn {
+      if are_joined(before, wax, cell) { are_joined(after, wax, cell) }
+    }
+  } by {
+    stays_joined(before, after, wax, cell)
   }
 }

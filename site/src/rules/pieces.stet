@@ -8,6 +8,12 @@ pub spec fn is_held_by(cells: Cells, drawn: [WaxCell], cell: Cell) -> Bool {
   any wax in drawn { are_joined(cells, wax, cell) }
 }
 
+pub spec fn is_all_held(cells: Cells, drawn: [WaxCell]) -> Bool {
+  every cell: Cell {
+    if cells[cell] != :clay { is_held_by(cells, drawn, cell) }
+  }
+}
+
 // Each piece is counted at its first drawn cell, which is the one that no earlier one is joined to.
 pub spec fn piece_count(cells: Cells, drawn: [WaxCell]) -> Int {
   last = drawn.last() else return 0
