@@ -24,7 +24,8 @@ It's written in Stet, whose pages are experimental, and has only been tried in C
 - **A backing reaches 30 beyond the threads' center lines,** and stops at the rim of the board, which is 880 wide. Round is a disc about the middle, and Fitted follows a string pulled tight round the threads. It's ornament, so it's fed, vented and poured, and can't be clipped. With no threads there's no sheet, but the choice and the cuts stay.
 - **Pierce cuts a slot 40 wide, in the backing alone.** A patch that no thread lies on drops out, for as long as that's so. A stroke that takes no backing away changes nothing, and isn't refused. Backing that's hidden under threads counts, and if one copy of a stroke takes some, every copy is kept. Cuts stay between Round and Fitted, and None discards them. Whenever the design has no backing, Line takes over from Pierce.
 - **Lift takes the threads that it touches.** If it touches none, it mends the cuts that it touches, each copy separately, even one that the backing no longer reaches.
-- **An extra that's off leaves a faint dashed ring,** at the clippers alone. Touching it puts back just that extra, even while it's falling, and whatever fell with it stays off. So the cup can be put back before its feed. It then hangs where it was, counts as no piece, and falls at the next clip unless something holds it by then.
+- **An extra that's off leaves a faint dashed ring,** at the clippers alone. Touching it puts back just that extra, even while it's falling, and whatever fell with it stays off.
+- **An extra goes back on only if it would then be joined to the ornament,** directly or through extras that are on. Otherwise nothing changes, and the page says "Nothing would hold it. Put its feed back first." That stays until an extra is clipped or put back, or the visitor leaves the clippers.
 - **A touch inside a ring goes to the nearest middle,** dashed or not. Any other goes to the nearest within 34: an extra that's on, or the middle of a dashed ring. On a tie, the one that's on wins. The keys go round both kinds of ring, in the order cup, feeds, vents, and start again from the cup after Space.
 - **A title and a clipping belong to one casting.** Cast it always makes a new casting, with every extra on and no title. Put back and Back to the clippers keep the title.
 - **The last casting is remembered,** once it has reached the clippers. Whenever the board holds exactly the design that it was cast from, Back to the bronze goes straight to it, as it was left. Cast it, Draw another and a reload each forget it.
@@ -58,10 +59,11 @@ The mold is an upright grid of 125 by 140 cells, each 8 wide. Bronze and air pas
 - A casting comes from the mold of its own design. Its drawn cells include all that were found for the threads, whatever was pierced, and all that were found for the backing. Any that isn't backing is under a thread.
 - Clipping never removes a drawn cell, and never adds bronze.
 - Clipping removes the extras that were chosen. Any other stays if it's still joined to the ornament, and falls if it isn't.
-- Putting one extra back restores just that one, even if nothing holds it. It takes no bronze away, and adds none that the pour didn't make.
+- Every extra that's on is joined to the ornament. (A mold with no wax is left out, and the page doesn't cast one.)
+- Putting one extra back restores just that one if it would then be joined to the ornament, and otherwise changes nothing. It takes no bronze away, and adds none that the pour didn't make.
 - Clipping and putting one back always end, without a panic.
 - Each extra is wholly on or wholly off.
-- The number of pieces is the number of separate lumps of bronze that have a drawn cell in them, so a cup that hangs in the air isn't one. Clipping every extra leaves the number that was worked out for the board (`clip_all_leaves_the_count`).
+- The number of pieces is the number of separate lumps of bronze that have a drawn cell in them. Clipping every extra leaves the number that was worked out for the board (`clip_all_leaves_the_count`).
 - A new casting has every extra on and no title. Clipping and putting back keep its title, and Put back restores every extra.
 - Back to the bronze brings back the casting that was remembered, and only for its own design. That it was remembered just as it was left is only tested.
 
@@ -86,7 +88,7 @@ The mold is an upright grid of 125 by 140 cells, each 8 wide. Bronze and air pas
 - A plain model agrees on what's left of a pierced backing, and every piece has a thread in it. Making a cut again takes nothing.
 - The bronze fills every hollow, and takes the lowest that it touches first.
 - A channel's rods follow its line through just its own cells, and touching its ring picks it, dashed or not. Where rings overlap, the nearest middle wins.
-- Putting the extras back one at a time never adds a piece, and ends with the casting as it was poured.
+- Putting the extras back one at a time, and trying again any that's refused, never adds a piece, and ends with the casting as it was poured.
 - No vent turns aside as it comes to the top. One that ends in the side of a thread or a channel does turn to join it.
 - Wherever the mold joins two threads, so does the picture. A neck of wax is drawn across any gap.
 
@@ -105,4 +107,4 @@ The canvas draws smooth threads and channels, and not cells. In the mold, wax al
 | art/ | The shading and the animation. |
 | views/ | Each screen's canvas and controls. |
 
-It uses Stet's look, icons, dialog, shortcuts, storage and extra/undo. It leaves out extra/zoomable, since a drag on the canvas draws, and tooltips and toasts, since every button has its name on it and every result stays on the screen. The refusal of a stroke has to stay by the board until the next one, and a toast is in the window's corner.
+It uses Stet's look, icons, dialog, shortcuts, storage and extra/undo. It leaves out extra/zoomable, since a drag on the canvas draws, and tooltips and toasts, since every button has its name on it and every result stays on the screen. A refusal has to stay by the board or the casting until the next change, and a toast is in the window's corner.

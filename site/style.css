@@ -94,6 +94,10 @@ canvas:focus-visible + .keys { display: block }
 /* This lies over the cup, so it neither moves the board nor hides it, and stays in the window. */
 .refusal { place-self: start center; position: sticky; top: 0.5rem; pointer-events: none }
 
+/* At the clippers, it keeps clear of the cup's dashed ring, and of the keys when they show. */
+.refusal.low { align-self: end; top: auto; bottom: 0.25rem }
+.refusal.low:has(+ canvas:focus-visible) { margin-bottom: 2.5rem }
+
 .refusal p {
   padding: 0.4rem 0.75rem;
   border: 1px solid var(--gold);

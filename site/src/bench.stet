@@ -15,6 +15,9 @@ pub var scraps = Map<Extra, F64>()
 
 pub var is_on_show = false
 
+// Whether an extra has been refused, since the casting last changed or came to the clippers.
+pub var has_refused = false
+
 pub live extras = @job?.casting.extras() else Set()
 
 pub fn start_on(take next: Job) {
@@ -22,6 +25,7 @@ pub fn start_on(take next: Job) {
   @shelved = none
   @scraps = Map()
   @is_on_show = false
+  @has_refused = false
 }
 
 pub fn clear() { @job = none }
@@ -44,6 +48,7 @@ pub fn unshelve(design: Design) {
 pub fn clip(chosen: Set<Extra>) {
   before = copy @extras
   if edit @job is some(job) { job.clip(chosen) }
+  @has_refused = false
   if Window.matches_media("(prefers-reduced-motion: reduce)") { return }
   for extra in before {
     if not @extras.has(extra) { @scraps[extra] = 0.0 }
@@ -54,15 +59,19 @@ pub fn clip_all() { clip(@extras) }
 
 pub fn put_back() {
   if edit @job is some(job) { job.put_back() }
+  @has_refused = false
   @scraps = Map()
 }
 
 pub fn put_back_one(extra: Extra) {
-  if edit @job is some(job) { job.put_back_one(extra) }
-  @scraps.retain((scrap, _) => scrap != extra)
+  if edit @job is some(job) { @has_refused = not job.put_back_one(extra) }
+  if not @has_refused { @scraps.retain((scrap, _) => scrap != extra) }
 }
 
-pub fn set_on_show(is_shown: Bool) { @is_on_show = is_shown }
+pub fn set_on_show(is_shown: Bool) {
+  @is_on_show = is_shown
+  @has_refused = false
+}
 
 pub fn set_title(words: Str) {
   if edit @job is some(job) { job.title = words }

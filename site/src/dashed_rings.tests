@@ -3,7 +3,7 @@ import math { tau }
 import random
 import test_tabs { BrowserTab, css, open_tab, role, wait }
 import ./geometry { Point }
-import ./visitor { canvas, click_each, color, findings, is_bronze, stroke }
+import ./visitor { canvas, click_each, color, findings, hold, is_bronze, scale, stroke }
 
 with test_tabs
 
@@ -104,17 +104,6 @@ test "the cup stays off when the feed that it fell with is put back" {
   expect is_bronze(tab, 460, 55) and tab.is_disabled("Put back")
 }
 
-test "the cup can be put back before its feed" {
-  set_time_limit(120s)
-  tab = cast_mudfish()
-  for y in [222.0, 74.0] { touch(tab, 500, y) }
-  wait(2s)
-  expect findings(tab) == ["4 feeds", "13 vents", "1 piece"]
-  expect is_bronze(tab, 460, 55) and not is_bronze(tab, 500, 180)
-  touch(tab, 500, 222)
-  expect findings(tab) == untouched and tab.is_disabled("Put back")
-}
-
 fn is_refused(tab: BrowserTab) -> Bool {
   words = "Nothing would hold it. Put its feed back first."
   expect tab.is_visible(words) == tab.texts(role(:alert)).has(words)
@@ -139,8 +128,9 @@ test "the cup stays off while nothing would hold it, and doesn't float on show" 
   tab.click("Put it on show")
   expect tab.name_of(canvas).ends_with("in 1 piece.") and not is_refused(tab)
 
-  // With no cup over it, the fish fills the picture, and this is the feed of its left eye.
-  expect is_bronze(tab, 446, 144) and not is_bronze(tab, 500, 70)
+  // With no cup over it, the fish fills the picture. These are its nose, the gap inside that,
+  // and the feed of its left eye.
+  expect is_bronze(tab, 500, 80) and not is_bronze(tab, 500, 115) and is_bronze(tab, 446, 144)
   tab.click("Back to the clippers")
   expect not is_refused(tab)
 }
@@ -158,6 +148,49 @@ test "Space is refused the cup too, which goes back on after its feed and then s
   for _ in 0..2 { touch(tab, 456, 385) }
   wait(2s)
   expect findings(tab) == ["1 feed", "0 vents", "5 pieces"] and is_bronze(tab, 460, 55)
+}
+
+test "a cup that's refused while it's falling goes on falling" {
+  set_time_limit(120s)
+  tab = cast_mudfish()
+  for y in [222.0, 74.0] { touch(tab, 500, y) }
+
+  // The test's clock hasn't moved, so it's still at the top of its fall.
+  expect is_refused(tab) and is_bronze(tab, 460, 55)
+  wait(2s)
+  expect findings(tab) == ["4 feeds", "13 vents", "1 piece"] and is_refused(tab)
+  expect not is_bronze(tab, 460, 55) and not is_bronze(tab, 500, 180)
+}
+
+test "the refusal stays until an extra is clipped or put back, or the visitor leaves" {
+  set_time_limit(120s)
+  tab = cast_mudfish()
+  for way in ["a clip", "Put back", "Back to the wax", "Clip all"] {
+    if tab.is_enabled("Put back") { tab.click("Put back") }
+    for y in [222.0, 74.0] { touch(tab, 500, y) }
+    touch(tab, 60, 1060)
+    expect is_refused(tab)
+    if way == "a clip" { touch(tab, 456, 385) } else { tab.click(way) }
+    if way == "Back to the wax" { tab.click("Back to the bronze") }
+    expect not is_refused(tab)
+  }
+}
+
+test "the refusal is in the window, and neither moves the casting nor hides the cup's ring" {
+  set_time_limit(120s)
+  tab = cast_mudfish()
+  for (width, height) in [(1280, 800), (320, 568), (740, 360)] {
+    tab.click("Clip all")
+    tab.resize(width, height)
+    tab.scroll_by(css("html"), 0, -2000)
+    hold(tab, [(500, 74)])
+    casting = tab.bounding_box(canvas)
+    tab.pointer_up()
+    box = tab.bounding_box(css(".refusal p"))
+    expect tab.bounding_box(canvas) == casting and box.y > casting.y + 100.0 * scale(tab)
+    expect box.x >= 0.0 and box.x + box.width <= F64(width) and box.y + box.height <= F64(height)
+    tab.click("Put back")
+  }
 }
 
 test "a touch inside two dashed rings puts back the one whose middle is nearer" {
@@ -230,8 +263,9 @@ test "after any touches, the counts and Back to the bronze have just the extras 
     touch(tab, rings[ring].0, rings[ring].1)
     is_on[ring] = not is_on[ring]
 
-    // Whatever is clipped, the cup falls if its feed isn't there to hold it.
-    if not is_on[ring] and not is_on[1] { is_on[0] = false }
+    // Without its feed, the cup falls, and can't be put back.
+    expect is_refused(tab) == (ring == 0 and not is_on[1])
+    if not is_on[1] { is_on[0] = false }
     if turn % 10 == 9 {
       click_each(tab, ["Back to the wax", "Back to the bronze"])
       expect rings.map(((x, y)) => is_bronze(tab, x, y)) == is_on

@@ -39,9 +39,9 @@ pub fn Job.put_back(edit self) {
   @casting = Casting(copy @casting.mold)
 }
 
-pub fn Job.put_back_one(edit self, extra: Extra) {
-  claim identical(@design, old @design) and identical(@casting, with_one_back(old @casting, extra))
-  claim @title == old @title
+pub fn Job.put_back_one(edit self, extra: Extra) -> Bool {
+  claim identical((@casting, result), with_one_back(old @casting, extra))
+  claim identical(@design, old @design) and @title == old @title
 
   @casting.put_back_one(extra)
 }

@@ -73,13 +73,20 @@ fn without(cells: Cells, chosen: Set<Extra>) -> Cells {
   cells.map(fill => if extra_in(fill) is some(extra) and chosen.has(extra) { :clay } else { fill })
 }
 
-// Puts this extra back as it was poured, and no other, even if nothing is there to hold it.
-pub fn Casting.put_back_one(edit self, extra: Extra) {
+// Puts this extra back as it was poured, and no other. Returns false if nothing would hold it.
+pub fn Casting.put_back_one(edit self, extra: Extra) -> Bool {
   claim never panics
   claim terminates
   claim identical(@mold, old @mold)
+  claim result == every cell: Cell {
+    if extra_in(@mold.layout.cells[cell]) == extra {
+      is_held_by((old self).cells_with(Set.of([extra])), @mold.drawn, cell)
+    }
+  }
+
+  claim result or identical(self, old self)
   claim every other: Extra {
-    is_put_back = other == extra and Casting(@mold).extras().has(extra)
+    is_put_back = result and other == extra and Casting(@mold).extras().has(extra)
     @extras().has(other) == (is_put_back or (old self).extras().has(other))
   }
 
@@ -92,9 +99,29 @@ pub fn Casting.put_back_one(edit self, extra: Extra) {
     if @cells[cell] != :clay { @cells[cell] == Casting(@mold).cells[cell] }
   }
 
-  for cell, poured in @mold.layout.cells {
-    if extra_in(poured) == extra { @cells[cell] = poured }
+  restored = @cells_with(Set.of([extra]))
+  (held, _) = find_pieces(restored, @mold.drawn)
+  for cell, fill in restored {
+    if extra_in(fill) == extra and not held[cell] { return false }
   }
+
+  proof stays_held(@cells, restored, @mold.drawn)
+  @cells = restored
+  true
+}
+
+// The cells as they'd be with these extras back on, whether or not anything held them.
+pub fn Casting.cells_with(self, chosen: Set<Extra>) -> Cells {
+  claim every cell: Cell {
+    poured = @mold.layout.cells[cell]
+    is_chosen = extra_in(poured) is some(extra) and chosen.has(extra)
+    result[cell] == if is_chosen { poured } else { @cells[cell] }
+  }
+
+  List.filled_by(cell_count, cell => {
+    poured = @mold.layout.cells[cell]
+    if extra_in(poured) is some(extra) and chosen.has(extra) { poured } else { @cells[cell] }
+  })
 }
 
 // The extras that are still on, from the top down.
@@ -131,7 +158,7 @@ pub fn clipped(take casting: Casting, chosen: Set<Extra>) -> Casting {
   casting
 }
 
-pub fn with_one_back(take casting: Casting, extra: Extra) -> Casting {
-  casting.put_back_one(extra)
-  casting
+pub fn with_one_back(take casting: Casting, extra: Extra) -> (Casting, Bool) {
+  is_back = casting.put_back_one(extra)
+  (casting, is_back)
 }

@@ -30,36 +30,30 @@ test "a feed that's put back holds its piece again, and can be clipped again" {
   var casting = Casting(Mold(sketch(60, 40, ["#####", "#...#", "#.#.#", "#...#", "#####"])))
   casting.clip(casting.extras())
   bare = copy casting
-  casting.put_back_one(:channel(1))
+  expect casting.put_back_one(:channel(1))
   expect casting.count_pieces() == 1 and casting.extras() == these([:channel(1)])
   casting.clip(these([:channel(1)]))
   expect casting == bare and casting.count_pieces() == 2
 }
 
-test "the cup and the feed that it fell with come back one at a time, in either order" {
+test "the cup is refused until the feed that it fell with is back" {
   whole = Casting(Mold(sketch(90, 40, ["#...#", "#...#", "#####"])))
-  (first, second) = each((Extra.cup, Extra.channel(0)), (Extra.channel(0), Extra.cup))
   var casting = copy whole
   casting.clip(these([:channel(0)]))
-  casting.put_back_one(first)
-  expect casting.extras() == these([first, :channel(1)]) and casting.count_pieces() == 1
-  casting.put_back_one(second)
-  expect casting == whole
-}
-
-test "a cup that's put back with nothing to hold it falls at the next clip" {
-  var casting = Casting(Mold(sketch(90, 40, ["#...#", "#...#", "#####"])))
-  casting.clip(these([:channel(0)]))
-  casting.put_back_one(:cup)
-  casting.clip(these([:channel(1)]))
-  expect casting.extras().is_empty()
+  before = copy casting
+  expect not casting.put_back_one(:cup) and casting == before
+  expect casting.put_back_one(:channel(0))
+  expect casting.extras() == these([:channel(0), :channel(1)]) and casting.count_pieces() == 1
+  expect casting.put_back_one(:cup) and casting == whole
 }
 
 test "putting back an extra that's on, or one that isn't there, changes nothing" {
   var casting = Casting(Mold(sketch(90, 40, ["#...#", "#####"])))
   casting.clip(these([:channel(1)]))
   before = copy casting
-  casting.put_back_one(each(Extra.cup, Extra.channel(0), Extra.channel(2), Extra.channel(-1)))
+  expect casting.put_back_one(
+    each(Extra.cup, Extra.channel(0), Extra.channel(2), Extra.channel(-1))
+  )
   expect casting == before
 }
 
@@ -128,20 +122,40 @@ test "a plain model agrees on what's left and its pieces, in any order of clippi
   }
 }
 
+// An extra that's refused waits at the back of the line for another turn.
 test "putting the extras back in any order never adds a piece, and ends as it was poured" (
   seed: u32,
 ) {
   whole = Casting(brush_mold(seed))
-  var casting = copy whole, extras = whole.extras().keys(), rng = random.new(seed)
-  rng.shuffle(edit extras)
+  var casting = copy whole, waiting = whole.extras().keys(), rng = random.new(seed)
+  var back = List<Extra>(), refusals = 0
+  rng.shuffle(edit waiting)
   casting.clip(whole.extras())
-  for at, extra in extras {
-    before = casting.count_pieces()
-    casting.put_back_one(extra)
-    expect casting.extras() == these(extras[..=at]) and casting.count_pieces() <= before
-    parents = merge_cells(casting.cells)
-    expect casting.count_pieces()
-      == Set.of(whole.mold.drawn.map(cell => root_of(parents, cell))).size
+  while not waiting.is_empty() {
+    extra = waiting.remove(0)
+    wanted = these(back + [extra])
+    model = whole.cells.map(fill => if extra_in(fill) is some(part) and not wanted.has(part) {
+      Fill.clay
+    } else {
+      fill
+    })
+
+    parents = merge_cells(model)
+    pieces = Set.of(whole.mold.drawn.map(cell => root_of(parents, cell)))
+    first = model.find_where(fill => extra_in(fill) == extra) else panic("an extra has a cell")
+    before = copy casting
+    is_back = casting.put_back_one(extra)
+    expect is_back == pieces.has(root_of(parents, first))
+    if is_back {
+      back.push(extra)
+      refusals = 0
+      expect casting.extras() == wanted and casting.cells == model
+      expect casting.count_pieces() == pieces.size and pieces.size <= before.count_pieces()
+    } else {
+      waiting.push(extra)
+      refusals += 1
+      expect casting == before and refusals < waiting.size
+    }
   }
 
   expect casting == whole

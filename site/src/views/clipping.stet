@@ -76,6 +76,9 @@ pub view ClippingScene(job: Job) {
     clip_or_put_back()
   }
 
+  <div class="refusal low" role="alert">
+    if bench.has_refused { <p>"Nothing would hold it. Put its feed back first."</p> }
+  </div>
   <canvas
     class.aimed={@aimed_at is not none}
     width={sheet_width}
