@@ -13,7 +13,7 @@ const bare: List<Text> = ["0 feeds", "0 vents", "5 pieces"]
 // The feeds that hold the mudfish's eyes and eddies.
 const holding_feeds: List<(F64, F64)> = [(456, 385), (544, 385), (264, 683), (728, 679)]
 
-fn cast_mudfish() -> BrowserTab {
+pub fn cast_mudfish() -> BrowserTab {
   tab = open_tab("/")
   tab.set_frame_rate(4)
   click_each(tab, ["Cast it", "Skip"])
@@ -21,7 +21,7 @@ fn cast_mudfish() -> BrowserTab {
   tab
 }
 
-fn touch(tab: BrowserTab, x: F64, y: F64) { stroke(tab, [(x, y)]) }
+pub fn touch(tab: BrowserTab, x: F64, y: F64) { stroke(tab, [(x, y)]) }
 
 type Ring = solid_feed | solid_vent | dashed_feed | dashed_vent
 
