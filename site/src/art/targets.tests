@@ -1,6 +1,8 @@
 import math { tau }
 import random
 import ../wax/designs { brush_mold }
+import ./relief { shade }
+import ./rods { cup_rods }
 
 // All of the extras, none of them, and about half.
 fn choices_left_on(targets: [Target], seed: u32) -> List<Set<Extra>> {
@@ -28,6 +30,57 @@ test "a touch that's on or in just one ring picks that ring's extra" (seed: u32)
       touch = target.middle().moved(tau * F64(step) / 12.0, if step % 3 == 0 { 8.0 } else { 16.0 })
       if targets.count(other => other.middle().distance_to(touch) <= 16.5) > 1 { continue }
       for still_on in choices { expect extra_at(targets, still_on, touch) == target.extra }
+    }
+  }
+}
+
+// The middles of the pixels that the cup's picture covers.
+fn painted_cup() -> List<Point> {
+  picture = shade(cup_rods(), :bronze)
+  frame = picture.frame
+  var places = List<Point>()
+  for at, pixel in picture.pixels.chunks(4) {
+    (x, y) = (frame.left + at % frame.width, frame.top + at / frame.width)
+    if pixel[3] == 255 { places.push(Point(F64(x) + 0.5, F64(y) + 0.5)) }
+  }
+
+  places
+}
+
+const cup_pixels = painted_cup()
+
+fn is_ringed(targets: [Target], touch: Point) -> Bool {
+  targets.any(target => target.middle().distance_to(touch) <= 16.5)
+}
+
+test "outside the rings, a touch on any pixel of the cup picks it, whatever runs into it" (
+  seed: u32,
+) {
+  targets = targets_of(brush_mold(seed)).filter(target => target.line.any(point => point.y < 120.0))
+  still_on = Set.of(targets.map(target => target.extra))
+  for at in Int(seed % 7)..cup_pixels.size by 7 {
+    if is_ringed(targets, cup_pixels[at]) { continue }
+    expect extra_at(targets, still_on, cup_pixels[at]) == Extra.cup
+  }
+}
+
+// Whole pixels give the cup's edge to within one and a half.
+test "the cup is reached from its painted edge while it's on, and else from its ring" (seed: u32) {
+  targets = targets_of(brush_mold(seed))
+  var rng = random.new(seed)
+  for still_on in choices_left_on(targets, seed) {
+    for _ in 0..40 {
+      touch = Point(370.0 + 260.0 * rng.float(), 140.0 * rng.float() - 10.0)
+      if is_ringed(targets, touch) { continue }
+      gaps = targets.map(target => {
+        if not still_on.has(target.extra) { return touch.distance_to(target.middle()) }
+        if target.extra != :cup { return touch.distance_to_line(target.line) }
+        cup_pixels.map(pixel => touch.distance_to(pixel)).min() else panic("the cup is painted")
+      })
+
+      rival = min(gaps[1..].min() else panic("a design has a feed"), 34.0)
+      if gaps[0].is_near(rival, 1.5) { continue }
+      expect (extra_at(targets, still_on, touch) == Extra.cup) == (gaps[0] < rival)
     }
   }
 }
