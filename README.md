@@ -26,7 +26,7 @@ It's written in Stet, whose pages are experimental, and has only been tried in C
 - **Lift takes the threads that it touches.** If it touches none, it mends the cuts that it touches, each copy separately, even one that the backing no longer reaches.
 - **An extra that's off leaves a faint dashed ring,** at the clippers alone. Touching it puts back just that extra, even while it's falling, and whatever fell with it stays off.
 - **An extra goes back on only if it would then be joined to the ornament,** directly or through extras that are on. Otherwise nothing changes, and the page says "Nothing would hold it. Put its feed back first." That stays until an extra is clipped or put back, or the visitor leaves the clippers.
-- **A touch inside a ring goes to the nearest middle,** dashed or not. Any other goes to the nearest within 34: an extra that's on, or the middle of a dashed ring. On a tie, the one that's on wins. The keys go round both kinds of ring, in the order cup, feeds, vents, and start again from the cup after Space.
+- **A touch inside a ring goes to the nearest middle,** dashed or not. Outside the rings, a touch on the cup as it's painted goes to the cup while it's on, even where a channel runs into it. Any other goes to the nearest within 34: the line of a channel that's on, the edge of the cup if that's on, or the middle of a dashed ring. On a tie, the one that's on wins. The keys go round both kinds of ring, in the order cup, feeds, vents, and start again from the cup after Space.
 - **A title and a clipping belong to one casting.** Cast it always makes a new casting, with every extra on and no title. Put back and Back to the clippers keep the title.
 - **The last casting is remembered,** once it has reached the clippers. Whenever the board holds exactly the design that it was cast from, Back to the bronze goes straight to it, as it was left. Cast it, Draw another and a reload each forget it.
 - **A reload keeps the design,** but not the casting or Undo.
@@ -88,6 +88,7 @@ The mold is an upright grid of 125 by 140 cells, each 8 wide. Bronze and air pas
 - A plain model agrees on what's left of a pierced backing, and every piece has a thread in it. Making a cut again takes nothing.
 - The bronze fills every hollow, and takes the lowest that it touches first.
 - A channel's rods follow its line through just its own cells, and touching its ring picks it, dashed or not. Where rings overlap, the nearest middle wins.
+- Outside the rings, a touch on any pixel of the cup picks the cup, and its reach is measured from those pixels.
 - Putting the extras back one at a time, and trying again any that's refused, never adds a piece, and ends with the casting as it was poured.
 - No vent turns aside as it comes to the top. One that ends in the side of a thread or a channel does turn to join it.
 - Wherever the mold joins two threads, so does the picture. A neck of wax is drawn across any gap.

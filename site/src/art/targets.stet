@@ -4,7 +4,7 @@ import ../rules/casting { Extra }
 import ../rules/layout { ChannelKind }
 import ../rules/mold { Mold }
 import ../rules/passages { spout }
-import ./rods { channel_line }
+import ./rods { channel_line, cup_rods }
 
 // This is wide enough for a fingertip on a phone.
 const reach = 34.0
@@ -12,12 +12,11 @@ const reach = 34.0
 pub const ring_radius = 13.0
 pub const ring_width = 7.0
 
-// The cup is marked in the color of a feed.
+// The cup is marked in the color of a feed, and its line is just the middle of its ring.
 pub data Target { extra: Extra, kind: ChannelKind, line: List<Point> }
 
 pub fn targets_of(mold: Mold) -> List<Target> {
-  middle = center_of(spout).x
-  cup_line = [Point(middle - 45.0, 16), Point(middle, 32), Point(middle + 45.0, 16)]
+  cup_line = [Point(center_of(spout).x, 32)]
   var targets: List<Target> = [Target { extra: :cup, kind: :feed, line: cup_line }]
   for number, channel in mold.layout.channels {
     targets.push(Target {
@@ -42,8 +41,20 @@ pub fn extra_at(targets: [Target], still_on: Set<Extra>, point: Point) -> Extra?
   })
 
   ringed else nearest_within(reach, targets, still_on, target => {
-    point.distance_to_line(if still_on.has(target.extra) { target.line } else { [target.middle()] })
+    if still_on.has(target.extra) {
+      target.gap_to(point)
+    } else {
+      point.distance_to(target.middle())
+    }
   })
+}
+
+// A channel is measured from its line, and the cup from its painted edge. So the gap is negative on
+// the cup, where no channel can be nearer.
+fn Target.gap_to(self, point: Point) -> F64 {
+  if @extra != :cup { return point.distance_to_line(@line) }
+  gaps = cup_rods().map(rod => point.distance_to_segment(rod.from, rod.to) - rod.radius)
+  gaps.min() else panic("the cup has rods")
 }
 
 fn nearest_within(
