@@ -8,6 +8,7 @@ import ../bench
 import ../foundry
 import ../geometry { Point, sheet_center, sheet_height, sheet_width }
 import ../job { Job }
+import ../rules/advice { advice_for }
 import ../rules/layout { ChannelKind }
 import ./pointer { point_of }
 
@@ -129,7 +130,7 @@ pub view ClippingPanel(job: Job) {
         if @pieces == 1 {
           "Your ornament holds together."
         } else {
-          "To keep them together, leave their feeds on, or join them in wax."
+          "To keep them together, {advice_for(job.casting).words}, or join them in wax."
         }
       </span>
     </li>
