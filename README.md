@@ -4,7 +4,7 @@ Draw an ornament in threads of wax, and cast it by the lost-wax method of the ca
 
 1. **Draw** lines, rings and coils, on a blank board or over a pattern. They can be mirrored or repeated round the board, and Lift takes a thread off. The page says how many pieces the ornament will be. A **backing** holds them together, and Pierce cuts openings in it.
 2. **Cast it.** The wax is packed in clay and melted out, the bronze is poured, and the mold is broken.
-3. **Clip** the cup and the channels by touching them. Leave a feed on, and it holds a loose piece in place. Touch a dashed ring to put one back.
+3. **Clip** the cup and the channels by touching them. A feed that's left on holds a loose piece to whatever the feed ends in. If that's the cup, the cup has to stay on too. Touch a dashed ring to put one back.
 4. **Put it on show,** give it a title and save a picture.
 
 On the canvas, the arrow keys move the brush or the clippers, and Space draws, clips or puts back. Shift makes the brush's steps fine. Escape drops a stroke, and Ctrl+Z undoes one. The design is kept in the browser and shared by its tabs, but a casting isn't. Draw another clears the board, unless another tab has changed the design since it was cast.
@@ -26,6 +26,7 @@ It's written in Stet, whose pages are experimental, and has only been tried in C
 - **Lift takes the threads that it touches.** If it touches none, it mends the cuts that it touches, each copy separately, even one that the backing no longer reaches.
 - **An extra that's off leaves a faint dashed ring,** at the clippers alone. Touching it puts back just that extra, even while it's falling, and whatever fell with it stays off.
 - **An extra goes back on only if it would then be joined to the ornament,** directly or through extras that are on. Otherwise nothing changes, and the page says "Nothing would hold it. Put its feed back first." That stays until an extra is clipped or put back, or the visitor leaves the clippers.
+- **With several pieces, the clippers advise what to put back.** That's their feeds, if putting back every feed would leave one piece. Otherwise it's the cup, if every feed is on, and else both.
 - **A touch inside a ring goes to the nearest middle,** dashed or not. Outside the rings, a touch on the cup as it's painted goes to the cup while it's on, even where a channel runs into it. Any other goes to the nearest within 34: the line of a channel that's on, the edge of the cup if that's on, or the middle of a dashed ring. On a tie, the one that's on wins. The keys go round both kinds of ring, in the order cup, feeds, vents, and start again from the cup after Space.
 - **A title and a clipping belong to one casting.** Cast it always makes a new casting, with every extra on and no title. Put back and Back to the clippers keep the title.
 - **The last casting is remembered,** once it has reached the clippers. Whenever the board holds exactly the design that it was cast from, Back to the bronze goes straight to it, as it was left. Cast it, Draw another and a reload each forget it.
@@ -61,6 +62,7 @@ The mold is an upright grid of 125 by 140 cells, each 8 wide. Bronze and air pas
 - Clipping removes the extras that were chosen. Any other stays if it's still joined to the ornament, and falls if it isn't.
 - Every extra that's on is joined to the ornament. (A mold with no wax is left out, and the page doesn't cast one.)
 - Putting one extra back restores just that one if it would then be joined to the ornament, and otherwise changes nothing. It takes no bronze away, and adds none that the pour didn't make.
+- Following the advice at the clippers leaves one piece. It can always be followed, since a feed is never refused, and nor is the cup once every feed is on (advice.stet). That it names nothing needless, and its words, are only tested.
 - Clipping and putting one back always end, without a panic.
 - Each extra is wholly on or wholly off.
 - The number of pieces is the number of separate lumps of bronze that have a drawn cell in them. Clipping every extra leaves the number that was worked out for the board (`clip_all_leaves_the_count`).
@@ -101,7 +103,7 @@ The canvas draws smooth threads and channels, and not cells. In the mold, wax al
 
 | In site/src | |
 |-|-|
-| rules/ | The grid, the feeds, the vents, the flow, the clipping, the pieces and the patches that stay. Start at mold.stet. |
+| rules/ | The grid, the feeds, the vents, the flow, the clipping and its advice, the pieces and the patches that stay. Start at mold.stet. |
 | wax/ | The design with its threads, backing and cuts, the brush, the patterns and the limit. |
 | job | A design together with its casting. |
 | studio, foundry, bench | The state while drawing, pouring and clipping. |

@@ -7,7 +7,7 @@ import ./passages { Cells, Fill }
 import ./pieces { find_pieces, is_all_held, is_held_by, piece_count }
 
 // Each cell that isn't clay is bronze now, and its Fill says what it was in the mold.
-pub type Casting { pub readonly mold: Mold, cells: Cells }
+pub type Casting { pub readonly mold: Mold, pub readonly cells: Cells }
   // Clipping the channels never removes a cell that the person drew.
   claim every cell in @mold.drawn { @cells[cell] == :wax }
   // There's no bronze but what came out of this mold.
@@ -80,7 +80,7 @@ pub fn Casting.put_back_one(edit self, extra: Extra) -> Bool {
   claim identical(@mold, old @mold)
   claim result == every cell: Cell {
     if extra_in(@mold.layout.cells[cell]) == extra {
-      is_held_by((old self).cells_with(Set.of([extra])), @mold.drawn, cell)
+      is_held_by((old self).cells_with(other => other == extra), @mold.drawn, cell)
     }
   }
 
@@ -99,7 +99,7 @@ pub fn Casting.put_back_one(edit self, extra: Extra) -> Bool {
     if @cells[cell] != :clay { @cells[cell] == Casting(@mold).cells[cell] }
   }
 
-  restored = @cells_with(Set.of([extra]))
+  restored = @cells_with(other => other == extra)
   (held, _) = find_pieces(restored, @mold.drawn)
   for cell, fill in restored {
     if extra_in(fill) == extra and not held[cell] { return false }
@@ -111,16 +111,10 @@ pub fn Casting.put_back_one(edit self, extra: Extra) -> Bool {
 }
 
 // The cells as they'd be with these extras back on, whether or not anything held them.
-pub fn Casting.cells_with(self, chosen: Set<Extra>) -> Cells {
-  claim every cell: Cell {
-    poured = @mold.layout.cells[cell]
-    is_chosen = extra_in(poured) is some(extra) and chosen.has(extra)
-    result[cell] == if is_chosen { poured } else { @cells[cell] }
-  }
-
+pub fn Casting.cells_with(self, is_chosen: fn(Extra) -> Bool) -> Cells {
   List.filled_by(cell_count, cell => {
     poured = @mold.layout.cells[cell]
-    if extra_in(poured) is some(extra) and chosen.has(extra) { poured } else { @cells[cell] }
+    if extra_in(poured) is some(extra) and is_chosen(extra) { poured } else { @cells[cell] }
   })
 }
 

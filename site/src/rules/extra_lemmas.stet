@@ -5,8 +5,8 @@ import ./grid { Cell, are_touching, column_of, columns, row_of, rows }
 import ./join_lemmas { fed_is_joined }
 import ./layout { Layout, has_whole_cup, is_in_cup }
 import ./mold { Mold }
-import ./passages { Cells, spout }
-import ./pieces { find_pieces, is_all_held }
+import ./passages { Cells, WaxCell, is_fed, spout }
+import ./pieces { find_pieces, is_all_held, is_held_by }
 import ./route { climbs_from }
 
 // From any cell of the cup, a way leads across to its middle, and then down to the spout.
@@ -94,6 +94,44 @@ proof fn channels_are_marked(layout: Layout, marks: Marks, cell: Cell) {
   }
 }
 
+pub proof fn cup_is_held(cells: Cells, drawn: List<WaxCell>) {
+  require has_whole_cup(cells) and not drawn.is_empty() and is_fed(cells, drawn[0])
+  require every cell in drawn { cells[cell] == :wax }
+  claim every cell: Cell {
+    if cells[cell] == :cup { is_held_by(cells, drawn, cell) }
+  }
+
+  (held, _) = find_pieces(cells, drawn)
+  fed_is_joined(cells, drawn[0])
+  prove every cell: Cell {
+    if cells[cell] == :cup { held[cell] }
+  } by {
+    cup_is_marked_whole(cells, held, cell)
+  }
+}
+
+// A feed starts in the wax, so it's held whenever it's there.
+pub proof fn feed_is_held(mold: Mold, cells: Cells, number: Int) {
+  require 0 <= number < mold.layout.channels.size and mold.layout.channels[number].kind == :feed
+  require has_whole_extras(cells, mold.layout.cells)
+  require every cell: Cell {
+    if mold.layout.cells[cell] is :wax or mold.layout.cells[cell] == :feed(number) {
+      cells[cell] == mold.layout.cells[cell]
+    }
+  }
+
+  claim every cell: Cell {
+    if mold.layout.cells[cell] == :feed(number) { is_held_by(cells, mold.drawn, cell) }
+  }
+
+  (held, _) = find_pieces(cells, mold.drawn)
+  prove every cell: Cell {
+    if mold.layout.cells[cell] == :feed(number) { held[cell] }
+  } by {
+    channel_is_marked_whole(mold.layout, cells, held, number, cell)
+  }
+}
+
 // All that's poured is joined to the ornament.
 pub proof fn pour_is_held(mold: Mold) {
   require not mold.drawn.is_empty()
@@ -101,13 +139,7 @@ pub proof fn pour_is_held(mold: Mold) {
 
   cells = mold.layout.cells
   (held, _) = find_pieces(cells, mold.drawn)
-  fed_is_joined(cells, mold.drawn[0])
-  prove every cell: Cell {
-    if cells[cell] == :cup { held[cell] }
-  } by {
-    cup_is_marked_whole(cells, held, cell)
-  }
-
+  cup_is_held(cells, mold.drawn)
   prove every cell: Cell {
     if cells[cell] != :clay { held[cell] }
   } by {

@@ -16,6 +16,12 @@ spec fn is_fed_before(cells: Cells, end: Int) -> Bool {
   }
 }
 
+spec fn has_only_wax_from(cells: Cells, row: Int) -> Bool {
+  every cell: Cell {
+    if row_of(cell) >= row { cells[cell] is :clay | :wax }
+  }
+}
+
 pub spec fn is_unvented(layout: Layout) -> Bool {
   has_no_vents(layout.cells) and every channel in layout.channels { channel.kind == :feed }
 }
@@ -29,7 +35,8 @@ spec fn is_reach(cells: Cells, marks: Marks) -> Bool {
 // piece, and a feed that climbs from there can stop at whatever it meets, which is already fed.
 pub fn add_feeds(edit layout: Layout) {
   proved require is_unvented(layout) and layout.cells[spout] == :cup
-  proved require has_whole_cup(layout.cells)
+  proved require layout.channels.is_empty()
+    and has_whole_cup(layout.cells)
     and every cell in 0..first_wax_row * columns { layout.cells[cell] is :clay | :cup }
 
   claim is_unvented(layout) and adds_only_channels(old layout.cells, layout.cells)
@@ -49,6 +56,7 @@ pub fn add_feeds(edit layout: Layout) {
   for cell in 0..cell_count {
     invariant is_fed_before(layout.cells, max(cell, first_wax_row * columns))
     invariant is_reach(layout.cells, reached)
+    invariant has_only_wax_from(layout.cells, max(cell / columns, first_wax_row))
 
     if reached[cell] or layout.cells[cell] == :clay { continue }
     proof unmarked_is_unfed(layout.cells, reached, cell)
@@ -64,6 +72,8 @@ fn feed_piece(edit layout: Layout, edit reached: Marks, top: Cell) {
   proved require is_reach(layout.cells, reached)
     and not reached[top]
     and row_of(top) >= first_wax_row
+  proved require has_only_wax_from(layout.cells, row_of(top))
+  claim has_only_wax_from(layout.cells, row_of(top))
   claim is_unvented(layout) and adds_only_channels(old layout.cells, layout.cells)
   claim is_fed_before(layout.cells, top + 1) and is_reach(layout.cells, reached)
   claim every cell: Cell {

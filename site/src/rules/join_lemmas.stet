@@ -1,10 +1,11 @@
 // The facts about joined cells that the proofs use. None of this runs.
+import ./feed_lemmas { unmarked_is_unfed }
 import ./flood { Marks, is_sealed }
 import ./grid { Cell, are_touching }
 import ./passages {
   Cells, Trail, WaxCell, are_joined, is_fed, is_path_between, is_path_to_cup, spout,
 }
-import ./pieces { is_held_by }
+import ./pieces { find_pieces, is_held_by, piece_count }
 
 proof fn path_joins(cells: Cells, from: Cell, to: Cell, path: Trail) {
   require is_path_between(cells, from, to, path)
@@ -92,5 +93,21 @@ pub proof fn stays_held(before: Cells, after: Cells, drawn: [WaxCell]) {
     }
   } by {
     stays_joined(before, after, wax, cell)
+  }
+}
+
+// Wax that's all connected to the cup is all joined to its own first cell.
+pub proof fn fed_wax_is_one_piece(cells: Cells, drawn: [WaxCell]) {
+  require not drawn.is_empty()
+    and every cell in drawn { cells[cell] == :wax and is_fed(cells, cell) }
+  claim piece_count(cells, drawn) == 1
+  decreases drawn.size
+
+  if drawn.size > 1 {
+    earlier = drawn[..drawn.size - 1]
+    fed_wax_is_one_piece(cells, earlier)
+    (held, _) = find_pieces(cells, earlier)
+    fed_is_joined(cells, earlier[0])
+    if not held[drawn[drawn.size - 1]] { unmarked_is_unfed(cells, held, drawn[drawn.size - 1]) }
   }
 }

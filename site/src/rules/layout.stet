@@ -31,6 +31,10 @@ pub type Layout { pub readonly cells: Cells, pub readonly channels: List<Channel
     climbs_through(@cells, channel.route, channel.kind.fill(number))
       and every cell in channel.route { @cells[cell] != :clay }
   }
+  // Each feed starts in the wax.
+  claim every channel in @channels {
+    if channel.kind == :feed { @cells[channel.route[0]] == :wax }
+  }
 
 pub spec fn has_no_stray_wax(cells: Cells, drawn: [WaxCell]) -> Bool {
   every cell: Cell {
@@ -70,7 +74,9 @@ pub fn Layout.dig(edit self, channel: Channel) {
   proved require climbs_through(@cells, channel.route, :clay)
 
   // A feed is added only to a piece that bronze can't reach yet.
-  proved require if channel.kind == :feed { not is_fed(@cells, channel.route[0]) }
+  proved require if channel.kind == :feed {
+    @cells[channel.route[0]] == :wax and not is_fed(@cells, channel.route[0])
+  }
 
   spec fill = channel.kind.fill(old @channels.size)
   claim @channels == old @channels + [channel]
