@@ -1,0 +1,49 @@
+// What the board says when none of the backing is left.
+import test_tabs { BrowserTab, role }
+import ./visitor { click_each, findings, open_blank_board, sight, stroke }
+
+with test_tabs
+
+const words = "The backing has dropped out. Lay a thread on it, or mend a cut."
+
+fn says_dropped(tab: BrowserTab) -> Bool {
+  expect tab.is_visible(words) == tab.texts(role(:status)).has(words)
+  tab.is_visible(words)
+}
+
+// The hole is wider than the dot, so nothing holds the disc.
+fn dot_in_a_hole() -> BrowserTab {
+  tab = open_blank_board()
+  tab.click("Round")
+  expect not says_dropped(tab)
+  stroke(tab, [(400, 636)])
+  expect not says_dropped(tab) and sight(tab, 500, 700) == :backing
+  tab.click("Pierce")
+  stroke(tab, [(400, 636)])
+  tab
+}
+
+test "the board says that the backing has dropped out, until a thread is laid on it" {
+  set_time_limit(120s)
+  tab = dot_in_a_hole()
+  expect says_dropped(tab) and sight(tab, 500, 700) == :nothing and sight(tab, 400, 636) == :wax
+  tab.reload()
+  expect says_dropped(tab)
+  click_each(tab, ["Line", "Thick", "Once"])
+  stroke(tab, [(500, 636)])
+  expect not says_dropped(tab) and sight(tab, 500, 700) == :backing
+  expect findings(tab) == ["2 feeds", "0 vents", "2 pieces"]
+}
+
+// The slot's edge is at y = 596, so the dot has 9 or 12 of its 14 on the disc.
+test "a fine dot that covers a spot 12 across holds the disc, and one that drops it says so" {
+  set_time_limit(120s)
+  (y, is_held) = each((594.0, false), (591.0, true))
+  tab = open_blank_board()
+  tab.click("Fine")
+  stroke(tab, [(400, y)])
+  click_each(tab, ["Round", "Pierce"])
+  stroke(tab, [(370, 616), (430, 616)])
+  expect says_dropped(tab) == not is_held and (sight(tab, 500, 700) == :backing) == is_held
+  if is_held { expect findings(tab) == ["1 feed", "1 vent", "1 piece"] }
+}
