@@ -1,6 +1,7 @@
 // What the board says when none of the backing is left.
+import random
 import test_tabs { BrowserTab, role }
-import ./visitor { click_each, findings, open_blank_board, sight, stroke }
+import ./visitor { click_each, findings, open_blank_board, saved_design, sight, stroke }
 
 with test_tabs
 
@@ -46,4 +47,35 @@ test "a fine dot that covers a spot 12 across holds the disc, and one that drops
   stroke(tab, [(370, 616), (430, 616)])
   expect says_dropped(tab) == not is_held and (sight(tab, 500, 700) == :backing) == is_held
   if is_held { expect findings(tab) == ["1 feed", "1 vent", "1 piece"] }
+}
+
+// Each dot is either wholly in a hole or well clear of both, so the saved design tells what's held.
+test "however the design changes, the words show just while no thread holds any backing" {
+  set_time_limit(180s)
+  tab = dot_in_a_hole()
+  var rng = random.new(1), times_said = 0
+  ways = ["Line", "Pierce", "Pierce", "Lift", "Round", "Fitted", "Undo", "Redo", "a reload"]
+  var moves = List.filled_by(4 * ways.size, i => ways[i / 4])
+  rng.shuffle(edit moves)
+  for move in moves + ["None", "Undo", "Blank", "Round"] {
+    match move {
+      "Line" | "Pierce" | "Lift" => {
+        click_each(tab, [move, "Once"])
+        stroke(tab, [(if rng.chance(0.5) { 400.0 } else { 600.0 }, 636)])
+      }
+      "a reload" => tab.reload()
+      else => if tab.is_enabled(move) { tab.click(move) }
+    }
+
+    design = saved_design(tab)
+    is_held = design.threads.any(dot => {
+      design.cuts().all(hole => hole.points[0].distance_to(dot.points[0]) > 100.0)
+    })
+
+    is_dropped = design.backing is not none and not design.threads.is_empty() and not is_held
+    expect says_dropped(tab) == is_dropped
+    if is_dropped { times_said += 1 }
+  }
+
+  expect 8 <= times_said <= moves.size - 8
 }

@@ -1,8 +1,9 @@
+import math { tau }
 import random
 import ../rules/loose { list_pieces }
 import ./brush { Brush, Repeat }
-import ./designs { hand_path, pierced_design }
-import ./thread { board_center, wax_cells }
+import ./designs { hand_path, near_a_corner, pierced_design }
+import ./thread { Style, board_center, wax_cells }
 
 fn cut(places: [(F64, F64)]) -> List<Cut> { Brush {}.cuts(places.map(((x, y)) => Point(x, y))) }
 
@@ -57,3 +58,44 @@ test "a plain model agrees on which cells of the backing are left" (seed: u32) {
 
   expect held.count(is_held => is_held) == count
 }
+
+// The thread lies in a slot, all but a strip of this width along one side. So it covers no wider a
+// spot than that, and nothing else holds the sheet.
+fn is_held_by_spot(
+  style: Style,
+  outline: Outline,
+  spot: Point,
+  width: F64,
+  slant: F64,
+  length: F64,
+) -> Bool {
+  (tip, cut_middle) =
+    (spot.moved(slant, style.radius - width / 2.0), spot.moved(slant, slot_radius + width / 2.0))
+  along = slant + tau / 4.0
+  thread = Thread { style, points: [tip, tip.moved(along, length)] }
+  slot = Cut { points: [cut_middle.moved(along, -100), cut_middle.moved(along, 100)] }
+  held = Backing { outline, cuts: [slot] }.cells([thread])
+
+  // This is well beyond the thread, so it's the patch that stays and not just a crumb.
+  beyond = tip.moved(slant, -21)
+  held[cell_at((beyond.x / cell_size).to_int_clamped(), (beyond.y / cell_size).to_int_clamped())]
+}
+
+// A spot is farthest from the cells' middles at the corner of a cell, so half of these are near
+// one.
+test "a patch stays whenever a thread covers a round spot of it that's 12 across" (
+  style: Style,
+  outline: Outline,
+  seed: u32,
+) {
+  var rng = random.new(seed)
+  for spread in [0.5, 8.0] {
+    spot = near_a_corner(edit rng, spread)
+    slant = tau * if rng.chance(0.5) { F64(rng.below(8)) / 8.0 } else { rng.float() }
+    length = if rng.chance(0.5) { 0.0 } else { 60.0 * rng.float() }
+    expect is_held_by_spot(style, outline, spot, 12, slant, length)
+  }
+}
+
+// A spot that's over a cell wide can still miss the middle of every cell.
+expect not is_held_by_spot(:fine, :round, Point(400, 591.5), 9, tau / 4.0, 0)

@@ -2,7 +2,7 @@
 // numbers lean toward zero, and these have to reach every part of the board.
 import math { tau }
 import random
-import ../geometry { Point }
+import ../geometry { Point, cell_size }
 import ../rules/grid { column_of, row_of }
 import ../rules/layout { ChannelKind }
 import ../rules/mold { Mold }
@@ -54,6 +54,13 @@ pub fn hand_path(edit rng: random.Rng) -> List<Point> {
   }
 
   path
+}
+
+// A place within `spread` of the corner of a cell, with room round it on the board.
+pub fn near_a_corner(edit rng: random.Rng, spread: F64) -> Point {
+  place = board_center.moved(tau * rng.float(), 290.0 * rng.float().sqrt())
+  corner = Point((place.x / cell_size).round() * cell_size, (place.y / cell_size).round() * cell_size)
+  corner.moved(tau * rng.float(), spread * rng.float())
 }
 
 test "the designs need long channels from the board's sides and bottom, and stubs inside coils" {
