@@ -23,6 +23,7 @@ It's written in Stet, whose pages are experimental, and has only been tried in C
 - **The board counts the pieces that Clip all will leave.** If there are several, a dashed line goes round each but the one with most wax. On a tie that's the highest, and then the one that reaches farthest left. Wax is measured in cells of the mold, so two like dots may not tie. The page advises joining them in wax, or else adding a backing, or mending a cut if there already is a backing.
 - **A backing reaches 30 beyond the threads' center lines,** and stops at the rim of the board, which is 880 wide. Round is a disc about the middle, and Fitted follows a string pulled tight round the threads. It's ornament, so it's fed, vented and poured, and can't be clipped. With no threads there's no sheet, but the choice and the cuts stay.
 - **Pierce cuts a slot 40 wide, in the backing alone.** A patch that no thread lies on drops out, for as long as that's so. A stroke that takes no backing away changes nothing, and isn't refused. Backing that's hidden under threads counts, and if one copy of a stroke takes some, every copy is kept. Cuts stay between Round and Fitted, and None discards them. Whenever the design has no backing, Line takes over from Pierce.
+- **While a design has threads and a backing, but none of the backing is left,** the page says "The backing has dropped out. Lay a thread on it, or mend a cut." The words lie over the cup, clear of the board. They go as soon as Lift shows the backing again.
 - **Lift takes the threads that it touches.** If it touches none, it mends the cuts that it touches, each copy separately, even one that the backing no longer reaches.
 - **An extra that's off leaves a faint dashed ring,** at the clippers alone. Touching it puts back just that extra, even while it's falling, and whatever fell with it stays off.
 - **An extra goes back on only if it would then be joined to the ornament,** directly or through extras that are on. Otherwise nothing changes, and the page says "Nothing would hold it. Put its feed back first." That stays until an extra is clipped or put back, or the visitor leaves the clippers.
@@ -33,7 +34,8 @@ It's written in Stet, whose pages are experimental, and has only been tried in C
 - **A reload keeps the design,** but not the casting or Undo.
 - **A design's threads and cuts may total 200 times the board's width,** counting every copy, whatever its style. A dot or a hole has no length, and the backing counts for nothing. A stroke that lays wax or cuts, and would leave more, is refused whole, and changes nothing, even if Ctrl+Z ended it. The page says so by the board, until the next stroke begins or the design changes. A design that was saved over the limit still opens whole, and can be cast or lifted from.
 - **Air may run level,** and may leave by a feed and the cup. A vent may end in wax or in a feed, so the bronze runs down some vents in the pour.
-- **The grid is fine enough.** Two threads that overlap by under half a cell may count as apart, and get a short feed. A channel that passes within about a cell of something may count either way. So may a bridge of backing that's under a cell and a half wide, or a patch that a thread overlaps by under a cell. A sliver of backing with no cell in it drops out.
+- **The grid is fine enough.** Two threads that overlap by under half a cell may count as apart, and get a short feed. A channel that passes within about a cell of something may count either way. So may a bridge of backing that's under a cell and a half wide. A sliver of backing with no cell in it drops out.
+- **A patch of backing stays whenever a thread covers a round spot of it that's 12 across.** Anything less may go either way.
 
 ## What's proved and what's tested
 
@@ -88,6 +90,7 @@ The mold is an upright grid of 125 by 140 cells, each 8 wide. Bronze and air pas
 - No cell under a thread is missed, and one thread is always one piece.
 - With an uncut backing, any ornament is one piece, even with fine dots on the rim. Fitted has the cells that a plain model gives it.
 - A plain model agrees on what's left of a pierced backing, and every piece has a thread in it. Making a cut again takes nothing.
+- A spot 12 across holds a patch, for every style of thread, at generated places and slants.
 - The bronze fills every hollow, and takes the lowest that it touches first.
 - A channel's rods follow its line through just its own cells, and touching its ring picks it, dashed or not. Where rings overlap, the nearest middle wins.
 - Outside the rings, a touch on any pixel of the cup picks the cup, and its reach is measured from those pixels.
@@ -95,7 +98,7 @@ The mold is an upright grid of 125 by 140 cells, each 8 wide. Bronze and air pas
 - No vent turns aside as it comes to the top. One that ends in the side of a thread or a channel does turn to join it.
 - Wherever the mold joins two threads, so does the picture. A neck of wax is drawn across any gap.
 
-**Only tested on examples:** how and when a casting is remembered, offered and forgotten (also over a long shuffled visit), the refusals' messages, which pieces are marked, Round's size, mending, the layout, the brush, the controls, the reach of a dashed ring and its ties, the counts that are shown (also over a shuffled run of touches), and the pictures. Those tests include that every listed channel is painted, that a backing and its slots show at every step, and that the casting on show has just the extras that were left on, and no rings.
+**Only tested on examples:** how and when a casting is remembered, offered and forgotten (also over a long shuffled visit), the refusals' messages, the words on a backing that has dropped out (also over a shuffled visit), which pieces are marked, Round's size, mending, the layout, the brush, the controls, the reach of a dashed ring and its ties, the counts that are shown (also over a shuffled run of touches), and the pictures. Those tests include that every listed channel is painted, that a backing and its slots show at every step, and that the casting on show has just the extras that were left on, and no rings.
 
 The canvas draws smooth threads and channels, and not cells. In the mold, wax also fills the notches between a thread's beads or strands, which are tested to be under a cell deep. A backing is painted from its outline and its slots too. Where the mold joins a thread to the side of its slot, a neck is painted, and where a bridge is too thin to join two pieces, it's painted as broken.
 

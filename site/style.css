@@ -66,7 +66,7 @@ h2 { font: 1.7rem var(--font-heading); letter-spacing: 0 }
 .story h2 { margin-block: 0.5rem }
 
 .scene { grid-area: scene; align-self: start; position: sticky; top: 1rem; display: grid }
-.scene > :is(canvas, .refusal) { grid-area: 1 / 1 }
+.scene > :is(canvas, .notices) { grid-area: 1 / 1 }
 
 canvas {
   display: block;
@@ -91,14 +91,17 @@ canvas.aimed { cursor: pointer }
 
 canvas:focus-visible + .keys { display: block }
 
-/* This lies over the cup, so it neither moves the board nor hides it, and stays in the window. */
-.refusal { place-self: start center; position: sticky; top: 0.5rem; pointer-events: none }
+/* These lie over the cup, so they neither move the board nor hide it. A refusal also stays in the
+   window. The words on the backing don't, since they'd cover the board while it's being drawn on. */
+.notices { display: flex; flex-direction: column; align-items: center; z-index: 1; pointer-events: none }
+.refusal { position: sticky; top: 0.5rem }
 
-/* At the clippers, it keeps clear of the cup's dashed ring, and of the keys when they show. */
-.refusal.low { align-self: end; top: auto; bottom: 0.25rem }
-.refusal.low:has(+ canvas:focus-visible) { margin-bottom: 2.5rem }
+/* At the clippers, they keep clear of the cup's dashed ring, and of the keys when those show. */
+.notices.low { justify-content: end }
+.notices.low:has(+ canvas:focus-visible) { padding-bottom: 2.5rem }
+.notices.low .refusal { top: auto; bottom: 0.25rem }
 
-.refusal p {
+.notices p {
   padding: 0.4rem 0.75rem;
   border: 1px solid var(--gold);
   border-radius: var(--radius);
@@ -107,6 +110,9 @@ canvas:focus-visible + .keys { display: block }
   line-height: 1.35;
   text-align: center;
 }
+
+/* This is small enough for two lines to fit over the board's rim on the narrowest phone. */
+.notices [role="status"] p { padding-block: 0.2rem; font-size: 0.85rem }
 
 .panel { grid-area: panel; display: flex; flex-direction: column; gap: 0.75rem }
 .panel:focus { outline: none }

@@ -1,7 +1,13 @@
 // What the board says when none of the backing is left.
+import json
 import random
-import test_tabs { BrowserTab, role }
-import ./visitor { click_each, findings, open_blank_board, saved_design, sight, stroke }
+import test_tabs { BrowserTab, css, role }
+import ./geometry { Point }
+import ./visitor {
+  canvas, click_each, findings, hold, open_blank_board, saved_design, scale, sight, stroke,
+}
+import ./wax/brush { Brush }
+import ./wax/design { blank }
 
 with test_tabs
 
@@ -78,4 +84,34 @@ test "however the design changes, the words show just while no thread holds any 
   }
 
   expect 8 <= times_said <= moves.size - 8
+}
+
+// A stroke can begin as high as y = 166.
+test "the words neither move the board nor cover it, on a desktop or a scrolled phone" {
+  set_time_limit(120s)
+  tab = dot_in_a_hole()
+  tab.click("Line")
+  for (width, height) in [(1280, 800), (390, 800), (320, 568), (740, 360)] {
+    tab.resize(width, height)
+    tab.scroll_by(css("html"), 0, tab.bounding_box(canvas).y + 100.0)
+    hold(tab, [(500, 700)])
+    (board, box) = (tab.bounding_box(canvas), tab.bounding_box(css("[role=status] p")))
+    expect box.y >= board.y and box.y + box.height <= board.y + 166.0 * scale(tab)
+    expect box.x >= 0.0 and box.x + box.width <= F64(width)
+    tab.pointer_up()
+    expect not says_dropped(tab) and tab.bounding_box(canvas) == board
+    tab.press("ctrl+z")
+  }
+}
+
+test "a stroke's refusal and the words on the backing can be read together" {
+  set_time_limit(120s)
+  tab = open_blank_board()
+  path: List<Point> = [Point(100, 636), Point(900, 636)]
+  (thread, cut) = (Brush {}.threads(path)[0], Brush {}.cuts(path)[0])
+  full = blank.with_outline(:round).with_parts(List.filled(219, thread), [cut])
+  tab.store(:local, "design", json.encode(full))
+  stroke(tab, [(400, 400), (600, 400)])
+  boxes = tab.bounding_boxes(css(".notices p"))
+  expect says_dropped(tab) and boxes.size == 2 and not boxes[0].overlaps(boxes[1])
 }

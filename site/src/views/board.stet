@@ -38,6 +38,8 @@ pub view Board() {
   // ends.
   live mended = studio.design.with_parts(studio.threads, studio.kept_cuts)
   live plate = plate_of(@mended)
+  live has_dropped_out =
+    @mended.backing is not none and not @mended.threads.is_empty() and @plate is none
 
   task lay_backing {
     restart on @plate
@@ -132,8 +134,15 @@ pub view Board() {
     if @cursor.take() is not none { studio.finish_stroke() }
   }
 
-  <div class="refusal" role="alert">
-    if studio.refusal is some(refusal) { <p>{refusal.message}</p> }
+  <div class="notices">
+    <div role="status">
+      if @has_dropped_out {
+        <p>"The backing has dropped out. Lay a thread on it, or mend a cut."</p>
+      }
+    </div>
+    <div class="refusal" role="alert">
+      if studio.refusal is some(refusal) { <p>{refusal.message}</p> }
+    </div>
   </div>
   <canvas
     class="workable"

@@ -77,8 +77,10 @@ pub view ClippingScene(job: Job) {
     clip_or_put_back()
   }
 
-  <div class="refusal low" role="alert">
-    if bench.has_refused { <p>"Nothing would hold it. Put its feed back first."</p> }
+  <div class="notices low">
+    <div class="refusal" role="alert">
+      if bench.has_refused { <p>"Nothing would hold it. Put its feed back first."</p> }
+    </div>
   </div>
   <canvas
     class.aimed={@aimed_at is not none}

@@ -59,7 +59,8 @@ pub fn hand_path(edit rng: random.Rng) -> List<Point> {
 // A place within `spread` of the corner of a cell, with room round it on the board.
 pub fn near_a_corner(edit rng: random.Rng, spread: F64) -> Point {
   place = board_center.moved(tau * rng.float(), 290.0 * rng.float().sqrt())
-  corner = Point((place.x / cell_size).round() * cell_size, (place.y / cell_size).round() * cell_size)
+  corner =
+    Point((place.x / cell_size).round() * cell_size, (place.y / cell_size).round() * cell_size)
   corner.moved(tau * rng.float(), spread * rng.float())
 }
 
