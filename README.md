@@ -34,7 +34,8 @@ It's written in Stet, whose pages are experimental, and has only been tried in C
 - **A reload keeps the design,** but not the casting or Undo.
 - **A design's threads and cuts may total 200 times the board's width,** counting every copy, whatever its style. A dot or a hole has no length, and the backing counts for nothing. A stroke that lays wax or cuts, and would leave more, is refused whole, and changes nothing, even if Ctrl+Z ended it. The page says so by the board, until the next stroke begins or the design changes. A design that was saved over the limit still opens whole, and can be cast or lifted from.
 - **Air may run level,** and may leave by a feed and the cup. A vent may end in wax or in a feed, so the bronze runs down some vents in the pour.
-- **The grid is fine enough.** Two threads that overlap by under half a cell may count as apart, and get a short feed. A channel that passes within about a cell of something may count either way. So may a bridge of backing that's under a cell and a half wide. A sliver of backing with no cell in it drops out.
+- **The grid is fine enough.** A channel that passes within about a cell of something may count either way. So may a bridge of backing that's under a cell and a half wide. A sliver of backing with no cell in it drops out.
+- **Threads that overlap by 6 or more are always one piece.** With less they may count as apart, and get a short feed.
 - **A patch of backing stays whenever a thread covers a round spot of it that's 12 across.** Anything less may go either way.
 
 ## What's proved and what's tested
@@ -90,7 +91,7 @@ The mold is an upright grid of 125 by 140 cells, each 8 wide. Bronze and air pas
 - No cell under a thread is missed, and one thread is always one piece.
 - With an uncut backing, any ornament is one piece, even with fine dots on the rim. Fitted has the cells that a plain model gives it.
 - A plain model agrees on what's left of a pierced backing, and every piece has a thread in it. Making a cut again takes nothing.
-- A spot 12 across holds a patch, for every style of thread, at generated places and slants.
+- Threads that overlap by 6 are one piece, and a spot 12 across holds a patch. Both are tried with every style of thread, at generated places and slants that lean toward the grid's worst.
 - The bronze fills every hollow, and takes the lowest that it touches first.
 - A channel's rods follow its line through just its own cells, and touching its ring picks it, dashed or not. Where rings overlap, the nearest middle wins.
 - Outside the rings, a touch on any pixel of the cup picks the cup, and its reach is measured from those pixels.

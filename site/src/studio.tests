@@ -60,6 +60,23 @@ test "two threads that are too close to need a feed between them are seen to be 
   expect findings(tab) == ["1 feed", "0 vents", "1 piece"] and color(tab, 500, 520).r > 120
 }
 
+test "two fine tips that overlap by 6.9 are one piece, and neither is marked as loose" {
+  set_time_limit(120s)
+  tab = open_blank_board()
+  tab.click("Fine")
+  stroke(tab, [(499, 603), (599, 703)])
+  stroke(tab, [(494, 598), (394, 498)])
+  expect findings(tab)[0] == "1 feed" and findings(tab)[2] == "1 piece"
+  for (x, y) in [(549.0, 653.0), (444.0, 548.0)] {
+    expect not is_marked(tab, Point(x - 6.0, y + 6.0), Point(x - 24.0, y + 24.0))
+  }
+
+  // The mark does show there once the upper thread is drawn clear of the other.
+  tab.click("Undo")
+  stroke(tab, [(470, 574), (394, 498)])
+  expect is_marked(tab, Point(438, 554), Point(420, 572))
+}
+
 test "a mirrored ring shows as it's dragged, and is fed when it's let go" {
   tab = open_blank_board()
   tab.click("Ring")

@@ -1,5 +1,8 @@
+import math { tau }
+import random
 import ../rules/mold { Mold }
-import ./designs { brush_design }
+import ./brush { Brush }
+import ./designs { brush_design, near_a_corner }
 
 expect onto_board(Point(500, -900)).distance_to(Point(500, 196)) < 0.001
 expect onto_board(Point(300, 700)) == Point(300, 700)
@@ -36,5 +39,48 @@ test "the wax misses no cell whose middle is under a thread" (seed: u32) {
           or center_of(cell).distance_to_segment(from, to) > thread.style.radius
       }
     }
+  }
+}
+
+// Two fine threads that slant away from each other. Their tips are `apart` across and as far down.
+fn pieces_tip_to_tip(tip: Point, apart: F64) -> Int {
+  lower = Brush {}.threads([tip, Point(tip.x + 100.0, tip.y + 100.0)])
+  (x, y) = (tip.x - apart, tip.y - apart)
+  Mold(cells_under(lower + Brush {}.threads([Point(x, y), Point(x - 100.0, y - 100.0)])))
+    .count_pieces()
+}
+
+// These overlap by 5.5, so the limit can't be much lower on this grid.
+expect pieces_tip_to_tip(Point(499, 603), 6) == 2
+
+test "two tips that overlap by 6.9 are one piece, wherever they are in a cell" {
+  for step in 0..64 {
+    expect pieces_tip_to_tip(Point(499.0 + F64(step % 8), 603.0 + F64(step / 8)), 5) == 1
+  }
+}
+
+// The worst place is on a slant through the corner of a cell, so most of these are near that.
+test "threads that overlap by 6 are one piece, at their tips or their sides" (
+  first: Style,
+  second: Style,
+  seed: u32,
+) {
+  var rng = random.new(seed)
+  for spread in [0.2, 1.0, 8.0] {
+    middle = near_a_corner(edit rng, spread)
+    slant = tau * if spread < 8.0 { 0.125 + 0.25 * F64(rng.below(4)) } else { rng.float() }
+    threads = [(first, slant), (second, slant + tau / 2.0)].map(((style, away)) => {
+      tip = middle.moved(away, style.radius - 3.0)
+      turn = tau / 4.0 * [-1.0, 0.0, 1.0, 2.0 * rng.float() - 1.0][rng.below(4)]
+      Thread {
+        style,
+        points: [
+          tip,
+          tip.moved(away + turn, if rng.chance(0.3) { 0.0 } else { 100.0 * rng.float() }),
+        ],
+      }
+    })
+
+    expect Mold(cells_under(threads)).count_pieces() == 1
   }
 }
