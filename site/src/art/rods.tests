@@ -95,6 +95,15 @@ test "no neck joins two pieces that the mold keeps apart" (seed: u32) {
   expect count_patches(ornament_rods(threads)) == count_patches(threads.flat_map(thread_rods))
 }
 
+test "a dot isn't seen to overlap a twisted thread that doubles back, if the two are apart" {
+  twisted = Brush { style: :twisted }.threads([Point(404, 605), Point(424, 617), Point(404, 605)])
+  dot = Point(389, 597)
+  overlaps =
+    thread_rods(twisted[0]).map(rod => rod.radius + 7.0 - dot.distance_to_segment(rod.from, rod.to))
+  expect Mold(cells_under(twisted + Brush {}.threads([dot]))).count_pieces() == 2
+  expect overlaps.all(overlap => overlap < 6.0)
+}
+
 test "a thread that nearly meets itself gets a neck too" {
   points = [Point(500, 510), Point(500, 400), Point(600, 600), Point(500, 600), Point(500, 530)]
   rods = ornament_rods([Thread { style: :fine, points }])
