@@ -2,7 +2,7 @@ import math { tau }
 import random
 import ../rules/grid { Cell, neighbors }
 import ../rules/mold { Mold }
-import ../wax/brush { Brush }
+import ../wax/brush { Brush, Shape }
 import ../wax/designs { brush_design, brush_mold }
 import ../wax/patterns { Pattern }
 import ../wax/thread { Style, board_center, cells_under }
@@ -30,6 +30,33 @@ test "no wax is as much as a cell away from the picture of its thread" (seed: u3
   thread = brush_design(seed).last() else panic("a design has a thread")
   rods = thread_rods(thread)
   for cell in cells_under([thread]) { expect gap(cell, rods) < cell_size }
+}
+
+// The limits on overlaps go by a thread's full width, so its picture has to keep to that.
+test "no thread is painted over a unit beyond its wax, however short or sharply bent" (
+  style: Style,
+  seed: u32,
+) {
+  var rng = random.new(seed)
+  size = 60.0 * rng.float()
+  path = List.filled_by(
+    rng.between(1, 5),
+    _ => board_center.moved(tau * rng.float(), size * rng.float()),
+  )
+  for shape in Shape.all {
+    for hand in [path, path + [path[0]]] {
+      thread = Brush { shape, style }.threads(hand)[0]
+      for rod in thread_rods(thread) {
+        // A rod that's well inside the wax needs no closer look.
+        for middle in [rod.from, rod.from.toward(rod.to, 0.5), rod.to] {
+          if thread.is_near(middle, 1.0 - rod.radius) { continue }
+          for step in 0..24 {
+            expect thread.is_near(middle.moved(tau * F64(step) / 24.0, rod.radius), 1)
+          }
+        }
+      }
+    }
+  }
 }
 
 // Two upright threads, one under the other, whose pictures are just over a cell apart.
