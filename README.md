@@ -92,6 +92,7 @@ The mold is an upright grid of 125 by 140 cells, each 8 wide. Bronze and air pas
 - With an uncut backing, any ornament is one piece, even with fine dots on the rim. Fitted has the cells that a plain model gives it.
 - A plain model agrees on what's left of a pierced backing, and every piece has a thread in it. Making a cut again takes nothing.
 - Threads that overlap by 6 are one piece, and a spot 12 across holds a patch. Both are tried with every style of thread, at generated places and slants that lean toward the grid's worst.
+- Those two go by a thread's full width. A fine dot that's painted 6 deep over a strand that sticks out of that is joined to it too.
 - The bronze fills every hollow, and takes the lowest that it touches first.
 - A channel's rods follow its line through just its own cells, and touching its ring picks it, dashed or not. Where rings overlap, the nearest middle wins.
 - Outside the rings, a touch on any pixel of the cup picks the cup, and its reach is measured from those pixels.

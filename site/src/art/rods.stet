@@ -49,7 +49,9 @@ fn strands(line: [Point], radius: F64) -> List<Rod> {
   segments(spaced(line, radius * 1.6)).map(((from, to)) => {
     middle = from.toward(to, 0.5)
     slant = from.angle_to(to) + 0.5
-    reach = radius * 0.75
+
+    // Where the thread doubles back or is very short, a whole strand would stick out of the wax.
+    reach = min(radius * 0.75, from.distance_to(to) * 0.625)
     Rod { from: middle.moved(slant, -reach), to: middle.moved(slant, reach), radius: radius * 0.66 }
   })
 }

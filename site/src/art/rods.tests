@@ -32,27 +32,33 @@ test "no wax is as much as a cell away from the picture of its thread" (seed: u3
   for cell in cells_under([thread]) { expect gap(cell, rods) < cell_size }
 }
 
-// The limits on overlaps go by a thread's full width, so its picture has to keep to that.
-test "no thread is painted over a unit beyond its wax, however short or sharply bent" (
+// A fine dot is painted 6 deep over this edge, and both are moved to the grid's worst place for
+// that, where the dot just misses the cells on either side of a corner.
+fn pieces_with_dot(thread: Thread, edge: Point, slant: F64) -> Int {
+  dot = Point(496, 632).moved(slant, 4.15)
+  goal = dot.moved(slant, -1)
+  points = thread.points.map(point => Point(point.x + goal.x - edge.x, point.y + goal.y - edge.y))
+  Mold(cells_under([Thread { ..thread, points }, Thread { style: :fine, points: [dot] }]))
+    .count_pieces()
+}
+
+test "a dot that's painted 6 deep over any thread is joined to it, however short or bent that is" (
   style: Style,
   seed: u32,
 ) {
   var rng = random.new(seed)
-  size = 60.0 * rng.float()
+  size = 40.0 * rng.float()
   path = List.filled_by(
     rng.between(1, 5),
     _ => board_center.moved(tau * rng.float(), size * rng.float()),
   )
-  for shape in Shape.all {
-    for hand in [path, path + [path[0]]] {
-      thread = Brush { shape, style }.threads(hand)[0]
-      for rod in thread_rods(thread) {
-        // A rod that's well inside the wax needs no closer look.
-        for middle in [rod.from, rod.from.toward(rod.to, 0.5), rod.to] {
-          if thread.is_near(middle, 1.0 - rod.radius) { continue }
-          for step in 0..24 {
-            expect thread.is_near(middle.moved(tau * F64(step) / 24.0, rod.radius), 1)
-          }
+  brush = Brush { shape: each(Shape.all), style }
+  for thread in brush.threads(path) + brush.threads(path + [path[0]]) {
+    for rod in thread_rods(thread) {
+      for slant in [0.125, 0.375, 0.625, 0.875].map(turn => tau * turn) {
+        for edge in [rod.from, rod.to].map(end => end.moved(slant, rod.radius)) {
+          // An edge that's within the wax is covered by the test of the threads' own widths.
+          if not thread.is_near(edge, 0.01) { expect pieces_with_dot(thread, edge, slant) == 1 }
         }
       }
     }
