@@ -31,6 +31,7 @@ It's written in Stet, whose pages are experimental, and has only been tried in C
 - **A touch inside a ring goes to the nearest middle,** dashed or not. Outside the rings, a touch on the cup as it's painted goes to the cup while it's on, even where a channel runs into it. Any other goes to the nearest within 34: the line of a channel that's on, the edge of the cup if that's on, or the middle of a dashed ring. On a tie, the one that's on wins. The keys go round both kinds of ring, in the order cup, feeds, vents, and start again from the cup after Space.
 - **A title and a clipping belong to one casting.** Cast it always makes a new casting, with every extra on and no title. Put back and Back to the clippers keep the title.
 - **The last casting is remembered,** once it has reached the clippers. Whenever the board holds exactly the design that it was cast from, Back to the bronze goes straight to it, as it was left. Cast it, Draw another and a reload each forget it.
+- **Undo goes back 100 steps.** It's emptied when another tab changes the design.
 - **A reload keeps the design,** but not the casting or Undo.
 - **A design's threads and cuts may total 200 times the board's width,** counting every copy, whatever its style. A dot or a hole has no length, and the backing counts for nothing. A stroke that lays wax or cuts, and would leave more, is refused whole, and changes nothing, even if Ctrl+Z ended it. The page says so by the board, until the next stroke begins or the design changes. A design that was saved over the limit still opens whole, and can be cast or lifted from.
 - **Air may run level,** and may leave by a feed and the cup. A vent may end in wax or in a feed, so the bronze runs down some vents in the pour.

@@ -3,8 +3,8 @@ import math { tau }
 import random
 import test_tabs { BrowserTab, css, open_blank_tab, open_tab, role }
 import ./visitor {
-  canvas, color, draw_u, findings, hold, is_marked, open_blank_board, save_threads, saved_dot,
-  saved_threads, scale, sight, stroke,
+  canvas, color, draw_u, findings, hold, is_chosen, is_marked, open_blank_board, save_threads,
+  saved_dot, saved_threads, scale, sight, stroke,
 }
 import ./wax/limit { bars, total_length }
 import ./wax/thread { board_center }
@@ -148,6 +148,14 @@ test "another tab's design shows here, and can't be undone from here" {
   tab = open_blank_board()
   tab.store(:local, "design", saved_dot("300"))
   expect sight(tab, 300, 700) == :wax and tab.is_disabled("Undo")
+}
+
+test "Undo goes back 100 steps, and no more" {
+  set_time_limit(120s)
+  tab = open_blank_board()
+  for step in 0..101 { tab.click(["Round", "Fitted", "None"][step % 3]) }
+  for _ in 0..100 { tab.click("Undo") }
+  expect tab.is_disabled("Undo") and is_chosen(tab, "Round")
 }
 
 test "a tab that slept through another's stroke doesn't erase it" {
