@@ -43,6 +43,8 @@ pub fn add_feeds(edit layout: Layout) {
   claim is_fed_before(layout.cells, cell_count)
 
   var reached: Marks = no_marks()
+
+  // The bronze starts at the spout.
   proof spout_is_fed(layout.cells)
   flood(layout.cells, edit reached, spout)
 

@@ -49,12 +49,6 @@ pub proof fn joined_cells_are_marked(cells: Cells, marks: Marks, from: Cell) {
 pub proof fn fed_is_joined(cells: Cells, cell: Cell) {
   require is_fed(cells, cell)
   claim are_joined(cells, cell, spout)
-
-  prove every path: Trail {
-    if is_path_to_cup(cells, cell, path) { are_joined(cells, cell, spout) }
-  } by {
-    path_joins(cells, cell, spout, path)
-  }
 }
 
 proof fn stays_joined(before: Cells, after: Cells, from: Cell, to: Cell) {
@@ -68,12 +62,9 @@ proof fn stays_joined(before: Cells, after: Cells, from: Cell, to: Cell) {
   prove every path: Trail {
     if is_path_between(before, from, to, path) { are_joined(after, from, to) }
   } by {
-    joined_to_itself(before, from)
     prove every i in 0..path.steps.size { are_joined(before, from, path.steps[i]) } by {
       path_joins(before, from, path.steps[i], Trail { steps: path.steps[..i + 1] })
     }
-
-    path_joins(after, from, to, path)
   }
 }
 
@@ -96,7 +87,7 @@ pub proof fn stays_held(before: Cells, after: Cells, drawn: [WaxCell]) {
   }
 }
 
-// Wax that's all connected to the cup is all joined to its own first cell.
+// Wax that's all connected to the cup is one piece.
 pub proof fn fed_wax_is_one_piece(cells: Cells, drawn: [WaxCell]) {
   require not drawn.is_empty()
     and every cell in drawn { cells[cell] == :wax and is_fed(cells, cell) }
@@ -107,6 +98,8 @@ pub proof fn fed_wax_is_one_piece(cells: Cells, drawn: [WaxCell]) {
     earlier = drawn[..drawn.size - 1]
     fed_wax_is_one_piece(cells, earlier)
     (held, _) = find_pieces(cells, earlier)
+
+    // What holds the earlier cells reaches the spout, so it takes in all that's fed.
     fed_is_joined(cells, earlier[0])
     if not held[drawn[drawn.size - 1]] { unmarked_is_unfed(cells, held, drawn[drawn.size - 1]) }
   }

@@ -30,8 +30,10 @@ pub fn find_pieces(cells: Cells, drawn: [WaxCell]) -> (Marks, Int) {
 
   var marks: Marks = no_marks(), count = 0
   for at, wax in drawn {
-    // The marks and the count are those of the drawn cells so far.
+    // The marks are those of the drawn cells so far.
     invariant every cell: Cell { marks[cell] == is_held_by(cells, drawn[..at], cell) }
+
+    // The marks cover whole pieces, so a cell that isn't marked begins a new one.
     invariant is_sealed(cells, marks) and count == piece_count(cells, drawn[..at])
 
     proof if marks[wax] { joined_cells_are_marked(cells, marks, wax) }
