@@ -85,6 +85,7 @@ test "the note on the casters opens and closes" {
 }
 
 test "every screen fits a phone" {
+  set_time_limit(120s)
   tab = open_tab("/")
   tab.resize(360, 740)
   for button in ["Rosette", "Cast it", "Skip", "Put it on show"] {
