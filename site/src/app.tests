@@ -3,7 +3,7 @@ import ./art/bronze { bronze_scale }
 import ./art/targets { targets_of }
 import ./geometry { Point, sheet_center }
 import ./job { mold_for }
-import ./visitor { color, findings, is_chosen, is_marked, sight }
+import ./visitor { click_each, color, findings, is_chosen, is_marked, sight }
 import ./wax/patterns { Pattern }
 
 with test_tabs
@@ -25,7 +25,7 @@ test "the mudfish's eyes and eddies are marked on the board, and nowhere else" {
   expect not is_marked(tab, Point(276, 443), Point(276, 464))
 
   // On the cloth, the left eddy's mark would be here.
-  for button in ["Cast it", "Skip"] { tab.click(button) }
+  click_each(tab, ["Cast it", "Skip"])
   expect not is_marked(tab, Point(261, 865), Point(261, 886))
 }
 
@@ -52,7 +52,7 @@ test "every channel of the mudfish is painted on the board, and then in bronze" 
     expect sight(tab, channel.middle().x, channel.middle().y).name == channel.kind.name
   }
 
-  for button in ["Cast it", "Skip"] { tab.click(button) }
+  click_each(tab, ["Cast it", "Skip"])
   for channel in channels {
     place = sheet_center.toward(channel.middle(), bronze_scale)
     seen = color(tab, place.x, place.y)
@@ -98,7 +98,7 @@ test "every screen fits a phone" {
 test "Back to the bronze fits a desktop and a phone" {
   set_time_limit(120s)
   tab = open_tab("/")
-  for button in ["Cast it", "Skip", "Back to the wax"] { tab.click(button) }
+  click_each(tab, ["Cast it", "Skip", "Back to the wax"])
   for (width, height) in [(1280, 800), (360, 740)] {
     tab.resize(width, height)
     (box, panel) = (tab.bounding_box("Back to the bronze"), tab.bounding_box(css(".panel")))
@@ -117,7 +117,7 @@ test "at 1280 by 800, every button beside the board shows without scrolling" {
   set_time_limit(120s)
   tab = open_tab("/")
   tab.resize(1280, 800)
-  for button in ["Cast it", "Skip", "Back to the wax"] { tab.click(button) }
+  click_each(tab, ["Cast it", "Skip", "Back to the wax"])
   expect tab.is_visible("Back to the bronze") and tab.bounding_box(css("main")).height <= 800.0
   expect tab.bounding_boxes(css("button")).all(box => is_in_window(box, 1280, 800))
 }

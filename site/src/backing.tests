@@ -1,8 +1,8 @@
 import test_tabs { BrowserTab, TestColor, open_tab, wait }
 import ./geometry { Point }
 import ./visitor {
-  canvas, color, findings, is_bronze, is_chosen, is_marked, open_blank_board, saved_dot, sight,
-  stroke,
+  canvas, click_each, color, findings, is_bronze, is_chosen, is_marked, let_scraps_fall,
+  open_blank_board, saved_dot, sight, stroke, touch,
 }
 
 with test_tabs
@@ -12,7 +12,7 @@ pub const in_two: List<Text> = ["2 feeds", "0 vents", "2 pieces"]
 
 pub fn board_with_two_dots() -> BrowserTab {
   tab = open_blank_board()
-  for x in [400.0, 600.0] { stroke(tab, [(x, 636)]) }
+  for x in [400.0, 600.0] { touch(tab, x, 636) }
   tab
 }
 
@@ -23,11 +23,11 @@ test "a fitted backing makes the mudfish one piece, from the board to the show" 
   tab.set_frame_rate(4)
   expect is_chosen(tab, "None") and tab.is_disabled("Pierce")
   expect findings(tab) == ["5 feeds", "13 vents", "5 pieces"]
-  for button in ["Cast it", "Skip", "Clip all", "Put it on show"] { tab.click(button) }
+  click_each(tab, ["Cast it", "Skip", "Clip all", "Put it on show"])
   expect not is_bronze(tab, 540, 500)
-  for button in ["Back to the clippers", "Back to the wax", "Fitted"] { tab.click(button) }
+  click_each(tab, ["Back to the clippers", "Back to the wax", "Fitted"])
   expect findings(tab) == whole and not is_marked(tab, Point(240, 892), Point(240, 913))
-  for button in ["Cast it", "Skip", "Clip all", "Put it on show"] { tab.click(button) }
+  click_each(tab, ["Cast it", "Skip", "Clip all", "Put it on show"])
   expect tab.name_of(canvas).ends_with("in 1 piece.") and is_bronze(tab, 540, 500)
 }
 
@@ -53,9 +53,9 @@ test "a backing follows the threads, and stays chosen while there are none" {
   tab.click("Round")
   expect findings(tab) == ["0 feeds", "0 vents", "0 pieces"] and tab.is_disabled("Cast it")
   expect sight(tab, 500, 650) == :nothing
-  stroke(tab, [(400, 636)])
+  touch(tab, 400, 636)
   expect sight(tab, 500, 650) == :backing and sight(tab, 700, 700) == :nothing
-  stroke(tab, [(935, 636)])
+  touch(tab, 935, 636)
   expect sight(tab, 70, 636) == :backing and sight(tab, 52, 636) == :nothing
   tab.click("Lift")
   stroke(tab, [(935, 636), (400, 636)])
@@ -66,7 +66,7 @@ test "Blank and the patterns have no backing, even the pattern that's on the boa
   set_time_limit(120s)
   tab = open_tab("/")
   for start in ["Mudfish", "Rosette", "Blank", "Blank"] {
-    for button in ["Fitted", start] { tab.click(button) }
+    click_each(tab, ["Fitted", start])
     expect is_chosen(tab, "None")
   }
 }
@@ -82,7 +82,7 @@ test "choosing a backing keeps the threads of a save that this tab missed" {
 test "a backing that another tab chooses is part of its design, and outlasts Draw another" {
   set_time_limit(120s)
   tab = open_tab("/")
-  for button in ["Cast it", "Skip", "Clip all", "Put it on show"] { tab.click(button) }
+  click_each(tab, ["Cast it", "Skip", "Clip all", "Put it on show"])
   shown = picture(tab)
   open_tab("/").click("Round")
   expect picture(tab) == shown and shown.0.ends_with("in 5 pieces.")
@@ -98,7 +98,7 @@ fn picture(tab: BrowserTab) -> (Text, List<TestColor>) {
 test "Draw another takes the backing away with the ornament that was cast" {
   set_time_limit(120s)
   tab = board_with_two_dots()
-  for button in ["Round", "Cast it", "Skip", "Put it on show", "Draw another"] { tab.click(button) }
+  click_each(tab, ["Round", "Cast it", "Skip", "Put it on show", "Draw another"])
   expect is_chosen(tab, "None") and tab.is_disabled("Cast it")
 }
 
@@ -108,7 +108,7 @@ test "the backing shows at every step, and the threads stand out on it" {
   set_time_limit(120s)
   tab = board_with_two_dots()
   tab.set_frame_rate(4)
-  for button in ["Round", "Cast it"] { tab.click(button) }
+  click_each(tab, ["Round", "Cast it"])
   wait(3s)
   expect color(tab, 500, 790).r > color(tab, 500, 790).b + 80 and sight(tab, 420, 733) == :wax
   wait(7500ms)
@@ -118,7 +118,7 @@ test "the backing shows at every step, and the threads stand out on it" {
   expect color(tab, 420, 733).b > color(tab, 450, 733).b + 20
   wait(7s)
   tab.click("Clip all")
-  wait(2s)
+  let_scraps_fall()
   expect is_bronze(tab, 500, 700) and not is_bronze(tab, 500, 770)
   expect color(tab, 404, 625).r > color(tab, 500, 700).r + 70
 }

@@ -1,8 +1,8 @@
 import random
 import test_tabs { BrowserTab, css, open_tab, role, wait }
 import ./visitor {
-  canvas, click_each, color, draw_u, findings, hold, is_bronze, open_blank_board, save_threads,
-  saved_dot, saved_threads, scale, sight, stroke,
+  canvas, click_each, color, draw_u, findings, hold, is_bronze, let_scraps_fall, open_blank_board,
+  press_each, save_threads, saved_dot, saved_threads, scale, sight, stroke, touch,
 }
 import ./wax/thread { Thread }
 
@@ -14,21 +14,17 @@ fn casting_of_u_and_dot() -> BrowserTab {
   tab = open_blank_board()
   tab.set_frame_rate(4)
   draw_u(tab)
-  stroke(tab, [(500, 1000)])
+  touch(tab, 500, 1000)
   tab.click("Cast it")
   tab.click("Skip")
   tab
 }
 
-fn clip_at(tab: BrowserTab, x: F64, y: F64) {
-  stroke(tab, [(x, y)])
-  wait(2s)
-}
-
 test "touching a vent clips just that vent" {
   tab = casting_of_u_and_dot()
   expect findings(tab) == ["2 feeds", "1 vent", "1 piece"] and is_bronze(tab, 706, 150)
-  clip_at(tab, 716, 400)
+  touch(tab, 716, 400)
+  let_scraps_fall()
   expect findings(tab) == ["2 feeds", "0 vents", "1 piece"] and not is_bronze(tab, 706, 150)
   expect is_bronze(tab, 706, 510) and is_bronze(tab, 500, 180)
 }
@@ -36,16 +32,20 @@ test "touching a vent clips just that vent" {
 test "the cup falls with its feed, and a piece comes loose with its own" {
   tab = casting_of_u_and_dot()
   expect is_bronze(tab, 460, 55)
-  clip_at(tab, 500, 300)
+  touch(tab, 500, 300)
+  let_scraps_fall()
   expect findings(tab) == ["1 feed", "1 vent", "1 piece"] and not is_bronze(tab, 460, 55)
-  clip_at(tab, 500, 880)
+  touch(tab, 500, 880)
+  let_scraps_fall()
   expect findings(tab) == ["0 feeds", "1 vent", "2 pieces"] and is_bronze(tab, 500, 965)
 }
 
 test "touching the ornament or the cloth clips nothing" {
   tab = casting_of_u_and_dot()
-  clip_at(tab, 500, 600)
-  clip_at(tab, 200, 600)
+  touch(tab, 500, 600)
+  let_scraps_fall()
+  touch(tab, 200, 600)
+  let_scraps_fall()
   expect is_bronze(tab, 500, 600) and tab.is_disabled("Put back")
 }
 
@@ -55,13 +55,13 @@ test "all the extras can be clipped at once, and put back while they're falling"
   expect findings(tab) == ["0 feeds", "0 vents", "2 pieces"] and tab.is_disabled("Clip all")
   wait(500ms)
   tab.click("Put back")
-  wait(2s)
+  let_scraps_fall()
   expect findings(tab) == ["2 feeds", "1 vent", "1 piece"] and is_bronze(tab, 706, 150)
 }
 
 test "a changed design is cast afresh, even while the last one's scraps are falling" {
   tab = casting_of_u_and_dot()
-  for button in ["Clip all", "Back to the wax", "Undo", "Cast it", "Skip"] { tab.click(button) }
+  click_each(tab, ["Clip all", "Back to the wax", "Undo", "Cast it", "Skip"])
   expect findings(tab) == ["1 feed", "1 vent", "1 piece"] and not is_bronze(tab, 500, 965)
 }
 
@@ -72,7 +72,7 @@ test "each pattern is cast with the channels and the pieces that it had on the b
   for pattern in ["Mudfish", "River leaves", "Rosette"] {
     tab.click(pattern)
     planned = findings(tab)
-    for button in ["Cast it", "Skip"] { tab.click(button) }
+    click_each(tab, ["Cast it", "Skip"])
     expect findings(tab) == planned[..2] + ["1 piece"]
     tab.click("Clip all")
     expect findings(tab)[2] == planned[2]
@@ -114,11 +114,13 @@ test "the casting goes on show with its title, and can be saved as a picture" {
 // On show, the U is centered and enlarged, which puts the dot's feed at x = 354.
 test "a feed that's left on is shown, until it's clipped" {
   tab = casting_of_u_and_dot()
-  clip_at(tab, 500, 300)
-  clip_at(tab, 706, 300)
+  touch(tab, 500, 300)
+  let_scraps_fall()
+  touch(tab, 706, 300)
+  let_scraps_fall()
   tab.click("Put it on show")
   expect is_bronze(tab, 354, 300) and is_bronze(tab, 354, 750)
-  for button in ["Back to the clippers", "Clip all", "Put it on show"] { tab.click(button) }
+  click_each(tab, ["Back to the clippers", "Clip all", "Put it on show"])
   expect is_bronze(tab, 354, 300) and not is_bronze(tab, 354, 750)
 }
 
@@ -128,8 +130,8 @@ test "the next ornament starts with a blank board and no title" {
   tab.type("Give it a title", "Horseshoe")
   tab.click("Draw another")
   expect findings(tab) == ["0 feeds", "0 vents", "0 pieces"]
-  stroke(tab, [(500, 700)])
-  for button in ["Cast it", "Skip", "Put it on show"] { tab.click(button) }
+  touch(tab, 500, 700)
+  click_each(tab, ["Cast it", "Skip", "Put it on show"])
   expect tab.name_of(canvas) == "Untitled ornament. Bronze, lost-wax cast, in 1 piece."
 }
 
@@ -147,29 +149,32 @@ test "Draw another leaves a design that another tab has made since the casting" 
 test "extras can be picked and clipped from the keyboard" {
   tab = casting_of_u_and_dot()
   tab.focus(canvas)
-  for key in ["space", "right", "left", "left", "space"] { tab.press(key) }
+  press_each(tab, ["space", "right", "left", "left", "space"])
   expect findings(tab) == ["1 feed", "1 vent", "2 pieces"]
 }
 
 test "the clippers reach a fingertip's width from where a vent is drawn, and no farther" {
   tab = casting_of_u_and_dot()
-  clip_at(tab, 748, 300)
+  touch(tab, 748, 300)
+  let_scraps_fall()
   expect findings(tab)[1] == "1 vent"
-  clip_at(tab, 682, 300)
+  touch(tab, 682, 300)
+  let_scraps_fall()
   expect findings(tab)[1] == "0 vents"
 }
 
 // The ring is on the outer vent of the right eddy, just under the feed that holds the eddy on.
 test "touching the top of a vent's ring clips that vent, and not the feed over it" {
   tab = open_tab("/")
-  for button in ["Cast it", "Skip"] { tab.click(button) }
-  stroke(tab, [(729, 719)])
+  click_each(tab, ["Cast it", "Skip"])
+  touch(tab, 729, 719)
   expect findings(tab) == ["5 feeds", "12 vents", "1 piece"]
 }
 
 test "letting go over a feed clips it only if the press began on the casting" {
   tab = casting_of_u_and_dot()
-  clip_at(tab, 200, 600)
+  touch(tab, 200, 600)
+  let_scraps_fall()
   for start in [role(:button, "Clip all"), css("h2"), canvas] {
     tab.point_at(start, 20, 20)
     tab.pointer_down()
@@ -182,7 +187,7 @@ test "letting go over a feed clips it only if the press began on the casting" {
 
 test "a press that's held from the pour clips nothing" {
   tab = casting_of_u_and_dot()
-  for button in ["Back to the wax", "Cast it"] { tab.click(button) }
+  click_each(tab, ["Back to the wax", "Cast it"])
   hold(tab, [(500, 300)])
   tab.press_in("Skip", "enter")
   tab.pointer_up()
@@ -240,7 +245,7 @@ test "however the next casting comes about, it has every extra on and no title" 
     )
     match way {
       "unchanged" => {}
-      "a stroke" | "another" => stroke(tab, [(300, 700)])
+      "a stroke" | "another" => touch(tab, 300, 700)
       "a dropped pour" => click_each(tab, ["Cast it", "Back to the wax"])
       "a tab" => tab.store(:local, "design", saved_dot("300"))
       else => tab.click(way)
@@ -340,7 +345,7 @@ data Memory { design: List<Thread>, findings: List<Text>, title: Text }
 
 fn clip_one_and_leave(tab: BrowserTab, title: Str) -> Memory {
   tab.focus(canvas)
-  for key in ["right", "left", "space"] { tab.press(key) }
+  press_each(tab, ["right", "left", "space"])
   give_title(tab, title)
   memory = Memory { design: saved_threads(tab), findings: findings(tab), title }
   tab.click("Back to the wax")
@@ -355,7 +360,7 @@ test "in any visit, the last casting is there as it was left, just while its des
   rng.shuffle(edit moves)
   for turn, move in [Move.undo, Move.redo] + moves {
     match move {
-      :draw => stroke(tab, [(200 + 10.0 * F64(turn), 900)])
+      :draw => touch(tab, 200 + 10.0 * F64(turn), 900)
       :undo => tab.press_in(canvas, "ctrl+z")
       :redo => tab.press_in(canvas, "ctrl+shift+z")
       :save_elsewhere => tab.store(:local, "design", saved_dot("{300 + turn}"))

@@ -1,8 +1,8 @@
 // Clipping the cup, and the advice that follows. Places are on the canvas, as it's shown at the
 // clippers.
-import test_tabs { BrowserTab, css, open_tab, wait }
-import ./dashed_rings { cast_mudfish, touch }
-import ./visitor { click_each, findings, is_bronze }
+import test_tabs { BrowserTab, css, open_tab }
+import ./dashed_rings { cast_mudfish }
+import ./visitor { click_each, findings, is_bronze, let_scraps_fall, touch }
 
 with test_tabs
 
@@ -19,7 +19,7 @@ fn cast_two_dots() -> BrowserTab {
 
 // This lets any scraps fall first.
 fn has_cup(tab: BrowserTab) -> Bool {
-  wait(2s)
+  let_scraps_fall()
   is_bronze(tab, 460, 55)
 }
 

@@ -3,7 +3,9 @@ import math { tau }
 import random
 import test_tabs { BrowserTab, css, open_tab, role, wait }
 import ./geometry { Point }
-import ./visitor { canvas, click_each, color, findings, hold, is_bronze, scale, stroke }
+import ./visitor {
+  canvas, click_each, color, findings, hold, is_bronze, let_scraps_fall, press_each, scale, touch,
+}
 
 with test_tabs
 
@@ -20,8 +22,6 @@ pub fn cast_mudfish() -> BrowserTab {
   expect findings(tab) == untouched
   tab
 }
-
-pub fn touch(tab: BrowserTab, x: F64, y: F64) { stroke(tab, [(x, y)]) }
 
 type Ring = solid_feed | solid_vent | dashed_feed | dashed_vent
 
@@ -57,7 +57,7 @@ test "four feeds that are put back keep the mudfish whole, and it goes on show w
   set_time_limit(120s)
   tab = whole_fish()
   expect tab.has_text(css(".story"), "Touch a dashed ring to put one back.")
-  wait(2s)
+  let_scraps_fall()
   for (x, y) in holding_feeds {
     expect ring_at(tab, x, y) == :solid_feed and is_bronze(tab, x, y)
   }
@@ -97,7 +97,7 @@ test "the cup stays off when the feed that it fell with is put back" {
   touch(tab, 500, 222)
   expect findings(tab) == ["4 feeds", "13 vents", "1 piece"]
   touch(tab, 500, 222)
-  wait(2s)
+  let_scraps_fall()
   expect findings(tab) == untouched and tab.is_enabled("Put back")
   expect is_bronze(tab, 500, 180) and not is_bronze(tab, 460, 55)
   touch(tab, 500, 74)
@@ -114,7 +114,7 @@ test "the cup stays off while nothing would hold it, and doesn't float on show" 
   set_time_limit(120s)
   tab = cast_mudfish()
   tab.click("Clip all")
-  wait(2s)
+  let_scraps_fall()
   expect not is_refused(tab)
   touch(tab, 500, 74)
   expect not is_bronze(tab, 460, 55) and ring_at(tab, 500, 74) == :dashed_feed
@@ -139,14 +139,14 @@ test "Space is refused the cup too, which goes back on after its feed and then s
   set_time_limit(120s)
   tab = cast_mudfish()
   tab.click("Clip all")
-  wait(2s)
+  let_scraps_fall()
   tab.focus(canvas)
-  for key in ["right", "space"] { tab.press(key) }
+  press_each(tab, ["right", "space"])
   expect tab.is_disabled("Clip all") and is_refused(tab)
   for y in [222.0, 74.0] { touch(tab, 500, y) }
   expect findings(tab) == ["1 feed", "0 vents", "5 pieces"] and is_bronze(tab, 460, 55)
   for _ in 0..2 { touch(tab, 456, 385) }
-  wait(2s)
+  let_scraps_fall()
   expect findings(tab) == ["1 feed", "0 vents", "5 pieces"] and is_bronze(tab, 460, 55)
 }
 
@@ -157,7 +157,7 @@ test "a cup that's refused while it's falling goes on falling" {
 
   // The test's clock hasn't moved, so it's still at the top of its fall.
   expect is_refused(tab) and is_bronze(tab, 460, 55)
-  wait(2s)
+  let_scraps_fall()
   expect findings(tab) == ["4 feeds", "13 vents", "1 piece"] and is_refused(tab)
   expect not is_bronze(tab, 460, 55) and not is_bronze(tab, 500, 180)
 }
@@ -219,13 +219,13 @@ test "the same keys clip a feed and put it back" {
   set_time_limit(120s)
   tab = cast_mudfish()
   tab.focus(canvas)
-  for key in ["right", "right", "right", "space"] { tab.press(key) }
-  wait(2s)
+  press_each(tab, ["right", "right", "right", "space"])
+  let_scraps_fall()
   expect findings(tab) == ["4 feeds", "13 vents", "2 pieces"]
   expect ring_at(tab, 456, 385) == :dashed_feed
 
   // The ring that's picked grows, which leaves nothing where it was.
-  for key in ["right", "right", "right"] { tab.press(key) }
+  press_each(tab, ["right", "right", "right"])
   expect ring_at(tab, 456, 385) is none
   tab.press("space")
   expect findings(tab) == untouched

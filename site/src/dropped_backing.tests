@@ -4,7 +4,7 @@ import random
 import test_tabs { BrowserTab, css, role }
 import ./geometry { Point }
 import ./visitor {
-  canvas, click_each, findings, hold, open_blank_board, saved_design, scale, sight, stroke,
+  canvas, click_each, findings, hold, open_blank_board, saved_design, scale, sight, stroke, touch,
 }
 import ./wax/brush { Brush }
 import ./wax/design { blank }
@@ -23,10 +23,10 @@ fn dot_in_a_hole() -> BrowserTab {
   tab = open_blank_board()
   tab.click("Round")
   expect not says_dropped(tab)
-  stroke(tab, [(400, 636)])
+  touch(tab, 400, 636)
   expect not says_dropped(tab) and sight(tab, 500, 700) == :backing
   tab.click("Pierce")
-  stroke(tab, [(400, 636)])
+  touch(tab, 400, 636)
   tab
 }
 
@@ -37,7 +37,7 @@ test "the board says that the backing has dropped out, until a thread is laid on
   tab.reload()
   expect says_dropped(tab)
   click_each(tab, ["Line", "Thick", "Once"])
-  stroke(tab, [(500, 636)])
+  touch(tab, 500, 636)
   expect not says_dropped(tab) and sight(tab, 500, 700) == :backing
   expect findings(tab) == ["2 feeds", "0 vents", "2 pieces"]
 }
@@ -48,7 +48,7 @@ test "a fine dot that covers a spot 12 across holds the disc, and one that drops
   (y, is_held) = each((594.0, false), (591.0, true))
   tab = open_blank_board()
   tab.click("Fine")
-  stroke(tab, [(400, y)])
+  touch(tab, 400, y)
   click_each(tab, ["Round", "Pierce"])
   stroke(tab, [(370, 616), (430, 616)])
   expect says_dropped(tab) == not is_held and (sight(tab, 500, 700) == :backing) == is_held
@@ -67,7 +67,7 @@ test "however the design changes, the words show just while no thread holds any 
     match move {
       "Line" | "Pierce" | "Lift" => {
         click_each(tab, [move, "Once"])
-        stroke(tab, [(if rng.chance(0.5) { 400.0 } else { 600.0 }, 636)])
+        touch(tab, if rng.chance(0.5) { 400.0 } else { 600.0 }, 636)
       }
       "a reload" => tab.reload()
       else => if tab.is_enabled(move) { tab.click(move) }

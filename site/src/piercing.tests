@@ -3,8 +3,8 @@ import test_tabs { BrowserTab, open_blank_tab, open_tab, role, wait }
 import ./backing { board_with_two_dots, in_two, whole }
 import ./geometry { Point }
 import ./visitor {
-  canvas, click_each, color, findings, hold, is_bronze, is_chosen, open_blank_board, save_threads,
-  saved_design, saved_dot, sight, stroke,
+  canvas, click_each, color, findings, hold, is_bronze, is_chosen, let_scraps_fall,
+  open_blank_board, press_each, save_threads, saved_design, saved_dot, sight, stroke, touch,
 }
 import ./wax/brush { Brush }
 import ./wax/thread { board_center }
@@ -82,7 +82,7 @@ test "cutting round a bare patch opens a window, until a thread is laid on it" {
   stroke(tab, corners[3..])
   expect sight(tab, 500, 636) == :nothing and findings(tab) == whole
   tab.click("Line")
-  stroke(tab, [(500, 636)])
+  touch(tab, 500, 636)
   expect sight(tab, 500, 680) == :backing and findings(tab) == in_two
 }
 
@@ -102,7 +102,7 @@ test "mirrored slots show at every step, down to the cloth" {
   wait(8s)
   expect color(tab, 460, 728).r < 200 and color(tab, 500, 800).r > 230
   click_each(tab, ["Skip", "Clip all"])
-  wait(2s)
+  let_scraps_fall()
   for (x, y) in [(454.0, 624.0), (546.0, 624.0), (500.0, 560.0)] { expect not is_bronze(tab, x, y) }
   expect is_bronze(tab, 500, 680)
   tab.click("Put it on show")
@@ -116,7 +116,7 @@ test "Lift mends one copy of a cut, and None discards the other until that's und
   tab.click("Mirror")
   stroke(tab, [(400, 700), (500, 560)])
   click_each(tab, ["Cast it", "Skip", "Clip all", "Back to the wax", "Lift"])
-  stroke(tab, [(450, 630)])
+  touch(tab, 450, 630)
   expect sight(tab, 450, 630) == :backing and sight(tab, 550, 630) == :nothing
   expect findings(tab) == whole
   tab.click("None")
@@ -146,7 +146,7 @@ test "a Lift that touches a thread mends nothing, whichever it touches first" {
 // The hole leaves a gap of 4 on the dot's left, which is under a cell.
 test "a dot that's still joined to the side of its hole is seen to be" {
   tab = dots_to_pierce()
-  stroke(tab, [(402, 636)])
+  touch(tab, 402, 636)
   expect findings(tab)[2] == "1 piece"
   gap = List.filled_by(24, step => Point(400, 636).moved(tau * F64(step) / 24.0, 16.3))
   expect 1 <= gap.count(place => color(tab, place.x, place.y).r > 90) <= 4
@@ -161,7 +161,7 @@ test "a backing and its cuts are part of the design that's cast and saved" {
   expect not tab.is_visible("Back to the bronze")
   click_each(tab, ["Undo", "Pierce"])
   expect tab.is_visible("Back to the bronze") and sight(tab, 500, 400) == :backing
-  stroke(tab, [(500, 400)])
+  touch(tab, 500, 400)
   expect not tab.is_visible("Back to the bronze")
   tab.reload()
   expect is_chosen(tab, "Fitted") and sight(tab, 500, 400) == :nothing
@@ -196,11 +196,11 @@ test "the keyboard pierces, and its Undo takes back no more than the cut in hand
   set_time_limit(120s)
   tab = dots_to_pierce()
   tab.focus(canvas)
-  for key in ["space", "down", "down", "down", "space"] { tab.press(key) }
+  press_each(tab, ["space", "down", "down", "down", "space"])
   expect sight(tab, 500, 660) == :nothing
   one_cut = saved_design(tab)
   for way in ["up", "right"] {
-    for key in ["space", way, "ctrl+z"] { tab.press(key) }
+    press_each(tab, ["space", way, "ctrl+z"])
     expect saved_design(tab) == one_cut
   }
 

@@ -3,8 +3,8 @@ import math { tau }
 import random
 import test_tabs { BrowserTab, css, open_blank_tab, open_tab, role }
 import ./visitor {
-  canvas, color, draw_u, findings, hold, is_chosen, is_marked, open_blank_board, save_threads,
-  saved_dot, saved_threads, scale, sight, stroke,
+  canvas, click_each, color, draw_u, findings, hold, is_chosen, is_marked, open_blank_board,
+  press_each, save_threads, saved_dot, saved_threads, scale, sight, stroke, touch,
 }
 import ./wax/limit { bars, total_length }
 import ./wax/thread { board_center }
@@ -23,9 +23,9 @@ test "the board advises joining the pieces just while there are several" {
   advice = "Join them in wax, or add a backing."
   tab = open_blank_board()
   expect not tab.is_visible(advice)
-  stroke(tab, [(400, 636)])
+  touch(tab, 400, 636)
   expect findings(tab)[2] == "1 piece" and not tab.is_visible(advice)
-  stroke(tab, [(600, 636)])
+  touch(tab, 600, 636)
   expect findings(tab)[2] == "2 pieces" and tab.is_visible(advice)
   stroke(tab, [(400, 636), (600, 636)])
   expect findings(tab)[2] == "1 piece" and not tab.is_visible(advice)
@@ -34,7 +34,7 @@ test "the board advises joining the pieces just while there are several" {
 test "the mark moves to the other dot when the marked one gets more wax" {
   set_time_limit(120s)
   tab = open_blank_board()
-  for x in [600.0, 400.0] { stroke(tab, [(x, 636)]) }
+  for x in [600.0, 400.0] { touch(tab, x, 636) }
   expect marked_dots(tab) == [600.0]
   stroke(tab, [(600, 636), (600, 560)])
   expect marked_dots(tab) == [400.0]
@@ -114,7 +114,7 @@ test "a press beside the board, or a lift of nothing, leaves nothing to undo" {
   tab = open_tab("/")
   stroke(tab, [(60, 60), (300, 600)])
   tab.click("Lift")
-  stroke(tab, [(120, 600)])
+  touch(tab, 120, 600)
   expect tab.is_disabled("Undo")
 }
 
@@ -161,7 +161,7 @@ test "Undo goes back 100 steps, and no more" {
 test "a tab that slept through another's stroke doesn't erase it" {
   tab = open_blank_board()
   tab.store(:local, "design", saved_dot("300"), is_heard: false)
-  stroke(tab, [(700, 700)])
+  touch(tab, 700, 700)
   tab.reload()
   expect sight(tab, 300, 700) == :wax and sight(tab, 700, 700) == :wax
 }
@@ -169,12 +169,12 @@ test "a tab that slept through another's stroke doesn't erase it" {
 test "whatever a tab that missed a save does next, that save is at most an Undo away" {
   set_time_limit(120s)
   tab = open_blank_board()
-  for y in [500.0, 700.0, 900.0] { stroke(tab, [(700, y)]) }
+  for y in [500.0, 700.0, 900.0] { touch(tab, 700, y) }
   tab.click("Undo")
   tab.store(:local, "design", saved_dot("300"), is_heard: false)
   button = each("Line", "Lift", "Undo", "Redo", "Blank", "Rosette")
   tab.click(button)
-  if button is "Line" | "Lift" { stroke(tab, [(700, 500)]) }
+  if button is "Line" | "Lift" { touch(tab, 700, 500) }
   if button is "Blank" | "Rosette" { tab.click("Undo") }
   tab.reload()
   expect sight(tab, 300, 700) == :wax
@@ -200,7 +200,7 @@ test "drawing goes on when nothing can be saved" {
 test "a thread can be drawn, undone and redone from the keyboard" {
   tab = open_blank_board()
   tab.focus(canvas)
-  for key in ["right", "right", "space", "down", "down", "down", "down", "space"] { tab.press(key) }
+  press_each(tab, ["right", "right", "space", "down", "down", "down", "down", "space"])
   expect sight(tab, 548, 690) == :wax and findings(tab)[0] == "1 feed"
   tab.press("ctrl+z")
   expect findings(tab)[0] == "0 feeds"
@@ -219,8 +219,8 @@ test "Escape drops a stroke, though the hand goes on moving" {
 
 test "the Undo key takes back just the stroke that's being drawn" {
   tab = open_blank_board()
-  stroke(tab, [(300, 700)])
-  for key in ["space", "down", "down", "ctrl+z"] { tab.press(key) }
+  touch(tab, 300, 700)
+  press_each(tab, ["space", "down", "down", "ctrl+z"])
   expect sight(tab, 300, 700) == :wax and sight(tab, 500, 670) == :nothing
   tab.press("ctrl+shift+z")
   expect sight(tab, 500, 670) == :wax
@@ -230,11 +230,11 @@ test "nothing but Escape loses a stroke that the keyboard has begun" {
   set_time_limit(120s)
   tab = open_blank_board()
   tab.focus(canvas)
-  for key in ["space", "down", "down"] { tab.press(key) }
+  press_each(tab, ["space", "down", "down"])
   interruption = each("on the board", "beside the board", "Ring", "tab", "ctrl+shift+z", "escape")
   match interruption {
-    "on the board" => stroke(tab, [(300, 700)])
-    "beside the board" => stroke(tab, [(60, 60)])
+    "on the board" => touch(tab, 300, 700)
+    "beside the board" => touch(tab, 60, 60)
     "Ring" => tab.click(interruption)
     else => tab.press(interruption)
   }
@@ -248,9 +248,7 @@ test "the keyboard can put wax between its large steps" {
   tab = open_blank_board()
   tab.click("Fine")
   tab.focus(canvas)
-  for _ in 0..6 {
-    for key in ["shift+right", "shift+down"] { tab.press(key) }
-  }
+  for _ in 0..6 { press_each(tab, ["shift+right", "shift+down"]) }
 
   for _ in 0..2 { tab.press("space") }
   expect sight(tab, 512, 648) == :wax
@@ -288,7 +286,7 @@ fn drag_to_rim(tab: BrowserTab) { stroke(tab, [(500, 636), (940, 636)]) }
 
 fn board_with_long_coils() -> BrowserTab {
   tab = open_blank_board()
-  for choice in ["Coil", "Fine", "Six"] { tab.click(choice) }
+  click_each(tab, ["Coil", "Fine", "Six"])
   drag_to_rim(tab)
   expect saved_widths(tab).round() == 143.0 and not is_refused(tab)
   tab
@@ -316,7 +314,7 @@ test "a second long sixfold coil is refused, and leaves nothing more to undo" {
 test "Redo outlasts a refused stroke" {
   set_time_limit(180s)
   tab = board_with_long_coils()
-  stroke(tab, [(720, 636)])
+  touch(tab, 720, 636)
   with_small_coils = saved_threads(tab)
   expect saved_widths(tab).round() == 146.0
   tab.click("Undo")
@@ -334,13 +332,13 @@ test "a design that was saved over the limit opens whole, and can be cast or lif
   tab.visit("/")
   tab.set_frame_rate(4)
   planned = findings(tab)
-  for button in ["Cast it", "Skip"] { tab.click(button) }
+  click_each(tab, ["Cast it", "Skip"])
   expect findings(tab) == planned[..2] + ["1 piece"]
   tab.click("Back to the wax")
-  stroke(tab, [(720, 636)])
+  touch(tab, 720, 636)
   expect is_refused(tab) and saved_widths(tab).round() == 286.0
   tab.click("Lift")
-  stroke(tab, [(945, 636)])
+  touch(tab, 945, 636)
   expect 0 < saved_threads(tab).size < 12 and not is_refused(tab)
   tab.click("Undo")
   expect saved_threads(tab) == coils + coils
@@ -350,7 +348,7 @@ test "a lift is taken even if it leaves the design over the limit" {
   tab = open_blank_board()
   save_threads(tab, bars(201, 880) + Brush {}.threads([Point(300, 800)]))
   tab.click("Lift")
-  stroke(tab, [(300, 800)])
+  touch(tab, 300, 800)
   expect saved_threads(tab) == bars(201, 880) and not is_refused(tab)
 }
 
@@ -366,16 +364,16 @@ test "a stroke can fill the board exactly" {
 test "however the keyboard's stroke ends, too long a one is refused and loses nothing" {
   set_time_limit(180s)
   tab = nearly_full_board()
-  for x in [300.0, 700.0] { stroke(tab, [(x, 800)]) }
+  for x in [300.0, 700.0] { touch(tab, x, 800) }
   tab.click("Undo")
   before = (saved_threads(tab), findings(tab))
   for ending in ["space", "enter", "tab", "ctrl+z", "Line", "beside the board"] {
     tab.focus(canvas)
-    for key in ["space", "down", "down"] { tab.press(key) }
+    press_each(tab, ["space", "down", "down"])
     expect not is_refused(tab)
     match ending {
       "Line" => tab.click(ending)
-      "beside the board" => stroke(tab, [(60, 1060)])
+      "beside the board" => touch(tab, 60, 1060)
       else => tab.press(ending)
     }
 
@@ -402,7 +400,7 @@ test "the refusal stays until a stroke begins or the design changes" {
   drag_to_rim(tab)
   tab.press("ctrl+z")
   tab.click("Lift")
-  stroke(tab, [(60, 1060)])
+  touch(tab, 60, 1060)
   expect is_refused(tab)
   match each("a press", "a pattern", "another tab") {
     "a press" => hold(tab, [(300, 800)])

@@ -1,7 +1,7 @@
 // What a visitor does and sees, for the page tests. Places are given on the sheet.
 import json { Json }
 import math { tau }
-import test_tabs { BrowserTab, TestColor, css, open_tab }
+import test_tabs { BrowserTab, TestColor, css, open_tab, wait }
 import ./geometry { Point, spaced }
 import ./wax/design { Design }
 import ./wax/thread { Thread }
@@ -10,7 +10,7 @@ pub const canvas = css("canvas")
 
 pub fn open_blank_board() -> BrowserTab {
   tab = open_tab("/")
-  for choice in ["Blank", "Thick", "Once"] { tab.click(choice) }
+  click_each(tab, ["Blank", "Thick", "Once"])
   tab
 }
 
@@ -18,6 +18,10 @@ pub fn scale(tab: BrowserTab) -> F64 { tab.bounding_box(canvas).width / 1000.0 }
 
 pub fn click_each(tab: BrowserTab, buttons: [Str]) {
   for button in buttons { tab.click(button) }
+}
+
+pub fn press_each(tab: BrowserTab, keys: [Str]) {
+  for key in keys { tab.press(key) }
 }
 
 // Presses at the first place and drags through the rest, without letting go.
@@ -33,6 +37,11 @@ pub fn stroke(tab: BrowserTab, places: [(F64, F64)]) {
   hold(tab, places)
   tab.pointer_up()
 }
+
+pub fn touch(tab: BrowserTab, x: F64, y: F64) { stroke(tab, [(x, y)]) }
+
+// What has just been clipped is still in the picture until then.
+pub fn let_scraps_fall() { wait(2s) }
 
 // A U whose taller arm is right under the cup, and whose other arm is right under a vent's outlet.
 // So it has one upright feed at x = 500, and one upright vent at x = 724.
