@@ -2,9 +2,9 @@ import random
 import test_tabs { BrowserTab, css, open_tab, role, wait }
 import ./visitor {
   canvas, click_each, color, draw_u, findings, hold, is_bronze, let_scraps_fall, open_blank_board,
-  press_each, save_threads, saved_dot, saved_threads, scale, sight, stroke, touch,
+  press_each, save_design, saved_design, saved_dot, scale, sight, stroke, touch,
 }
-import ./wax/thread { Thread }
+import ./wax/design { Design, blank }
 
 with test_tabs
 
@@ -83,7 +83,7 @@ test "each pattern is cast with the channels and the pieces that it had on the b
 test "another tab's design doesn't change the casting, even when its extras are put back" {
   tab = casting_of_u_and_dot()
   tab.click("Clip all")
-  tab.store(:local, "design", `{"threads": []}`)
+  save_design(tab, blank)
   tab.click("Put back")
   expect findings(tab) == ["2 feeds", "1 vent", "1 piece"] and is_bronze(tab, 500, 965)
   tab.click("Back to the wax")
@@ -341,13 +341,13 @@ test "a stroke that a finger is still drawing is dropped on the way back to the 
 type Move = draw | undo | redo | save_elsewhere | restore_elsewhere | cast | drop_pour | reload
 
 // What the visitor remembers of the last casting.
-data Memory { design: List<Thread>, findings: List<Text>, title: Text }
+data Memory { design: Design, findings: List<Text>, title: Text }
 
 fn clip_one_and_leave(tab: BrowserTab, title: Str) -> Memory {
   tab.focus(canvas)
   press_each(tab, ["right", "left", "space"])
   give_title(tab, title)
-  memory = Memory { design: saved_threads(tab), findings: findings(tab), title }
+  memory = Memory { design: saved_design(tab), findings: findings(tab), title }
   tab.click("Back to the wax")
   memory
 }
@@ -364,7 +364,7 @@ test "in any visit, the last casting is there as it was left, just while its des
       :undo => tab.press_in(canvas, "ctrl+z")
       :redo => tab.press_in(canvas, "ctrl+shift+z")
       :save_elsewhere => tab.store(:local, "design", saved_dot("{300 + turn}"))
-      :restore_elsewhere => if last is some(memory) { save_threads(tab, memory.design) }
+      :restore_elsewhere => if last is some(memory) { save_design(tab, memory.design) }
       :cast => {
         click_each(tab, ["Cast it", "Skip"])
         last = clip_one_and_leave(tab, "Cast {turn}")
@@ -374,7 +374,7 @@ test "in any visit, the last casting is there as it was left, just while its des
     }
 
     if move is :drop_pour | :reload { last = none }
-    if last is some(memory) and memory.design == saved_threads(tab) {
+    if last is some(memory) and memory.design == saved_design(tab) {
       tab.click("Back to the bronze")
       expect findings(tab) == memory.findings
       expect_title(tab, memory.title)

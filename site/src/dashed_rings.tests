@@ -1,10 +1,11 @@
 // Putting one extra back. Places are on the canvas, as it's shown at the clippers.
 import math { tau }
 import random
-import test_tabs { BrowserTab, css, open_tab, role, wait }
+import test_tabs { BrowserTab, css, open_tab, wait }
 import ./geometry { Point }
 import ./visitor {
-  canvas, click_each, color, findings, hold, is_bronze, let_scraps_fall, press_each, scale, touch,
+  canvas, click_each, color, findings, hold, is_bronze, let_scraps_fall, press_each, says, scale,
+  touch,
 }
 
 with test_tabs
@@ -104,35 +105,29 @@ test "the cup stays off when the feed that it fell with is put back" {
   expect is_bronze(tab, 460, 55) and tab.is_disabled("Put back")
 }
 
-fn is_refused(tab: BrowserTab) -> Bool {
-  words = "Nothing would hold it. Put its feed back first."
-  expect tab.is_visible(words) == tab.texts(role(:alert)).has(words)
-  tab.is_visible(words)
-}
-
 test "the cup stays off while nothing would hold it, and doesn't float on show" {
   set_time_limit(120s)
   tab = cast_mudfish()
   tab.click("Clip all")
   let_scraps_fall()
-  expect not is_refused(tab)
+  expect not says(tab, :nothing_would_hold)
   touch(tab, 500, 74)
   expect not is_bronze(tab, 460, 55) and ring_at(tab, 500, 74) == :dashed_feed
-  expect findings(tab) == bare and tab.is_disabled("Clip all") and is_refused(tab)
+  expect findings(tab) == bare and tab.is_disabled("Clip all") and says(tab, :nothing_would_hold)
   touch(tab, 456, 385)
-  expect not is_refused(tab)
+  expect not says(tab, :nothing_would_hold)
   for (x, y) in holding_feeds[1..] { touch(tab, x, y) }
   expect findings(tab) == ["4 feeds", "0 vents", "1 piece"]
   touch(tab, 500, 74)
-  expect is_refused(tab) and not is_bronze(tab, 460, 55)
+  expect says(tab, :nothing_would_hold) and not is_bronze(tab, 460, 55)
   tab.click("Put it on show")
-  expect tab.name_of(canvas).ends_with("in 1 piece.") and not is_refused(tab)
+  expect tab.name_of(canvas).ends_with("in 1 piece.") and not says(tab, :nothing_would_hold)
 
   // With no cup over it, the fish fills the picture. These are its nose, the gap inside that,
   // and the feed of its left eye.
   expect is_bronze(tab, 500, 80) and not is_bronze(tab, 500, 115) and is_bronze(tab, 446, 144)
   tab.click("Back to the clippers")
-  expect not is_refused(tab)
+  expect not says(tab, :nothing_would_hold)
 }
 
 test "Space is refused the cup too, which goes back on after its feed and then stays" {
@@ -142,7 +137,7 @@ test "Space is refused the cup too, which goes back on after its feed and then s
   let_scraps_fall()
   tab.focus(canvas)
   press_each(tab, ["right", "space"])
-  expect tab.is_disabled("Clip all") and is_refused(tab)
+  expect tab.is_disabled("Clip all") and says(tab, :nothing_would_hold)
   for y in [222.0, 74.0] { touch(tab, 500, y) }
   expect findings(tab) == ["1 feed", "0 vents", "5 pieces"] and is_bronze(tab, 460, 55)
   for _ in 0..2 { touch(tab, 456, 385) }
@@ -156,9 +151,9 @@ test "a cup that's refused while it's falling goes on falling" {
   for y in [222.0, 74.0] { touch(tab, 500, y) }
 
   // The test's clock hasn't moved, so it's still at the top of its fall.
-  expect is_refused(tab) and is_bronze(tab, 460, 55)
+  expect says(tab, :nothing_would_hold) and is_bronze(tab, 460, 55)
   let_scraps_fall()
-  expect findings(tab) == ["4 feeds", "13 vents", "1 piece"] and is_refused(tab)
+  expect findings(tab) == ["4 feeds", "13 vents", "1 piece"] and says(tab, :nothing_would_hold)
   expect not is_bronze(tab, 460, 55) and not is_bronze(tab, 500, 180)
 }
 
@@ -169,10 +164,10 @@ test "the refusal stays until an extra is clipped or put back, or the visitor le
     if tab.is_enabled("Put back") { tab.click("Put back") }
     for y in [222.0, 74.0] { touch(tab, 500, y) }
     touch(tab, 60, 1060)
-    expect is_refused(tab)
+    expect says(tab, :nothing_would_hold)
     if way == "a clip" { touch(tab, 456, 385) } else { tab.click(way) }
     if way == "Back to the wax" { tab.click("Back to the bronze") }
-    expect not is_refused(tab)
+    expect not says(tab, :nothing_would_hold)
   }
 }
 
@@ -264,7 +259,7 @@ test "after any touches, the counts and Back to the bronze have just the extras 
     is_on[ring] = not is_on[ring]
 
     // Without its feed, the cup falls, and can't be put back.
-    expect is_refused(tab) == (ring == 0 and not is_on[1])
+    expect says(tab, :nothing_would_hold) == (ring == 0 and not is_on[1])
     if not is_on[1] { is_on[0] = false }
     if turn % 10 == 9 {
       click_each(tab, ["Back to the wax", "Back to the bronze"])

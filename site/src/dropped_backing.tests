@@ -1,30 +1,23 @@
 // What the board says when none of the backing is left.
-import json
 import random
-import test_tabs { BrowserTab, css, role }
+import test_tabs { BrowserTab, css }
 import ./geometry { Point }
 import ./visitor {
-  canvas, click_each, findings, hold, open_blank_board, saved_design, scale, sight, stroke, touch,
+  canvas, click_each, findings, hold, open_blank_board, save_design, saved_design, says, scale,
+  sight, stroke, touch,
 }
 import ./wax/brush { Brush }
 import ./wax/design { blank }
 
 with test_tabs
 
-const words = "The backing has dropped out. Lay a thread on it, or mend a cut."
-
-fn says_dropped(tab: BrowserTab) -> Bool {
-  expect tab.is_visible(words) == tab.texts(role(:status)).has(words)
-  tab.is_visible(words)
-}
-
 // The hole is wider than the dot, so nothing holds the disc.
 fn dot_in_a_hole() -> BrowserTab {
   tab = open_blank_board()
   tab.click("Round")
-  expect not says_dropped(tab)
+  expect not says(tab, :backing_dropped)
   touch(tab, 400, 636)
-  expect not says_dropped(tab) and sight(tab, 500, 700) == :backing
+  expect not says(tab, :backing_dropped) and sight(tab, 500, 700) == :backing
   tab.click("Pierce")
   touch(tab, 400, 636)
   tab
@@ -33,12 +26,14 @@ fn dot_in_a_hole() -> BrowserTab {
 test "the board says that the backing has dropped out, until a thread is laid on it" {
   set_time_limit(120s)
   tab = dot_in_a_hole()
-  expect says_dropped(tab) and sight(tab, 500, 700) == :nothing and sight(tab, 400, 636) == :wax
+  expect says(tab, :backing_dropped)
+    and sight(tab, 500, 700) == :nothing
+    and sight(tab, 400, 636) == :wax
   tab.reload()
-  expect says_dropped(tab)
+  expect says(tab, :backing_dropped)
   click_each(tab, ["Line", "Thick", "Once"])
   touch(tab, 500, 636)
-  expect not says_dropped(tab) and sight(tab, 500, 700) == :backing
+  expect not says(tab, :backing_dropped) and sight(tab, 500, 700) == :backing
   expect findings(tab) == ["2 feeds", "0 vents", "2 pieces"]
 }
 
@@ -51,7 +46,8 @@ test "a fine dot that covers a spot 12 across holds the disc, and one that drops
   touch(tab, 400, y)
   click_each(tab, ["Round", "Pierce"])
   stroke(tab, [(370, 616), (430, 616)])
-  expect says_dropped(tab) == not is_held and (sight(tab, 500, 700) == :backing) == is_held
+  expect says(tab, :backing_dropped) == not is_held
+    and (sight(tab, 500, 700) == :backing) == is_held
   if is_held { expect findings(tab) == ["1 feed", "1 vent", "1 piece"] }
 }
 
@@ -79,7 +75,7 @@ test "however the design changes, the words show just while no thread holds any 
     })
 
     is_dropped = design.backing is not none and not design.threads.is_empty() and not is_held
-    expect says_dropped(tab) == is_dropped
+    expect says(tab, :backing_dropped) == is_dropped
     if is_dropped { times_said += 1 }
   }
 
@@ -99,7 +95,7 @@ test "the words neither move the board nor cover it, on a desktop or a scrolled 
     expect box.y >= board.y and box.y + box.height <= board.y + 166.0 * scale(tab)
     expect box.x >= 0.0 and box.x + box.width <= F64(width)
     tab.pointer_up()
-    expect not says_dropped(tab) and tab.bounding_box(canvas) == board
+    expect not says(tab, :backing_dropped) and tab.bounding_box(canvas) == board
     tab.press("ctrl+z")
   }
 }
@@ -110,8 +106,8 @@ test "a stroke's refusal and the words on the backing can be read together" {
   path: List<Point> = [Point(100, 636), Point(900, 636)]
   (thread, cut) = (Brush {}.threads(path)[0], Brush {}.cuts(path)[0])
   full = blank.with_outline(:round).with_parts(List.filled(219, thread), [cut])
-  tab.store(:local, "design", json.encode(full))
+  save_design(tab, full)
   stroke(tab, [(400, 400), (600, 400)])
   boxes = tab.bounding_boxes(css(".notices p"))
-  expect says_dropped(tab) and boxes.size == 2 and not boxes[0].overlaps(boxes[1])
+  expect says(tab, :backing_dropped) and boxes.size == 2 and not boxes[0].overlaps(boxes[1])
 }

@@ -1,12 +1,13 @@
 import math { tau }
-import test_tabs { BrowserTab, open_blank_tab, open_tab, role, wait }
+import test_tabs { BrowserTab, open_blank_tab, open_tab, wait }
 import ./backing { board_with_two_dots, in_two, whole }
 import ./geometry { Point }
 import ./visitor {
   canvas, click_each, color, findings, hold, is_bronze, is_chosen, let_scraps_fall,
-  open_blank_board, press_each, save_threads, saved_design, saved_dot, sight, stroke, touch,
+  open_blank_board, press_each, save_design, saved_design, saved_dot, says, sight, stroke, touch,
 }
 import ./wax/brush { Brush }
+import ./wax/design { Design }
 import ./wax/thread { board_center }
 
 with test_tabs
@@ -210,23 +211,22 @@ test "the keyboard pierces, and its Undo takes back no more than the cut in hand
 
 test "a cut that would pass the limit is refused, in a design from before there were backings" {
   set_time_limit(180s)
-  refusal = "That’s more cutting than the board can hold. Lift something, or make a shorter cut."
   ring = Brush { shape: :ring, style: :thick }.threads([board_center, Point(800, 636)])[0]
   tab = open_blank_tab()
-  save_threads(tab, List.filled(93, ring))
+  save_design(tab, Design { threads: List.filled(93, ring) })
   tab.visit("/")
   expect is_chosen(tab, "None")
   click_each(tab, ["Round", "Pierce", "Once"])
   stroke(tab, [(300, 600), (700, 600)])
   before = tab.stored(:local, "design")
-  expect sight(tab, 400, 600) == :nothing and not tab.is_visible(refusal)
+  expect sight(tab, 400, 600) == :nothing and not says(tab, :too_much_cutting)
 
   // This would be too long as well, but it takes nothing away.
   stroke(tab, [(300, 600), (700, 600)])
-  expect not tab.is_visible(refusal)
+  expect not says(tab, :too_much_cutting)
   stroke(tab, [(300, 700), (700, 700)])
-  expect tab.has_text(role(:alert), refusal) and sight(tab, 400, 700) == :backing
+  expect says(tab, :too_much_cutting) and sight(tab, 400, 700) == :backing
   expect tab.stored(:local, "design") == before
   tab.click("Undo")
-  expect sight(tab, 400, 600) == :backing and not tab.is_visible(refusal)
+  expect sight(tab, 400, 600) == :backing and not says(tab, :too_much_cutting)
 }

@@ -1,10 +1,9 @@
-import json
 import math { tau }
 import random
-import test_tabs { BrowserTab, css, open_blank_tab, open_tab, role }
+import test_tabs { BrowserTab, css, open_blank_tab, open_tab }
 import ./visitor {
   canvas, click_each, color, draw_u, findings, hold, is_chosen, is_marked, open_blank_board,
-  press_each, save_threads, saved_dot, saved_threads, scale, sight, stroke, touch,
+  press_each, save_design, saved_design, saved_dot, says, scale, sight, stroke, touch,
 }
 import ./wax/limit { bars, total_length }
 import ./wax/thread { board_center }
@@ -264,7 +263,7 @@ test "the keyboard can put a dot within two units of any place near its cursor" 
     nudge(tab, goal.x - board_center.x, "left", "right")
     nudge(tab, goal.y - board_center.y, "up", "down")
     for _ in 0..2 { tab.press("space") }
-    expect saved_threads(tab)[0].points[0].distance_to(goal) <= 2.0
+    expect saved_design(tab).threads[0].points[0].distance_to(goal) <= 2.0
     tab.click("Blank")
   }
 }
@@ -275,12 +274,7 @@ fn nudge(tab: BrowserTab, distance: F64, back: Str, forward: Str) {
   }
 }
 
-const too_much_wax =
-  "That’s more wax than the board can hold. Lift a thread, or draw a shorter one."
-
-fn is_refused(tab: BrowserTab) -> Bool { tab.is_visible(too_much_wax) }
-
-fn saved_widths(tab: BrowserTab) -> F64 { total_length(saved_threads(tab)) / 880.0 }
+fn saved_widths(tab: BrowserTab) -> F64 { total_length(saved_design(tab).threads) / 880.0 }
 
 fn drag_to_rim(tab: BrowserTab) { stroke(tab, [(500, 636), (940, 636)]) }
 
@@ -288,14 +282,14 @@ fn board_with_long_coils() -> BrowserTab {
   tab = open_blank_board()
   click_each(tab, ["Coil", "Fine", "Six"])
   drag_to_rim(tab)
-  expect saved_widths(tab).round() == 143.0 and not is_refused(tab)
+  expect saved_widths(tab).round() == 143.0 and not says(tab, :too_much_wax)
   tab
 }
 
 // There's room for 40 more units of thread.
 fn nearly_full_board() -> BrowserTab {
   tab = open_blank_board()
-  save_threads(tab, bars(199, 880) + bars(1, 840))
+  save_design(tab, Design { threads: bars(199, 880) + bars(1, 840) })
   tab
 }
 
@@ -304,31 +298,32 @@ test "a second long sixfold coil is refused, and leaves nothing more to undo" {
   tab = board_with_long_coils()
   before = (tab.stored(:local, "design"), findings(tab))
   drag_to_rim(tab)
-  expect is_refused(tab) and tab.has_text(role(:alert), too_much_wax)
+  expect says(tab, :too_much_wax)
   expect (tab.stored(:local, "design"), findings(tab)) == before
   tab.click("Undo")
-  expect saved_threads(tab).is_empty() and findings(tab) == ["0 feeds", "0 vents", "0 pieces"]
-  expect not is_refused(tab)
+  expect saved_design(tab).threads.is_empty()
+    and findings(tab) == ["0 feeds", "0 vents", "0 pieces"]
+  expect not says(tab, :too_much_wax)
 }
 
 test "Redo outlasts a refused stroke" {
   set_time_limit(180s)
   tab = board_with_long_coils()
   touch(tab, 720, 636)
-  with_small_coils = saved_threads(tab)
+  with_small_coils = saved_design(tab)
   expect saved_widths(tab).round() == 146.0
   tab.click("Undo")
   drag_to_rim(tab)
-  expect is_refused(tab)
+  expect says(tab, :too_much_wax)
   tab.click("Redo")
-  expect saved_threads(tab) == with_small_coils and not is_refused(tab)
+  expect saved_design(tab) == with_small_coils and not says(tab, :too_much_wax)
 }
 
 test "a design that was saved over the limit opens whole, and can be cast or lifted from" {
   set_time_limit(180s)
   coils = Brush { shape: :coil, repeat: :six }.threads([board_center, Point(940, 636)])
   tab = open_blank_tab()
-  save_threads(tab, coils + coils)
+  save_design(tab, Design { threads: coils + coils })
   tab.visit("/")
   tab.set_frame_rate(4)
   planned = findings(tab)
@@ -336,20 +331,20 @@ test "a design that was saved over the limit opens whole, and can be cast or lif
   expect findings(tab) == planned[..2] + ["1 piece"]
   tab.click("Back to the wax")
   touch(tab, 720, 636)
-  expect is_refused(tab) and saved_widths(tab).round() == 286.0
+  expect says(tab, :too_much_wax) and saved_widths(tab).round() == 286.0
   tab.click("Lift")
   touch(tab, 945, 636)
-  expect 0 < saved_threads(tab).size < 12 and not is_refused(tab)
+  expect 0 < saved_design(tab).threads.size < 12 and not says(tab, :too_much_wax)
   tab.click("Undo")
-  expect saved_threads(tab) == coils + coils
+  expect saved_design(tab).threads == coils + coils
 }
 
 test "a lift is taken even if it leaves the design over the limit" {
   tab = open_blank_board()
-  save_threads(tab, bars(201, 880) + Brush {}.threads([Point(300, 800)]))
+  save_design(tab, Design { threads: bars(201, 880) + Brush {}.threads([Point(300, 800)]) })
   tab.click("Lift")
   touch(tab, 300, 800)
-  expect saved_threads(tab) == bars(201, 880) and not is_refused(tab)
+  expect saved_design(tab).threads == bars(201, 880) and not says(tab, :too_much_wax)
 }
 
 test "a stroke can fill the board exactly" {
@@ -358,7 +353,7 @@ test "a stroke can fill the board exactly" {
   tab.press_in(canvas, "space")
   nudge(tab, 40, "up", "down")
   tab.press("space")
-  expect saved_widths(tab) == 200.0 and not is_refused(tab)
+  expect saved_widths(tab) == 200.0 and not says(tab, :too_much_wax)
 }
 
 test "however the keyboard's stroke ends, too long a one is refused and loses nothing" {
@@ -366,32 +361,32 @@ test "however the keyboard's stroke ends, too long a one is refused and loses no
   tab = nearly_full_board()
   for x in [300.0, 700.0] { touch(tab, x, 800) }
   tab.click("Undo")
-  before = (saved_threads(tab), findings(tab))
+  before = (saved_design(tab), findings(tab))
   for ending in ["space", "enter", "tab", "ctrl+z", "Line", "beside the board"] {
     tab.focus(canvas)
     press_each(tab, ["space", "down", "down"])
-    expect not is_refused(tab)
+    expect not says(tab, :too_much_wax)
     match ending {
       "Line" => tab.click(ending)
       "beside the board" => touch(tab, 60, 1060)
       else => tab.press(ending)
     }
 
-    expect is_refused(tab) and (saved_threads(tab), findings(tab)) == before
+    expect says(tab, :too_much_wax) and (saved_design(tab), findings(tab)) == before
     expect sight(tab, 500, 670) == :nothing
   }
 
   tab.click("Redo")
   expect sight(tab, 700, 800) == :wax
   for _ in 0..2 { tab.click("Undo") }
-  expect saved_threads(tab).size == 200 and tab.is_disabled("Undo")
+  expect saved_design(tab).threads.size == 200 and tab.is_disabled("Undo")
 }
 
 test "wax that another tab saved counts, even if this one missed it" {
   tab = open_blank_board()
-  tab.store(:local, "design", json.encode(Design { threads: bars(200, 880) }), is_heard: false)
+  save_design(tab, Design { threads: bars(200, 880) }, is_heard: false)
   stroke(tab, [(300, 700), (300, 800)])
-  expect is_refused(tab) and saved_threads(tab) == bars(200, 880)
+  expect says(tab, :too_much_wax) and saved_design(tab).threads == bars(200, 880)
 }
 
 test "the refusal stays until a stroke begins or the design changes" {
@@ -401,14 +396,14 @@ test "the refusal stays until a stroke begins or the design changes" {
   tab.press("ctrl+z")
   tab.click("Lift")
   touch(tab, 60, 1060)
-  expect is_refused(tab)
+  expect says(tab, :too_much_wax)
   match each("a press", "a pattern", "another tab") {
     "a press" => hold(tab, [(300, 800)])
     "a pattern" => tab.click("Rosette")
-    else => save_threads(tab, [])
+    else => save_design(tab, blank)
   }
 
-  expect not is_refused(tab)
+  expect not says(tab, :too_much_wax)
 }
 
 test "the refusal shows by the board without moving it, on a desktop and a scrolled phone" {

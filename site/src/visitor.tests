@@ -1,10 +1,9 @@
 // What a visitor does and sees, for the page tests. Places are given on the sheet.
-import json { Json }
+import json
 import math { tau }
-import test_tabs { BrowserTab, TestColor, css, open_tab, wait }
+import test_tabs { BrowserTab, Role, TestColor, css, open_tab, role, wait }
 import ./geometry { Point, spaced }
 import ./wax/design { Design }
-import ./wax/thread { Thread }
 
 pub const canvas = css("canvas")
 
@@ -55,23 +54,29 @@ pub fn saved_dot(x: Str) -> Text {
   `{"threads": [{"style": "thick", "points": [{"y": 700, "x": ` + x + `}]}]}`
 }
 
-data Saved { threads: List<Thread> }
-Saved is Json
-
 pub fn saved_design(tab: BrowserTab) -> Design {
   json.decode<Design>(tab.stored(:local, "design") else panic("nothing is saved"))
 }
 
-pub fn saved_threads(tab: BrowserTab) -> List<Thread> {
-  json.decode<Saved>(tab.stored(:local, "design") else panic("nothing is saved")).threads
-}
-
 // Saves a design as another tab would.
-pub fn save_threads(tab: BrowserTab, threads: [Thread]) {
-  tab.store(:local, "design", json.encode(Saved { threads }))
+pub fn save_design(tab: BrowserTab, design: Design, is_heard: Bool = true) {
+  tab.store(:local, "design", json.encode(design), is_heard: is_heard)
 }
 
 pub fn findings(tab: BrowserTab) -> List<Text> { tab.texts(css(".findings strong")) }
+
+// The words that can show over the canvas, and how a screen reader is told of each.
+pub table Notice     | role: Role | words: Str {
+  too_much_wax       | :alert     | "That’s more wax than the board can hold. Lift a thread, or draw a shorter one."
+  too_much_cutting   | :alert     | "That’s more cutting than the board can hold. Lift something, or make a shorter cut."
+  backing_dropped    | :status    | "The backing has dropped out. Lay a thread on it, or mend a cut."
+  nothing_would_hold | :alert     | "Nothing would hold it. Put its feed back first."
+}
+
+pub fn says(tab: BrowserTab, notice: Notice) -> Bool {
+  expect tab.is_visible(notice.words) == tab.texts(role(notice.role)).has(notice.words)
+  tab.is_visible(notice.words)
+}
 
 pub fn is_chosen(tab: BrowserTab, button: Str) -> Bool {
   tab.attribute(button, "aria-pressed") == "true"
