@@ -1,20 +1,11 @@
 import test_tabs { BrowserTab, TestColor, open_tab, wait }
 import ./geometry { Point }
 import ./visitor {
-  canvas, click_each, color, findings, is_bronze, is_chosen, is_marked, let_scraps_fall,
-  open_blank_board, saved_dot, sight, stroke, touch,
+  board_with_two_dots, canvas, click_each, color, findings, in_two, is_bronze, is_chosen, is_marked,
+  let_scraps_fall, open_blank_board, saved_dot, sight, stroke, touch, whole,
 }
 
 with test_tabs
-
-pub const whole: List<Text> = ["1 feed", "0 vents", "1 piece"]
-pub const in_two: List<Text> = ["2 feeds", "0 vents", "2 pieces"]
-
-pub fn board_with_two_dots() -> BrowserTab {
-  tab = open_blank_board()
-  for x in [400.0, 600.0] { touch(tab, x, 636) }
-  tab
-}
 
 // On show, (540, 500) is between two of the right-hand ribs.
 test "a fitted backing makes the mudfish one piece, from the board to the show" {

@@ -1,24 +1,13 @@
 import random
 import test_tabs { BrowserTab, css, open_tab, role, wait }
 import ./visitor {
-  canvas, click_each, color, draw_u, findings, hold, is_bronze, let_scraps_fall, open_blank_board,
-  press_each, save_design, saved_design, saved_dot, scale, sight, stroke, touch,
+  board_after_my_mudfish, canvas, casting_of_u_and_dot, click_each, color, expect_title, findings,
+  give_title, hold, is_bronze, let_scraps_fall, open_blank_board, press_each, save_design,
+  saved_design, saved_dot, scale, sight, stroke, touch,
 }
 import ./wax/design { Design, blank }
 
 with test_tabs
-
-// The U, and a loose dot below it. On the cloth, the U's arms run down x = 500 and x = 706, and the
-// dot is at (500, 965).
-fn casting_of_u_and_dot() -> BrowserTab {
-  tab = open_blank_board()
-  tab.set_frame_rate(4)
-  draw_u(tab)
-  touch(tab, 500, 1000)
-  tab.click("Cast it")
-  tab.click("Skip")
-  tab
-}
 
 test "touching a vent clips just that vent" {
   tab = casting_of_u_and_dot()
@@ -200,30 +189,6 @@ test "the title is drawn in the picture" {
   expect color(tab, 200, 985).r < 80
   tab.type("Give it a title", "█".repeat(40))
   expect color(tab, 200, 985).r > 150
-}
-
-// These two start and end at the clippers.
-fn give_title(tab: BrowserTab, words: Str) {
-  tab.click("Put it on show")
-  tab.type("Give it a title", words)
-  tab.click("Back to the clippers")
-}
-
-fn expect_title(tab: BrowserTab, words: Str) {
-  tab.click("Put it on show")
-  expect tab.value("Give it a title") == words
-  expect tab.name_of(canvas).cut('.').0 == if words == "" { "Untitled ornament" } else { words }
-  tab.click("Back to the clippers")
-}
-
-// The mudfish has been cast, clipped bare and titled, and the visitor has gone back to the wax.
-fn board_after_my_mudfish() -> BrowserTab {
-  tab = open_tab("/")
-  tab.set_frame_rate(4)
-  click_each(tab, ["Cast it", "Skip", "Clip all"])
-  give_title(tab, "My mudfish")
-  tab.click("Back to the wax")
-  tab
 }
 
 test "the rosette doesn't get the mudfish's title" {

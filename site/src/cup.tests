@@ -1,8 +1,7 @@
 // Clipping the cup, and the advice that follows. Places are on the canvas, as it's shown at the
 // clippers.
 import test_tabs { BrowserTab, css, open_tab }
-import ./dashed_rings { cast_mudfish }
-import ./visitor { click_each, findings, is_bronze, let_scraps_fall, touch }
+import ./visitor { cast_mudfish, click_each, findings, is_bronze, let_scraps_fall, touch }
 
 with test_tabs
 

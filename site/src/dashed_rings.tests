@@ -1,28 +1,17 @@
 // Putting one extra back. Places are on the canvas, as it's shown at the clippers.
 import math { tau }
 import random
-import test_tabs { BrowserTab, css, open_tab, wait }
+import test_tabs { BrowserTab, css, wait }
 import ./geometry { Point }
 import ./visitor {
-  canvas, click_each, color, findings, hold, is_bronze, let_scraps_fall, press_each, says, scale,
-  touch,
+  bare, canvas, cast_mudfish, click_each, color, findings, hold, is_bronze, let_scraps_fall,
+  press_each, says, scale, touch, untouched,
 }
 
 with test_tabs
 
-const untouched: List<Text> = ["5 feeds", "13 vents", "1 piece"]
-const bare: List<Text> = ["0 feeds", "0 vents", "5 pieces"]
-
 // The feeds that hold the mudfish's eyes and eddies.
 const holding_feeds: List<(F64, F64)> = [(456, 385), (544, 385), (264, 683), (728, 679)]
-
-pub fn cast_mudfish() -> BrowserTab {
-  tab = open_tab("/")
-  tab.set_frame_rate(4)
-  click_each(tab, ["Cast it", "Skip"])
-  expect findings(tab) == untouched
-  tab
-}
 
 type Ring = solid_feed | solid_vent | dashed_feed | dashed_vent
 

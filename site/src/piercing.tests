@@ -1,10 +1,10 @@
 import math { tau }
 import test_tabs { BrowserTab, open_blank_tab, open_tab, wait }
-import ./backing { board_with_two_dots, in_two, whole }
 import ./geometry { Point }
 import ./visitor {
-  canvas, click_each, color, findings, hold, is_bronze, is_chosen, let_scraps_fall,
-  open_blank_board, press_each, save_design, saved_design, saved_dot, says, sight, stroke, touch,
+  board_with_two_dots, canvas, click_each, color, findings, hold, in_two, is_bronze, is_chosen,
+  let_scraps_fall, open_blank_board, press_each, save_design, saved_design, saved_dot, says, sight,
+  stroke, touch, whole,
 }
 import ./wax/brush { Brush }
 import ./wax/design { Design }

@@ -2,10 +2,11 @@ import math { tau }
 import random
 import test_tabs { BrowserTab, css, open_blank_tab, open_tab }
 import ./visitor {
-  canvas, click_each, color, draw_u, findings, hold, is_chosen, is_marked, open_blank_board,
+  canvas, click_each, color, draw_u, findings, hold, is_chosen, is_marked, nudge, open_blank_board,
   press_each, save_design, saved_design, saved_dot, says, scale, sight, stroke, touch,
 }
-import ./wax/limit { bars, total_length }
+import ./wax/generators { bars }
+import ./wax/limit { total_length }
 import ./wax/thread { board_center }
 
 with test_tabs
@@ -265,12 +266,6 @@ test "the keyboard can put a dot within two units of any place near its cursor" 
     for _ in 0..2 { tab.press("space") }
     expect saved_design(tab).threads[0].points[0].distance_to(goal) <= 2.0
     tab.click("Blank")
-  }
-}
-
-fn nudge(tab: BrowserTab, distance: F64, back: Str, forward: Str) {
-  for _ in 0..(distance.abs() / 2.0).round().to_int_clamped() {
-    tab.press("shift+{if distance < 0.0 { back } else { forward }}")
   }
 }
 

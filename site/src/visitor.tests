@@ -1,4 +1,5 @@
-// What a visitor does and sees, for the page tests. Places are given on the sheet.
+// What a visitor does and sees, and the setups that the page tests share. Places are given on the
+// canvas of 1000 by 1120.
 import json
 import math { tau }
 import test_tabs { BrowserTab, Role, TestColor, css, open_tab, role, wait }
@@ -6,12 +7,6 @@ import ./geometry { Point, spaced }
 import ./wax/design { Design }
 
 pub const canvas = css("canvas")
-
-pub fn open_blank_board() -> BrowserTab {
-  tab = open_tab("/")
-  click_each(tab, ["Blank", "Thick", "Once"])
-  tab
-}
 
 pub fn scale(tab: BrowserTab) -> F64 { tab.bounding_box(canvas).width / 1000.0 }
 
@@ -42,12 +37,25 @@ pub fn touch(tab: BrowserTab, x: F64, y: F64) { stroke(tab, [(x, y)]) }
 // What has just been clipped is still in the picture until then.
 pub fn let_scraps_fall() { wait(2s) }
 
-// A U whose taller arm is right under the cup, and whose other arm is right under a vent's outlet.
-// So it has one upright feed at x = 500, and one upright vent at x = 724.
-pub fn draw_u(tab: BrowserTab) {
-  stroke(tab, [(500, 400), (500, 800)])
-  stroke(tab, [(500, 800), (724, 800)])
-  stroke(tab, [(724, 800), (724, 500)])
+// Moves the keyboard's brush in fine steps, by one of two opposite keys.
+pub fn nudge(tab: BrowserTab, distance: F64, back: Str, forward: Str) {
+  for _ in 0..(distance.abs() / 2.0).round().to_int_clamped() {
+    tab.press("shift+{if distance < 0.0 { back } else { forward }}")
+  }
+}
+
+// These two start and end at the clippers.
+pub fn give_title(tab: BrowserTab, words: Str) {
+  tab.click("Put it on show")
+  tab.type("Give it a title", words)
+  tab.click("Back to the clippers")
+}
+
+pub fn expect_title(tab: BrowserTab, words: Str) {
+  tab.click("Put it on show")
+  expect tab.value("Give it a title") == words
+  expect tab.name_of(canvas).cut('.').0 == if words == "" { "Untitled ornament" } else { words }
+  tab.click("Back to the clippers")
 }
 
 pub fn saved_dot(x: Str) -> Text {
@@ -111,4 +119,62 @@ pub fn is_marked(tab: BrowserTab, from: Point, to: Point) -> Bool {
     seen = color(tab, place.x, place.y)
     min(seen.r, seen.b) > 225
   }))
+}
+
+// The counts of a design that needs no vent, in one piece or in two.
+pub const whole: List<Text> = ["1 feed", "0 vents", "1 piece"]
+pub const in_two: List<Text> = ["2 feeds", "0 vents", "2 pieces"]
+
+// The mudfish's counts at the clippers, with all its extras on and with none.
+pub const untouched: List<Text> = ["5 feeds", "13 vents", "1 piece"]
+pub const bare: List<Text> = ["0 feeds", "0 vents", "5 pieces"]
+
+pub fn open_blank_board() -> BrowserTab {
+  tab = open_tab("/")
+  click_each(tab, ["Blank", "Thick", "Once"])
+  tab
+}
+
+pub fn board_with_two_dots() -> BrowserTab {
+  tab = open_blank_board()
+  for x in [400.0, 600.0] { touch(tab, x, 636) }
+  tab
+}
+
+// A U whose taller arm is right under the cup, and whose other arm is right under a vent's outlet.
+// So it has one upright feed at x = 500, and one upright vent at x = 724.
+pub fn draw_u(tab: BrowserTab) {
+  stroke(tab, [(500, 400), (500, 800)])
+  stroke(tab, [(500, 800), (724, 800)])
+  stroke(tab, [(724, 800), (724, 500)])
+}
+
+// The U, and a loose dot below it. On the cloth, the U's arms run down x = 500 and x = 706, and the
+// dot is at (500, 965).
+pub fn casting_of_u_and_dot() -> BrowserTab {
+  tab = open_blank_board()
+  tab.set_frame_rate(4)
+  draw_u(tab)
+  touch(tab, 500, 1000)
+  tab.click("Cast it")
+  tab.click("Skip")
+  tab
+}
+
+pub fn cast_mudfish() -> BrowserTab {
+  tab = open_tab("/")
+  tab.set_frame_rate(4)
+  click_each(tab, ["Cast it", "Skip"])
+  expect findings(tab) == untouched
+  tab
+}
+
+// The mudfish has been cast, clipped bare and titled, and the visitor has gone back to the wax.
+pub fn board_after_my_mudfish() -> BrowserTab {
+  tab = open_tab("/")
+  tab.set_frame_rate(4)
+  click_each(tab, ["Cast it", "Skip", "Clip all"])
+  give_title(tab, "My mudfish")
+  tab.click("Back to the wax")
+  tab
 }

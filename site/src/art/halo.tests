@@ -1,7 +1,7 @@
 import ../geometry { center_of }
 import ../rules/loose { list_pieces }
 import ../wax/brush { Brush }
-import ../wax/designs { brush_design }
+import ../wax/generators { brush_design }
 import ../wax/thread { cells_under }
 
 test "a ring has a line outside it and another inside" {

@@ -4,8 +4,9 @@ import ../geometry { Point }
 import ../wax/backing { Backing }
 import ../wax/border { Outline }
 import ../wax/brush { Brush }
-import ../wax/designs { brush_design }
+import ../wax/generators { brush_design }
 import ../wax/thread { Thread, board_center }
+import ./helpers { count_patches }
 import ./rods { ornament_rods }
 
 fn is_in(rods: [Rod], point: Point) -> Bool {
@@ -18,25 +19,14 @@ fn Plate.covers(self, point: Point) -> Bool {
 }
 
 // How many separate patches are painted within 100 of the board's middle.
-fn count_painted(design: Design) -> Int {
+fn patches_of(design: Design) -> Int {
   (plate, rods) = (plate_of(design), ornament_rods(design.threads))
-  var is_left = List.filled_by(200 * 200, at => {
+  is_painted = List.filled_by(200 * 200, at => {
     point = Point(400.5 + F64(at % 200), 536.5 + F64(at / 200))
     is_in(rods, point) or (plate is some(shape) and shape.covers(point))
   })
 
-  var count = 0
-  for start in 0..is_left.size {
-    if is_left[start] { count += 1 }
-    var pending: List<Int> = [start]
-    while pending.pop() is some(at) {
-      if not is_left[at] { continue }
-      is_left[at] = false
-      for middle in [at - 200, at, at + 200] { pending.extend([middle - 1, middle, middle + 1]) }
-    }
-  }
-
-  count
+  count_patches(is_painted, 200)
 }
 
 fn dots(places: [Point]) -> List<Thread> {
@@ -63,8 +53,8 @@ test "a dot in a hole is painted as joined to its side just if the mold joins th
     threads = dots([middle.moved(angle, -50), middle.moved(angle, 50)])
       + [Thread { style: if seed % 2 == 0 { :thick } else { :fine }, points: [middle] }]
     design = pierced(threads, [[middle]])
-    expect count_painted(design) == list_pieces(design.cells()).size
-    counts.add(count_painted(design))
+    expect patches_of(design) == list_pieces(design.cells()).size
+    counts.add(patches_of(design))
   }
 
   expect counts.size > 1
@@ -80,8 +70,8 @@ test "a thin bridge between two slots is painted whole just if it holds in the m
     }))
 
     design = pierced(dots([middle.moved(angle, -50), middle.moved(angle, 50)]), slots)
-    expect count_painted(design) == list_pieces(design.cells()).size
-    counts.add(count_painted(design))
+    expect patches_of(design) == list_pieces(design.cells()).size
+    counts.add(patches_of(design))
   }
 
   expect counts.size > 1

@@ -3,9 +3,10 @@ import random
 import ../rules/grid { Cell, neighbors }
 import ../rules/mold { Mold }
 import ../wax/brush { Brush, Shape }
-import ../wax/designs { brush_design, brush_mold }
+import ../wax/generators { brush_design, brush_mold }
 import ../wax/patterns { Pattern }
 import ../wax/thread { Style, board_center, cells_under }
+import ./helpers { count_patches }
 import ./relief { shade }
 
 // How far the middle of the cell is from the nearest rod. It's negative under a rod.
@@ -97,35 +98,22 @@ fn close_pair(seed: u32) -> List<Thread> {
 }
 
 // How many separate patches the rods make. Their smooth outline is where a pixel is half covered.
-fn count_patches(rods: [Rod]) -> Int {
+fn patches_of(rods: [Rod]) -> Int {
   picture = shade(rods, :hollow)
-  var is_left = picture.pixels.chunks(4).map(pixel => pixel[3] >= 128), count = 0
-  for start in 0..is_left.size {
-    if is_left[start] { count += 1 }
-    var pending: List<Int> = [start]
-    while pending.pop() is some(at) {
-      if not is_left[at] { continue }
-      is_left[at] = false
-      for middle in [at - picture.frame.width, at, at + picture.frame.width] {
-        pending.extend([middle - 1, middle, middle + 1])
-      }
-    }
-  }
-
-  count
+  count_patches(picture.pixels.chunks(4).map(pixel => pixel[3] >= 128), picture.frame.width)
 }
 
-expect count_patches(ornament_rods(close_pair(each(16711686, 17260, 1942)))) == 1
+expect patches_of(ornament_rods(close_pair(each(16711686, 17260, 1942)))) == 1
 
 test "there's a feed for every piece of wax that's seen to be apart" (seed: u32) {
   threads = close_pair(seed)
-  expect count_patches(ornament_rods(threads)) <= Mold(cells_under(threads)).count(:feed)
+  expect patches_of(ornament_rods(threads)) <= Mold(cells_under(threads)).count(:feed)
 }
 
 test "no neck joins two pieces that the mold keeps apart" (seed: u32) {
   threads = close_pair(seed)
   if Mold(cells_under(threads)).count(:feed) == 1 { return }
-  expect count_patches(ornament_rods(threads)) == count_patches(threads.flat_map(thread_rods))
+  expect patches_of(ornament_rods(threads)) == patches_of(threads.flat_map(thread_rods))
 }
 
 test "a dot isn't seen to overlap a twisted thread that doubles back, if the two are apart" {

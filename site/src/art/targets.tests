@@ -1,6 +1,6 @@
 import math { tau }
 import random
-import ../wax/designs { brush_mold }
+import ../wax/generators { brush_mold }
 import ./relief { shade }
 import ./rods { cup_rods }
 

@@ -1,5 +1,5 @@
 import random
-import ../wax/designs { brush_mold }
+import ../wax/generators { brush_mold }
 
 // This does as a visitor would: the feeds one at a time in any order, and then the cup.
 test "following the advice leaves one piece, and none of it is refused or needless" (seed: u32) {

@@ -1,5 +1,5 @@
 import random
-import ../wax/designs { brush_mold }
+import ../wax/generators { brush_mold }
 import ./grid { columns }
 import ./helpers { Bar, cells_of_bars, sketch }
 

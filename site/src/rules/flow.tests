@@ -1,4 +1,4 @@
-import ../wax/designs { brush_mold }
+import ../wax/generators { brush_mold }
 import ./grid { cell_at }
 import ./helpers { Bar, cells_of_bars, sketch }
 

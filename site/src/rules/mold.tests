@@ -1,4 +1,4 @@
-import ../wax/designs { brush_mold, pierced_design }
+import ../wax/generators { brush_mold, pierced_design }
 import ./grid { Cell, cell_at, neighbors, row_of }
 import ./helpers { Bar, cells_of_bars, sketch }
 

@@ -2,7 +2,7 @@ import math { tau }
 import random
 import ../rules/loose { list_pieces }
 import ./brush { Brush, Repeat }
-import ./designs { hand_path, near_a_corner, pierced_design }
+import ./generators { hand_path, near_a_corner, pierced_design }
 import ./thread { Style, board_center, wax_cells }
 
 fn cut(places: [(F64, F64)]) -> List<Cut> { Brush {}.cuts(places.map(((x, y)) => Point(x, y))) }

@@ -1,5 +1,5 @@
 import math { tau }
-import ./designs { brush_design }
+import ./generators { brush_design }
 
 fn dots(places: [(F64, F64)]) -> List<Thread> {
   places.map(((x, y)) => Thread { style: :thick, points: [Point(x, y)] })

@@ -2,7 +2,7 @@ import math { tau }
 import ../rules/loose { list_pieces }
 import ../rules/mold { Mold }
 import ./border { Outline }
-import ./designs { brush_design, pierced_design }
+import ./generators { brush_design, pierced_design }
 import ./patterns { Pattern }
 import ./thread { board_center, board_radius }
 

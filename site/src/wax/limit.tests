@@ -1,13 +1,9 @@
 import ../geometry { Point }
 import ./backing { Backing }
 import ./brush { Brush, Repeat }
+import ./generators { bars }
 import ./patterns { Pattern }
 import ./thread { Style }
-
-// Level threads that start at the board's left edge, and lie on top of each other.
-pub fn bars(count: Int, length: F64) -> List<Thread> {
-  List.filled(count, Thread { style: :fine, points: [Point(60, 636), Point(60.0 + length, 636)] })
-}
 
 fn after_laying(threads: List<Thread>, laid: List<Thread>) -> List<Thread>? {
   after_stroke(Design { threads }, laid, [])?.threads

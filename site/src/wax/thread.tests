@@ -2,7 +2,7 @@ import math { tau }
 import random
 import ../rules/mold { Mold }
 import ./brush { Brush }
-import ./designs { brush_design, near_a_corner }
+import ./generators { brush_design, near_a_corner }
 
 expect onto_board(Point(500, -900)).distance_to(Point(500, 196)) < 0.001
 expect onto_board(Point(300, 700)) == Point(300, 700)

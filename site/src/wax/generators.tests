@@ -1,5 +1,5 @@
-// Designs like a visitor's, for the generated tests. They're made from a seed, since generated
-// numbers lean toward zero, and these have to reach every part of the board.
+// Makes designs for the tests. Those like a visitor's are made from a seed, since generated numbers
+// lean toward zero, and these have to reach every part of the board.
 import math { tau }
 import random
 import ../geometry { Point, cell_size }
@@ -62,6 +62,11 @@ pub fn near_a_corner(edit rng: random.Rng, spread: F64) -> Point {
   corner =
     Point((place.x / cell_size).round() * cell_size, (place.y / cell_size).round() * cell_size)
   corner.moved(tau * rng.float(), spread * rng.float())
+}
+
+// Level threads that start at the board's left edge, and lie on top of each other.
+pub fn bars(count: Int, length: F64) -> List<Thread> {
+  List.filled(count, Thread { style: :fine, points: [Point(60, 636), Point(60.0 + length, 636)] })
 }
 
 test "the designs need long channels from the board's sides and bottom, and stubs inside coils" {
