@@ -1,5 +1,6 @@
+// Choosing a backing, and how it shows.
 import test_tabs { BrowserTab, TestColor, open_tab, wait }
-import ./geometry { Point }
+import ../geometry { Point }
 import ./visitor {
   board_with_two_dots, canvas, click_each, color, findings, in_two, is_bronze, is_chosen, is_marked,
   let_scraps_fall, open_blank_board, saved_dot, sight, stroke, touch, whole,

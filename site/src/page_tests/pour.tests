@@ -1,3 +1,4 @@
+// The animation from Cast it to the clippers.
 import test_tabs { BrowserTab, css, wait }
 import ./visitor { color, draw_u, findings, open_blank_board, sight }
 

@@ -1,8 +1,9 @@
-// Putting one extra back. Places are on the canvas, as it's shown at the clippers.
+// Putting an extra back, and its refusal when nothing would hold it. Places are on the canvas, as
+// it's shown at the clippers.
 import math { tau }
 import random
 import test_tabs { BrowserTab, css, wait }
-import ./geometry { Point }
+import ../geometry { Point }
 import ./visitor {
   bare, canvas, cast_mudfish, click_each, color, findings, hold, is_bronze, let_scraps_fall,
   press_each, says, scale, touch, untouched,
@@ -94,6 +95,45 @@ test "the cup stays off when the feed that it fell with is put back" {
   expect is_bronze(tab, 460, 55) and tab.is_disabled("Put back")
 }
 
+test "a touch inside two dashed rings puts back the one whose middle is nearer" {
+  set_time_limit(120s)
+  tab = cast_mudfish()
+  for (x, y, vents) in [(294.0, 374.0, 12), (287.0, 356.0, 11), (292.0, 368.0, 12)] {
+    touch(tab, x, y)
+    expect findings(tab)[1] == "{vents} vents"
+  }
+
+  // Only the one that's still off is left to put back.
+  touch(tab, 287, 356)
+  expect findings(tab) == untouched and tab.is_disabled("Put back")
+}
+
+test "a vent is put back from beside its dashed ring, and not from where it used to run" {
+  set_time_limit(120s)
+  tab = cast_mudfish()
+  for (x, y, vents) in [(287.0, 192.0, 12), (287.0, 100.0, 12), (307.0, 192.0, 13)] {
+    touch(tab, x, y)
+    expect findings(tab) == ["5 feeds", "{vents} vents", "1 piece"]
+  }
+}
+
+test "the same keys clip a feed and put it back" {
+  set_time_limit(120s)
+  tab = cast_mudfish()
+  tab.focus(canvas)
+  press_each(tab, ["right", "right", "right", "space"])
+  let_scraps_fall()
+  expect findings(tab) == ["4 feeds", "13 vents", "2 pieces"]
+  expect ring_at(tab, 456, 385) == :dashed_feed
+
+  // The ring that's picked grows, which leaves nothing where it was.
+  press_each(tab, ["right", "right", "right"])
+  expect ring_at(tab, 456, 385) is none
+  tab.press("space")
+  expect findings(tab) == untouched
+  expect tab.has_text(css(".keys"), "dashed or not. Space clips or puts back.")
+}
+
 test "the cup stays off while nothing would hold it, and doesn't float on show" {
   set_time_limit(120s)
   tab = cast_mudfish()
@@ -175,45 +215,6 @@ test "the refusal is in the window, and neither moves the casting nor hides the 
     expect box.x >= 0.0 and box.x + box.width <= F64(width) and box.y + box.height <= F64(height)
     tab.click("Put back")
   }
-}
-
-test "a touch inside two dashed rings puts back the one whose middle is nearer" {
-  set_time_limit(120s)
-  tab = cast_mudfish()
-  for (x, y, vents) in [(294.0, 374.0, 12), (287.0, 356.0, 11), (292.0, 368.0, 12)] {
-    touch(tab, x, y)
-    expect findings(tab)[1] == "{vents} vents"
-  }
-
-  // Only the one that's still off is left to put back.
-  touch(tab, 287, 356)
-  expect findings(tab) == untouched and tab.is_disabled("Put back")
-}
-
-test "a vent is put back from beside its dashed ring, and not from where it used to run" {
-  set_time_limit(120s)
-  tab = cast_mudfish()
-  for (x, y, vents) in [(287.0, 192.0, 12), (287.0, 100.0, 12), (307.0, 192.0, 13)] {
-    touch(tab, x, y)
-    expect findings(tab) == ["5 feeds", "{vents} vents", "1 piece"]
-  }
-}
-
-test "the same keys clip a feed and put it back" {
-  set_time_limit(120s)
-  tab = cast_mudfish()
-  tab.focus(canvas)
-  press_each(tab, ["right", "right", "right", "space"])
-  let_scraps_fall()
-  expect findings(tab) == ["4 feeds", "13 vents", "2 pieces"]
-  expect ring_at(tab, 456, 385) == :dashed_feed
-
-  // The ring that's picked grows, which leaves nothing where it was.
-  press_each(tab, ["right", "right", "right"])
-  expect ring_at(tab, 456, 385) is none
-  tab.press("space")
-  expect findings(tab) == untouched
-  expect tab.has_text(css(".keys"), "dashed or not. Space clips or puts back.")
 }
 
 test "the extras that were put back are still on after Back to the bronze, with the title" {

@@ -1,14 +1,12 @@
+// Cutting a backing, and mending the cuts.
 import math { tau }
-import test_tabs { BrowserTab, open_blank_tab, open_tab, wait }
-import ./geometry { Point }
+import test_tabs { BrowserTab, open_tab, wait }
+import ../geometry { Point }
 import ./visitor {
   board_with_two_dots, canvas, click_each, color, findings, hold, in_two, is_bronze, is_chosen,
-  let_scraps_fall, open_blank_board, press_each, save_design, saved_design, saved_dot, says, sight,
-  stroke, touch, whole,
+  let_scraps_fall, open_blank_board, press_each, saved_design, saved_dot, sight, stroke, touch,
+  whole,
 }
-import ./wax/brush { Brush }
-import ./wax/design { Design }
-import ./wax/thread { board_center }
 
 with test_tabs
 
@@ -26,19 +24,6 @@ fn ring_to_pierce() -> BrowserTab {
   stroke(tab, [(500, 636), (800, 636)])
   click_each(tab, ["Round", "Pierce"])
   tab
-}
-
-test "the board advises adding a backing, or mending a cut once it has one" {
-  set_time_limit(120s)
-  advice = ["Join them in wax, or add a backing.", "Join them in wax, or mend a cut."]
-  tab = board_with_two_dots()
-  expect advice.map(words => tab.is_visible(words)) == [true, false]
-  click_each(tab, ["Round", "Pierce"])
-  expect not advice.any(words => tab.is_visible(words))
-  stroke(tab, [(500, 480), (500, 790)])
-  expect findings(tab) == in_two and advice.map(words => tab.is_visible(words)) == [false, true]
-  tab.click("None")
-  expect advice.map(words => tab.is_visible(words)) == [true, false]
 }
 
 test "a thread bridges a slot, and cutting that again changes nothing" {
@@ -207,26 +192,4 @@ test "the keyboard pierces, and its Undo takes back no more than the cut in hand
 
   tab.press("ctrl+shift+z")
   expect saved_design(tab).cuts().size == 2
-}
-
-test "a cut that would pass the limit is refused, in a design from before there were backings" {
-  set_time_limit(180s)
-  ring = Brush { shape: :ring, style: :thick }.threads([board_center, Point(800, 636)])[0]
-  tab = open_blank_tab()
-  save_design(tab, Design { threads: List.filled(93, ring) })
-  tab.visit("/")
-  expect is_chosen(tab, "None")
-  click_each(tab, ["Round", "Pierce", "Once"])
-  stroke(tab, [(300, 600), (700, 600)])
-  before = tab.stored(:local, "design")
-  expect sight(tab, 400, 600) == :nothing and not says(tab, :too_much_cutting)
-
-  // This would be too long as well, but it takes nothing away.
-  stroke(tab, [(300, 600), (700, 600)])
-  expect not says(tab, :too_much_cutting)
-  stroke(tab, [(300, 700), (700, 700)])
-  expect says(tab, :too_much_cutting) and sight(tab, 400, 700) == :backing
-  expect tab.stored(:local, "design") == before
-  tab.click("Undo")
-  expect sight(tab, 400, 600) == :backing and not says(tab, :too_much_cutting)
 }

@@ -1,13 +1,13 @@
 // What the board says when none of the backing is left.
 import random
 import test_tabs { BrowserTab, css }
-import ./geometry { Point }
+import ../geometry { Point }
+import ../wax/brush { Brush }
+import ../wax/design { blank }
 import ./visitor {
   canvas, click_each, findings, hold, open_blank_board, save_design, saved_design, says, scale,
   sight, stroke, touch,
 }
-import ./wax/brush { Brush }
-import ./wax/design { blank }
 
 with test_tabs
 

@@ -3,8 +3,8 @@
 import json
 import math { tau }
 import test_tabs { BrowserTab, Role, TestColor, css, open_tab, role, wait }
-import ./geometry { Point, spaced }
-import ./wax/design { Design }
+import ../geometry { Point, spaced }
+import ../wax/design { Design }
 
 pub const canvas = css("canvas")
 
@@ -100,6 +100,12 @@ pub fn is_bronze(tab: BrowserTab, x: F64, y: F64) -> Bool {
   seen.r > seen.b + 30
 }
 
+// Whether the casting at the clippers has its cup. This lets any scraps fall first.
+pub fn has_cup(tab: BrowserTab) -> Bool {
+  let_scraps_fall()
+  is_bronze(tab, 460, 55)
+}
+
 pub type Sight = wax | backing | feed | vent | nothing
 
 // What's at a place on the board, going by its color.
@@ -176,5 +182,16 @@ pub fn board_after_my_mudfish() -> BrowserTab {
   click_each(tab, ["Cast it", "Skip", "Clip all"])
   give_title(tab, "My mudfish")
   tab.click("Back to the wax")
+  tab
+}
+
+// Both of the dots' feeds end in the cup.
+pub fn cast_two_dots() -> BrowserTab {
+  tab = open_tab("/")
+  tab.set_frame_rate(4)
+  click_each(tab, ["Blank", "Twisted", "Mirror"])
+  touch(tab, 300, 636)
+  click_each(tab, ["Cast it", "Skip"])
+  expect findings(tab) == ["2 feeds", "0 vents", "1 piece"] and has_cup(tab)
   tab
 }

@@ -1,0 +1,79 @@
+// The casting on show: its picture, its title and Draw another.
+import test_tabs { BrowserTab, open_tab, wait }
+import ./visitor {
+  canvas, casting_of_u_and_dot, click_each, color, expect_title, findings, give_title, is_bronze,
+  let_scraps_fall, touch,
+}
+
+with test_tabs
+
+// The browser encodes a picture in real time, and one long wait on the test's clock takes none.
+fn wait_for_download(tab: BrowserTab) {
+  for _ in 0..10_000 {
+    if not tab.downloads().is_empty() { return }
+    wait(1ms)
+  }
+}
+
+test "the casting goes on show with its title, and can be saved as a picture" {
+  tab = casting_of_u_and_dot()
+  tab.click("Clip all")
+  tab.click("Put it on show")
+  expect tab.name_of(canvas) == "Untitled ornament. Bronze, lost-wax cast, in 2 pieces."
+  tab.type("Give it a title", " Horseshoe ")
+  expect tab.name_of(canvas) == "Horseshoe. Bronze, lost-wax cast, in 2 pieces."
+  tab.click("Save a picture")
+  wait_for_download(tab)
+  expect tab.downloads().size == 1
+  expect tab.downloads()[0].body[1..4] == "PNG".bytes
+}
+
+// On show, the U is centered and enlarged, which puts the dot's feed at x = 354.
+test "a feed that's left on is shown, until it's clipped" {
+  tab = casting_of_u_and_dot()
+  touch(tab, 500, 300)
+  let_scraps_fall()
+  touch(tab, 706, 300)
+  let_scraps_fall()
+  tab.click("Put it on show")
+  expect is_bronze(tab, 354, 300) and is_bronze(tab, 354, 750)
+  click_each(tab, ["Back to the clippers", "Clip all", "Put it on show"])
+  expect is_bronze(tab, 354, 300) and not is_bronze(tab, 354, 750)
+}
+
+test "the title is drawn in the picture" {
+  tab = casting_of_u_and_dot()
+  tab.click("Put it on show")
+  expect color(tab, 200, 985).r < 80
+  tab.type("Give it a title", "█".repeat(40))
+  expect color(tab, 200, 985).r > 150
+}
+
+test "a casting keeps its title while it's clipped and put back" {
+  tab = casting_of_u_and_dot()
+  give_title(tab, "Horseshoe")
+  for button in ["Clip all", "Put back"] {
+    tab.click(button)
+    expect_title(tab, "Horseshoe")
+  }
+}
+
+test "the next ornament starts with a blank board and no title" {
+  tab = casting_of_u_and_dot()
+  tab.click("Put it on show")
+  tab.type("Give it a title", "Horseshoe")
+  tab.click("Draw another")
+  expect findings(tab) == ["0 feeds", "0 vents", "0 pieces"]
+  touch(tab, 500, 700)
+  click_each(tab, ["Cast it", "Skip", "Put it on show"])
+  expect tab.name_of(canvas) == "Untitled ornament. Bronze, lost-wax cast, in 1 piece."
+}
+
+test "Draw another leaves a design that another tab has made since the casting" {
+  tab = casting_of_u_and_dot()
+  tab.click("Put it on show")
+  other = open_tab("/")
+  other.click("Rosette")
+  tab.click("Draw another")
+  expect findings(other) == ["1 feed", "10 vents", "1 piece"] and findings(tab) == findings(other)
+}
