@@ -28,6 +28,17 @@ test "the cup falls with its feed, and a piece comes loose with its own" {
   expect findings(tab) == ["0 feeds", "1 vent", "2 pieces"] and is_bronze(tab, 500, 965)
 }
 
+test "with less motion, what's clipped is gone at once, and doesn't fall" {
+  set_time_limit(120s)
+  has_less_motion = each(true, false)
+  tab = open_tab("/")
+  tab.set_reduced_motion(has_less_motion)
+  click_each(tab, ["Cast it", "Skip"])
+  touch(tab, 500, 222)
+  expect findings(tab) == ["4 feeds", "13 vents", "1 piece"]
+  expect is_bronze(tab, 460, 55) == not has_less_motion
+}
+
 test "touching the ornament or the cloth clips nothing" {
   tab = casting_of_u_and_dot()
   touch(tab, 500, 600)

@@ -2,10 +2,11 @@
 import math { tau }
 import random
 import test_tabs { open_tab }
+import ../geometry { Point }
 import ../wax/thread { board_center }
 import ./visitor {
   canvas, draw_u, findings, hold, nudge, open_blank_board, press_each, saved_design, scale, sight,
-  stroke, touch,
+  stroke, touch, whole,
 }
 
 with test_tabs
@@ -21,6 +22,22 @@ test "a mirrored ring shows as it's dragged, and is fed when it's let go" {
   expect findings(tab) == ["2 feeds", "0 vents", "2 pieces"]
 }
 
+test "a tap or a very short drag makes a ring of the usual size, and a longer drag sets its size" {
+  set_time_limit(120s)
+  tab = open_blank_board()
+  tab.click("Ring")
+  touch(tab, 500, 636)
+  expect sight(tab, 564, 636) == :wax and sight(tab, 500, 636) == :nothing
+  expect findings(tab) == whole
+  tab.click("Undo")
+  expect sight(tab, 564, 636) == :nothing
+  stroke(tab, [(500, 636), (510, 636)])
+  expect sight(tab, 564, 636) == :wax
+  tab.click("Undo")
+  stroke(tab, [(500, 636), (530, 636)])
+  expect sight(tab, 530, 636) == :wax and sight(tab, 564, 636) == :nothing
+}
+
 test "a quick swipe lifts the thread that it crosses, and that can be undone and redone" {
   tab = open_blank_board()
   draw_u(tab)
@@ -33,12 +50,31 @@ test "a quick swipe lifts the thread that it crosses, and that can be undone and
   expect sight(tab, 610, 800) == :nothing and tab.is_disabled("Redo")
 }
 
+test "Lift takes a dot from just beside it, and not from farther off" {
+  tab = open_blank_board()
+  touch(tab, 400, 636)
+  tab.click("Lift")
+  touch(tab, 424, 636)
+  expect sight(tab, 400, 636) == :wax and findings(tab) == whole
+  touch(tab, 420, 636)
+  expect sight(tab, 400, 636) == :nothing and findings(tab)[2] == "0 pieces"
+}
+
 test "a press beside the board, or a lift of nothing, leaves nothing to undo" {
   tab = open_tab("/")
   stroke(tab, [(60, 60), (300, 600)])
   tab.click("Lift")
   touch(tab, 120, 600)
   expect tab.is_disabled("Undo")
+}
+
+test "a tap on the rim lays a dot at the board's edge, and one beyond the rim lays nothing" {
+  tab = open_blank_board()
+  touch(tab, 500, 160)
+  expect saved_design(tab).threads.is_empty()
+  touch(tab, 500, 170)
+  expect saved_design(tab).threads.map(dot => dot.points) == [[Point(500, 196)]]
+  expect sight(tab, 500, 196) == :wax and findings(tab) == whole
 }
 
 test "a stroke that leaves the canvas stops at the board's edge" {

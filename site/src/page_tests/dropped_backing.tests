@@ -6,7 +6,7 @@ import ../wax/brush { Brush }
 import ../wax/design { blank }
 import ./visitor {
   canvas, click_each, findings, hold, open_blank_board, save_design, saved_design, says, scale,
-  sight, stroke, touch,
+  sight, stroke, touch, whole,
 }
 
 with test_tabs
@@ -35,6 +35,24 @@ test "the board says that the backing has dropped out, until a thread is laid on
   touch(tab, 500, 636)
   expect not says(tab, :backing_dropped) and sight(tab, 500, 700) == :backing
   expect findings(tab) == ["2 feeds", "0 vents", "2 pieces"]
+}
+
+test "the words go as soon as Lift shows the backing, and are back if that stroke is dropped" {
+  set_time_limit(120s)
+  tab = open_blank_board()
+  touch(tab, 400, 636)
+  click_each(tab, ["Round", "Pierce"])
+  touch(tab, 400, 636)
+  expect says(tab, :backing_dropped)
+  tab.click("Lift")
+  hold(tab, [(425, 636)])
+  expect not says(tab, :backing_dropped) and sight(tab, 500, 700) == :backing
+  tab.press("escape")
+  tab.pointer_up()
+  expect says(tab, :backing_dropped) and sight(tab, 500, 700) == :nothing
+  touch(tab, 425, 636)
+  expect saved_design(tab).cuts().is_empty() and not says(tab, :backing_dropped)
+  expect findings(tab) == whole
 }
 
 // The slot's edge is at y = 596, so the dot has 9 or 12 of its 14 on the disc.

@@ -1,6 +1,6 @@
 // The animation from Cast it to the clippers.
-import test_tabs { BrowserTab, css, wait }
-import ./visitor { color, draw_u, findings, open_blank_board, sight }
+import test_tabs { BrowserTab, css, open_tab, wait }
+import ./visitor { click_each, color, draw_u, findings, open_blank_board, sight, untouched }
 
 with test_tabs
 
@@ -37,6 +37,22 @@ test "a pause holds the step, and doesn't carry over to the next casting" {
   expect step_and_title(tab)[0] == "Clay"
   wait(5s)
   expect step_and_title(tab)[0] == "Fire"
+}
+
+test "Play goes on from where the pause was, and Skip works while it's paused" {
+  set_time_limit(120s)
+  tab = open_tab("/")
+  tab.set_frame_rate(4)
+  tab.click("Cast it")
+  wait(5s)
+  tab.click("Pause")
+  wait(30s)
+  expect step_and_title(tab)[0] == "Fire"
+  tab.click("Play")
+  wait(6s)
+  expect step_and_title(tab)[0] == "Pour"
+  click_each(tab, ["Pause", "Skip"])
+  expect step_and_title(tab) == ["Clip", "Clip off the extras"] and findings(tab) == untouched
 }
 
 fn is_glowing(tab: BrowserTab, x: F64, y: F64) -> Bool { color(tab, x, y).r > 230 }

@@ -1,8 +1,8 @@
 // The casting on show: its picture, its title and Draw another.
 import test_tabs { BrowserTab, open_tab, wait }
 import ./visitor {
-  canvas, casting_of_u_and_dot, click_each, color, expect_title, findings, give_title, is_bronze,
-  let_scraps_fall, touch,
+  canvas, cast_mudfish, casting_of_u_and_dot, click_each, color, expect_title, findings, give_title,
+  is_bronze, is_chosen, let_scraps_fall, touch,
 }
 
 with test_tabs
@@ -26,6 +26,24 @@ test "the casting goes on show with its title, and can be saved as a picture" {
   wait_for_download(tab)
   expect tab.downloads().size == 1
   expect tab.downloads()[0].body[1..4] == "PNG".bytes
+}
+
+test "a title of spaces is no title, a long one is cut short, and the picture is the whole canvas" {
+  set_time_limit(120s)
+  tab = cast_mudfish()
+  tab.click("Put it on show")
+  tab.type("Give it a title", "   ")
+  expect tab.name_of(canvas) == "Untitled ornament. Bronze, lost-wax cast, in 1 piece."
+  letters = "abcdefghij".repeat(6)
+  tab.type("Give it a title", letters)
+  expect tab.name_of(canvas) == "{letters.first_bytes(48)}. Bronze, lost-wax cast, in 1 piece."
+  tab.click("Save a picture")
+  wait_for_download(tab)
+  picture = tab.downloads()[0]
+
+  // A PNG gives its width and height at these places.
+  expect picture.name == "my-bronze.png"
+  expect picture.body.be32(16) == 1000 and picture.body.be32(20) == 1120
 }
 
 // On show, the U is centered and enlarged, which puts the dot's feed at x = 354.
@@ -67,6 +85,16 @@ test "the next ornament starts with a blank board and no title" {
   touch(tab, 500, 700)
   click_each(tab, ["Cast it", "Skip", "Put it on show"])
   expect tab.name_of(canvas) == "Untitled ornament. Bronze, lost-wax cast, in 1 piece."
+}
+
+test "Draw another chooses Line and keeps the other choices, and Undo brings the design back" {
+  set_time_limit(120s)
+  tab = open_tab("/")
+  click_each(tab, ["Beaded", "Six", "Lift", "Cast it", "Skip", "Put it on show", "Draw another"])
+  expect findings(tab) == ["0 feeds", "0 vents", "0 pieces"]
+  expect ["Line", "Beaded", "Six"].all(choice => is_chosen(tab, choice))
+  tab.click("Undo")
+  expect findings(tab) == ["5 feeds", "13 vents", "5 pieces"]
 }
 
 test "Draw another leaves a design that another tab has made since the casting" {
