@@ -1,11 +1,12 @@
 // The controls beside the board.
 import icons { Icon }
 import ../foundry
-import ../studio { Tool }
+import ../studio
 import ../wax/border { Outline }
 import ../wax/brush { Repeat }
 import ../wax/design { blank }
 import ../wax/patterns { Pattern }
+import ../wax/stroke { Tool }
 import ../wax/thread { Style }
 
 table tool_icon(tool: Tool) -> icons.Drawing {
