@@ -1,5 +1,6 @@
 // What becomes of a design once it leaves the board.
 import ./bench
+import ./hand
 import ./job { Job }
 import ./studio
 import ./timeline { Step, step_at, total_seconds }
@@ -31,6 +32,7 @@ pub fn return_to_wax() {
 }
 
 pub fn return_to_bronze() {
+  hand.drop_stroke()
   studio.catch_up()
   bench.unshelve(studio.design)
   skip_to_bronze()

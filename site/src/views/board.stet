@@ -10,8 +10,11 @@ import ../art/workbench {
   paint_board, paint_halos, with_backing,
 }
 import ../geometry { Point, sheet_height, sheet_width }
+import ../hand
 import ../rules/loose { loose_pieces }
 import ../studio
+import ../toolbox
+import ../wax/stroke { without }
 import ../wax/thread { board_center, onto_board }
 import ./pointer { point_of }
 
@@ -32,11 +35,12 @@ pub view Board() {
   // The keyboard's place on the board, which only shows once a key has been used.
   var cursor: Point? = none
 
+  live kept_threads = without(studio.threads, hand.lifted)
   live halos = loose_pieces(studio.mold.drawn).flat_map(halo_of)
 
   // A cut closes as soon as Lift touches it, but the backing keeps its outline until the stroke
   // ends.
-  live mended = studio.design.with_parts(studio.threads, studio.kept_cuts)
+  live mended = studio.design.with_parts(studio.threads, without(studio.design.cuts(), hand.mended))
   live plate = plate_of(@mended)
   live has_dropped_out =
     @mended.backing is not none and not @mended.threads.is_empty() and @plate is none
@@ -48,9 +52,9 @@ pub view Board() {
   }
 
   task shade_wax {
-    restart on studio.kept_threads
+    restart on @kept_threads
 
-    @wax = Sprite(ornament_rods(studio.kept_threads), :wax)
+    @wax = Sprite(ornament_rods(@kept_threads), :wax)
   }
 
   task mark_loose_pieces {
@@ -66,52 +70,50 @@ pub view Board() {
       @marks,
       @cursor,
       studio.threads,
-      studio.new_threads,
-      studio.new_cuts,
-      studio.repeat,
-      studio.tool
+      hand.laid,
+      hand.cut,
+      toolbox.repeat,
+      toolbox.tool
 
     pen = @screen else return
     pen.clear_rect(0, 0, sheet_width, sheet_height)
     pen.draw_image(@backed_board else @board, 0, 0)
-    draw_fresh_cuts(pen, studio.new_cuts, @board)
-    draw_guides(pen, studio.repeat)
-    if studio.threads.is_empty() and studio.new_threads.is_empty() {
-      draw_hint(pen, studio.tool.hint)
-    }
+    draw_fresh_cuts(pen, hand.cut, @board)
+    draw_guides(pen, toolbox.repeat)
+    if studio.threads.is_empty() and hand.laid.is_empty() { draw_hint(pen, toolbox.tool.hint) }
 
     draw_channels(pen, studio.mold.layout.channels)
     label_cup(pen)
     if @wax is some(wax) { wax.draw(pen) }
     if @marks is some(marks) { pen.draw_image(marks, 0, 0) }
-    draw_soft_wax(pen, studio.new_threads)
+    draw_soft_wax(pen, hand.laid)
     if @cursor is some(cursor) { draw_cursor(pen, cursor) }
   }
 
   fn press(event: PointerEvent) {
-    if event.button != 0 or (studio.is_pressed and @drawing_pointer is not none) { return }
+    if event.button != 0 or (hand.is_pressed and @drawing_pointer is not none) { return }
     @drawing_pointer = event.id
     @cursor = none
-    studio.press(point_of(event))
+    studio.begin_stroke(point_of(event))
   }
 
   fn release(event: PointerEvent, keeps_stroke: Bool) {
     if @drawing_pointer != event.id { return }
     @drawing_pointer = none
-    if keeps_stroke { studio.finish_stroke() } else { studio.cancel_stroke() }
+    if keeps_stroke { studio.finish_stroke() } else { hand.drop_stroke() }
   }
 
   fn move_cursor(right: F64, down: F64) {
     from = @cursor else board_center
     to = onto_board(Point(from.x + right, from.y + down))
     @cursor = to
-    studio.drag_to(to)
+    hand.drag_to(studio.design, to)
   }
 
   fn press_or_raise() {
     point = @cursor else board_center
     @cursor = point
-    if studio.is_pressed { studio.finish_stroke() } else { studio.press(point) }
+    if hand.is_pressed { studio.finish_stroke() } else { studio.begin_stroke(point) }
   }
 
   fn use_key(event: KeyEvent) {
@@ -123,7 +125,7 @@ pub view Board() {
       "ArrowUp" => move_cursor(0, -step)
       "ArrowDown" => move_cursor(0, step)
       " " | "Enter" => if not event.repeat { press_or_raise() }
-      "Escape" => studio.cancel_stroke()
+      "Escape" => hand.drop_stroke()
       else => return
     }
 
@@ -141,7 +143,7 @@ pub view Board() {
       }
     </div>
     <div class="refusal" role="alert">
-      if studio.refusal is some(refusal) { <p>{refusal.message}</p> }
+      if hand.refusal is some(refusal) { <p>{refusal.message}</p> }
     </div>
   </div>
   <canvas
@@ -155,7 +157,9 @@ pub view Board() {
     on.blur={put_cursor_away()}
     on.mount={@screen = pen_of(element)}
     on.pointerdown={press(event)}
-    on.pointermove={if @drawing_pointer == event.id { studio.drag_to(point_of(event)) }}
+    on.pointermove={
+      if @drawing_pointer == event.id { hand.drag_to(studio.design, point_of(event)) }
+    }
     on.pointerup={release(event, true)}
     on.pointercancel={release(event, false)}
   ></canvas>

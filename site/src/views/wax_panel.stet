@@ -1,7 +1,9 @@
 // The controls beside the board.
 import icons { Icon }
 import ../foundry
+import ../hand
 import ../studio
+import ../toolbox
 import ../wax/border { Outline }
 import ../wax/brush { Repeat }
 import ../wax/design { blank }
@@ -26,7 +28,7 @@ table repeat_icon(repeat: Repeat) -> icons.Drawing {
 
 fn cast() {
   // Another finger may still be on the board.
-  studio.cancel_stroke()
+  hand.drop_stroke()
   foundry.begin(studio.design)
 }
 
@@ -92,7 +94,7 @@ view BrushChoices() {
   <Choices label="Tool">
     for tool in Tool.all {
       <button
-        aria-pressed={studio.tool == tool}
+        aria-pressed={toolbox.tool == tool}
         disabled={not studio.can_use(tool)}
         on.click={studio.choose_tool(tool)}
       >
@@ -102,19 +104,19 @@ view BrushChoices() {
   </Choices>
   <Choices label="Thread">
     for style in Style.all {
-      <button aria-pressed={studio.style == style} on.click={studio.choose_style(style)}>
+      <button aria-pressed={toolbox.style == style} on.click={toolbox.choose_style(style)}>
         <span class="swatch swatch-{style.name}"></span>{style.label}
       </button>
     }
   </Choices>
   <Choices label="Repeat">
     for repeat in Repeat.all {
-      <button aria-pressed={studio.repeat == repeat} on.click={studio.choose_repeat(repeat)}>
+      <button aria-pressed={toolbox.repeat == repeat} on.click={toolbox.choose_repeat(repeat)}>
         <Icon name={repeat_icon(repeat)}/>{repeat.label}
       </button>
     }
   </Choices>
-  <small class="hint">{studio.tool.hint}</small>
+  <small class="hint">{toolbox.tool.hint}</small>
 }
 
 view Findings() {
