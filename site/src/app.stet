@@ -1,5 +1,4 @@
 import widgets/shortcuts { Command }
-import ./bench
 import ./foundry
 import ./studio
 import ./timeline { Step }
@@ -20,7 +19,7 @@ const commands = [
 var listener = shortcuts.Listener()
 
 fn use_shortcut(event: KeyEvent) {
-  if foundry.step != :wax { return }
+  if foundry.screen is not :board(_) { return }
   shortcut = @listener.press(event, commands) else return
   match shortcut {
     :undo => studio.undo_step()
@@ -30,7 +29,7 @@ fn use_shortcut(event: KeyEvent) {
 
 // On a phone, the scene is above the buttons that change it.
 task bring_scene_into_view {
-  restart on foundry.step == :wax, bench.is_on_show
+  restart on foundry.screen is :board(_), foundry.screen is :show(_)
 
   Window.scroll("html", 0, 0)
 }
@@ -48,20 +47,20 @@ view Page() {
 }
 
 view Scene() {
-  match bench.job {
-    none => <Board/>
-    some(job) if foundry.step != :clip => <PourScene job={job}/>
-    some(job) if not bench.is_on_show => <ClippingScene job={job}/>
-    some(job) => <ShowScene job={job}/>
+  match foundry.screen {
+    :board(_) => <Board/>
+    :pour(job) => <PourScene job={job}/>
+    :clippers(job, has_refused) => <ClippingScene job={job} has_refused={has_refused}/>
+    :show(job) => <ShowScene job={job}/>
   }
 }
 
 view Panel() {
-  match bench.job {
-    none => <WaxPanel/>
-    some(_) if foundry.step != :clip => <PourPanel/>
-    some(job) if not bench.is_on_show => <ClippingPanel job={job}/>
-    some(job) => <ShowPanel job={job}/>
+  match foundry.screen {
+    :board(_) => <WaxPanel/>
+    :pour(_) => <PourPanel/>
+    :clippers(job, _) => <ClippingPanel job={job}/>
+    :show(job) => <ShowPanel job={job}/>
   }
 }
 

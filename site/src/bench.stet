@@ -1,54 +1,22 @@
-// The job in hand, and the clipping of its casting.
-import ./job { Job }
+// Work at the clippers: taking extras off the casting, and putting them back.
+import ./foundry
 import ./rules/casting { Extra }
-import ./wax/design { Design }
 
 const falling_ms = 1100.0
 
-pub var job: Job? = none
-
-// The last job, while the visitor is back at the wax.
-var shelved: Job? = none
+// The extras that are on the casting.
+pub live extras = if foundry.screen is :clippers(job, _) { job.casting.extras() } else { Set() }
 
 // How far each extra that has just come off has fallen, from 0 to 1.
 pub var scraps = Map<Extra, F64>()
 
-pub var is_on_show = false
-
-// Whether an extra has been refused, since the casting last changed or came to the clippers.
-pub var has_refused = false
-
-pub live extras = @job?.casting.extras() else Set()
-
-pub fn start_on(take next: Job) {
-  @job = next
-  @shelved = none
-  @scraps = Map()
-  @is_on_show = false
-  @has_refused = false
-}
-
-pub fn clear() { @job = none }
-
-pub fn shelve() { @shelved = @job.take() }
-
-pub fn has_shelved(design: Design) -> Bool { @shelved is some(last) and last.design == design }
-
-pub fn unshelve(design: Design) {
-  // The job comes back just as it was left, and only for its own design.
-  claim if old @shelved is some(last) and last.design == design {
-    identical(@job, old @shelved)
-  } else {
-    identical(@job, old @job)
-  }
-
-  if has_shelved(design) and @shelved.take() is some(last) { start_on(last) }
-}
-
 pub fn clip(chosen: Set<Extra>) {
   before = copy @extras
-  if edit @job is some(job) { job.clip(chosen) }
-  @has_refused = false
+  foundry.change_casting(job => {
+    job.clip(chosen)
+    true
+  })
+
   if Window.matches_media("(prefers-reduced-motion: reduce)") { return }
   for extra in before {
     if not @extras.has(extra) { @scraps[extra] = 0.0 }
@@ -57,24 +25,18 @@ pub fn clip(chosen: Set<Extra>) {
 
 pub fn clip_all() { clip(@extras) }
 
-pub fn put_back() {
-  if edit @job is some(job) { job.put_back() }
-  @has_refused = false
-  @scraps = Map()
-}
-
 pub fn put_back_one(extra: Extra) {
-  if edit @job is some(job) { @has_refused = not job.put_back_one(extra) }
-  if not @has_refused { @scraps.retain((scrap, _) => scrap != extra) }
+  foundry.change_casting(job => job.put_back_one(extra))
+  if @extras.has(extra) { @scraps.retain((scrap, _) => scrap != extra) }
 }
 
-pub fn set_on_show(is_shown: Bool) {
-  @is_on_show = is_shown
-  @has_refused = false
-}
+pub fn put_back_all() {
+  foundry.change_casting(job => {
+    job.put_back_all()
+    true
+  })
 
-pub fn set_title(words: Str) {
-  if edit @job is some(job) { job.title = words }
+  @scraps = Map()
 }
 
 task drop_scraps {
@@ -87,4 +49,11 @@ task drop_scraps {
     @scraps.retain((_, fallen) => fallen < 1.0)
     last_frame = now
   }
+}
+
+// The way to another casting is always by the board, so none gets the scraps of the one before.
+task sweep_up {
+  run while foundry.screen is :board(_)
+
+  @scraps = Map()
 }

@@ -1,5 +1,4 @@
-// What becomes of a design once it leaves the board.
-import ./bench
+// Which screen is showing, and every move from one to another.
 import ./hand
 import ./job { Job }
 import ./studio
@@ -9,42 +8,95 @@ import ./wax/design { Design }
 // A hidden tab gets no frames, and shouldn't miss the pour.
 const longest_frame_ms = 250.0
 
-pub var is_paused = false
+// The board keeps the last job for Back to the bronze. At the clippers, `has_refused` is whether
+// the last change that was asked for was refused.
+pub type Screen =
+  | board(last: Job?)
+  | pour(job: Job)
+  | clippers(job: Job, has_refused: Bool)
+  | show(job: Job)
+
+pub var screen: Screen = :board(none)
+
+// The pour's clock is apart from the screen, since it changes in every frame.
 var seconds = 0.0
+pub var is_paused = false
 
-pub live step = if bench.job is none { Step.wax } else { step_at(@seconds).0 }
 pub live progress = step_at(@seconds).1
-pub live can_return_to_bronze = bench.has_shelved(studio.design)
 
-pub fn begin(design: Design) {
-  bench.start_on(Job(design))
+pub live step: Step = match @screen {
+  :board(_) => :wax
+  :pour(_) => step_at(@seconds).0
+  :clippers(_, _) | :show(_) => :clip
+}
+
+pub live can_return_to_bronze = @screen is :board(some(last)) and last.design == studio.design
+
+pub fn cast() {
+  // Another finger may still be on the board.
+  hand.drop_stroke()
+  @screen = :pour(Job(studio.design))
   @seconds = 0.0
   @is_paused = false
 }
 
 pub fn toggle_pause() { @is_paused = not @is_paused }
 
-pub fn skip_to_bronze() { @seconds = total_seconds }
+task play {
+  run while @screen is :pour(_) and not @is_paused
 
+  var last_frame = await Window.next_frame()
+  while @seconds < total_seconds {
+    now = await Window.next_frame()
+    @seconds += min(now - last_frame, longest_frame_ms) / 1000.0
+    last_frame = now
+  }
+
+  go_to_clippers()
+}
+
+pub fn go_to_clippers() {
+  if @screen is :pour(job) | :show(job) { @screen = :clippers(job, false) }
+}
+
+// Changes the casting that's at the clippers. `change` returns false if it's refused.
+pub fn change_casting(change: fn(edit Job) -> Bool) {
+  if edit @screen is :clippers(job, has_refused) { has_refused = not change(edit job) }
+}
+
+pub fn put_on_show() {
+  if @screen is :clippers(job, _) { @screen = :show(job) }
+}
+
+pub fn set_title(words: Str) {
+  if edit @screen is :show(job) { job.title = words }
+}
+
+// A pour that's left before it ends is forgotten.
 pub fn return_to_wax() {
-  if @step == :clip { bench.shelve() } else { bench.clear() }
+  @screen = :board(if @screen is :clippers(job, _) { job } else { none })
   studio.catch_up()
 }
 
 pub fn return_to_bronze() {
   hand.drop_stroke()
   studio.catch_up()
-  bench.unshelve(studio.design)
-  skip_to_bronze()
+  bring_back(studio.design)
 }
 
-task play {
-  run while @step.seconds > 0.0 and not @is_paused
-
-  var last_frame = await Window.next_frame()
-  loop {
-    now = await Window.next_frame()
-    @seconds += min(now - last_frame, longest_frame_ms) / 1000.0
-    last_frame = now
+fn bring_back(design: Design) {
+  // The job comes back just as it was left, and only for its own design.
+  claim if old @screen is :board(some(last)) and last.design == design {
+    identical(@screen, :clippers(last, false))
+  } else {
+    identical(@screen, old @screen)
   }
+
+  if @screen is :board(some(last)) and last.design == design { @screen = :clippers(last, false) }
+}
+
+pub fn draw_another() {
+  if @screen is :show(job) { studio.clear_away(job.design) }
+  studio.choose_tool(:line)
+  @screen = :board(none)
 }

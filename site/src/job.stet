@@ -32,7 +32,7 @@ pub fn Job.new(design: Design) -> Job {
   Job { design, casting: Casting(mold_for(design)), title: "" }
 }
 
-pub fn Job.put_back(edit self) {
+pub fn Job.put_back_all(edit self) {
   claim identical(@design, old @design) and identical(@casting, Job(@design).casting)
   claim @title == old @title
 

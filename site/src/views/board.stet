@@ -23,7 +23,7 @@ const fine_cursor_step = 2.0
 const keys = "The arrow keys move the brush, finely with Shift. Space starts or ends a stroke."
 
 pub view Board() {
-  var screen: Pen? = none
+  var canvas_pen: Pen? = none
   var board = paint_board()
   var backed_board: HTMLCanvasElement? = none
   var wax: Sprite? = none
@@ -64,7 +64,7 @@ pub view Board() {
   }
 
   task paint {
-    restart on @screen,
+    restart on @canvas_pen,
       @backed_board,
       @wax,
       @marks,
@@ -75,7 +75,7 @@ pub view Board() {
       toolbox.repeat,
       toolbox.tool
 
-    pen = @screen else return
+    pen = @canvas_pen else return
     pen.clear_rect(0, 0, sheet_width, sheet_height)
     pen.draw_image(@backed_board else @board, 0, 0)
     draw_fresh_cuts(pen, hand.cut, @board)
@@ -155,7 +155,7 @@ pub view Board() {
     aria-label="Wax board. {keys}"
     on.keydown={use_key(event)}
     on.blur={put_cursor_away()}
-    on.mount={@screen = pen_of(element)}
+    on.mount={@canvas_pen = pen_of(element)}
     on.pointerdown={press(event)}
     on.pointermove={
       if @drawing_pointer == event.id { hand.drag_to(studio.design, point_of(event)) }

@@ -14,8 +14,8 @@ import ./pointer { point_of }
 
 const keys = "The left and right keys pick a ring, dashed or not. Space clips or puts back."
 
-pub view ClippingScene(job: Job) {
-  var screen: Pen? = none
+pub view ClippingScene(job: Job, has_refused: Bool) {
+  var canvas_pen: Pen? = none
   var cloth = paint_cloth()
   var bronze = Bronze(job.design, job.casting.mold)
   var clippers: Point? = none
@@ -31,9 +31,9 @@ pub view ClippingScene(job: Job) {
   }
 
   task paint {
-    restart on @screen, @aimed_at, bench.extras, bench.scraps
+    restart on @canvas_pen, @aimed_at, bench.extras, bench.scraps
 
-    pen = @screen else return
+    pen = @canvas_pen else return
     pen.draw_image(@cloth, 0, 0)
     isolated(pen, () => {
       pivot(pen, sheet_center, scale: bronze_scale)
@@ -79,7 +79,7 @@ pub view ClippingScene(job: Job) {
 
   <div class="notices low">
     <div class="refusal" role="alert">
-      if bench.has_refused { <p>"Nothing would hold it. Put its feed back first."</p> }
+      if has_refused { <p>"Nothing would hold it. Put its feed back first."</p> }
     </div>
   </div>
   <canvas
@@ -92,7 +92,7 @@ pub view ClippingScene(job: Job) {
     on.keydown.left.prevent={aim_at_next(-1)}
     on.keydown.right.prevent={aim_at_next(1)}
     on.keydown.space.prevent={clip_or_put_back()}
-    on.mount={@screen = pen_of(element)}
+    on.mount={@canvas_pen = pen_of(element)}
     on.pointermove={aim(event)}
     on.pointerleave={@clippers = none}
     on.pointerdown={@pressed_pointers.add(event.id)}
@@ -141,14 +141,14 @@ pub view ClippingPanel(job: Job) {
     <button on.click={foundry.return_to_wax()}>
       <Icon name={icons.arrow_left}/>"Back to the wax"
     </button>
-    <button disabled={@is_untouched} on.click={bench.put_back()}>
+    <button disabled={@is_untouched} on.click={bench.put_back_all()}>
       <Icon name={icons.undo_2}/>"Put back"
     </button>
     <button disabled={bench.extras.is_empty()} on.click={bench.clip_all()}>
       <Icon name={icons.scissors}/>"Clip all"
     </button>
   </div>
-  <button class="primary" on.click={bench.set_on_show(true)}>
+  <button class="primary" on.click={foundry.put_on_show()}>
     <Icon name={icons.landmark}/>"Put it on show"
   </button>
 }

@@ -9,7 +9,7 @@ import ../job { Job }
 import ../timeline { Step }
 
 pub view PourScene(job: Job) {
-  var screen: Pen? = none
+  var canvas_pen: Pen? = none
   var film = Film(job.design, job.casting.mold)
 
   // Someone who has asked for less motion gets one still picture of each step.
@@ -17,9 +17,9 @@ pub view PourScene(job: Job) {
   live progress = if @is_still { 0.6 } else { foundry.progress }
 
   task paint {
-    restart on @screen, foundry.step, @progress
+    restart on @canvas_pen, foundry.step, @progress
 
-    if @screen is some(pen) { @film.draw(pen, foundry.step, @progress) }
+    if @canvas_pen is some(pen) { @film.draw(pen, foundry.step, @progress) }
   }
 
   <canvas
@@ -27,7 +27,7 @@ pub view PourScene(job: Job) {
     height={sheet_height}
     role="img"
     aria-label="The mold, cut open to show what happens inside"
-    on.mount={@screen = pen_of(element)}
+    on.mount={@canvas_pen = pen_of(element)}
   ></canvas>
 }
 
@@ -44,7 +44,7 @@ pub view PourPanel() {
         <Icon name={icons.pause}/> "Pause"
       }
     </button>
-    <button on.click={foundry.skip_to_bronze()}><Icon name={icons.skip_forward}/>"Skip"</button>
+    <button on.click={foundry.go_to_clippers()}><Icon name={icons.skip_forward}/>"Skip"</button>
   </div>
 }
 

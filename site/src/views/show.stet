@@ -3,23 +3,22 @@ import browser
 import icons { Icon }
 import ../art/pen { Pen, pen_of }
 import ../art/showcase { draw_label, paint_showcase }
-import ../bench
+import ../foundry
 import ../geometry { sheet_height, sheet_width }
 import ../job { Job }
-import ../studio
 
 pub view ShowScene(job: Job) {
-  var screen: Pen? = none
-  var showcase = paint_showcase(job.design, job.casting.mold, bench.extras)
+  var canvas_pen: Pen? = none
+  var showcase = paint_showcase(job.design, job.casting.mold, job.casting.extras())
 
   live label = if job.title.is_blank() { "Untitled ornament" } else { "{job.title.trim()}" }
   live pieces = job.casting.count_pieces()
   live caption = "Bronze, lost-wax cast, in {@pieces.with_noun("piece", "pieces")}"
 
   task paint {
-    restart on @screen, @label
+    restart on @canvas_pen, @label
 
-    pen = @screen else return
+    pen = @canvas_pen else return
     pen.draw_image(@showcase, 0, 0)
     draw_label(pen, @label, @caption)
   }
@@ -30,7 +29,7 @@ pub view ShowScene(job: Job) {
     height={sheet_height}
     role="img"
     aria-label="{@label}. {@caption}."
-    on.mount={@screen = pen_of(element)}
+    on.mount={@canvas_pen = pen_of(element)}
   ></canvas>
 }
 
@@ -38,12 +37,6 @@ fn save_picture() {
   picture =
     await document.element("canvas#showcase").blob("image/png") else panic("the canvas is empty")
   Files.download(File([picture], "my-bronze.png", type: "image/png"))
-}
-
-fn draw_another(job: Job) {
-  studio.clear_away(job.design)
-  studio.choose_tool(:line)
-  bench.clear()
 }
 
 pub view ShowPanel(job: Job) {
@@ -60,16 +53,18 @@ pub view ShowPanel(job: Job) {
       maxlength="48"
       placeholder="Untitled ornament"
       value={job.title}
-      on.input={bench.set_title(value)}
+      on.input={foundry.set_title(value)}
     />
   </label>
   <button class="primary" on.click={await save_picture()}>
     <Icon name={icons.download}/>"Save a picture"
   </button>
   <div class="actions">
-    <button on.click={bench.set_on_show(false)}>
+    <button on.click={foundry.go_to_clippers()}>
       <Icon name={icons.arrow_left}/>"Back to the clippers"
     </button>
-    <button on.click={draw_another(job)}><Icon name={icons.line_squiggle}/>"Draw another"</button>
+    <button on.click={foundry.draw_another()}>
+      <Icon name={icons.line_squiggle}/>"Draw another"
+    </button>
   </div>
 }

@@ -1,7 +1,6 @@
 // The controls beside the board.
 import icons { Icon }
 import ../foundry
-import ../hand
 import ../studio
 import ../toolbox
 import ../wax/border { Outline }
@@ -26,12 +25,6 @@ table repeat_icon(repeat: Repeat) -> icons.Drawing {
   :six      => icons.asterisk
 }
 
-fn cast() {
-  // Another finger may still be on the board.
-  hand.drop_stroke()
-  foundry.begin(studio.design)
-}
-
 pub view WaxPanel() {
   <p class="intro">
     "Draw an ornament in threads of beeswax, on a blank board or over a pattern. After each "
@@ -48,7 +41,7 @@ pub view WaxPanel() {
     <button disabled={not studio.can_redo} on.click={studio.redo_step()}>
       <Icon name={icons.redo_2}/>"Redo"
     </button>
-    <button class="primary" disabled={studio.threads.is_empty()} on.click={cast()}>
+    <button class="primary" disabled={studio.threads.is_empty()} on.click={foundry.cast()}>
       <Icon name={icons.flame}/>"Cast it"
     </button>
   </div>
