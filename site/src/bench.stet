@@ -1,6 +1,6 @@
 // Work at the clippers: taking extras off the casting, and putting them back.
 import ./foundry
-import ./rules/casting { Extra }
+import ./rules/extras { Extra }
 
 const falling_ms = 1100.0
 

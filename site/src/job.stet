@@ -1,6 +1,7 @@
 // A design, its casting and that casting's title. They're kept together, so that none of them can
 // be shown with another job's.
-import ./rules/casting { Casting, Extra, clipped, with_one_back }
+import ./rules/casting { Casting, clipped, with_one_back }
+import ./rules/extras { Extra }
 import ./rules/mold { Mold }
 import ./rules/passages { WaxCell }
 import ./wax/design { Design }

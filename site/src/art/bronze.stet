@@ -2,16 +2,15 @@
 import browser
 import math { tau }
 import ../geometry { sheet_center, sheet_height, sheet_width }
-import ../rules/casting { Extra }
+import ../rules/extras { Extra, extras_of }
 import ../rules/mold { Mold }
 import ../wax/design { Design }
 import ./pen { Pen, isolated, new_layer, scatter, stroke_rods, trace_circle, tumble }
 import ./plate { plate_of }
-import ./rods { channel_rods, cup_rods, ornament_rods, rods_along }
+import ./rods { extra_rods, ornament_rods, rods_along }
 import ./slab { backed }
 import ./sprite { Sprite }
 import ./targets { Target, ring_radius, ring_width }
-import ./workbench { tones_of }
 
 // The casting is drawn a little small, so that there's cloth all round it.
 pub const bronze_scale = 0.92
@@ -23,12 +22,8 @@ pub type Bronze { ornament: Sprite, extras: Map<Extra, Sprite> }
 
 pub fn Bronze.new(design: Design, mold: Mold) -> Bronze {
   // They're drawn in this order, so each channel's end is hidden by what it joins.
-  var extras = Map<Extra, Sprite>()
-  for number, channel in reverse mold.layout.channels {
-    extras[:channel(number)] = Sprite(channel_rods(channel), :bronze)
-  }
-
-  extras[:cup] = Sprite(cup_rods(), :bronze)
+  extras =
+    Map.of(extras_of(mold).reversed(), extra => (extra, Sprite(extra_rods(mold, extra), :bronze)))
   threads = Sprite(ornament_rods(design.threads), :bronze)
   Bronze { ornament: backed(threads, plate_of(design), :bronze), extras }
 }
@@ -56,16 +51,15 @@ pub fn Bronze.draw_scrap(self, pen: Pen, extra: Extra, fallen: F64) {
 
 // Rings the extra, which may be too short to see, and lights it up if the clippers are on it.
 pub fn draw_target(pen: Pen, target: Target, is_aimed_at: Bool) {
-  tones = tones_of(target.kind)
-  if is_aimed_at and target.extra != :cup {
-    stroke_rods(pen, rods_along(target.line, 3), tones.light)
+  if is_aimed_at and target.lit_line is some(line) {
+    stroke_rods(pen, rods_along(line, 3), target.tones.light)
   }
 
-  trace_circle(pen, target.middle(), if is_aimed_at { aimed_ring_radius } else { ring_radius })
+  trace_circle(pen, target.middle, if is_aimed_at { aimed_ring_radius } else { ring_radius })
   pen.stroke_style = "rgb(0 0 0 / 0.5)"
   pen.line_width = ring_width
   pen.stroke()
-  pen.stroke_style = if is_aimed_at { tones.light } else { tones.body }
+  pen.stroke_style = if is_aimed_at { target.tones.light } else { target.tones.body }
   pen.line_width = ring_width / 2.0
   pen.stroke()
 }
@@ -73,16 +67,15 @@ pub fn draw_target(pen: Pen, target: Target, is_aimed_at: Bool) {
 // Marks where an extra was. It's faint, so as not to spoil the ornament, until the clippers are on
 // it.
 pub fn draw_dashed_ring(pen: Pen, target: Target, is_aimed_at: Bool) {
-  tones = tones_of(target.kind)
   radius = if is_aimed_at { aimed_ring_radius } else { ring_radius }
   dash_and_gap = tau * radius / ring_dashes
   isolated(pen, () => {
     pen.global_alpha = if is_aimed_at { 1.0 } else { 0.7 }
-    pen.stroke_style = if is_aimed_at { tones.light } else { tones.body }
+    pen.stroke_style = if is_aimed_at { target.tones.light } else { target.tones.body }
     pen.line_width = if is_aimed_at { ring_width / 2.0 } else { 3.0 }
     pen.line_cap = :butt
     pen.set_line_dash([0.55 * dash_and_gap, 0.45 * dash_and_gap])
-    trace_circle(pen, target.middle(), radius)
+    trace_circle(pen, target.middle, radius)
     pen.stroke()
   })
 }

@@ -2,6 +2,7 @@
 import browser
 import math { pi }
 import ../geometry { Point, sheet_center, sheet_height, sheet_width }
+import ../rules/extras { extras_of }
 import ../rules/mold { Mold }
 import ../timeline { Step, ease, ramp }
 import ../wax/design { Design }
@@ -11,7 +12,7 @@ import ./fire { draw_drips, draw_flames }
 import ./molten { Molten }
 import ./pen { Pen, faded, isolated, new_layer, pivot }
 import ./plate { plate_of }
-import ./rods { channel_rods, cup_rods, ornament_rods }
+import ./rods { extra_rods, ornament_rods }
 import ./slab { backed }
 import ./sprite { Sprite }
 import ./workbench { draw_channels, paint_board }
@@ -38,7 +39,7 @@ pub fn Film.new(design: Design, mold: Mold) -> Film {
   draw_channels(wax, mold.layout.channels)
   threads = Sprite(ornament, :wax)
   backed(threads, plate, :wax).draw(wax)
-  passages = ornament + mold.layout.channels.flat_map(channel_rods) + cup_rods()
+  passages = ornament + extras_of(mold).flat_map(extra => extra_rods(mold, extra))
   Film {
     board: paint_board(),
     wax: wax.canvas,

@@ -3,6 +3,7 @@ import browser
 import math { tau }
 import ../geometry { Point, sheet_height, sheet_width }
 import ./rods { Rod }
+import ./tones { Tones }
 
 pub type Pen = CanvasRenderingContext2D
 
@@ -73,8 +74,6 @@ pub fn stroke_rods(pen: Pen, rods: [Rod], color: Str, share: F64 = 1.0) {
     pen.begin_path()
   }
 }
-
-pub data Tones { dark: Text, body: Text, light: Text }
 
 // A quick likeness of round rods, for things that change too often to be shaded.
 pub fn sketch_rods(pen: Pen, rods: [Rod], tones: Tones) {

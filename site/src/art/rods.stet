@@ -1,7 +1,9 @@
 // Every solid thing on the page is modeled from short rods with round ends.
 import ../geometry { Point, cell_size, center_of, segments, spaced }
+import ../rules/extras { Extra }
 import ../rules/grid { row_of }
 import ../rules/layout { Channel }
+import ../rules/mold { Mold }
 import ../rules/passages { spout }
 import ../wax/thread { Style, Thread }
 import ./necks { neck_rods }
@@ -89,4 +91,11 @@ pub fn cup_rods() -> List<Rod> {
       radius: 7,
     }
   })
+}
+
+pub fn extra_rods(mold: Mold, extra: Extra) -> List<Rod> {
+  match extra {
+    :cup => cup_rods()
+    :channel(number) => channel_rods(mold.layout.channels[number])
+  }
 }

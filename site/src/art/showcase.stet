@@ -1,14 +1,14 @@
 // The finished casting, with a label like a museum's.
 import browser
 import ../geometry { Point, sheet_center, sheet_width }
-import ../rules/casting { Extra }
+import ../rules/extras { Extra }
 import ../rules/mold { Mold }
 import ../wax/design { Design }
 import ./bronze { paint_cloth }
 import ./pen { Pen, pen_of }
 import ./plate { plate_of }
 import ./relief { frame_around }
-import ./rods { Rod, channel_rods, cup_rods, ornament_rods }
+import ./rods { Rod, extra_rods, ornament_rods }
 import ./slab { placed_slab_of }
 import ./sprite { Sprite }
 
@@ -17,14 +17,7 @@ const display_size = 860.0
 const largest_scale = 1.8
 
 pub fn paint_showcase(design: Design, mold: Mold, extras: Set<Extra>) -> HTMLCanvasElement {
-  var rods = ornament_rods(design.threads)
-  for extra in extras {
-    match extra {
-      :cup => rods.append(cup_rods())
-      :channel(number) => rods.append(channel_rods(mold.layout.channels[number]))
-    }
-  }
-
+  rods = ornament_rods(design.threads) + extras.keys().flat_map(extra => extra_rods(mold, extra))
   plate = plate_of(design)
   fit = fit_of(rods + (plate?.spread else []))
   cloth = paint_cloth()

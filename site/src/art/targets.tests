@@ -16,7 +16,7 @@ test "touching an extra's ring picks that extra, however crowded the casting is"
   targets = targets_of(brush_mold(seed))
   for still_on in choices_left_on(targets, seed) {
     for target in targets {
-      expect extra_at(targets, still_on, target.middle()) == target.extra
+      expect extra_at(targets, still_on, target.middle) == target.extra
     }
   }
 }
@@ -27,8 +27,8 @@ test "a touch that's on or in just one ring picks that ring's extra" (seed: u32)
   choices = choices_left_on(targets, seed)
   for target in targets {
     for step in 0..12 {
-      touch = target.middle().moved(tau * F64(step) / 12.0, if step % 3 == 0 { 8.0 } else { 16.0 })
-      if targets.count(other => other.middle().distance_to(touch) <= 16.5) > 1 { continue }
+      touch = target.middle.moved(tau * F64(step) / 12.0, if step % 3 == 0 { 8.0 } else { 16.0 })
+      if targets.count(other => other.middle.distance_to(touch) <= 16.5) > 1 { continue }
       for still_on in choices { expect extra_at(targets, still_on, touch) == target.extra }
     }
   }
@@ -50,13 +50,14 @@ fn painted_cup() -> List<Point> {
 const cup_pixels = painted_cup()
 
 fn is_ringed(targets: [Target], touch: Point) -> Bool {
-  targets.any(target => target.middle().distance_to(touch) <= 16.5)
+  targets.any(target => target.middle.distance_to(touch) <= 16.5)
 }
 
 test "outside the rings, a touch on any pixel of the cup picks it, whatever runs into it" (
   seed: u32,
 ) {
-  targets = targets_of(brush_mold(seed)).filter(target => target.line.any(point => point.y < 120.0))
+  targets = targets_of(brush_mold(seed))
+    .filter(target => target.body.any(rod => min(rod.from.y, rod.to.y) < 120.0))
   still_on = Set.of(targets.map(target => target.extra))
   for at in Int(seed % 7)..cup_pixels.size by 7 {
     if is_ringed(targets, cup_pixels[at]) { continue }
@@ -66,15 +67,16 @@ test "outside the rings, a touch on any pixel of the cup picks it, whatever runs
 
 // Whole pixels give the cup's edge to within one and a half.
 test "the cup is reached from its painted edge while it's on, and else from its ring" (seed: u32) {
-  targets = targets_of(brush_mold(seed))
+  mold = brush_mold(seed)
+  (targets, lines) = (targets_of(mold), mold.layout.channels.map(channel_line))
   var rng = random.new(seed)
   for still_on in choices_left_on(targets, seed) {
     for _ in 0..40 {
       touch = Point(370.0 + 260.0 * rng.float(), 140.0 * rng.float() - 10.0)
       if is_ringed(targets, touch) { continue }
       gaps = targets.map(target => {
-        if not still_on.has(target.extra) { return touch.distance_to(target.middle()) }
-        if target.extra != :cup { return touch.distance_to_line(target.line) }
+        if not still_on.has(target.extra) { return touch.distance_to(target.middle) }
+        if target.extra is :channel(number) { return touch.distance_to_line(lines[number]) }
         cup_pixels.map(pixel => touch.distance_to(pixel)).min() else panic("the cup is painted")
       })
 
@@ -91,7 +93,7 @@ const right = Extra.channel(1)
 // Two upright vents, whose rings are at y = 200.
 fn vents_at(left_x: F64, right_x: F64) -> List<Target> {
   [(left, left_x), (right, right_x)].map(((extra, x)) => {
-    Target { extra, kind: :vent, line: [Point(x, 0), Point(x, 400)] }
+    channel_target(extra, :vent, [Point(x, 0), Point(x, 400)])
   })
 }
 
@@ -104,7 +106,7 @@ test "an extra that's off is reached from the middle of its ring, and not from w
 }
 
 test "a dashed ring keeps a touch that's inside it, even from a nearer extra that's on" {
-  passing = Target { extra: right, kind: :vent, line: [Point(116, 0), Point(116, 800)] }
+  passing = channel_target(right, :vent, [Point(116, 0), Point(116, 800)])
   vents = vents_at(100, 300)[..1] + [passing]
   expect extra_at(vents, Set.of([right]), Point(116, 200)) == left
   expect extra_at(vents, Set.of([right]), Point(117, 200)) == right

@@ -2,24 +2,19 @@
 import browser
 import math { tau }
 import ../geometry { Point, length_of, sheet_height, sheet_width }
-import ../rules/layout { Channel, ChannelKind }
+import ../rules/layout { Channel }
 import ../wax/backing { Cut, slot_radius }
 import ../wax/brush { Repeat }
 import ../wax/thread { Thread, board_center, board_radius }
 import ./pen {
-  Pen, Tones, isolated, new_layer, scatter, sketch_rods, stroke_line, trace_circle, trace_line,
+  Pen, isolated, new_layer, scatter, sketch_rods, stroke_line, trace_circle, trace_line,
 }
 import ./plate { Plate }
 import ./rods { channel_rods, cup_rods, thread_rods }
 import ./slab { slab_of }
+import ./tones { cup_tones, soft_wax, tones_of }
 
 const rim_radius = board_radius + 26.0
-const soft_wax = Tones { dark: "#b5843f", body: "#eccb86", light: "#fdf0c6" }
-
-pub table tones_of(kind: ChannelKind) -> Tones {
-  :feed => Tones { dark: "#8c2a1a", body: "#e2573a", light: "#f79a7c" }
-  :vent => Tones { dark: "#22646e", body: "#56bcc6", light: "#b5eef0" }
-}
 
 // A round board of dark wood.
 pub fn paint_board() -> HTMLCanvasElement {
@@ -63,7 +58,7 @@ pub fn draw_channels(pen: Pen, channels: [Channel]) {
     sketch_rods(pen, channel_rods(channel), tones_of(channel.kind))
   }
 
-  for rod in cup_rods() { sketch_rods(pen, [rod], tones_of(:feed)) }
+  for rod in cup_rods() { sketch_rods(pen, [rod], cup_tones) }
 }
 
 // Faint lines that show how a stroke will be repeated.
@@ -144,7 +139,7 @@ pub fn label_cup(pen: Pen) {
   pen.text_align = :center
   pen.line_join = :round
   pen.line_width = 8
-  pen.stroke_style = tones_of(:feed).dark
+  pen.stroke_style = cup_tones.dark
   pen.stroke_text("cup", board_center.x, 34)
   pen.fill_style = "white"
   pen.fill_text("cup", board_center.x, 34)

@@ -41,16 +41,17 @@ test "each pattern gets its own channels" {
 }
 
 test "every channel of the mudfish is painted on the board, and then in bronze" {
-  channels = targets_of(mold_for(Pattern.mudfish.design())).filter(target => target.extra != :cup)
-  expect channels.size == 18
+  mold = mold_for(Pattern.mudfish.design())
+  middles = targets_of(mold).filter(target => target.extra != :cup).map(target => target.middle)
+  expect middles.size == 18
   tab = open_tab("/")
-  for channel in channels {
-    expect sight(tab, channel.middle().x, channel.middle().y).name == channel.kind.name
+  for number, middle in middles {
+    expect sight(tab, middle.x, middle.y).name == mold.layout.channels[number].kind.name
   }
 
   click_each(tab, ["Cast it", "Skip"])
-  for channel in channels {
-    place = sheet_center.toward(channel.middle(), bronze_scale)
+  for middle in middles {
+    place = sheet_center.toward(middle, bronze_scale)
     seen = color(tab, place.x, place.y)
     expect seen.r > seen.b + 30
   }

@@ -1,9 +1,10 @@
 // The bronze that comes out of the clay, and the clipping of its channels.
 import ./extra_lemmas { extras_are_marked_whole, pour_is_held }
+import ./extras { Extra, extra_in }
 import ./grid { Cell, cell_count }
 import ./join_lemmas { stays_held }
 import ./mold { Mold }
-import ./passages { Cells, Fill }
+import ./passages { Cells }
 import ./pieces { find_pieces, is_all_held, is_held_by, piece_count }
 
 // Each cell that isn't clay is bronze now, and its Fill says what it was in the mold.
@@ -18,9 +19,6 @@ pub type Casting { pub readonly mold: Mold, pub readonly cells: Cells }
   claim has_whole_extras(@cells, @mold.layout.cells)
   // No bronze hangs in the air. Only a mold with no wax, which can't be cast, has a cup on its own.
   claim @mold.drawn.is_empty() or is_all_held(@cells, @mold.drawn)
-
-// A part of the casting that the person didn't draw.
-pub type Extra = cup | channel(Int)
 
 pub spec fn has_whole_extras(cells: Cells, poured: Cells) -> Bool {
   every a: Cell {
@@ -131,14 +129,6 @@ pub fn Casting.count_pieces(self) -> Int {
   claim result == piece_count(@cells, @mold.drawn)
 
   find_pieces(@cells, @mold.drawn).1
-}
-
-fn extra_in(fill: Fill) -> Extra? {
-  match fill {
-    :feed(number) | :vent(number) => :channel(number)
-    :cup => :cup
-    :clay | :wax => none
-  }
 }
 
 // The count on the board is what's left once every extra that's still on has been clipped.

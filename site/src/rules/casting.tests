@@ -2,6 +2,7 @@ import random
 import ../wax/generators { brush_mold }
 import ./grid { columns }
 import ./helpers { Bar, cells_of_bars, sketch }
+import ./passages { Fill }
 
 fn these(extras: [Extra]) -> Set<Extra> { Set.of(extras) }
 

@@ -9,7 +9,7 @@ import ../foundry
 import ../geometry { Point, sheet_center, sheet_height, sheet_width }
 import ../job { Job }
 import ../rules/advice { advice_for }
-import ../rules/layout { ChannelKind }
+import ../rules/extras { extras_of }
 import ./pointer { point_of }
 
 const keys = "The left and right keys pick a ring, dashed or not. Space clips or puts back."
@@ -59,7 +59,7 @@ pub view ClippingScene(job: Job, has_refused: Bool) {
   fn aim_at_next(direction: Int) {
     current = @targets.find_where(target => @aimed_at == target.extra)
     next = current.map(at => (at + direction).floor_mod(@targets.size)) else 0
-    @clippers = @targets[next].middle()
+    @clippers = @targets[next].middle
   }
 
   fn clip_or_put_back() {
@@ -102,15 +102,11 @@ pub view ClippingScene(job: Job, has_refused: Bool) {
   <p class="keys">{keys}</p>
 }
 
-fn count_left(job: Job, kind: ChannelKind) -> Int {
-  bench.extras.count(
-    extra => extra is :channel(number) and job.casting.mold.layout.channels[number].kind == kind
-  )
-}
-
 pub view ClippingPanel(job: Job) {
   live pieces = job.casting.count_pieces()
-  live is_untouched = bench.extras.size == job.casting.mold.layout.channels.size + 1
+  live feeds = bench.extras.count(extra => extra.is_a(:feed, job.casting.mold))
+  live vents = bench.extras.count(extra => extra.is_a(:vent, job.casting.mold))
+  live is_untouched = bench.extras.size == extras_of(job.casting.mold).size
 
   <div class="story">
     <h2>"Clip off the extras"</h2>
@@ -121,10 +117,10 @@ pub view ClippingPanel(job: Job) {
   </div>
   <ul class="findings" aria-live="polite">
     <li class="feed">
-      <strong>{count_left(job, :feed).with_noun("feed", "feeds")}</strong><span>"still on"</span>
+      <strong>{@feeds.with_noun("feed", "feeds")}</strong><span>"still on"</span>
     </li>
     <li class="vent">
-      <strong>{count_left(job, :vent).with_noun("vent", "vents")}</strong><span>"still on"</span>
+      <strong>{@vents.with_noun("vent", "vents")}</strong><span>"still on"</span>
     </li>
     <li class="pieces">
       <strong>{@pieces.with_noun("piece", "pieces")}</strong>
