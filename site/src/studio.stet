@@ -10,7 +10,7 @@ import ./wax/border { Outline }
 import ./wax/design { Design, blank }
 import ./wax/patterns { Pattern }
 import ./wax/stroke { Outcome, Tool }
-import ./wax/thread { is_near_board }
+import ./wax/board { is_near_board }
 
 // How far outside the board a stroke may begin.
 const rim_width = 30.0

@@ -3,8 +3,8 @@ import browser
 import math { pi }
 import ../geometry { Point, sheet_height, sheet_width }
 import ../timeline { ease, ramp }
-import ../wax/thread { board_center }
 import ./pen { Pen, faded, isolated, new_layer, scatter, trace_circle, tumble }
+import ../wax/board { board_center }
 
 const half_width = 482.0
 

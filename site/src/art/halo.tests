@@ -1,5 +1,5 @@
 import ../geometry { center_of }
-import ../rules/loose { list_pieces }
+import ../rules/piece_list { list_pieces }
 import ../wax/brush { Brush }
 import ../wax/generators { brush_design }
 import ../wax/thread { cells_under }

@@ -1,9 +1,10 @@
 // Threads that are within a cell of each other may be joined in the mold. Necks of wax show that.
 import ../geometry { Point, center_of, segments }
 import ../rules/flood { Marks, no_marks }
-import ../rules/grid { Cell, cell_at, cell_count, columns, neighbors, rows }
-import ../wax/thread { Thread, cell_span }
+import ../rules/grid { Cell, cell_count, neighbors }
+import ../wax/thread { Thread }
 import ./rods { Rod, core_radius }
+import ../wax/cells { visit_cells_around }
 
 // This is over half a cell, so that a row of necks makes one seam.
 const neck_radius = 4.5
@@ -77,17 +78,13 @@ fn find_roots(threads: [Thread]) -> List<Root?> {
   for thread in threads {
     radius = thread.style.radius
     for (from, to) in segments(thread.points) {
-      (left, right) = cell_span(from.x, to.x, radius, columns)
-      (top, bottom) = cell_span(from.y, to.y, radius, rows)
-      for row in top..=bottom {
-        for cell in cell_at(left, row)..=cell_at(right, row) {
-          point = center_of(cell).nearest_on_segment(from, to)
-          depth = radius - center_of(cell).distance_to(point)
-          if depth >= (roots[cell]?.depth else 0.0) {
-            roots[cell] = Root { point, core: core_radius(thread.style), depth }
-          }
+      visit_cells_around(from, to, radius, cell => {
+        point = center_of(cell).nearest_on_segment(from, to)
+        depth = radius - center_of(cell).distance_to(point)
+        if depth >= (roots[cell]?.depth else 0.0) {
+          roots[cell] = Root { point, core: core_radius(thread.style), depth }
         }
-      }
+      })
     }
   }
 

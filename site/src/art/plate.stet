@@ -2,7 +2,7 @@
 import ../geometry { center_of }
 import ../rules/flood { Marks }
 import ../rules/grid { Cell, cell_count, columns }
-import ../rules/loose { list_pieces }
+import ../rules/piece_list { list_pieces }
 import ../wax/backing { Cut, cell_reach }
 import ../wax/border { Border }
 import ../wax/design { Design }

@@ -5,9 +5,10 @@ import ../wax/backing { Backing }
 import ../wax/border { Outline }
 import ../wax/brush { Brush }
 import ../wax/generators { brush_design }
-import ../wax/thread { Thread, board_center }
+import ../wax/thread { Thread }
 import ./helpers { count_patches }
 import ./rods { ornament_rods }
+import ../wax/board { board_center }
 
 fn is_in(rods: [Rod], point: Point) -> Bool {
   rods.any(rod => point.distance_to_segment(rod.from, rod.to) <= rod.radius)

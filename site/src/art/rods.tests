@@ -5,9 +5,10 @@ import ../rules/mold { Mold }
 import ../wax/brush { Brush, Shape }
 import ../wax/generators { brush_design, brush_mold }
 import ../wax/patterns { Pattern }
-import ../wax/thread { Style, board_center, cells_under }
+import ../wax/thread { Style, cells_under }
 import ./helpers { count_patches }
 import ./relief { shade }
+import ../wax/board { board_center }
 
 // How far the middle of the cell is from the nearest rod. It's negative under a rod.
 fn gap(cell: Cell, rods: [Rod]) -> F64 {

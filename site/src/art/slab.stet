@@ -1,14 +1,14 @@
 // Paints a backing. It's flat and can cover the whole board, so the canvas cuts it out and bevels
 // it, which is far quicker than shading each pixel as a thread's are.
 import browser
-import ../geometry { Point, sheet_height, sheet_width }
+import ../geometry { Point }
 import ../wax/backing { slot_radius }
-import ../wax/thread { board_center, board_radius }
 import ./material { Material, Spot }
 import ./pen { Pen, faded, new_layer, stroke_line, stroke_rods, trace_circle }
 import ./plate { Plate }
 import ./relief { Frame, frame_around }
 import ./sprite { Sprite }
+import ../wax/board { board_center, board_radius }
 
 // The surface has only broad dents, so a small picture of it is stretched this many times.
 const surface_scale = 5

@@ -5,7 +5,7 @@ import ../geometry { Point, length_of, sheet_height, sheet_width }
 import ../rules/layout { Channel }
 import ../wax/backing { Cut, slot_radius }
 import ../wax/brush { Repeat }
-import ../wax/thread { Thread, board_center, board_radius }
+import ../wax/thread { Thread }
 import ./pen {
   Pen, isolated, new_layer, scatter, sketch_rods, stroke_line, trace_circle, trace_line,
 }
@@ -13,6 +13,7 @@ import ./plate { Plate }
 import ./rods { channel_rods, cup_rods, thread_rods }
 import ./slab { slab_of }
 import ./tones { cup_tones, soft_wax, tones_of }
+import ../wax/board { board_center, board_radius }
 
 const rim_radius = board_radius + 26.0
 

@@ -3,11 +3,11 @@ import math { tau }
 import random
 import test_tabs { open_tab }
 import ../geometry { Point }
-import ../wax/thread { board_center }
 import ./visitor {
   canvas, draw_u, findings, hold, nudge, open_blank_board, press_each, saved_design, scale, sight,
   stroke, touch, whole,
 }
+import ../wax/board { board_center }
 
 with test_tabs
 

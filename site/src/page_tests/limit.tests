@@ -5,11 +5,11 @@ import ../wax/brush { Brush }
 import ../wax/design { Design, blank }
 import ../wax/generators { bars }
 import ../wax/limit { total_length }
-import ../wax/thread { board_center }
 import ./visitor {
   canvas, click_each, findings, hold, is_chosen, nudge, open_blank_board, press_each, save_design,
   saved_design, says, sight, stroke, touch,
 }
+import ../wax/board { board_center }
 
 with test_tabs
 

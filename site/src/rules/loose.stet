@@ -1,26 +1,7 @@
 // Which pieces of an ornament the board warns about.
-import ./flood { Marks, no_marks }
-import ./grid { Cell, column_of, neighbors, row_of }
+import ./grid { Cell, column_of, row_of }
 import ./passages { WaxCell }
-
-// The cells of each separate piece.
-pub fn list_pieces(drawn: [WaxCell]) -> List<List<Cell>> {
-  var is_left: Marks = no_marks(), pieces = List<List<Cell>>()
-  for cell in drawn { is_left[cell] = true }
-  for start in drawn {
-    var piece = List<Cell>(), pending: List<Cell> = [start]
-    while pending.pop() is some(cell) {
-      if not is_left[cell] { continue }
-      is_left[cell] = false
-      piece.push(cell)
-      pending.extend(neighbors(cell))
-    }
-
-    if not piece.is_empty() { pieces.push(piece) }
-  }
-
-  pieces
-}
+import ./piece_list { list_pieces }
 
 // Every piece but the one with most wax. On a tie that's the highest, and then the leftmost.
 pub fn loose_pieces(drawn: [WaxCell]) -> List<List<Cell>> {

@@ -1,6 +1,5 @@
 import ./grid { cell_at }
-import ./helpers { Bar, cells_of_bars, sketch }
-import ./pieces { find_pieces, only_wax }
+import ./helpers { sketch }
 
 // The first cell of each loose piece of a picture whose top left corner is at column 60, row 40.
 fn loose_in(lines: [Str]) -> List<Cell> {
@@ -21,15 +20,4 @@ test "on a tie the highest isn't loose, though another is farther left" {
 test "of two that are as large and as high, the one that reaches farther left isn't loose" {
   expect loose_in(["##.##"]) == [cell_at(63, 40)]
   expect loose_in([".####.#", ".####.#", ".###..#", "......#", "#######"]) == [cell_at(61, 40)]
-}
-
-test "the listed pieces are just those that the proved search finds" (bars: List<Bar>) {
-  drawn = cells_of_bars(bars)
-  pieces = list_pieces(drawn)
-  expect pieces.size == find_pieces(only_wax(drawn), drawn).1
-  expect pieces.sum(piece => piece.size) == Set.of(drawn).size
-  for piece in pieces {
-    (marks, _) = find_pieces(only_wax(drawn), [WaxCell(piece[0])])
-    expect piece.all(cell => marks[cell]) and marks.count(mark => mark) == piece.size
-  }
 }

@@ -15,8 +15,8 @@ import ../rules/loose { loose_pieces }
 import ../studio
 import ../toolbox
 import ../wax/stroke { without }
-import ../wax/thread { board_center, onto_board }
 import ./pointer { point_of }
+import ../wax/board { board_center, onto_board }
 
 const cursor_step = 24.0
 const fine_cursor_step = 2.0

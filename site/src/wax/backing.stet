@@ -1,12 +1,14 @@
 // The sheet of wax that the threads lie on, and the cuts in it.
 import json { Json }
 import math { tau }
-import ../geometry { Point, cell_size, center_of, segments }
+import ../geometry { Point, center_of, segments }
 import ../rules/flood { Marks, no_marks }
-import ../rules/grid { Cell, cell_at, cell_count, columns, rows }
+import ../rules/grid { Cell, cell_count }
 import ../rules/patches { held_backing }
 import ./border { Outline }
-import ./thread { Thread, cell_span, cells_under, cover, is_near_board }
+import ./thread { Thread, cells_under }
+import ./board { is_near_board }
+import ./cells { cover, visit_cells_around }
 
 pub const slot_radius = 20.0
 
@@ -54,9 +56,9 @@ pub fn Backing.is_pierced_by(self, threads: [Thread], cuts: [Cut]) -> Bool {
   // A shaving can be plain to see and still miss every cell, so this tries the slots' edges too.
   var places = edges_by_cell(cuts, radius, held)
   for (from, to) in @cuts.flat_map(cut => segments(cut.points)) {
-    for cell in cells_around(from, to, slot_radius + cell_reach) {
+    visit_cells_around(from, to, slot_radius + cell_reach, cell => {
       places[cell].retain(place => place.distance_to_segment(from, to) > slot_radius)
-    }
+    })
   }
 
   border = @outline.around(threads)
@@ -67,7 +69,11 @@ pub fn Backing.is_pierced_by(self, threads: [Thread], cuts: [Cut]) -> Bool {
 fn edges_by_cell(cuts: [Cut], radius: F64, held: Marks) -> List<List<Point>> {
   var places = List.filled(cell_count, List<Point>())
   for point in cuts.flat_map(cut => cut.points) {
-    nearby = cells_around(point, point, radius + cell_reach).filter(cell => held[cell])
+    var nearby = List<Cell>()
+    visit_cells_around(point, point, radius + cell_reach, cell => if held[cell] {
+      nearby.push(cell)
+    })
+
     if nearby.is_empty() { continue }
     for step in 0..32 {
       place = point.moved(tau * F64(step) / 32.0, radius)
@@ -78,16 +84,4 @@ fn edges_by_cell(cuts: [Cut], radius: F64, held: Marks) -> List<List<Point>> {
   }
 
   places
-}
-
-// A rectangle of cells that has all those within `radius` of a segment.
-fn cells_around(from: Point, to: Point, radius: F64) -> List<Cell> {
-  (left, right) = cell_span(from.x, to.x, radius, columns)
-  (top, bottom) = cell_span(from.y, to.y, radius, rows)
-  var cells = List<Cell>()
-  for row in top..=bottom {
-    for column in left..=right { cells.push(cell_at(column, row)) }
-  }
-
-  cells
 }

@@ -1,9 +1,13 @@
 import math { tau }
 import random
-import ../rules/loose { list_pieces }
+import ../geometry { cell_size }
+import ../rules/grid { cell_at }
+import ../rules/piece_list { list_pieces }
 import ./brush { Brush, Repeat }
 import ./generators { hand_path, near_a_corner, pierced_design }
-import ./thread { Style, board_center, wax_cells }
+import ./thread { Style }
+import ./board { board_center }
+import ./cells { wax_cells }
 
 fn cut(places: [(F64, F64)]) -> List<Cut> { Brush {}.cuts(places.map(((x, y)) => Point(x, y))) }
 

@@ -3,7 +3,9 @@ import json { Json }
 import ../geometry { Point, center_of, hull_of, segments, turn_of }
 import ../rules/flood { Marks, no_marks }
 import ../rules/grid { cell_at, columns, rows }
-import ./thread { Thread, board_center, cover, is_near_board }
+import ./thread { Thread }
+import ./board { board_center, is_near_board }
+import ./cells { cover }
 
 const margin = 30.0
 

@@ -1,5 +1,6 @@
 import math { tau }
 import ./generators { brush_design }
+import ./board { board_center, is_near_board }
 
 fn dots(places: [(F64, F64)]) -> List<Thread> {
   places.map(((x, y)) => Thread { style: :thick, points: [Point(x, y)] })

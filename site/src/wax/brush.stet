@@ -2,7 +2,8 @@
 import math { tau }
 import ../geometry { Point, rounded, sheet_width, spaced, steadied }
 import ./backing { Cut }
-import ./thread { Style, Thread, board_center, onto_board }
+import ./thread { Style, Thread }
+import ./board { board_center, onto_board }
 
 const point_spacing = 5.0
 

@@ -1,4 +1,4 @@
-import ./thread { board_radius }
+import ./board { board_center, board_radius }
 
 expect Brush {}.threads([]).is_empty()
 

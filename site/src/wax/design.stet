@@ -4,7 +4,8 @@ import ../rules/grid { Cell }
 import ../rules/passages { WaxCell }
 import ./backing { Backing, Cut }
 import ./border { Outline }
-import ./thread { Thread, cells_under, is_under, wax_cells }
+import ./thread { Thread, cells_under, is_under }
+import ./cells { wax_cells }
 
 pub data Design { threads: List<Thread>, backing: Backing? = none }
 pub Design is Json

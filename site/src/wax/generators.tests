@@ -11,7 +11,8 @@ import ./border { Outline }
 import ./brush { Brush, Repeat, Shape }
 import ./design { Design }
 import ./patterns { Pattern }
-import ./thread { Style, Thread, board_center, board_radius, cells_under }
+import ./thread { Style, Thread, cells_under }
+import ./board { board_center, board_radius }
 
 // Up to four strokes of any brush, now and then over a pattern.
 pub fn brush_design(seed: u32) -> List<Thread> {

@@ -2,7 +2,8 @@
 import ../geometry { length_of }
 import ./backing { Cut }
 import ./design { Design }
-import ./thread { Thread, board_radius }
+import ./thread { Thread }
+import ./board { board_radius }
 
 const board_width = 2.0 * board_radius
 const max_widths = 200.0

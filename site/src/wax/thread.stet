@@ -1,13 +1,11 @@
 // A thread of wax on the board, and the cells of the mold that it fills.
 import json { Json }
-import ../geometry { Point, cell_size, center_of, segments, sheet_width }
+import ../geometry { Point, center_of, segments }
 import ../rules/flood { Marks, no_marks }
-import ../rules/grid { Cell, cell_at, cell_count, columns, rows }
-import ../rules/passages { WaxCell, first_wax_row }
-
-// The board is round, so that a thread is still on it when it's mirrored or turned.
-pub const board_center = Point(sheet_width / 2.0, 636)
-pub const board_radius = 440.0
+import ../rules/grid { Cell }
+import ../rules/passages { WaxCell }
+import ./board { is_near_board }
+import ./cells { cover, wax_cells }
 
 // No radius is under 0.71 of a cell, or a slanting thread's cells would only meet at their corners.
 pub table Style | label: Str | radius: F64 {
@@ -25,17 +23,8 @@ pub data Thread { style: Style, points: List<Point> }
 
 pub Thread is Json
 
-pub fn is_near_board(point: Point, reach: F64) -> Bool {
-  board_center.distance_to(point) <= board_radius + reach
-}
-
 pub fn Thread.is_near(self, point: Point, reach: F64) -> Bool {
   point.distance_to_line(@points) <= @style.radius + reach
-}
-
-pub fn onto_board(point: Point) -> Point {
-  distance = board_center.distance_to(point)
-  if distance <= board_radius { point } else { board_center.toward(point, board_radius / distance) }
 }
 
 pub spec fn is_under(threads: [Thread], cell: Cell) -> Bool {
@@ -60,43 +49,4 @@ pub fn cells_under(threads: [Thread]) -> List<WaxCell> {
   }
 
   wax_cells(covered)
-}
-
-// The marked cells that wax can be in, from the top left.
-pub fn wax_cells(marks: Marks) -> List<WaxCell> {
-  claim every cell in result { marks[cell] }
-  claim every cell: WaxCell {
-    if marks[cell] { result.has(cell) }
-  }
-
-  var drawn = List<WaxCell>()
-  for cell in first_wax_row * columns..cell_count {
-    if marks[cell] { drawn.push(cell) }
-  }
-
-  drawn
-}
-
-pub fn cover(edit covered: Marks, from: Point, to: Point, radius: F64) {
-  claim every cell: Cell {
-    if covered[cell] {
-      (old covered)[cell] or center_of(cell).distance_to_segment(from, to) <= radius
-    }
-  }
-
-  (left, right) = cell_span(from.x, to.x, radius, columns)
-  (top, bottom) = cell_span(from.y, to.y, radius, rows)
-  for row in top..=bottom {
-    for column in left..=right {
-      cell = cell_at(column, row)
-      if center_of(cell).distance_to_segment(from, to) <= radius { covered[cell] = true }
-    }
-  }
-}
-
-// The first and last of the columns, or the rows, that a segment's wax can reach.
-pub fn cell_span(a: F64, b: F64, radius: F64, count: Int) -> (Int, Int) {
-  low = (min(a, b) - radius) / cell_size
-  high = (max(a, b) + radius) / cell_size
-  (low.to_int_clamped(0, count - 1), high.to_int_clamped(0, count - 1))
 }

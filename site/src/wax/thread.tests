@@ -1,11 +1,12 @@
 import math { tau }
 import random
+import ../geometry { cell_size }
+import ../rules/grid { cell_at }
 import ../rules/mold { Mold }
+import ../rules/passages { first_wax_row }
 import ./brush { Brush }
 import ./generators { brush_design, near_a_corner }
-
-expect onto_board(Point(500, -900)).distance_to(Point(500, 196)) < 0.001
-expect onto_board(Point(300, 700)) == Point(300, 700)
+import ./board { board_center, board_radius, onto_board }
 
 test "the thickest thread at the top of the board is clear of the cup's rows" (style: Style) {
   expect board_center.y - board_radius - style.radius > F64(first_wax_row) * cell_size
