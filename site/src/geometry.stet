@@ -1,11 +1,11 @@
-// Points and lines on the sheet, which is the canvas before it's scaled to the screen.
+// Points and lines on the canvas, in its own pixels, whatever size it's shown at.
 import json { Json }
 import ./rules/grid { Cell, column_of, columns, row_of, rows }
 
 pub const cell_size = 8.0
-pub const sheet_width = F64(columns) * cell_size
-pub const sheet_height = F64(rows) * cell_size
-pub const sheet_center = Point(sheet_width / 2.0, sheet_height / 2.0)
+pub const canvas_width = F64(columns) * cell_size
+pub const canvas_height = F64(rows) * cell_size
+pub const canvas_center = Point(canvas_width / 2.0, canvas_height / 2.0)
 
 pub data Point { x: F64, y: F64 }
 pub Point is Json

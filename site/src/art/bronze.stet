@@ -1,7 +1,7 @@
 // The cold casting, on a cloth. Each part has its own picture, so that it can fall by itself.
 import browser
 import math { tau }
-import ../geometry { sheet_center, sheet_height, sheet_width }
+import ../geometry { canvas_center, canvas_height, canvas_width }
 import ../rules/extras { Extra, extras_of }
 import ../rules/mold { Mold }
 import ../wax/design { Design }
@@ -43,7 +43,7 @@ pub fn Bronze.draw_scrap(self, pen: Pen, extra: Extra, fallen: F64) {
       pen,
       sprite.center(),
       fallen,
-      if sprite.center().x < sheet_center.x { -0.8 } else { 0.8 },
+      if sprite.center().x < canvas_center.x { -0.8 } else { 0.8 },
     )
     sprite.draw(pen)
   })
@@ -87,11 +87,11 @@ pub fn paint_cloth() -> HTMLCanvasElement {
   light.add_color_stop(0, "#27405e")
   light.add_color_stop(1, "#0a111e")
   pen.fill_style = light
-  pen.fill_rect(0, 0, sheet_width, sheet_height)
+  pen.fill_rect(0, 0, canvas_width, canvas_height)
   for yarn in 0..280 {
     pen.fill_style = "rgb(0 0 0 / {0.04 + 0.1 * scatter(yarn, 1)})"
-    pen.fill_rect(0, 4 * yarn, sheet_width, 2)
-    pen.fill_rect(4 * yarn, 0, 2, sheet_height)
+    pen.fill_rect(0, 4 * yarn, canvas_width, 2)
+    pen.fill_rect(4 * yarn, 0, 2, canvas_height)
   }
 
   pen.canvas

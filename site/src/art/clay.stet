@@ -1,7 +1,7 @@
 // The clay mold, seen as if it were cut in half.
 import browser
 import math { pi }
-import ../geometry { Point, sheet_height, sheet_width }
+import ../geometry { Point, canvas_height, canvas_width }
 import ../timeline { ease, ramp }
 import ./pen { Pen, faded, isolated, new_layer, scatter, trace_circle, tumble }
 import ../wax/board { board_center }
@@ -33,7 +33,7 @@ pub fn paint_mold(clay: Clay) -> HTMLCanvasElement {
 
   for grain in 0..3500 {
     pen.fill_style = if grain % 3 == 0 { "rgb(255 225 185 / 0.16)" } else { "rgb(35 14 4 / 0.16)" }
-    place = Point(sheet_width * scatter(grain, 1), sheet_height * scatter(grain, 2))
+    place = Point(canvas_width * scatter(grain, 1), canvas_height * scatter(grain, 2))
     trace_circle(pen, place, 0.8 + 2.6 * scatter(grain, 3).powi(3))
     pen.fill()
   }
@@ -57,7 +57,7 @@ pub fn draw_packing(pen: Pen, mold: HTMLCanvasElement, progress: F64) {
     pen.begin_path()
     for lump in 0..110 {
       x = 100.0 * (F64(lump % 10) + scatter(lump, 4))
-      y = sheet_height - 102.0 * (F64(lump / 10) + scatter(lump, 5))
+      y = canvas_height - 102.0 * (F64(lump / 10) + scatter(lump, 5))
       start = 0.6 * F64(lump) / 110.0 + 0.2 * scatter(lump, 6)
       pen.move_to(x, y)
       pen.arc(x, y, 145.0 * ease(progress, start, start + 0.2), 0, 2.0 * pi)
@@ -94,10 +94,10 @@ fn trace_shard(pen: Pen, column: Int, row: Int) {
   }
 }
 
-// The corners are on an uneven grid that's a little larger than the sheet.
+// The corners are on an uneven grid that's a little larger than the canvas.
 fn shard_corner(column: Int, row: Int) -> Point {
   across = F64(column) + 0.8 * (scatter(column, row) - 1.0)
   down = F64(row) + 0.8 * (scatter(column + 20, row) - 1.0)
   span = F64(shards_across) - 0.8
-  Point(sheet_width * across / span, sheet_height * down / span)
+  Point(canvas_width * across / span, canvas_height * down / span)
 }

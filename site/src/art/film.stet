@@ -1,7 +1,7 @@
 // The animation from wax to bronze. Each frame depends only on its step and that step's progress.
 import browser
 import math { pi }
-import ../geometry { Point, sheet_center, sheet_height, sheet_width }
+import ../geometry { Point, canvas_center, canvas_height, canvas_width }
 import ../rules/extras { extras_of }
 import ../rules/mold { Mold }
 import ../timeline { Step, ease, ramp }
@@ -54,7 +54,7 @@ pub fn Film.new(design: Design, mold: Mold) -> Film {
 }
 
 pub fn Film.draw(self, pen: Pen, step: Step, progress: F64) {
-  pen.clear_rect(0, 0, sheet_width, sheet_height)
+  pen.clear_rect(0, 0, canvas_width, canvas_height)
   isolated(pen, () => {
     match step {
       :wax | :clay => @draw_clay(pen, progress)
@@ -66,7 +66,7 @@ pub fn Film.draw(self, pen: Pen, step: Step, progress: F64) {
 }
 
 fn step_back(pen: Pen, share: F64) {
-  pivot(pen, Point(sheet_center.x, sheet_height), scale: 1.0 - (1.0 - mold_scale) * share)
+  pivot(pen, Point(canvas_center.x, canvas_height), scale: 1.0 - (1.0 - mold_scale) * share)
 }
 
 fn Film.draw_clay(self, pen: Pen, progress: F64) {
@@ -82,14 +82,14 @@ fn Film.draw_firing(self, pen: Pen, progress: F64) {
   drained = ramp(progress, 0.26, 0.74)
   isolated(pen, () => {
     // The mold shrinks as it turns over, so that its corners stay on the canvas.
-    pivot(pen, sheet_center, scale: 1.0 - 0.15 * angle.sin().abs(), angle: angle)
+    pivot(pen, canvas_center, scale: 1.0 - 0.15 * angle.sin().abs(), angle: angle)
     step_back(pen, 1)
     pen.draw_image(@wet_mold, 0, 0)
     faded(pen, drained, () => pen.draw_image(@fired_mold, 0, 0))
     @hollows.draw(pen)
     if 0.0 < drained < 1.0 { draw_drips(pen, seconds) }
     pen.begin_path()
-    pen.rect(0, 0, sheet_width, sheet_height * (1.0 - drained))
+    pen.rect(0, 0, canvas_width, canvas_height * (1.0 - drained))
     pen.clip()
     pen.draw_image(@wax, 0, 0)
   })
@@ -113,7 +113,7 @@ fn Film.draw_pour(self, pen: Pen, progress: F64) {
 fn Film.draw_breaking(self, pen: Pen, progress: F64) {
   nearness = ease(progress, 0.75, 1)
   faded(pen, ease(progress, 0.4, 0.9), () => pen.draw_image(@cloth, 0, 0))
-  pivot(pen, sheet_center, scale: 1.0 - (1.0 - bronze_scale) * nearness)
+  pivot(pen, canvas_center, scale: 1.0 - (1.0 - bronze_scale) * nearness)
   step_back(pen, 1.0 - nearness)
   draw_shards(pen, @dim_mold, ramp(progress, 0.3, 0.95))
   @bronze.draw(pen, _ => true)

@@ -1,6 +1,6 @@
 // The fire that bakes the mold, and the wax that runs out of it.
 import browser
-import ../geometry { Point, sheet_height, sheet_width }
+import ../geometry { Point, canvas_height, canvas_width }
 import ./pen { Pen, faded, scatter, trace_circle }
 
 // A soft round light. `color` is its red, green and blue, as in "255 128 0".
@@ -17,7 +17,7 @@ pub fn draw_flames(pen: Pen, seconds: F64, strength: F64) {
   faded(pen, strength, () => {
     // The glows are stretched upward into tongues.
     pen.global_composite_operation = :lighter
-    pen.translate(sheet_width / 2.0, sheet_height - 70.0)
+    pen.translate(canvas_width / 2.0, canvas_height - 70.0)
     pen.scale(1, 2)
     for flame in 0..170 {
       age = (seconds * (0.8 + 0.6 * scatter(flame, 1)) + scatter(flame, 2)).floor_mod(1.0)
@@ -35,7 +35,7 @@ pub fn draw_drips(pen: Pen, seconds: F64) {
   pen.fill_style = "#f3d58f"
   for drop in 0..14 {
     age = (seconds * 1.6 + scatter(drop, 1)).floor_mod(1.0)
-    x = sheet_width / 2.0 + 70.0 * (scatter(drop, 2) - 0.5)
+    x = canvas_width / 2.0 + 70.0 * (scatter(drop, 2) - 0.5)
     trace_circle(pen, Point(x, -170.0 * age * age), 7.0 - 4.0 * age)
     pen.fill()
   }

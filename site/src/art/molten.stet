@@ -1,7 +1,7 @@
 // The crucible, the glowing bronze in the mold, and the air that it pushes out.
 import browser
 import math { tau }
-import ../geometry { Point, center_of, sheet_center, sheet_height, sheet_width }
+import ../geometry { Point, canvas_center, canvas_height, canvas_width, center_of }
 import ../rules/grid { Cell, columns, row_of, rows }
 import ../rules/mold { Mold }
 import ../timeline { ease, ramp }
@@ -11,7 +11,7 @@ import ./pen { Pen, faded, isolated, new_layer, scatter, stroke_rods, trace_circ
 import ./rods { Rod }
 import ./sprite { Sprite }
 
-const lip = Point(sheet_center.x, -120)
+const lip = Point(canvas_center.x, -120)
 
 // On a backing, the threads would be lost in one even glow. So `threads` shows faintly through it.
 pub type Molten {
@@ -63,9 +63,9 @@ pub fn Molten.draw(self, pen: Pen, hollows: Sprite, time: F64) {
 // The cells give the color, and the hollows cut it to a smooth outline.
 pub fn Molten.draw_metal(self, pen: Pen, hollows: Sprite, time: F64) {
   @cells.put_image_data(ImageData(Uint8ClampedArray(@heat.pixels(time)), columns), 0, 0)
-  @metal.clear_rect(0, 0, sheet_width, sheet_height)
+  @metal.clear_rect(0, 0, canvas_width, canvas_height)
   @metal.global_composite_operation = :source_over
-  @metal.draw_image(@cells.canvas, 0, 0, sheet_width, sheet_height)
+  @metal.draw_image(@cells.canvas, 0, 0, canvas_width, canvas_height)
   @metal.global_composite_operation = :destination_in
   hollows.draw(@metal)
   @metal.global_composite_operation = :source_atop
@@ -75,7 +75,7 @@ pub fn Molten.draw_metal(self, pen: Pen, hollows: Sprite, time: F64) {
   @haze.draw_image(@cells.canvas, -columns, 0)
   faded(pen, 0.22, () => {
     pen.global_composite_operation = :lighter
-    pen.draw_image(@haze.canvas, 0, 0, sheet_width, sheet_height)
+    pen.draw_image(@haze.canvas, 0, 0, canvas_width, canvas_height)
   })
 
   pen.draw_image(@metal.canvas, 0, 0)

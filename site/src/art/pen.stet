@@ -1,7 +1,7 @@
 // Small helpers for drawing on a canvas.
 import browser
 import math { tau }
-import ../geometry { Point, sheet_height, sheet_width }
+import ../geometry { Point, canvas_height, canvas_width }
 import ./rods { Rod }
 import ./tones { Tones }
 
@@ -12,7 +12,7 @@ pub fn pen_of(canvas: HTMLCanvasElement) -> Pen {
 }
 
 // The pen of a new canvas that isn't on the page.
-pub fn new_layer(width: F64 = sheet_width, height: F64 = sheet_height) -> Pen {
+pub fn new_layer(width: F64 = canvas_width, height: F64 = canvas_height) -> Pen {
   canvas = document.create_element("canvas")
   canvas.width = width
   canvas.height = height
@@ -99,9 +99,9 @@ pub fn pivot(pen: Pen, center: Point, scale: F64 = 1.0, angle: F64 = 0.0) {
   pen.translate(-center.x, -center.y)
 }
 
-// Moves what's drawn next as if it had been dropped. It's off the sheet when `fallen` gets to 1.
+// Moves what's drawn next as if it had been dropped. It's off the canvas when `fallen` gets to 1.
 // `spin` is from -1 to 1.
 pub fn tumble(pen: Pen, center: Point, fallen: F64, spin: F64) {
-  pen.translate(120.0 * spin * fallen, 1.3 * sheet_height * fallen * fallen)
+  pen.translate(120.0 * spin * fallen, 1.3 * canvas_height * fallen * fallen)
   pivot(pen, center, angle: 1.5 * spin * fallen)
 }

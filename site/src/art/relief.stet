@@ -5,7 +5,7 @@ import ./rods { Rod }
 // How far away a pixel looks, to tell whether it's in a fold.
 const crevice_reach = 3
 
-// A rectangle of whole pixels on the sheet.
+// A rectangle of whole pixels on the canvas.
 pub data Frame { left: Int, top: Int, width: Int, height: Int }
 
 // The pixels have four bytes each: red, green, blue and opacity.

@@ -1,6 +1,6 @@
 // The finished casting, with a label like a museum's.
 import browser
-import ../geometry { Point, sheet_center, sheet_width }
+import ../geometry { Point, canvas_center, canvas_width }
 import ../rules/extras { Extra }
 import ../rules/mold { Mold }
 import ../wax/design { Design }
@@ -12,7 +12,7 @@ import ./rods { Rod, extra_rods, ornament_rods }
 import ./slab { placed_slab_of }
 import ./sprite { Sprite }
 
-const display_center = Point(sheet_center.x, 490)
+const display_center = Point(canvas_center.x, 490)
 const display_size = 860.0
 const largest_scale = 1.8
 
@@ -63,8 +63,8 @@ pub fn draw_label(pen: Pen, title: Str, caption: Str) {
   pen.text_align = :center
   pen.fill_style = "#f3e7d3"
   pen.font = "italic 48px Georgia, 'Liberation Serif', serif"
-  pen.fill_text(title, sheet_center.x, 1000, max_width: sheet_width - 120.0)
+  pen.fill_text(title, canvas_center.x, 1000, max_width: canvas_width - 120.0)
   pen.fill_style = "#a9b6c8"
   pen.font = "26px Georgia, 'Liberation Serif', serif"
-  pen.fill_text(caption, sheet_center.x, 1048)
+  pen.fill_text(caption, canvas_center.x, 1048)
 }

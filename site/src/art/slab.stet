@@ -60,7 +60,8 @@ pub fn placed_slab_of(plate: Plate, material: Material, frame: Frame, place: fn(
   pen.global_composite_operation = :destination_in
   pen.draw_image(shape.canvas, 0, 0)
 
-  // A thin sheet has a short, sharp shadow. A blur this large would hold up each stroke.
+  // A backing is thin, so it has a short, sharp shadow. A blur this large would hold up each
+  // stroke.
   if material != :hollow {
     pen.global_composite_operation = :destination_over
     for drop in [3, 6] {
@@ -85,7 +86,7 @@ fn cut_out(pen: Pen, plate: Plate) {
   stroke_rods(pen, plate.necks, "black")
 }
 
-// The dents go by their place on the sheet, so they stay put while the backing grows.
+// The dents go by their place on the canvas, so they stay put while the backing grows.
 fn draw_surface(pen: Pen, frame: Frame, material: Material) {
   (width, height) = (frame.width / surface_scale + 1, frame.height / surface_scale + 1)
   var pixels = List.filled(4 * width * height, u8(0))

@@ -1,7 +1,7 @@
 // The wax on its board.
 import browser
 import math { tau }
-import ../geometry { Point, length_of, sheet_height, sheet_width }
+import ../geometry { Point, canvas_height, canvas_width, length_of }
 import ../rules/layout { Channel }
 import ../wax/backing { Cut, slot_radius }
 import ../wax/brush { Repeat }
@@ -35,7 +35,7 @@ pub fn paint_board() -> HTMLCanvasElement {
     pen.stroke()
   }
 
-  bevel = pen.create_linear_gradient(0, 0, sheet_width, sheet_height)
+  bevel = pen.create_linear_gradient(0, 0, canvas_width, canvas_height)
   bevel.add_color_stop(0.2, "#7a5538")
   bevel.add_color_stop(0.85, "#2a1a11")
   pen.stroke_style = bevel

@@ -2,7 +2,7 @@
 import test_tabs { open_tab }
 import ../art/bronze { bronze_scale }
 import ../art/targets { targets_of }
-import ../geometry { sheet_center }
+import ../geometry { canvas_center }
 import ../job { mold_for }
 import ../wax/patterns { Pattern }
 import ./visitor { click_each, color, draw_u, findings, open_blank_board, sight, stroke }
@@ -51,7 +51,7 @@ test "every channel of the mudfish is painted on the board, and then in bronze" 
 
   click_each(tab, ["Cast it", "Skip"])
   for middle in middles {
-    place = sheet_center.toward(middle, bronze_scale)
+    place = canvas_center.toward(middle, bronze_scale)
     seen = color(tab, place.x, place.y)
     expect seen.r > seen.b + 30
   }

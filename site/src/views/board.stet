@@ -9,7 +9,7 @@ import ../art/workbench {
   draw_channels, draw_cursor, draw_fresh_cuts, draw_guides, draw_hint, draw_soft_wax, label_cup,
   paint_board, paint_halos, with_backing,
 }
-import ../geometry { Point, sheet_height, sheet_width }
+import ../geometry { Point, canvas_height, canvas_width }
 import ../hand
 import ../rules/loose { loose_pieces }
 import ../studio
@@ -76,7 +76,7 @@ pub view Board() {
       toolbox.tool
 
     pen = @canvas_pen else return
-    pen.clear_rect(0, 0, sheet_width, sheet_height)
+    pen.clear_rect(0, 0, canvas_width, canvas_height)
     pen.draw_image(@backed_board else @board, 0, 0)
     draw_fresh_cuts(pen, hand.cut, @board)
     draw_guides(pen, toolbox.repeat)
@@ -148,8 +148,8 @@ pub view Board() {
   </div>
   <canvas
     class="workable"
-    width={sheet_width}
-    height={sheet_height}
+    width={canvas_width}
+    height={canvas_height}
     tabindex="0"
     role="application"
     aria-label="Wax board. {keys}"

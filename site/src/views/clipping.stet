@@ -6,7 +6,7 @@ import ../art/pen { Pen, isolated, pen_of, pivot }
 import ../art/targets { extra_at, targets_of }
 import ../bench
 import ../foundry
-import ../geometry { Point, sheet_center, sheet_height, sheet_width }
+import ../geometry { Point, canvas_center, canvas_height, canvas_width }
 import ../job { Job }
 import ../rules/advice { advice_for }
 import ../rules/extras { extras_of }
@@ -36,7 +36,7 @@ pub view ClippingScene(job: Job, has_refused: Bool) {
     pen = @canvas_pen else return
     pen.draw_image(@cloth, 0, 0)
     isolated(pen, () => {
-      pivot(pen, sheet_center, scale: bronze_scale)
+      pivot(pen, canvas_center, scale: bronze_scale)
       @bronze.draw(pen, extra => bench.extras.has(extra))
       for target in @targets {
         if not bench.extras.has(target.extra) {
@@ -53,7 +53,7 @@ pub view ClippingScene(job: Job, has_refused: Bool) {
   }
 
   fn aim(event: PointerEvent) {
-    @clippers = sheet_center.toward(point_of(event), 1.0 / bronze_scale)
+    @clippers = canvas_center.toward(point_of(event), 1.0 / bronze_scale)
   }
 
   fn aim_at_next(direction: Int) {
@@ -84,8 +84,8 @@ pub view ClippingScene(job: Job, has_refused: Bool) {
   </div>
   <canvas
     class.aimed={@aimed_at is not none}
-    width={sheet_width}
-    height={sheet_height}
+    width={canvas_width}
+    height={canvas_height}
     tabindex="0"
     role="application"
     aria-label="Bronze casting. {keys}"

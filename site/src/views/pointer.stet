@@ -1,6 +1,6 @@
-import ../geometry { Point, sheet_height, sheet_width }
+import ../geometry { Point, canvas_height, canvas_width }
 
-// Where on the sheet an event of a scene's canvas happened.
+// Where on a scene's canvas an event happened.
 pub fn point_of(event: PointerEvent) -> Point {
-  Point(event.x * sheet_width / event.width, event.y * sheet_height / event.height)
+  Point(event.x * canvas_width / event.width, event.y * canvas_height / event.height)
 }

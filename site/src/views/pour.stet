@@ -4,7 +4,7 @@ import icons { Icon }
 import ../art/film { Film }
 import ../art/pen { Pen, pen_of }
 import ../foundry
-import ../geometry { sheet_height, sheet_width }
+import ../geometry { canvas_height, canvas_width }
 import ../job { Job }
 import ../timeline { Step }
 
@@ -23,8 +23,8 @@ pub view PourScene(job: Job) {
   }
 
   <canvas
-    width={sheet_width}
-    height={sheet_height}
+    width={canvas_width}
+    height={canvas_height}
     role="img"
     aria-label="The mold, cut open to show what happens inside"
     on.mount={@canvas_pen = pen_of(element)}

@@ -4,7 +4,7 @@ import icons { Icon }
 import ../art/pen { Pen, pen_of }
 import ../art/showcase { draw_label, paint_showcase }
 import ../foundry
-import ../geometry { sheet_height, sheet_width }
+import ../geometry { canvas_height, canvas_width }
 import ../job { Job }
 
 pub view ShowScene(job: Job) {
@@ -25,8 +25,8 @@ pub view ShowScene(job: Job) {
 
   <canvas
     id="showcase"
-    width={sheet_width}
-    height={sheet_height}
+    width={canvas_width}
+    height={canvas_height}
     role="img"
     aria-label="{@label}. {@caption}."
     on.mount={@canvas_pen = pen_of(element)}

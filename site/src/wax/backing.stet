@@ -1,4 +1,4 @@
-// The sheet of wax that the threads lie on, and the cuts in it.
+// The flat wax that the threads lie on, and the cuts in it.
 import json { Json }
 import math { tau }
 import ../geometry { Point, center_of, segments }
@@ -32,8 +32,8 @@ pub data Backing { outline: Outline, cuts: List<Cut> = [] }
 pub Backing is Json
 
 pub fn Backing.cells(self, threads: [Thread]) -> Marks {
-  sheet = @outline.around(threads).cells()
-  held_backing(sheet, cells_near(@cuts, slot_radius), cells_under(threads))
+  whole = @outline.around(threads).cells()
+  held_backing(whole, cells_near(@cuts, slot_radius), cells_under(threads))
 }
 
 fn cells_near(cuts: [Cut], radius: F64) -> Marks {

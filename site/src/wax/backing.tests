@@ -46,25 +46,25 @@ test "no cut takes anything the second time, whichever way it's made" (seed: u32
 test "a plain model agrees on which cells of the backing are left" (seed: u32) {
   design = pierced_design(seed)
   backing = design.backing else panic("it's pierced")
-  sheet = backing.outline.around(design.threads).cells()
+  whole = backing.outline.around(design.threads).cells()
   threads = Set.of(cells_under(design.threads).map(cell => Int(cell)))
   uncut = wax_cells(List.filled_by(cell_count, cell => {
-    (sheet[cell] or threads.has(cell))
+    (whole[cell] or threads.has(cell))
       and backing.cuts.all(slot => center_of(cell).distance_to_line(slot.points) > 20.0)
   }))
 
   held = backing.cells(design.threads)
   var count = 0
   for patch in list_pieces(uncut).filter(patch => patch.any(cell => threads.has(cell))) {
-    expect patch.all(cell => held[cell] == sheet[cell])
-    count += patch.count(cell => sheet[cell])
+    expect patch.all(cell => held[cell] == whole[cell])
+    count += patch.count(cell => whole[cell])
   }
 
   expect held.count(is_held => is_held) == count
 }
 
 // The thread lies in a slot, all but a strip of this width along one side. So it covers no wider a
-// spot than that, and nothing else holds the sheet.
+// spot than that, and nothing else holds the backing.
 fn is_held_by_spot(
   style: Style,
   outline: Outline,

@@ -1,8 +1,8 @@
 // Where the board is on the canvas.
-import ../geometry { Point, sheet_width }
+import ../geometry { Point, canvas_width }
 
 // The board is round, so that a thread is still on it when it's mirrored or turned.
-pub const board_center = Point(sheet_width / 2.0, 636)
+pub const board_center = Point(canvas_width / 2.0, 636)
 pub const board_radius = 440.0
 
 pub fn is_near_board(point: Point, reach: F64) -> Bool {

@@ -1,6 +1,6 @@
 // Turns the path of a hand into threads of wax, or into cuts.
 import math { tau }
-import ../geometry { Point, rounded, sheet_width, spaced, steadied }
+import ../geometry { Point, canvas_width, rounded, spaced, steadied }
 import ./backing { Cut }
 import ./thread { Style, Thread }
 import ./board { board_center, onto_board }
@@ -65,7 +65,7 @@ fn coil(center: Point, edge: Point, pitch: F64) -> List<Point> {
 
 fn copies(line: List<Point>, repeat: Repeat) -> List<List<Point>> {
   if repeat == :mirrored {
-    return [line, line.map(point => Point(sheet_width - point.x, point.y))]
+    return [line, line.map(point => Point(canvas_width - point.x, point.y))]
   }
 
   List.filled_by(
