@@ -6,11 +6,11 @@ import ./geometry { Point }
 import ./hand
 import ./job { mold_for }
 import ./toolbox
-import ./wax/border { Outline }
+import ./wax/board { is_near_board }
 import ./wax/design { Design, blank }
+import ./wax/outline { Outline }
 import ./wax/patterns { Pattern }
 import ./wax/stroke { Outcome, Tool }
-import ./wax/board { is_near_board }
 
 // How far outside the board a stroke may begin.
 const rim_width = 30.0

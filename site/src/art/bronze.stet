@@ -5,10 +5,10 @@ import ../geometry { canvas_center, canvas_height, canvas_width }
 import ../rules/extras { Extra, extras_of }
 import ../rules/mold { Mold }
 import ../wax/design { Design }
+import ./backing_shape { backing_shape_of }
+import ./backing_sprite { backed }
 import ./pen { Pen, isolated, new_layer, scatter, stroke_rods, trace_circle, tumble }
-import ./plate { plate_of }
 import ./rods { extra_rods, ornament_rods, rods_along }
-import ./slab { backed }
 import ./sprite { Sprite }
 import ./targets { Target, ring_radius, ring_width }
 
@@ -25,7 +25,7 @@ pub fn Bronze.new(design: Design, mold: Mold) -> Bronze {
   extras =
     Map.of(extras_of(mold).reversed(), extra => (extra, Sprite(extra_rods(mold, extra), :bronze)))
   threads = Sprite(ornament_rods(design.threads), :bronze)
-  Bronze { ornament: backed(threads, plate_of(design), :bronze), extras }
+  Bronze { ornament: backed(threads, backing_shape_of(design), :bronze), extras }
 }
 
 pub fn Bronze.draw(self, pen: Pen, is_on: fn(Extra) -> Bool) {

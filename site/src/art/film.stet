@@ -6,14 +6,14 @@ import ../rules/extras { extras_of }
 import ../rules/mold { Mold }
 import ../timeline { Step, ease, ramp }
 import ../wax/design { Design }
+import ./backing_shape { backing_shape_of }
+import ./backing_sprite { backed }
 import ./bronze { Bronze, bronze_scale, paint_cloth }
 import ./clay { draw_packing, draw_shards, paint_mold }
 import ./fire { draw_drips, draw_flames }
 import ./molten { Molten }
 import ./pen { Pen, faded, isolated, new_layer, pivot }
-import ./plate { plate_of }
 import ./rods { extra_rods, ornament_rods }
-import ./slab { backed }
 import ./sprite { Sprite }
 import ./workbench { draw_channels, paint_board }
 
@@ -34,11 +34,11 @@ pub type Film {
 
 pub fn Film.new(design: Design, mold: Mold) -> Film {
   ornament = ornament_rods(design.threads)
-  plate = plate_of(design)
+  backing = backing_shape_of(design)
   wax = new_layer()
   draw_channels(wax, mold.layout.channels)
   threads = Sprite(ornament, :wax)
-  backed(threads, plate, :wax).draw(wax)
+  backed(threads, backing, :wax).draw(wax)
   passages = ornament + extras_of(mold).flat_map(extra => extra_rods(mold, extra))
   Film {
     board: paint_board(),
@@ -46,8 +46,8 @@ pub fn Film.new(design: Design, mold: Mold) -> Film {
     wet_mold: paint_mold(:wet),
     fired_mold: paint_mold(:fired),
     dim_mold: paint_mold(:dim),
-    hollows: backed(Sprite(passages, :hollow), plate, :hollow),
-    molten: Molten(mold, if plate is none { none } else { threads }),
+    hollows: backed(Sprite(passages, :hollow), backing, :hollow),
+    molten: Molten(mold, if backing is none { none } else { threads }),
     bronze: Bronze(design, mold),
     cloth: paint_cloth(),
   }

@@ -4,12 +4,12 @@ import ../geometry { Point, canvas_center, canvas_width }
 import ../rules/extras { Extra }
 import ../rules/mold { Mold }
 import ../wax/design { Design }
+import ./backing_shape { backing_shape_of }
+import ./backing_sprite { placed_backing_sprite_of }
 import ./bronze { paint_cloth }
 import ./pen { Pen, pen_of }
-import ./plate { plate_of }
 import ./relief { frame_around }
 import ./rods { Rod, extra_rods, ornament_rods }
-import ./slab { placed_slab_of }
 import ./sprite { Sprite }
 
 const display_center = Point(canvas_center.x, 490)
@@ -18,12 +18,12 @@ const largest_scale = 1.8
 
 pub fn paint_showcase(design: Design, mold: Mold, extras: Set<Extra>) -> HTMLCanvasElement {
   rods = ornament_rods(design.threads) + extras.keys().flat_map(extra => extra_rods(mold, extra))
-  plate = plate_of(design)
-  fit = fit_of(rods + (plate?.spread else []))
+  backing = backing_shape_of(design)
+  fit = fit_of(rods + (backing?.spread else []))
   cloth = paint_cloth()
-  if plate is some(shape) {
+  if backing is some(shape) {
     frame = frame_around((shape.spread + shape.necks).map(rod => fit.rod(rod)))
-    placed_slab_of(shape, :bronze, frame, pen => fit.move(pen)).draw(pen_of(cloth))
+    placed_backing_sprite_of(shape, :bronze, frame, pen => fit.move(pen)).draw(pen_of(cloth))
   }
 
   Sprite(rods.map(rod => fit.rod(rod)), :bronze).draw(pen_of(cloth))

@@ -4,16 +4,16 @@ import math { tau }
 import ../geometry { Point, canvas_height, canvas_width, length_of }
 import ../rules/layout { Channel }
 import ../wax/backing { Cut, slot_radius }
+import ../wax/board { board_center, board_radius }
 import ../wax/brush { Repeat }
 import ../wax/thread { Thread }
+import ./backing_shape { BackingShape }
+import ./backing_sprite { backing_sprite_of }
 import ./pen {
   Pen, isolated, new_layer, scatter, sketch_rods, stroke_line, trace_circle, trace_line,
 }
-import ./plate { Plate }
 import ./rods { channel_rods, cup_rods, thread_rods }
-import ./slab { slab_of }
 import ./tones { cup_tones, soft_wax, tones_of }
-import ../wax/board { board_center, board_radius }
 
 const rim_radius = board_radius + 26.0
 
@@ -46,10 +46,10 @@ pub fn paint_board() -> HTMLCanvasElement {
 }
 
 // The board and the backing are one picture, so that a backing adds nothing to a frame of a stroke.
-pub fn with_backing(board: HTMLCanvasElement, plate: Plate) -> HTMLCanvasElement {
+pub fn with_backing(board: HTMLCanvasElement, shape: BackingShape) -> HTMLCanvasElement {
   pen = new_layer()
   pen.draw_image(board, 0, 0)
-  slab_of(plate, :wax).draw(pen)
+  backing_sprite_of(shape, :wax).draw(pen)
   pen.canvas
 }
 

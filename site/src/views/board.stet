@@ -1,8 +1,8 @@
 // The canvas on which the wax is drawn.
 import browser
+import ../art/backing_shape { backing_shape_of }
 import ../art/halo { halo_of }
 import ../art/pen { Pen, pen_of }
-import ../art/plate { plate_of }
 import ../art/rods { ornament_rods }
 import ../art/sprite { Sprite }
 import ../art/workbench {
@@ -14,9 +14,9 @@ import ../hand
 import ../rules/loose { loose_pieces }
 import ../studio
 import ../toolbox
+import ../wax/board { board_center, onto_board }
 import ../wax/stroke { without }
 import ./pointer { point_of }
-import ../wax/board { board_center, onto_board }
 
 const cursor_step = 24.0
 const fine_cursor_step = 2.0
@@ -41,14 +41,14 @@ pub view Board() {
   // A cut closes as soon as Lift touches it, but the backing keeps its outline until the stroke
   // ends.
   live mended = studio.design.with_parts(studio.threads, without(studio.design.cuts(), hand.mended))
-  live plate = plate_of(@mended)
+  live backing_shape = backing_shape_of(@mended)
   live has_dropped_out =
-    @mended.backing is not none and not @mended.threads.is_empty() and @plate is none
+    @mended.backing is not none and not @mended.threads.is_empty() and @backing_shape is none
 
   task lay_backing {
-    restart on @plate
+    restart on @backing_shape
 
-    @backed_board = @plate.map(plate => with_backing(@board, plate))
+    @backed_board = @backing_shape.map(shape => with_backing(@board, shape))
   }
 
   task shade_wax {

@@ -3,9 +3,9 @@ import icons { Icon }
 import ../foundry
 import ../studio
 import ../toolbox
-import ../wax/border { Outline }
 import ../wax/brush { Repeat }
 import ../wax/design { blank }
+import ../wax/outline { Outline }
 import ../wax/patterns { Pattern }
 import ../wax/stroke { Tool }
 import ../wax/thread { Style }

@@ -5,10 +5,10 @@ import ../geometry { Point, center_of, segments }
 import ../rules/flood { Marks, no_marks }
 import ../rules/grid { Cell, cell_count }
 import ../rules/patches { held_backing }
-import ./border { Outline }
-import ./thread { Thread, cells_under }
 import ./board { is_near_board }
 import ./cells { cover, visit_cells_around }
+import ./outline { Outline }
+import ./thread { Thread, cells_under }
 
 pub const slot_radius = 20.0
 
@@ -61,8 +61,8 @@ pub fn Backing.is_pierced_by(self, threads: [Thread], cuts: [Cut]) -> Bool {
     })
   }
 
-  border = @outline.around(threads)
-  places.any(nearby => nearby.any(place => border.holds(place)))
+  area = @outline.around(threads)
+  places.any(nearby => nearby.any(place => area.holds(place)))
 }
 
 // Places that are `radius` from a point of a cut, each listed under a held cell that reaches it.

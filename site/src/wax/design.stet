@@ -3,9 +3,9 @@ import json { Json }
 import ../rules/grid { Cell }
 import ../rules/passages { WaxCell }
 import ./backing { Backing, Cut }
-import ./border { Outline }
-import ./thread { Thread, cells_under, is_under }
 import ./cells { wax_cells }
+import ./outline { Outline }
+import ./thread { Thread, cells_under, is_under }
 
 pub data Design { threads: List<Thread>, backing: Backing? = none }
 pub Design is Json

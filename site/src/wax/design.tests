@@ -1,10 +1,10 @@
 import math { tau }
 import ../rules/mold { Mold }
 import ../rules/piece_list { list_pieces }
-import ./border { Outline }
-import ./generators { brush_design, pierced_design }
-import ./patterns { Pattern }
 import ./board { board_center, board_radius }
+import ./generators { brush_design, pierced_design }
+import ./outline { Outline }
+import ./patterns { Pattern }
 
 fn backed(threads: [Thread], outline: Outline) -> Design {
   Design { threads, backing: Backing { outline } }

@@ -7,12 +7,12 @@ import ../rules/grid { column_of, row_of }
 import ../rules/layout { ChannelKind }
 import ../rules/mold { Mold }
 import ./backing { Backing, Cut }
-import ./border { Outline }
+import ./board { board_center, board_radius }
 import ./brush { Brush, Repeat, Shape }
 import ./design { Design }
+import ./outline { Outline }
 import ./patterns { Pattern }
 import ./thread { Style, Thread, cells_under }
-import ./board { board_center, board_radius }
 
 // Up to four strokes of any brush, now and then over a pattern.
 pub fn brush_design(seed: u32) -> List<Thread> {

@@ -1,6 +1,6 @@
 import math { tau }
-import ./generators { brush_design }
 import ./board { board_center, is_near_board }
+import ./generators { brush_design }
 
 fn dots(places: [(F64, F64)]) -> List<Thread> {
   places.map(((x, y)) => Thread { style: :thick, points: [Point(x, y)] })
@@ -10,9 +10,9 @@ expect not each(Outline.all).around([]).holds(board_center)
 expect not each(Outline.all).around([]).cells().has(true)
 
 test "Round reaches 30 beyond the farthest center line, on every side of the board's middle" {
-  border = Outline.round.around(dots([(520, 636), (500, 536)]))
-  expect border.holds(Point(500, 766)) and not border.holds(Point(500, 766.1))
-  expect border.holds(Point(370, 636)) and not border.holds(Point(369.9, 636))
+  area = Outline.round.around(dots([(520, 636), (500, 536)]))
+  expect area.holds(Point(500, 766)) and not area.holds(Point(500, 766.1))
+  expect area.holds(Point(370, 636)) and not area.holds(Point(369.9, 636))
 }
 
 test "Fitted reaches 30 beyond a dot, or the string between two" {
@@ -24,8 +24,8 @@ test "Fitted reaches 30 beyond a dot, or the string between two" {
 }
 
 test "a backing stops at the board's rim" {
-  border = each(Outline.all).around(dots([(930, 636)]))
-  expect border.holds(Point(940, 636)) and not border.holds(Point(940.1, 636))
+  area = each(Outline.all).around(dots([(930, 636)]))
+  expect area.holds(Point(940, 636)) and not area.holds(Point(940.1, 636))
 }
 
 // A plain model of the string. A place is outside it just if it's beyond every point in some
@@ -52,7 +52,7 @@ test "Fitted has the cells that are no more than 30 beyond the threads in any di
   }
 }
 
-test "a border's cells are those whose centers it holds" (outline: Outline, seed: u32) {
-  border = outline.around(brush_design(seed))
-  for cell, is_backed in border.cells() { expect is_backed == border.holds(center_of(cell)) }
+test "an area's cells are those whose centers it holds" (outline: Outline, seed: u32) {
+  area = outline.around(brush_design(seed))
+  for cell, is_backed in area.cells() { expect is_backed == area.holds(center_of(cell)) }
 }

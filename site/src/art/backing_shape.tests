@@ -2,29 +2,29 @@ import math { tau }
 import random
 import ../geometry { Point }
 import ../wax/backing { Backing }
-import ../wax/border { Outline }
+import ../wax/board { board_center }
 import ../wax/brush { Brush }
 import ../wax/generators { brush_design }
+import ../wax/outline { Outline }
 import ../wax/thread { Thread }
 import ./helpers { count_patches }
 import ./rods { ornament_rods }
-import ../wax/board { board_center }
 
 fn is_in(rods: [Rod], point: Point) -> Bool {
   rods.any(rod => point.distance_to_segment(rod.from, rod.to) <= rod.radius)
 }
 
-fn Plate.covers(self, point: Point) -> Bool {
+fn BackingShape.covers(self, point: Point) -> Bool {
   is_cut = @cuts.any(cut => cut.is_near(point, 0)) or is_in(@cracks, point)
-  is_in(@necks, point) or (not is_cut and @border.holds(point) and is_in(@spread, point))
+  is_in(@necks, point) or (not is_cut and @area.holds(point) and is_in(@spread, point))
 }
 
 // How many separate patches are painted within 100 of the board's middle.
 fn patches_of(design: Design) -> Int {
-  (plate, rods) = (plate_of(design), ornament_rods(design.threads))
+  (backing, rods) = (backing_shape_of(design), ornament_rods(design.threads))
   is_painted = List.filled_by(200 * 200, at => {
     point = Point(400.5 + F64(at % 200), 536.5 + F64(at / 200))
-    is_in(rods, point) or (plate is some(shape) and shape.covers(point))
+    is_in(rods, point) or (backing is some(shape) and shape.covers(point))
   })
 
   count_patches(is_painted, 200)
@@ -80,18 +80,18 @@ test "a thin bridge between two slots is painted whole just if it holds in the m
 
 test "a thread that bridges a slot gets no neck" {
   threads = Brush { style: :thick }.threads([Point(440, 600), Point(560, 680)])
-  plate = plate_of(pierced(threads, [[Point(500, 560), Point(500, 720)]]))
-  expect plate?.necks.size == 0
+  shape = backing_shape_of(pierced(threads, [[Point(500, 560), Point(500, 720)]]))
+  expect shape?.necks.size == 0
 }
 
 // Only a corner at the board's rim can be too sharp for the spread to reach its tip.
 test "the spread takes no bite out of an uncut backing's edge" (outline: Outline, seed: u32) {
-  plate = plate_of(Design { threads: brush_design(seed), backing: Backing { outline } })
+  shape = backing_shape_of(Design { threads: brush_design(seed), backing: Backing { outline } })
     else panic("a design has a thread")
-  for corner in plate.border.string {
+  for corner in shape.area.string {
     for step in 0..24 {
-      edge = corner.moved(tau * F64(step) / 24.0, plate.border.reach)
-      if edge.distance_to(board_center) < 425.0 { expect is_in(plate.spread, edge) }
+      edge = corner.moved(tau * F64(step) / 24.0, shape.area.reach)
+      if edge.distance_to(board_center) < 425.0 { expect is_in(shape.spread, edge) }
     }
   }
 }

@@ -4,8 +4,8 @@ import ../rules/flood { Marks }
 import ../rules/grid { Cell, cell_count, columns }
 import ../rules/piece_list { list_pieces }
 import ../wax/backing { Cut, cell_reach }
-import ../wax/border { Border }
 import ../wax/design { Design }
+import ../wax/outline { Area }
 import ./necks { backing_necks }
 import ./rods { Rod }
 
@@ -13,23 +13,23 @@ import ./rods { Rod }
 // comes between two cells of wax.
 const crack_radius = 7.0
 
-// It's the necks, and all that's within both the border and the spread but in no slot or crack. The
+// It's the necks, and all that's within both the area and the spread but in no slot or crack. The
 // spread covers the backing's cells and a little more, so it leaves out the patches that dropped.
-pub data Plate {
-  border: Border,
+pub data BackingShape {
+  area: Area,
   spread: List<Rod>,
   cuts: List<Cut> = [],
   cracks: List<Rod> = [],
   necks: List<Rod> = [],
 }
 
-pub fn plate_of(design: Design) -> Plate? {
+pub fn backing_shape_of(design: Design) -> BackingShape? {
   backing = try design.backing
   cells = backing.cells(design.threads)
   if not cells.has(true) { return none }
-  whole = Plate { border: backing.outline.around(design.threads), spread: spread_over(cells) }
+  whole = BackingShape { area: backing.outline.around(design.threads), spread: spread_over(cells) }
   if backing.cuts.is_empty() { return whole }
-  Plate {
+  BackingShape {
     ..whole,
     cuts: backing.cuts,
     cracks: cracks_in(cells, list_pieces(design.cells())),

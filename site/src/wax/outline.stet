@@ -1,11 +1,11 @@
-// How far a backing reaches.
+// The outlines that the visitor can choose for a backing, and the area that each takes in.
 import json { Json }
 import ../geometry { Point, center_of, hull_of, segments, turn_of }
 import ../rules/flood { Marks, no_marks }
 import ../rules/grid { cell_at, columns, rows }
-import ./thread { Thread }
 import ./board { board_center, is_near_board }
 import ./cells { cover }
+import ./thread { Thread }
 
 const margin = 30.0
 
@@ -18,19 +18,19 @@ pub Outline is Json
 
 // All of the board that's inside a closed, convex string, or within `reach` of it. A round
 // backing's string is just the board's middle, and with no threads there's no string.
-pub data Border { string: List<Point>, reach: F64 }
+pub data Area { string: List<Point>, reach: F64 }
 
-pub fn Outline.around(self, threads: [Thread]) -> Border {
+pub fn Outline.around(self, threads: [Thread]) -> Area {
   points = threads.flat_map(thread => thread.points)
   farthest = points.map(point => point.distance_to(board_center)).max()
   if self == :round and farthest is some(radius) {
-    return Border { string: [board_center], reach: radius + margin }
+    return Area { string: [board_center], reach: radius + margin }
   }
 
-  Border { string: hull_of(points), reach: margin }
+  Area { string: hull_of(points), reach: margin }
 }
 
-pub fn Border.holds(self, point: Point) -> Bool {
+pub fn Area.holds(self, point: Point) -> Bool {
   sides = segments(@string)
   is_inside = sides.size > 2 and sides.all(((from, to)) => turn_of(from, to, point) > 0.0)
   is_near_board(point, 0) and (is_inside or point.distance_to_line(@string) <= @reach)
@@ -38,7 +38,7 @@ pub fn Border.holds(self, point: Point) -> Bool {
 
 // The cells whose centers it holds. Asking of each would be slow, so this finds those that are near
 // the string, and fills each row between them.
-pub fn Border.cells(self) -> Marks {
+pub fn Area.cells(self) -> Marks {
   var near: Marks = no_marks(), inside: Marks = no_marks()
   for (from, to) in segments(@string) { cover(edit near, from, to, @reach) }
   for row in 0..rows {

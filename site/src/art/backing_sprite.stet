@@ -3,12 +3,12 @@
 import browser
 import ../geometry { Point }
 import ../wax/backing { slot_radius }
+import ../wax/board { board_center, board_radius }
+import ./backing_shape { BackingShape }
 import ./material { Material, Spot }
 import ./pen { Pen, faded, new_layer, stroke_line, stroke_rods, trace_circle }
-import ./plate { Plate }
 import ./relief { Frame, frame_around }
 import ./sprite { Sprite }
-import ../wax/board { board_center, board_radius }
 
 // The surface has only broad dents, so a small picture of it is stretched this many times.
 const surface_scale = 5
@@ -23,26 +23,31 @@ table edge_colors(material: Material) -> (Str, Str) {
 }
 
 // Lays a picture of threads on their backing, if they have one.
-pub fn backed(threads: Sprite, plate: Plate?, material: Material) -> Sprite {
-  shape = plate else return threads
+pub fn backed(threads: Sprite, backing: BackingShape?, material: Material) -> Sprite {
+  shape = backing else return threads
   pen = new_layer()
-  slab_of(shape, material).draw(pen)
+  backing_sprite_of(shape, material).draw(pen)
   threads.draw(pen)
   Sprite.at(pen.canvas, Point(0, 0))
 }
 
-pub fn slab_of(plate: Plate, material: Material) -> Sprite {
-  placed_slab_of(plate, material, frame_around(plate.spread + plate.necks), _ => {})
+pub fn backing_sprite_of(shape: BackingShape, material: Material) -> Sprite {
+  placed_backing_sprite_of(shape, material, frame_around(shape.spread + shape.necks), _ => {})
 }
 
 // `place` moves and scales the pen before the shape is cut, so that a small one stays sharp.
 // `frame` is round where that puts it.
-pub fn placed_slab_of(plate: Plate, material: Material, frame: Frame, place: fn(Pen)) -> Sprite {
+pub fn placed_backing_sprite_of(
+  shape: BackingShape,
+  material: Material,
+  frame: Frame,
+  place: fn(Pen),
+) -> Sprite {
   (width, height) = (F64(frame.width), F64(frame.height))
-  shape = new_layer(width: width, height: height)
-  shape.translate(-frame.left, -frame.top)
-  place(shape)
-  cut_out(shape, plate)
+  stencil = new_layer(width: width, height: height)
+  stencil.translate(-frame.left, -frame.top)
+  place(stencil)
+  cut_out(stencil, shape)
 
   // The surface is trimmed by the shape, shifted each way, and an edge's color fills what that
   // bares.
@@ -51,39 +56,39 @@ pub fn placed_slab_of(plate: Plate, material: Material, frame: Frame, place: fn(
   (light, dark) = edge_colors(material)
   for (color, shift) in [(light, edge_width), (dark, -edge_width)] {
     pen.global_composite_operation = :destination_in
-    pen.draw_image(shape.canvas, shift, shift)
+    pen.draw_image(stencil.canvas, shift, shift)
     pen.global_composite_operation = :destination_over
     pen.fill_style = color
     pen.fill_rect(0, 0, width, height)
   }
 
   pen.global_composite_operation = :destination_in
-  pen.draw_image(shape.canvas, 0, 0)
+  pen.draw_image(stencil.canvas, 0, 0)
 
   // A backing is thin, so it has a short, sharp shadow. A blur this large would hold up each
   // stroke.
   if material != :hollow {
     pen.global_composite_operation = :destination_over
     for drop in [3, 6] {
-      faded(pen, 0.25, () => pen.draw_image(shape.canvas, drop * 2 / 3, drop))
+      faded(pen, 0.25, () => pen.draw_image(stencil.canvas, drop * 2 / 3, drop))
     }
   }
 
   Sprite.at(pen.canvas, Point(F64(frame.left), F64(frame.top)))
 }
 
-fn cut_out(pen: Pen, plate: Plate) {
+fn cut_out(pen: Pen, shape: BackingShape) {
   trace_circle(pen, board_center, board_radius)
   pen.clip()
-  stroke_line(pen, plate.border.string, plate.border.reach)
+  stroke_line(pen, shape.area.string, shape.area.reach)
   pen.fill()
   pen.global_composite_operation = :destination_out
-  for cut in plate.cuts { stroke_line(pen, cut.points, slot_radius) }
-  stroke_rods(pen, plate.cracks, "black")
+  for cut in shape.cuts { stroke_line(pen, cut.points, slot_radius) }
+  stroke_rods(pen, shape.cracks, "black")
   pen.global_composite_operation = :destination_in
-  stroke_rods(pen, plate.spread, "black")
+  stroke_rods(pen, shape.spread, "black")
   pen.global_composite_operation = :source_over
-  stroke_rods(pen, plate.necks, "black")
+  stroke_rods(pen, shape.necks, "black")
 }
 
 // The dents go by their place on the canvas, so they stay put while the backing grows.
