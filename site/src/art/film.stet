@@ -15,7 +15,7 @@ import ./molten { Molten }
 import ./pen { Pen, faded, isolated, new_layer, pivot }
 import ./rods { extra_rods, ornament_rods }
 import ./sprite { Sprite }
-import ./workbench { draw_channels, paint_board }
+import ./wax_board { draw_channels, paint_board }
 
 // The mold is drawn smaller than the board, to leave room for the crucible.
 const mold_scale = 0.8

@@ -1,4 +1,4 @@
-// The line that's drawn round a loose piece.
+// A halo is the dashed line that's drawn round a loose piece.
 import ../geometry { Point, cell_size, steadied }
 import ../rules/grid { Cell, column_of, row_of }
 

@@ -2,7 +2,7 @@
 import test_tabs { BrowserTab, TestColor, open_tab, wait }
 import ../geometry { Point }
 import ./visitor {
-  board_with_two_dots, canvas, click_each, color, findings, in_two, is_bronze, is_chosen, is_marked,
+  board_with_two_dots, canvas, click_each, color, findings, has_halo, in_two, is_bronze, is_chosen,
   let_scraps_fall, open_blank_board, saved_dot, sight, stroke, touch, whole,
 }
 
@@ -18,7 +18,7 @@ test "a fitted backing makes the mudfish one piece, from the board to the show" 
   click_each(tab, ["Cast it", "Skip", "Clip all", "Put it on show"])
   expect not is_bronze(tab, 540, 500)
   click_each(tab, ["Back to the clippers", "Back to the wax", "Fitted"])
-  expect findings(tab) == whole and not is_marked(tab, Point(240, 892), Point(240, 913))
+  expect findings(tab) == whole and not has_halo(tab, Point(240, 892), Point(240, 913))
   click_each(tab, ["Cast it", "Skip", "Clip all", "Put it on show"])
   expect tab.name_of(canvas).ends_with("in 1 piece.") and is_bronze(tab, 540, 500)
 }

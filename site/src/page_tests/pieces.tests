@@ -2,7 +2,7 @@
 import test_tabs { BrowserTab, open_tab }
 import ../geometry { Point }
 import ./visitor {
-  board_with_two_dots, click_each, color, findings, in_two, is_marked, open_blank_board, stroke,
+  board_with_two_dots, click_each, color, findings, has_halo, in_two, open_blank_board, stroke,
   touch,
 }
 
@@ -33,20 +33,20 @@ test "the board advises adding a backing, or mending a cut once it has one" {
   expect advice.map(words => tab.is_visible(words)) == [true, false]
 }
 
-test "the mudfish's eyes and eddies are marked on the board, and nowhere else" {
+test "the mudfish's eyes and eddies have halos on the board, and nowhere else" {
   set_time_limit(120s)
   tab = open_tab("/")
-  for x in [452.0, 548.0] { expect is_marked(tab, Point(x, 455), Point(x, 476)) }
-  for x in [240.0, 760.0] { expect is_marked(tab, Point(x, 892), Point(x, 913)) }
-  expect not is_marked(tab, Point(276, 443), Point(276, 464))
+  for x in [452.0, 548.0] { expect has_halo(tab, Point(x, 455), Point(x, 476)) }
+  for x in [240.0, 760.0] { expect has_halo(tab, Point(x, 892), Point(x, 913)) }
+  expect not has_halo(tab, Point(276, 443), Point(276, 464))
 
-  // On the cloth, the left eddy's mark would be here.
+  // On the cloth, the left eddy's halo would be here.
   click_each(tab, ["Cast it", "Skip"])
-  expect not is_marked(tab, Point(261, 865), Point(261, 886))
+  expect not has_halo(tab, Point(261, 865), Point(261, 886))
 }
 
-// A mark's line starts at its upper left, where a sharp join would stick out along y = 382.
-test "no spike, dark or white, comes off the mark round either of the mudfish's eyes" {
+// A halo's line starts at its upper left, where a sharp join would stick out along y = 382.
+test "no spike, dark or white, comes off the halo round either of the mudfish's eyes" {
   tab = open_tab("/")
   for x in [420.0, 422.0, 514.0, 517.0, 520.0] {
     shades = [378.0, 380.0, 381.0, 382.0, 383.0].map(y => color(tab, x, y).r)
@@ -54,19 +54,19 @@ test "no spike, dark or white, comes off the mark round either of the mudfish's 
   }
 }
 
-fn marked_dots(tab: BrowserTab) -> List<F64> {
-  [400.0, 600.0].filter(x => is_marked(tab, Point(x, 652), Point(x, 673)))
+fn dots_with_halos(tab: BrowserTab) -> List<F64> {
+  [400.0, 600.0].filter(x => has_halo(tab, Point(x, 652), Point(x, 673)))
 }
 
-test "the mark moves to the other dot when the marked one gets more wax" {
+test "the halo moves to the other dot when its own gets more wax" {
   set_time_limit(120s)
   tab = open_blank_board()
   for x in [600.0, 400.0] { touch(tab, x, 636) }
-  expect marked_dots(tab) == [600.0]
+  expect dots_with_halos(tab) == [600.0]
   stroke(tab, [(600, 636), (600, 560)])
-  expect marked_dots(tab) == [400.0]
+  expect dots_with_halos(tab) == [400.0]
   stroke(tab, [(400, 636), (600, 636)])
-  expect marked_dots(tab).is_empty()
+  expect dots_with_halos(tab).is_empty()
 }
 
 // The bars are 7 apart, which leaves no cell of clay between them.
@@ -76,7 +76,7 @@ test "two threads that are too close to need a feed between them are seen to be 
   expect findings(tab) == ["1 feed", "0 vents", "1 piece"] and color(tab, 500, 520).r > 120
 }
 
-test "two fine tips that overlap by 6.9 are one piece, and neither is marked as loose" {
+test "two fine tips that overlap by 6.9 are one piece, and neither has a halo" {
   set_time_limit(120s)
   tab = open_blank_board()
   tab.click("Fine")
@@ -84,11 +84,11 @@ test "two fine tips that overlap by 6.9 are one piece, and neither is marked as 
   stroke(tab, [(494, 598), (394, 498)])
   expect findings(tab)[0] == "1 feed" and findings(tab)[2] == "1 piece"
   for (x, y) in [(549.0, 653.0), (444.0, 548.0)] {
-    expect not is_marked(tab, Point(x - 6.0, y + 6.0), Point(x - 24.0, y + 24.0))
+    expect not has_halo(tab, Point(x - 6.0, y + 6.0), Point(x - 24.0, y + 24.0))
   }
 
-  // The mark does show there once the upper thread is drawn clear of the other.
+  // The halo does show there once the upper thread is drawn clear of the other.
   tab.click("Undo")
   stroke(tab, [(470, 574), (394, 498)])
-  expect is_marked(tab, Point(438, 554), Point(420, 572))
+  expect has_halo(tab, Point(438, 554), Point(420, 572))
 }

@@ -116,9 +116,9 @@ pub fn sight(tab: BrowserTab, x: F64, y: F64) -> Sight {
   if seen.r > 180 { :wax } else if seen.r > 125 { :backing } else { :nothing }
 }
 
-// Whether a white dash of a loose piece's mark is on the way from one place to another. A dash can
+// Whether a white dash of a loose piece's halo is on the way from one place to another. A dash can
 // have a gap just there, so this also looks a little to each side.
-pub fn is_marked(tab: BrowserTab, from: Point, to: Point) -> Bool {
+pub fn has_halo(tab: BrowserTab, from: Point, to: Point) -> Bool {
   across = from.angle_to(to) + tau / 4.0
   spaced([from, to], 3).any(point => [0.0, -6.0, 6.0].any(aside => {
     place = point.moved(across, aside)

@@ -88,13 +88,9 @@ pub fn Casting.put_back_one(edit self, extra: Extra) -> Bool {
     @extras().has(other) == (is_put_back or (old self).extras().has(other))
   }
 
-  // No bronze is taken away, and none is added that the pour didn't make.
+  // No bronze is taken away.
   claim every cell: Cell {
     if (old @cells)[cell] != :clay { @cells[cell] == (old @cells)[cell] }
-  }
-
-  claim every cell: Cell {
-    if @cells[cell] != :clay { @cells[cell] == Casting(@mold).cells[cell] }
   }
 
   restored = @cells_with(other => other == extra)

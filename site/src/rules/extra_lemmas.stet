@@ -1,4 +1,5 @@
-// Why the cup and each channel hold together, so that they stay or fall whole. None of this runs.
+// Why the cup and each channel stay or fall whole, and what holds each of them to the ornament. None
+// of this runs.
 import ./casting { has_whole_extras }
 import ./flood { Marks, is_sealed }
 import ./grid { Cell, are_touching, column_of, columns, row_of, rows }

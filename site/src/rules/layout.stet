@@ -73,7 +73,7 @@ pub fn is_in_cup(cell: Cell) -> Bool {
 pub fn Layout.dig(edit self, channel: Channel) {
   proved require climbs_through(@cells, channel.route, :clay)
 
-  // A feed is added only to a piece that bronze can't reach yet.
+  // A feed starts in the wax, so that the ornament holds it, and only where bronze can't reach yet.
   proved require if channel.kind == :feed {
     @cells[channel.route[0]] == :wax and not is_fed(@cells, channel.route[0])
   }

@@ -1,4 +1,4 @@
-// Which pieces of an ornament the board warns about.
+// Which pieces of an ornament the board warns about, by drawing halos round them.
 import ./grid { Cell, column_of, row_of }
 import ./passages { WaxCell }
 import ./piece_list { list_pieces }

@@ -5,7 +5,7 @@ import ../art/halo { halo_of }
 import ../art/pen { Pen, pen_of }
 import ../art/rods { ornament_rods }
 import ../art/sprite { Sprite }
-import ../art/workbench {
+import ../art/wax_board {
   draw_channels, draw_cursor, draw_fresh_cuts, draw_guides, draw_hint, draw_soft_wax, label_cup,
   paint_board, paint_halos, with_backing,
 }
@@ -27,7 +27,7 @@ pub view Board() {
   var board = paint_board()
   var backed_board: HTMLCanvasElement? = none
   var wax: Sprite? = none
-  var marks: HTMLCanvasElement? = none
+  var halo_layer: HTMLCanvasElement? = none
 
   // Only the pointer that began a stroke can go on with it, so a resting palm draws nothing.
   var drawing_pointer: Int? = none
@@ -57,17 +57,17 @@ pub view Board() {
     @wax = Sprite(ornament_rods(@kept_threads), :wax)
   }
 
-  task mark_loose_pieces {
+  task lay_halos {
     restart on @halos
 
-    @marks = if @halos.is_empty() { none } else { paint_halos(@halos) }
+    @halo_layer = if @halos.is_empty() { none } else { paint_halos(@halos) }
   }
 
   task paint {
     restart on @canvas_pen,
       @backed_board,
       @wax,
-      @marks,
+      @halo_layer,
       @cursor,
       studio.threads,
       hand.laid,
@@ -85,7 +85,7 @@ pub view Board() {
     draw_channels(pen, studio.mold.layout.channels)
     label_cup(pen)
     if @wax is some(wax) { wax.draw(pen) }
-    if @marks is some(marks) { pen.draw_image(marks, 0, 0) }
+    if @halo_layer is some(layer) { pen.draw_image(layer, 0, 0) }
     draw_soft_wax(pen, hand.laid)
     if @cursor is some(cursor) { draw_cursor(pen, cursor) }
   }
