@@ -1,6 +1,6 @@
 // The page as a whole. The tests of each thing that a visitor does are in page_tests/.
 import test_tabs { css, open_tab, role }
-import ./page_tests/visitor { findings }
+import ./page_tests/visitor { canvas, click_each, findings, save_picture, touch }
 
 with test_tabs
 
@@ -11,6 +11,33 @@ test "the page opens with an example, which can be cleared away" {
   expect findings(tab) == ["5 feeds", "13 vents", "5 pieces"]
   tab.click("Blank")
   expect findings(tab) == ["0 feeds", "0 vents", "0 pieces"]
+}
+
+// Halfway is (280, 636), and a visitor's tap is seldom just there.
+test "the example visit in README.md goes as it's shown" {
+  set_time_limit(180s)
+  (x, y) = each((280.0, 636.0), (263.0, 617.0), (302.0, 659.0))
+  tab = open_tab("/")
+  tab.set_frame_rate(4)
+  expect findings(tab) == ["5 feeds", "13 vents", "5 pieces"]
+  tab.click("Blank")
+  expect findings(tab) == ["0 feeds", "0 vents", "0 pieces"]
+  tab.click("Ring")
+  touch(tab, x, y)
+  expect findings(tab) == ["2 feeds", "0 vents", "2 pieces"]
+  click_each(tab, ["Cast it", "Skip"])
+  expect findings(tab) == ["2 feeds", "0 vents", "1 piece"]
+  tab.click("Clip all")
+  expect findings(tab) == ["0 feeds", "0 vents", "2 pieces"]
+  click_each(tab, ["Back to the wax", "Fitted"])
+  expect findings(tab) == ["1 feed", "0 vents", "1 piece"]
+  click_each(tab, ["Cast it", "Skip", "Clip all"])
+  expect findings(tab) == ["0 feeds", "0 vents", "1 piece"]
+  tab.click("Put it on show")
+  tab.type("Give it a title", "Two rings")
+  expect tab.name_of(canvas) == "Two rings. Bronze, lost-wax cast, in 1 piece."
+  save_picture(tab)
+  expect tab.downloads().map(file => file.name) == ["my-bronze.png"]
 }
 
 test "on every screen, a canvas that takes the focus shows its keys while it has it" {

@@ -1,19 +1,11 @@
 // The casting on show: its picture, its title and Draw another.
-import test_tabs { BrowserTab, open_tab, wait }
+import test_tabs { open_tab }
 import ./visitor {
   canvas, cast_mudfish, casting_of_u_and_dot, click_each, color, expect_title, findings, give_title,
-  is_bronze, is_chosen, let_scraps_fall, touch,
+  is_bronze, is_chosen, let_scraps_fall, save_picture, touch,
 }
 
 with test_tabs
-
-// The browser encodes a picture in real time, and one long wait on the test's clock takes none.
-fn wait_for_download(tab: BrowserTab) {
-  for _ in 0..10_000 {
-    if not tab.downloads().is_empty() { return }
-    wait(1ms)
-  }
-}
 
 test "the casting goes on show with its title, and can be saved as a picture" {
   tab = casting_of_u_and_dot()
@@ -22,8 +14,7 @@ test "the casting goes on show with its title, and can be saved as a picture" {
   expect tab.name_of(canvas) == "Untitled ornament. Bronze, lost-wax cast, in 2 pieces."
   tab.type("Give it a title", " Horseshoe ")
   expect tab.name_of(canvas) == "Horseshoe. Bronze, lost-wax cast, in 2 pieces."
-  tab.click("Save a picture")
-  wait_for_download(tab)
+  save_picture(tab)
   expect tab.downloads().size == 1
   expect tab.downloads()[0].body[1..4] == "PNG".bytes
 }
@@ -37,8 +28,7 @@ test "a title of spaces is no title, a long one is cut short, and the picture is
   letters = "abcdefghij".repeat(6)
   tab.type("Give it a title", letters)
   expect tab.name_of(canvas) == "{letters.first_bytes(48)}. Bronze, lost-wax cast, in 1 piece."
-  tab.click("Save a picture")
-  wait_for_download(tab)
+  save_picture(tab)
   picture = tab.downloads()[0]
 
   // A PNG gives its width and height at these places.

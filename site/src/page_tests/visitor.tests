@@ -58,6 +58,15 @@ pub fn expect_title(tab: BrowserTab, words: Str) {
   tab.click("Back to the clippers")
 }
 
+// The browser encodes a picture in real time, and one long wait on the test's clock takes none.
+pub fn save_picture(tab: BrowserTab) {
+  tab.click("Save a picture")
+  for _ in 0..10_000 {
+    if not tab.downloads().is_empty() { return }
+    wait(1ms)
+  }
+}
+
 pub fn saved_dot(x: Str) -> Text {
   `{"threads": [{"style": "thick", "points": [{"y": 700, "x": ` + x + `}]}]}`
 }
