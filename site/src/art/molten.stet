@@ -7,7 +7,7 @@ import ../rules/mold { Mold }
 import ../timeline { ease, ramp }
 import ./fire { draw_glow }
 import ./heat { Heat }
-import ./pen { Pen, faded, isolated, new_layer, scatter, stroke_rods, trace_circle }
+import ./pen { Pen, faded, new_layer, scatter, stroke_rods, trace_circle }
 import ./rods { Rod }
 import ./sprite { Sprite }
 

@@ -1,8 +1,8 @@
-// Why the cup and each channel stay or fall whole, and what holds each of them to the ornament. None
-// of this runs.
+// Why the cup and each channel stay or fall whole, and what holds each of them to the ornament.
+// None of this runs.
 import ./casting { has_whole_extras }
 import ./flood { Marks, is_sealed }
-import ./grid { Cell, are_touching, column_of, columns, row_of, rows }
+import ./grid { Cell, column_of, columns, row_of, rows }
 import ./join_lemmas { fed_is_joined }
 import ./layout { Layout, has_whole_cup, is_in_cup }
 import ./mold { Mold }

@@ -2,9 +2,7 @@
 import ./feed_lemmas { unmarked_is_unfed }
 import ./flood { Marks, is_sealed }
 import ./grid { Cell, are_touching }
-import ./passages {
-  Cells, Trail, WaxCell, are_joined, is_fed, is_path_between, is_path_to_cup, spout,
-}
+import ./passages { Cells, Trail, WaxCell, are_joined, is_fed, is_path_between, spout }
 import ./pieces { find_pieces, is_held_by, piece_count }
 
 proof fn path_joins(cells: Cells, from: Cell, to: Cell, path: Trail) {

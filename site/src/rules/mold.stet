@@ -1,7 +1,7 @@
 // A mold that's ready for the bronze. The pour takes a Mold, so it can't begin without these rules.
 import ./feed_lemmas { stays_fed }
 import ./feeds { add_feeds }
-import ./grid { Cell, cell_count }
+import ./grid { Cell }
 import ./layout { Channel, ChannelKind, Layout, has_no_stray_wax, has_whole_cup, is_in_cup }
 import ./passages { WaxCell, is_fed, spout }
 import ./pieces { find_pieces, only_wax, piece_count }

@@ -1,7 +1,7 @@
 // Which patches of a pierced backing stay, and which drop out.
 import ./flood { Marks }
 import ./grid { Cell, cell_count }
-import ./passages { Cells, Fill, WaxCell }
+import ./passages { Cells, WaxCell }
 import ./pieces { find_pieces, is_held_by, only_wax }
 
 // A thread holds a patch where it lies on it, and not where it passes by over a slot. Otherwise a
