@@ -61,7 +61,13 @@ pub fn go_to_clippers() {
 
 // Changes the casting that's at the clippers. `change` returns false if it's refused.
 pub fn change_casting(change: fn(edit Job) -> Bool) {
-  if edit @screen is :clippers(job, has_refused) { has_refused = not change(edit job) }
+  :clippers(before, _) = @screen else return
+
+  // If `change` edited the screen in place, `bench.extras` would be worked out again for each scrap
+  // that then falls.
+  var job = copy before
+  is_done = change(edit job)
+  @screen = :clippers(job, not is_done)
 }
 
 pub fn put_on_show() {
